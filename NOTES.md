@@ -1,0 +1,17 @@
+# Notes
+
+## Open questions
+- **How does the broker know that a reading is missing?** SPEC.md doesn't say. The operator lists the turbines, each with its period. A reading is due at every multiple of that period, and is stamped with that time. It's missing if it hasn't arrived when its second is settled, a short grace after that second ends.
+- **What are the figures for the whole island?** The source `all` pools every turbine's readings. So its average is the mean reading, and its peak is the highest single reading. Neither is the island's combined output at some instant.
+- **What does a new subscriber get before a whole window has passed?** Nothing, so an hour's window takes an hour to come. Older slices are only there if someone else needed them, and using them would make one subscriber's figures depend on another.
+- **Who may connect?** A turbine needs its token to publish. Anyone who can reach the port may subscribe. There's no TLS.
+- **Should anything outlast a restart?** Nothing does. Subscribers have to subscribe again.
+
+## Rules that must always hold
+1. Every total, count and peak that I'm sent is what the raw readings in that window give.
+2. Someone else joining, leaving or falling behind never changes my figures.
+3. A window is marked incomplete exactly when a reading that was due in it is missing.
+4. While I'm subscribed I get each of my windows once, in order. If the broker can't do that, it ends my connection, and never skips one.
+5. A reading that was answered `ok` counts once, in the second that it's stamped with. One that was refused counts nowhere.
+6. Nobody publishes for a turbine without its token.
+7. Time is cut only where a subscriber needs it, and a slice is dropped once no feed needs it.
