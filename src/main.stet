@@ -1,0 +1,34 @@
+import cli
+import net
+import tasks
+import server/config
+import server/listener
+import ./broker { Broker, Shared }
+import ./roster { Roster }
+import ./talk
+
+// Gives each subscriber rolling figures of turbines' readings. TURBINE_TOKENS holds the tokens that
+// turbines log in with, as in north:TOKEN,south:TOKEN.
+data Options {
+  listen: net.Address,  // where turbines and subscribers connect
+  turbines: Roster,     // each turbine and the time between its readings, as in north=100ms
+}
+
+Options is cli.Cli { turbines as "TURBINE" }
+
+// The exit code is 2 for a bad option, and 1 for any other failure.
+fn main() {
+  Options { listen: address, turbines } = cli.read<Options>("broker")
+  tokens = config.tokens_from_env("TURBINE_TOKENS")
+  with Shared = Broker(turbines).into_shared() {
+    has_listened = listener.serve(
+      address.host,
+      address.port,
+      talk.options,
+      port => Console.line("listening on {address.line_with_port(port)}"),
+      connection => talk.handle_connection(edit connection, tokens),
+      talk.send_goodbye,
+    )
+    if not has_listened { tasks.quit(1) }
+  }
+}

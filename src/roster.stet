@@ -1,0 +1,41 @@
+// The turbines that the operator lists on the command line.
+import time
+
+// The time between a turbine's readings, in milliseconds.
+pub type Period = Int where it >= 1
+
+// Names are echoed to clients, so they can't hold a space or a control character.
+pub type Name = Text where is_name(it)
+
+fn is_name(text: Str) -> Bool {
+  1 <= text.size <= 64 and text.bytes.all(byte => byte is 'a'..='z' | '0'..='9' | '-' | '_')
+}
+
+pub data Entry { name: Name, period: Period }
+
+pub Entry is Shown {
+  fn text(self) -> Text { "{@name}={@period}ms" }
+}
+
+pub Entry is FromText {
+  misfit = "must be a lower-case name and whole milliseconds, as in north=100ms"
+
+  fn read(text: Str) -> Entry? {
+    (name, rest) = text.cut('=')
+    period = try time.parse_duration(try rest)
+    if period != Duration.from_ms(period.ms()) { return none }
+    Entry { name: try Name.of(name), period: try Period.of(period.ms()) }
+  }
+}
+
+pub type Roster = List<Entry> where is_roster(it), "needs at least one turbine, and no name twice"
+
+fn is_roster(entries: [Entry]) -> Bool {
+  not entries.is_empty() and Set.of(entries.map(entry => entry.name)).size == entries.size
+}
+
+expect Entry.read("north=100ms") == Entry { name: "north", period: 100 }
+expect Entry.read("reef-2=2s") == Entry { name: "reef-2", period: 2000 }
+
+expect Entry.read(each("north", "north=0ms", "north=-1s", "north=1.5ms", "=1s", "No rth=1s"))
+  is none
