@@ -4,6 +4,7 @@ import tasks
 import server/config
 import server/listener
 import ./broker { Broker, Shared }
+import ./pace { Grace }
 import ./roster { Roster }
 import ./talk
 
@@ -11,6 +12,7 @@ import ./talk
 // turbines log in with, as in north:TOKEN,south:TOKEN.
 data Options {
   listen: net.Address,  // where turbines and subscribers connect
+  grace: Grace = 2s,    // how long after a second ends its readings are still accepted
   turbines: Roster,     // each turbine and the time between its readings, as in north=100ms
 }
 
@@ -18,9 +20,9 @@ Options is cli.Cli { turbines as "TURBINE" }
 
 // The exit code is 2 for a bad option, and 1 for any other failure.
 fn main() {
-  Options { listen: address, turbines } = cli.read<Options>("broker")
+  Options { listen: address, grace, turbines } = cli.read<Options>("broker")
   tokens = config.tokens_from_env("TURBINE_TOKENS")
-  with Shared = Broker(turbines).into_shared() {
+  with Shared = Broker(turbines, pace.first_open_second(Clock.now(), grace)).into_shared() {
     has_listened = listener.serve(
       address.host,
       address.port,
@@ -28,6 +30,7 @@ fn main() {
       port => Console.line("listening on {address.line_with_port(port)}"),
       connection => talk.handle_connection(edit connection, tokens),
       talk.send_goodbye,
+      background: () => pace.keep_time(grace),
     )
     if not has_listened { tasks.quit(1) }
   }

@@ -1,3 +1,8 @@
 // Why a command was refused. The client is sent `error` and the case's name, and nothing changes.
 pub type Refusal =
   | unknown_turbine  // The token is good, but its turbine isn't on the roster.
+  | not_logged_in
+  | off_schedule  // The reading's time isn't a multiple of its turbine's period.
+  | late          // The reading's second is settled.
+  | early         // The reading's time is too far ahead of the clock.
+  | duplicate     // The turbine already has a reading for that time.

@@ -42,6 +42,11 @@ fn Session.answer(edit self, line: [u8], socket: net.Conn, tokens: config.Tokens
   command = protocol.parse_command(line) else fail Offense.bad_command
   match command {
     :login(token) => @log_in(token, socket, tokens)
+    :reading(time, watts) => {
+      name = @turbine else fail Refusal.not_logged_in
+      shared_state.change(Shared, (state, _) => state.publish(name, time, watts, Clock.now()))
+      "ok"
+    }
   }
 }
 

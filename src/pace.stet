@@ -1,0 +1,29 @@
+// Moves the broker on with the clock, a second at a time.
+import clock
+import shared_state
+import tasks
+import ./broker { Shared }
+
+// How long a second stays open after it ends, for readings that are still on their way.
+pub type Grace = Duration where 0s <= it <= 1m, "must be from 0s to 1m"
+
+// Returns the first second that's still open when the clock shows `moment`.
+pub fn first_open_second(moment: Moment, grace: Grace) -> Int {
+  (moment - grace).ms().floor_div(1000)
+}
+
+// Runs until it's canceled. A panic here ends the process, which is better than subscribers who
+// wait for figures that never come.
+pub fn keep_time(grace: Grace) {
+  loop {
+    open_second = first_open_second(Clock.now(), grace)
+    now = shared_state.change(Shared, (state, _) => {
+      state.step_toward(open_second)
+      state.now
+    })
+
+    // The short sleep lets the connections run between seconds while the broker catches up.
+    if tasks.sleep(1ms) is not :woke { return }
+    if clock.sleep_until(Moment.from_seconds(now + 1) + grace, 1s) is not :woke { return }
+  }
+}
