@@ -24,7 +24,8 @@ pub fn Timeline.new(now: Int) -> Timeline {
 
 pub fn Timeline.visit_tables(edit self, edit visitor: Visitor) { @slices.visit(edit visitor) }
 
-pub fn Timeline.slice_count(self) -> Size { @slices.size() }
+// Returns the cuts that are kept, in order.
+pub fn Timeline.cuts(self) -> List<Int> { @slices.keys().sorted() }
 
 // Adds the next second to the open slice.
 pub fn Timeline.add_second(edit self, samples: [Sample]) {

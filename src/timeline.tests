@@ -20,7 +20,7 @@ test "slices of different lengths combine" {
   timeline.add_second([-3])
   timeline.cut()
 
-  expect timeline.slice_count() == 3
+  expect timeline.cuts() == [101, 103, 104]
   expect timeline.combine(101, 103) == Summary { count: 3, missing: 1, total: 16, peak: 9 }
   expect timeline.combine(101, 104) == Summary { count: 4, missing: 1, total: 13, peak: 9 }
   expect timeline.combine(103, 104) == Summary { count: 1, total: -3, peak: -3 }
@@ -28,7 +28,7 @@ test "slices of different lengths combine" {
 
 test "any two cuts that are kept give the readings between them" {
   timeline = finely_cut(100, 40)
-  expect timeline.slice_count() == 41
+  expect timeline.cuts() == List.filled_by(41, i => 60 + i)
   for start in 60..100 {
     for end in start + 1..=100 {
       count = end - start

@@ -1,0 +1,44 @@
+// One subscription's windows: where they begin and end, and which is next.
+
+// A source has at most one slice a second, so this limit bounds its memory whoever subscribes.
+pub const max_seconds = 24 * 60 * 60
+
+pub type Seconds = Int where 1 <= it <= max_seconds
+
+// A window of `length` ends at every multiple of `step`.
+pub data Schedule { length: Seconds, step: Seconds }
+
+// A client chooses the names of its own feeds.
+pub data FeedId { client: Int, name: Text }
+
+pub data Feed {
+  id: FeedId,
+  schedule: Schedule,
+  start: Int,  // Where the first window that hasn't been reported begins.
+}
+
+// The first window is the first that begins after `now`. An earlier one would need cuts in the
+// past, which are only there if another feed happened to need them.
+pub fn Feed.new(take id: FeedId, schedule: Schedule, now: Int) -> Feed {
+  end = ((now + schedule.length).floor_div(schedule.step) + 1) * schedule.step
+  Feed { id, schedule, start: end - schedule.length }
+}
+
+pub fn Feed.end(self) -> Int { @start + @schedule.length }
+
+pub fn Feed.begins_window_at(self, second: Int) -> Bool {
+  second >= @start and (second - @start) % @schedule.step == 0
+}
+
+// Later windows' ends are left out, since `start` moves on before time reaches them.
+pub fn Feed.needs_cut_at(self, second: Int) -> Bool {
+  @begins_window_at(second) or second == @end()
+}
+
+test "the first window is the first to begin in the future" {
+  id = FeedId { client: 1, name: "grid" }
+  expect Feed(id, Schedule { length: 60, step: 10 }, 1009).start == 1010
+  expect Feed(id, Schedule { length: 60, step: 10 }, 1010).start == 1020
+  expect Feed(id, Schedule { length: 7, step: 5 }, 1000).end() == 1010
+  expect Feed(id, Schedule { length: 2, step: 60 }, 1000).start == 1018
+}
