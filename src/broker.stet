@@ -1,27 +1,43 @@
 // The state that all connections share, and its rules. A change runs on a draft, so if it fails or
 // panics, the state stays as it was and the other connections carry on.
-import shared_state { SharedState, Table, Visitor }
+import shared_state { SharedState, Table, Tx, Visitor }
+import tasks
+import ./client { Client }
+import ./feed { FeedId, Schedule }
 import ./refusal { Refusal }
 import ./roster { Period, Roster }
-import ./turbine { Turbine }
+import ./series { Figures, Series }
+import ./turbine { Sample, Turbine }
 
 // How far ahead of the clock a reading may be stamped. This bounds the readings that are waiting.
 const max_lead = 1m
+
+// This is derived by a client's id.
+pub const output_added = tasks.Notify.new()
 
 pub shared port Shared = SharedState<Broker>
 
 pub type Broker {
   pub readonly now: Int,  // The first second that isn't settled.
   turbines: Table<Text, Turbine> = Table(),
+  sources: Table<Text, Series> = Table(),
+  clients: Table<Int, Client> = Table(),
+  last_client_id: Int = 0,
 }
 
 fn Broker.visit_tables(edit self, edit visitor: Visitor) {
   @turbines.visit_with_rows(edit visitor, Turbine.visit_tables)
+  @sources.visit_with_rows(edit visitor, Series.visit_tables)
+  @clients.visit_with_rows(edit visitor, Client.visit_tables)
 }
 
 pub fn Broker.new(entries: Roster, now: Int) -> Broker {
   var broker = Broker { now }
-  for entry in entries { broker.turbines.put(entry.name, Turbine(entry.period, now)) }
+  for entry in entries {
+    broker.turbines.put(entry.name, Turbine(entry.period, now))
+    broker.sources.put(entry.name, Series(now))
+  }
+
   broker
 }
 
@@ -38,12 +54,66 @@ pub fn Broker.publish(edit self, name: Str, time: Int, watts: Int, clock: Moment
   @turbines.at_to_edit(name).accept(time, watts)
 }
 
-// Settles one second, if any before `open_second` is left.
-pub fn Broker.step_toward(edit self, open_second: Int) {
-  if @now < open_second { @settle_second() }
+// Returns the new client's id.
+pub fn Broker.connect(edit self) -> Int {
+  @last_client_id += 1
+  @clients.put(@last_client_id, Client())
+  @last_client_id
 }
 
-fn Broker.settle_second(edit self) {
-  for name in @turbines.keys() { _ = @turbines.at_to_edit(name).settle_second() }
+// This is safe to repeat, since it's a cleanup.
+pub fn Broker.disconnect(edit self, client_id: Int) {
+  names = @clients.get(client_id)?.sources.keys() else return
+  for name in names { @leave(FeedId { client: client_id, name }) }
+  @clients.remove(client_id)
+}
+
+// Returns the end of the feed's first window.
+pub fn Broker.subscribe(edit self, id: FeedId, source: Str, schedule: Schedule) -> Int {
+  if not @sources.has(source) { fail Refusal.unknown_source }
+  @clients.at_to_edit(id.client).add_feed(id.name, source)
+  @sources.at_to_edit(source).join(id, schedule)
+}
+
+pub fn Broker.unsubscribe(edit self, id: FeedId) {
+  if not @clients.at(id.client).sources.has(id.name) { fail Refusal.unknown_feed }
+  @leave(id)
+}
+
+fn Broker.leave(edit self, id: FeedId) {
+  source = @clients.at_to_edit(id.client).remove_feed(id.name)
+  @sources.at_to_edit(source).leave(id)
+}
+
+pub fn Broker.has_feeds(self, client_id: Int) -> Bool {
+  not @clients.at(client_id).sources.is_empty()
+}
+
+pub fn Broker.has_output(self, client_id: Int) -> Bool { @clients.at(client_id).has_output() }
+
+pub fn Broker.take_output(edit self, client_id: Int) -> List<Figures> {
+  @clients.at_to_edit(client_id).take_output()
+}
+
+// Settles one second, if any before `open_second` is left.
+pub fn Broker.step_toward(edit self, edit tx: Tx, open_second: Int) {
+  if @now < open_second { @settle_second(edit tx) }
+}
+
+fn Broker.settle_second(edit self, edit tx: Tx) {
+  for name in @turbines.keys() {
+    samples = @turbines.at_to_edit(name).settle_second()
+    @advance_source(edit tx, name, samples)
+  }
+
   @now += 1
+}
+
+fn Broker.advance_source(edit self, edit tx: Tx, source: Str, samples: [Sample]) {
+  reports = @sources.at_to_edit(source).advance(samples)
+  for figures in take reports {
+    client_id = figures.feed.client
+    @clients.at_to_edit(client_id).deliver(figures)
+    tx.wake_all(output_added.derive(client_id))
+  }
 }

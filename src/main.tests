@@ -38,6 +38,70 @@ fn log_in(turbine: Str) {
 
 fn reading(offset: Duration, watts: Int) -> Text { "reading {start + offset.ms()} {watts}\n" }
 
+// The line for a feed's window, whose ends are counted from the start of the scene.
+fn figures(name: Str, from: Duration, to: Duration, rest: Str) -> Text {
+  "figures {name} {start + from.ms()} {start + to.ms()} {rest}\n"
+}
+
+fn subscribe(connection: Str, request: Str) {
+  expect send(connection, "subscribe {request}\n").starts_with("ok ")
+}
+
+test "a subscriber gets each window, and one with a missing reading is marked" {
+  with_server(() => {
+    log_in("north")
+    expect send("grid", "subscribe n north 2s 1s\n") == "ok {start + 1000}\n"
+    _ = send("north", reading(-1s, 10) + reading(-0.5s, 30) + reading(0s, -5) + reading(0.5s, 2))
+    _ = send("north", reading(1.5s, 7))
+
+    wait_until(2.5s)
+    expect receive("grid") == ""
+    wait_until(6.5s)
+    expect receive("grid")
+      == [
+        figures("n", -1s, 1s, "complete count=4 missing=0 total=37 peak=30 average=9.250"),
+        figures("n", 0s, 2s, "incomplete count=3 missing=1 total=4 peak=7 average=1.333"),
+        figures("n", 1s, 3s, "incomplete count=1 missing=3 total=7 peak=7 average=7.000"),
+        figures("n", 2s, 4s, "incomplete count=0 missing=4 total=0 peak=none average=none"),
+      ].join("")
+  })
+}
+
+test "a feed's name belongs to its connection, and ends when it's unsubscribed" {
+  with_server(() => {
+    subscribe("a", "x south 1s 5s")
+    subscribe("b", "x south 1s 5s")
+    expect send("a", "subscribe x north 1s 1s\n") == "error feed_exists\n"
+    expect send("a", "unsubscribe x\nunsubscribe x\n") == "ok\nerror unknown_feed\n"
+
+    wait_until(3s)
+    expect receive("a") == ""
+    expect receive("b")
+      == figures("x", -1s, 0s, "incomplete count=0 missing=1 total=0 peak=none average=none")
+  })
+}
+
+test "a subscription needs a source on the roster, and whole seconds up to a day" {
+  with_server(() => {
+    expect send("a", "subscribe x west 1s 1s\n") == "error unknown_source\n"
+    expect send("a", "subscribe x north 1500ms 1s\n") == "error bad_window\n"
+    expect send("a", "subscribe x north 1m 0s\n") == "error bad_window\n"
+    subscribe("a", "x north 24h 24h")
+  })
+}
+
+test "turbines and subscribers may be silent, and nobody else may" {
+  with_server(() => {
+    log_in("north")
+    subscribe("mechanic", "x north 1h 1m")
+    expect receive("loiterer") == ""
+    wait(2m)
+    expect receive("loiterer") == "bye idle\n"
+    expect send("mechanic", "unsubscribe x\n") == "ok\n"
+    expect send("north", reading(2m, 1)) == "ok\n"
+  })
+}
+
 test "a turbine logs in with its token, and is told its period" {
   with_server(() => {
     expect send("north", "login {token_of("north")}\n") == "ok north 500\n"
@@ -100,6 +164,9 @@ test "a line that isn't a command closes the connection" {
       "hello",
       "login",
       "login a b",
+      "subscribe x north 1m",
+      "subscribe X! north 1m 1s",
+      "subscribe x north soon 1s",
       "reading 0 1.5",
       "reading 0 9223372036854775808",
       "login {"x".repeat(600)}",

@@ -17,8 +17,8 @@ pub fn first_open_second(moment: Moment, grace: Grace) -> Int {
 pub fn keep_time(grace: Grace) {
   loop {
     open_second = first_open_second(Clock.now(), grace)
-    now = shared_state.change(Shared, (state, _) => {
-      state.step_toward(open_second)
+    now = shared_state.change(Shared, (state, tx) => {
+      state.step_toward(edit tx, open_second)
       state.now
     })
 

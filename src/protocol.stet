@@ -1,13 +1,63 @@
 // The lines that clients send and are sent. README.md describes them.
+import time
+import ./feed { Schedule, Seconds }
+import ./refusal { Refusal }
+import ./roster { Name }
+import ./series { Figures }
 
 pub const max_line_size = 512
 
-pub type Command = login(token: Text) | reading(time: Int, watts: Int)
+pub type Command =
+  | login(token: Text)
+  | reading(time: Int, watts: Int)
+  | subscribe(name: Name, source: Text, length: Duration, step: Duration)
+  | unsubscribe(name: Name)
 
 pub fn parse_command(line: [u8]) -> Command? {
   match (try line.utf8()).words().list() {
     ["login", token] => :login(token)
-    ["reading", time, watts] => :reading(try time.to_int(), try watts.to_int())
+    ["reading", stamp, watts] => :reading(try stamp.to_int(), try watts.to_int())
+    ["subscribe", name, source, length, step] => :subscribe(
+      try Name.of(name),
+      source,
+      try time.parse_duration(length),
+      try time.parse_duration(step),
+    )
+    ["unsubscribe", name] => :unsubscribe(try Name.of(name))
     else => none
   }
 }
+
+pub fn schedule_of(length: Duration, step: Duration) -> Schedule {
+  Schedule { length: whole_seconds(length), step: whole_seconds(step) }
+}
+
+fn whole_seconds(duration: Duration) -> Seconds {
+  if duration != Duration.from_seconds(duration.seconds()) { fail Refusal.bad_window }
+  Seconds.of(duration.seconds()) else fail Refusal.bad_window
+}
+
+// All times are sent in milliseconds, as readings are stamped.
+pub fn format_second(second: Int) -> Text { "{second * 1000}" }
+
+pub fn format_figures(figures: Figures) -> Text {
+  summary = figures.summary
+  window = "{format_second(figures.start)} {format_second(figures.end)}"
+  mark = if summary.is_complete() { "complete" } else { "incomplete" }
+  peak = summary.peak.map(watts => "{watts}") else "none"
+  average = summary.average_milliwatts().map(milliwatts => format_watts(milliwatts)) else "none"
+  "figures {figures.feed.name} {window} {mark} count={summary.count} missing={summary.missing}"
+    + " total={summary.total} peak={peak} average={average}\n"
+}
+
+fn format_watts(milliwatts: i128) -> Text {
+  sign = if milliwatts < 0 { "-" } else { "" }
+  "{sign}{milliwatts.abs() / 1000}.{Int(milliwatts.abs() % 1000).zero_pad(3)}"
+}
+
+expect format_watts(12_050) == "12.050"
+expect format_watts(-5) == "-0.005"
+expect format_watts(0) == "0.000"
+expect schedule_of(24h, 1s) == Schedule { length: 86_400, step: 1 }
+expect schedule_of(each(0s, -1s, 1.5s, 24h + 1s, forever), 1s) fails :bad_window
+expect schedule_of(1s, each(0s, 999ms, 25h)) fails :bad_window

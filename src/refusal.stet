@@ -6,3 +6,7 @@ pub type Refusal =
   | late          // The reading's second is settled.
   | early         // The reading's time is too far ahead of the clock.
   | duplicate     // The turbine already has a reading for that time.
+  | unknown_source
+  | bad_window  // A length or a step isn't a whole number of seconds from 1s to 24h.
+  | feed_exists
+  | unknown_feed

@@ -1,4 +1,4 @@
-// Handles one connection: it reads each line, runs its command, and sends the reply.
+// Handles one connection: it answers each line, and sends figures as they become ready.
 import net
 import shared_state
 import tasks
@@ -6,26 +6,42 @@ import server/auth_throttle
 import server/config
 import server/listener
 import ./broker { Shared }
+import ./feed { FeedId }
 import ./protocol
 import ./refusal { Refusal }
 
 pub const options: listener.Options = listener.Options {
   files_per_connection: 0,
+  read_timeout: 60s,
   shutdown_timeout: 4s,
   limits: tasks.Limits { cpu: :per_slice(10s), memory: 1 << 20 },
 }
 
-// What's known of the client at the other end.
-type Session { turbine: Text? = none }
+// The client at the other end. However its connection ends, even in a panic, its feeds end too.
+unique type Session { client_id: Int, turbine: Text? = none } cleanup disconnect(client_id)
+
+fn disconnect(client_id: Int) {
+  shared_state.change(Shared, (state, _) => state.disconnect(client_id))
+}
 
 // Ends the connection, with a last line that gives the case's name.
 type Offense = bad_command | bad_token | try_later
 
 pub fn handle_connection(edit connection: listener.Connection, tokens: config.Tokens) {
-  var session = Session {}
+  client_id = shared_state.change(Shared, (state, _) => state.connect())
+  var session = Session { client_id }
   loop {
+    if has_output(client_id) { send_output(edit connection, client_id) }
+
+    // A turbine or a subscriber may be silent for long. TCP keepalive drops one that's dead.
+    connection.idle_timeout = if session.has_business() { forever } else { options.idle_timeout }
     connection.mark_idle()  // A shutdown doesn't wait for a connection that is between requests.
-    line = connection.read_line(protocol.max_line_size)
+    line = connection.read_line_or(
+      protocol.max_line_size,
+      broker.output_added.derive(client_id),
+      () => has_output(client_id),
+    ) else continue
+
     reply = session.answer(line, connection.socket, tokens) catch e {
       match e {
         Refusal(refusal) => "error {refusal.name}"
@@ -37,6 +53,19 @@ pub fn handle_connection(edit connection: listener.Connection, tokens: config.To
   }
 }
 
+fn has_output(client_id: Int) -> Bool {
+  shared_state.read(Shared, state => state.has_output(client_id))
+}
+
+fn send_output(edit connection: listener.Connection, client_id: Int) {
+  output = shared_state.change(Shared, (state, _) => state.take_output(client_id))
+  connection.send(output.map(figures => protocol.format_figures(figures)).join(""))
+}
+
+fn Session.has_business(self) -> Bool {
+  @turbine is not none or shared_state.read(Shared, state => state.has_feeds(@client_id))
+}
+
 fn Session.answer(edit self, line: [u8], socket: net.Conn, tokens: config.Tokens) -> Text {
   // A bad line closes the connection, since the client may be speaking some other protocol.
   command = protocol.parse_command(line) else fail Offense.bad_command
@@ -45,6 +74,17 @@ fn Session.answer(edit self, line: [u8], socket: net.Conn, tokens: config.Tokens
     :reading(time, watts) => {
       name = @turbine else fail Refusal.not_logged_in
       shared_state.change(Shared, (state, _) => state.publish(name, time, watts, Clock.now()))
+      "ok"
+    }
+    :subscribe(name, source, length, step) => {
+      id = FeedId { client: @client_id, name }
+      schedule = protocol.schedule_of(length, step)
+      end = shared_state.change(Shared, (state, _) => state.subscribe(id, source, schedule))
+      "ok {protocol.format_second(end)}"
+    }
+    :unsubscribe(name) => {
+      id = FeedId { client: @client_id, name }
+      shared_state.change(Shared, (state, _) => state.unsubscribe(id))
       "ok"
     }
   }
