@@ -5,7 +5,7 @@ import tasks
 import ./client { Client }
 import ./feed { FeedId, Schedule }
 import ./refusal { Refusal }
-import ./roster { Period, Roster }
+import ./roster { Period, Roster, island }
 import ./series { Figures, Series }
 import ./turbine { Sample, Turbine }
 
@@ -20,7 +20,7 @@ pub shared port Shared = SharedState<Broker>
 pub type Broker {
   pub readonly now: Int,  // The first second that isn't settled.
   turbines: Table<Text, Turbine> = Table(),
-  sources: Table<Text, Series> = Table(),
+  sources: Table<Text, Series> = Table(),  // Each turbine, and the island.
   clients: Table<Int, Client> = Table(),
   last_client_id: Int = 0,
 }
@@ -33,6 +33,7 @@ fn Broker.visit_tables(edit self, edit visitor: Visitor) {
 
 pub fn Broker.new(entries: Roster, now: Int) -> Broker {
   var broker = Broker { now }
+  broker.sources.put(island, Series(now))
   for entry in entries {
     broker.turbines.put(entry.name, Turbine(entry.period, now))
     broker.sources.put(entry.name, Series(now))
@@ -101,11 +102,14 @@ pub fn Broker.step_toward(edit self, edit tx: Tx, open_second: Int) {
 }
 
 fn Broker.settle_second(edit self, edit tx: Tx) {
+  var pooled = List<Sample>()
   for name in @turbines.keys() {
     samples = @turbines.at_to_edit(name).settle_second()
     @advance_source(edit tx, name, samples)
+    pooled.append(samples)
   }
 
+  @advance_source(edit tx, island, pooled)
   @now += 1
 }
 

@@ -67,6 +67,23 @@ test "a subscriber gets each window, and one with a missing reading is marked" {
   })
 }
 
+test "the island's window pools the turbines, and is incomplete if one of them is silent" {
+  with_server(() => {
+    log_in("north")
+    log_in("south")
+    subscribe("grid", "island all 1s 1s")
+    _ = send("north", reading(-1s, 10) + reading(-0.5s, 30) + reading(0s, 1) + reading(0.5s, 2))
+    _ = send("south", reading(-1s, 50))
+
+    wait_until(3.5s)
+    expect receive("grid")
+      == [
+        figures("island", -1s, 0s, "complete count=3 missing=0 total=90 peak=50 average=30.000"),
+        figures("island", 0s, 1s, "incomplete count=2 missing=1 total=3 peak=2 average=1.500"),
+      ].join("")
+  })
+}
+
 test "a feed's name belongs to its connection, and ends when it's unsubscribed" {
   with_server(() => {
     subscribe("a", "x south 1s 5s")

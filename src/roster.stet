@@ -1,6 +1,9 @@
 // The turbines that the operator lists on the command line.
 import time
 
+// The source that pools every turbine's readings.
+pub const island = "all"
+
 // The time between a turbine's readings, in milliseconds.
 pub type Period = Int where it >= 1
 
@@ -28,10 +31,12 @@ pub Entry is FromText {
   }
 }
 
-pub type Roster = List<Entry> where is_roster(it), "needs at least one turbine, and no name twice"
+pub type Roster = List<Entry>
+  where is_roster(it), "needs at least one turbine, each with its own name that isn't all"
 
 fn is_roster(entries: [Entry]) -> Bool {
-  not entries.is_empty() and Set.of(entries.map(entry => entry.name)).size == entries.size
+  names = Set.of(entries.map(entry => entry.name))
+  not entries.is_empty() and names.size == entries.size and not names.has(island)
 }
 
 expect Entry.read("north=100ms") == Entry { name: "north", period: 100 }
@@ -39,3 +44,11 @@ expect Entry.read("reef-2=2s") == Entry { name: "reef-2", period: 2000 }
 
 expect Entry.read(each("north", "north=0ms", "north=-1s", "north=1.5ms", "=1s", "No rth=1s"))
   is none
+
+test "a roster's names are its own" {
+  north = Entry { name: "north", period: 100 }
+  expect is_roster([north, Entry { ..north, name: "south" }])
+  expect not is_roster([])
+  expect not is_roster([north, Entry { ..north, period: 200 }])
+  expect not is_roster([north, Entry { ..north, name: "all" }])
+}
