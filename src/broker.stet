@@ -2,15 +2,18 @@
 // panics, the state stays as it was and the other connections carry on.
 import shared_state { SharedState, Table, Tx, Visitor }
 import tasks
-import ./client { Client }
+import ./client { Client, Output }
 import ./feed { FeedId, Schedule }
 import ./refusal { Refusal }
 import ./roster { Period, Roster, island }
-import ./series { Figures, Series }
+import ./series { Series }
 import ./turbine { Sample, Turbine }
 
 // How far ahead of the clock a reading may be stamped. This bounds the readings that are waiting.
 const max_lead = 1m
+
+// All clients' feeds together. This keeps a second's work well under a second.
+const max_feeds = 10_000
 
 // This is derived by a client's id.
 pub const output_added = tasks.Notify.new()
@@ -72,8 +75,13 @@ pub fn Broker.disconnect(edit self, client_id: Int) {
 // Returns the end of the feed's first window.
 pub fn Broker.subscribe(edit self, id: FeedId, source: Str, schedule: Schedule) -> Int {
   if not @sources.has(source) { fail Refusal.unknown_source }
+  if @feed_count() >= max_feeds { fail Refusal.too_many_feeds }
   @clients.at_to_edit(id.client).add_feed(id.name, source)
   @sources.at_to_edit(source).join(id, schedule)
+}
+
+fn Broker.feed_count(self) -> Int {
+  @sources.keys().sum(source => @sources.at(source).feed_count())
 }
 
 pub fn Broker.unsubscribe(edit self, id: FeedId) {
@@ -92,7 +100,7 @@ pub fn Broker.has_feeds(self, client_id: Int) -> Bool {
 
 pub fn Broker.has_output(self, client_id: Int) -> Bool { @clients.at(client_id).has_output() }
 
-pub fn Broker.take_output(edit self, client_id: Int) -> List<Figures> {
+pub fn Broker.take_output(edit self, client_id: Int) -> Output {
   @clients.at_to_edit(client_id).take_output()
 }
 

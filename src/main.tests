@@ -1,6 +1,6 @@
 // These tests run the real main on a simulated network and clock.
 import tasks
-import server/scenarios { checkpoint, send_sigterm, wait, write_bytes }
+import server/scenarios { checkpoint, close, send_sigterm, wait, write_bytes, write_bytes_until }
 
 with scenarios
 
@@ -104,6 +104,38 @@ test "a subscription needs a source on the roster, and whole seconds up to a day
     expect send("a", "subscribe x north 1500ms 1s\n") == "error bad_window\n"
     expect send("a", "subscribe x north 1m 0s\n") == "error bad_window\n"
     subscribe("a", "x north 24h 24h")
+  })
+}
+
+// Subscribes to as many feeds as a connection may have, each with a window every second.
+fn subscribe_to_many(connection: Str) {
+  requests = List.filled_by(100, i => "subscribe feed-{i} south 1s 1s\n").join("")
+  expect send(connection, requests).count("ok ") == 100
+}
+
+test "a connection has a quota of feeds, which doesn't affect the others" {
+  with_server(() => {
+    subscribe_to_many("greedy")
+    expect send("greedy", "subscribe more north 1s 1s\n") == "error too_many_feeds\n"
+    subscribe("grid", "more north 1s 1s")
+  })
+}
+
+test "a subscriber that stops reading is dismissed without a gap, and delays nobody" {
+  with_server(() => {
+    subscribe_to_many("stalled")
+    subscribe("grid", "x south 1s 1s")
+    wait_until(50.5s)
+    expect receive("grid").lines().size == 49
+
+    reply = write_bytes_until("stalled", [], 5s, _ => false)
+    expect reply.is_closed()
+    text = reply.bytes().utf8_lossy()
+    lines = text.lines()
+    expect lines.size > 2000 and lines.last() == "bye too_slow"
+    for i, line in lines[..lines.size - 1] {
+      expect line.starts_with("figures feed-{i % 100} {start + (i / 100 - 1) * 1000} ")
+    }
   })
 }
 

@@ -10,3 +10,4 @@ pub type Refusal =
   | bad_window  // A length or a step isn't a whole number of seconds from 1s to 24h.
   | feed_exists
   | unknown_feed
+  | too_many_feeds

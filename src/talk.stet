@@ -14,7 +14,7 @@ pub const options: listener.Options = listener.Options {
   files_per_connection: 0,
   read_timeout: 60s,
   shutdown_timeout: 4s,
-  limits: tasks.Limits { cpu: :per_slice(10s), memory: 1 << 20 },
+  limits: tasks.Limits { cpu: :per_slice(10s), memory: 8 << 20 },
 }
 
 // The client at the other end. However its connection ends, even in a panic, its feeds end too.
@@ -31,7 +31,11 @@ pub fn handle_connection(edit connection: listener.Connection, tokens: config.To
   client_id = shared_state.change(Shared, (state, _) => state.connect())
   var session = Session { client_id }
   loop {
-    if has_output(client_id) { send_output(edit connection, client_id) }
+    if has_output(client_id) {
+      output = shared_state.change(Shared, (state, _) => state.take_output(client_id))
+      connection.send(output.reports.map(figures => protocol.format_figures(figures)).join(""))
+      if output.dismissal is some(dismissal) { return connection.send("bye {dismissal.name}\n") }
+    }
 
     // A turbine or a subscriber may be silent for long. TCP keepalive drops one that's dead.
     connection.idle_timeout = if session.has_business() { forever } else { options.idle_timeout }
@@ -55,11 +59,6 @@ pub fn handle_connection(edit connection: listener.Connection, tokens: config.To
 
 fn has_output(client_id: Int) -> Bool {
   shared_state.read(Shared, state => state.has_output(client_id))
-}
-
-fn send_output(edit connection: listener.Connection, client_id: Int) {
-  output = shared_state.change(Shared, (state, _) => state.take_output(client_id))
-  connection.send(output.map(figures => protocol.format_figures(figures)).join(""))
 }
 
 fn Session.has_business(self) -> Bool {
