@@ -12,6 +12,10 @@ import ./turbine { Sample, Turbine }
 // How far ahead of the clock a reading may be stamped. This bounds the readings that are waiting.
 const max_lead = 1m
 
+// If the clock is set by more seconds than this, the broker starts afresh. Otherwise a clock that
+// jumped by years would have it report windows for hours, or refuse every reading for years.
+const max_clock_jump = 60 * 60
+
 // All clients' feeds together. This keeps a second's work well under a second.
 const max_feeds = 10_000
 
@@ -37,12 +41,13 @@ fn Broker.visit_tables(edit self, edit visitor: Visitor) {
 pub fn Broker.new(entries: Roster, now: Int) -> Broker {
   var broker = Broker { now }
   broker.sources.put(island, Series(now))
-  for entry in entries {
-    broker.turbines.put(entry.name, Turbine(entry.period, now))
-    broker.sources.put(entry.name, Series(now))
-  }
-
+  for entry in entries { broker.start_turbine(entry.name, entry.period) }
   broker
+}
+
+fn Broker.start_turbine(edit self, name: Str, period: Period) {
+  @turbines.put(name, Turbine(period, @now))
+  @sources.put(name, Series(@now))
 }
 
 pub fn Broker.into_shared(take self) -> SharedState<Broker> {
@@ -106,7 +111,23 @@ pub fn Broker.take_output(edit self, client_id: Int) -> Output {
 
 // Settles one second, if any before `open_second` is left.
 pub fn Broker.step_toward(edit self, edit tx: Tx, open_second: Int) {
-  if @now < open_second { @settle_second(edit tx) }
+  if (open_second - @now).abs() > max_clock_jump {
+    @start_afresh(edit tx, open_second)
+  } else if @now < open_second {
+    @settle_second(edit tx)
+  }
+}
+
+// As in a restart, every reading and feed is dropped, and every connection ends.
+fn Broker.start_afresh(edit self, edit tx: Tx, now: Int) {
+  tx.log_after_commit("the clock jumped by {now - @now} s, so the broker is starting afresh")
+  @now = now
+  @sources.put(island, Series(now))
+  for name in @turbines.keys() { @start_turbine(name, @turbines.at(name).period) }
+  for client_id in @clients.keys() {
+    @clients.at_to_edit(client_id).dismiss(:clock_changed)
+    tx.wake_all(output_added.derive(client_id))
+  }
 }
 
 fn Broker.settle_second(edit self, edit tx: Tx) {

@@ -9,7 +9,7 @@ pub const max_feeds = 100
 pub const max_unsent = 2000
 
 // Why the broker ends a connection. The client is sent `bye` and the case's name.
-pub type Dismissal = too_slow
+pub type Dismissal = too_slow | clock_changed
 
 // What a client is to be sent. If there's a dismissal, it comes last.
 pub data Output { reports: List<Figures>, dismissal: Dismissal? }
@@ -40,9 +40,11 @@ pub fn Client.remove_feed(edit self, name: Str) -> Text {
 
 // Once some figures haven't fit, no later ones are added, so a client never sees a gap.
 pub fn Client.deliver(edit self, take figures: Figures) {
-  if @outbox.size() >= max_unsent { @dismissal = :too_slow }
+  if @outbox.size() >= max_unsent { @dismiss(:too_slow) }
   if @dismissal is none { @outbox.push_back(figures) }
 }
+
+pub fn Client.dismiss(edit self, reason: Dismissal) { @dismissal = @dismissal else reason }
 
 pub fn Client.has_output(self) -> Bool { not @outbox.is_empty() or @dismissal is not none }
 

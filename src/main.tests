@@ -1,6 +1,8 @@
 // These tests run the real main on a simulated network and clock.
 import tasks
-import server/scenarios { checkpoint, close, send_sigterm, wait, write_bytes, write_bytes_until }
+import server/scenarios {
+  checkpoint, move_clock, send_sigterm, wait, write_bytes, write_bytes_until,
+}
 
 with scenarios
 
@@ -223,6 +225,54 @@ test "a line that isn't a command closes the connection" {
     reply = write_bytes("a", "{line}\nlogin {token_of("north")}\n", 1s)
     expect reply.bytes() == "bye bad_command\n"
     expect reply.is_closed()
+  })
+}
+
+test "when the clock is set forward, the windows that it skipped are reported as incomplete" {
+  with_server(() => {
+    subscribe("grid", "x south 1m 1m")
+    move_clock(10m)
+    wait(5s)
+    empty = "incomplete count=0 missing=60 total=0 peak=none average=none"
+    expect receive("grid")
+      == List.filled_by(10, i => figures("x", 1m * i, 1m * (i + 1), empty)).join("")
+  })
+}
+
+test "when the clock is set back, no window is reported twice" {
+  with_server(() => {
+    log_in("south")
+    subscribe("grid", "x south 1s 1s")
+    wait_until(2.5s)
+    expect receive("grid").starts_with("figures x {start - 1000} ")
+
+    move_clock(-20s)
+    expect send("south", reading(-1s, 5) + reading(0s, 6)) == "error late\nok\n"
+    wait_until(3.5s)
+    expect receive("grid")
+      == figures("x", 0s, 1s, "complete count=1 missing=0 total=6 peak=6 average=6.000")
+  })
+}
+
+test "when the clock is set by over an hour, the broker starts afresh" {
+  with_server(() => {
+    jump = each(-2h, 2h, 24h * 3650)
+    log_in("south")
+    subscribe("grid", "x all 1h 1h")
+    move_clock(jump)
+    wait_until(jump + 2.5s)
+    expect receive("grid") == "bye clock_changed\n"
+    expect receive("south") == "bye clock_changed\n"
+
+    _ = send("new-south", "login {token_of("south")}\n" + reading(jump + 4s, 6))
+    subscribe("new-grid", "x south 1s 5s")
+    wait_until(jump + 7.5s)
+    expect receive("new-grid") == figures(
+      "x",
+      jump + 4s,
+      jump + 5s,
+      "complete count=1 missing=0 total=6 peak=6 average=6.000",
+    )
   })
 }
 

@@ -1,5 +1,4 @@
 // Moves the broker on with the clock, a second at a time.
-import clock
 import shared_state
 import tasks
 import ./broker { Shared }
@@ -22,8 +21,9 @@ pub fn keep_time(grace: Grace) {
       state.now
     })
 
-    // The short sleep lets the connections run between seconds while the broker catches up.
-    if tasks.sleep(1ms) is not :woke { return }
-    if clock.sleep_until(Moment.from_seconds(now + 1) + grace, 1s) is not :woke { return }
+    // The shortest sleep lets the connections run between seconds while the broker catches up. The
+    // longest is so that it notices when the clock is set.
+    due = Moment.from_seconds(now + 1) + grace
+    if tasks.sleep(min(max(due - Clock.now(), 1ms), 1s)) is not :woke { return }
   }
 }
