@@ -1,3 +1,7 @@
+import random
+import ./series
+import ./summary
+
 const every_second = Schedule { length: 1, step: 1 }
 
 fn one_turbine() -> Broker { Broker([roster.Entry { name: "north", period: 1000 }], 0) }
@@ -30,4 +34,154 @@ test "a feed that reuses a name gets none of the old feed's figures" {
   broker.unsubscribe(id)
   _ = broker.subscribe(id, "all", every_second)
   expect not broker.has_output(id.client)
+}
+
+// The model keeps every raw reading, and works each window out from them. It knows nothing of
+// slices, and each of its feeds ignores the others.
+table Place | source: Str {
+  north     | "north"
+  south     | "south"
+  island    | "all"
+}
+
+type Member = Int where 0 <= it <= 2
+type Short = Int where 1 <= it <= 12
+type Tick = Int where -6 <= it <= 24
+
+type Step =
+  | publish(is_north: Bool, tick: Tick, watts: Int)
+  | publish_all_due(watts: i32)
+  | subscribe(member: Member, slot: Bool, place: Place, length: Short, step: Short)
+  | unsubscribe(member: Member, slot: Bool)
+  | reconnect(member: Member)
+  | pass(seconds: Short)
+
+data RawReading { place: Place, time: Int, watts: Int }
+data ModelFeed { id: FeedId, place: Place, length: Int, step: Int, joined: Int }
+
+type Trial {
+  broker: Broker,
+  client_ids: List<Int>,
+  now: Int,
+  readings: List<RawReading> = [],
+  feeds: List<ModelFeed> = [],
+}
+
+const periods: List<(Place, Int)> = [(:north, 400), (:south, 1500)]
+
+fn Trial.new() -> Trial {
+  entries = periods.map(((place, period)) => roster.Entry { name: place.source, period })
+  var broker = Broker(entries, 1000)
+  client_ids = [broker.connect(), broker.connect(), broker.connect()]
+  Trial { broker, client_ids, now: 1000 }
+}
+
+fn Trial.run(edit self, step: Step) {
+  match step {
+    :publish(is_north, tick, watts) => {
+      @publish(if is_north { :north } else { :south }, @now * 1000 + tick * 100, watts)
+    }
+    :publish_all_due(watts) => {
+      for (place, period) in periods {
+        for time in @now * 1000..(@now + 6) * 1000 by 100 {
+          if time % period == 0 { @publish(place, time, Int(watts) + time % 7) }
+        }
+      }
+    }
+    :subscribe(member, slot, place, length, interval) => {
+      id = FeedId { client: @client_ids[member], name: "{slot}" }
+      is_new = not @feeds.any(each => each.id == id)
+      expect is_new == was_done(() => {
+        _ = @broker.subscribe(id, place.source, Schedule { length, step: interval })
+      })
+
+      if is_new {
+        @feeds.push(ModelFeed { id, place, length, step: interval, joined: @now })
+      }
+    }
+    :unsubscribe(member, slot) => {
+      id = FeedId { client: @client_ids[member], name: "{slot}" }
+      expect @feeds.any(each => each.id == id) == was_done(() => @broker.unsubscribe(id))
+      @feeds.retain(each => each.id != id)
+    }
+    :reconnect(member) => {
+      client_id = @client_ids[member]
+      @broker.disconnect(client_id)
+      @feeds.retain(each => each.id.client != client_id)
+      @client_ids[member] = @broker.connect()
+    }
+    :pass(seconds) => for _ in 0..seconds { @pass_second() }
+  }
+}
+
+fn was_done(action: fn() fails Refusal) -> Bool {
+  action() catch _ { return false }
+  true
+}
+
+fn Trial.publish(edit self, place: Place, time: Int, watts: Int) {
+  is_due = periods.any(((each, period)) => each == place and time % period == 0)
+  is_new = not @readings.any(raw => raw.place == place and raw.time == time)
+  is_wanted = is_due and is_new and time >= @now * 1000
+  clock = Moment.from_seconds(@now)
+  expect is_wanted == was_done(() => @broker.publish(place.source, time, watts, clock))
+  if is_wanted { @readings.push(RawReading { place, time, watts }) }
+}
+
+fn Trial.pass_second(edit self) {
+  var tx = Tx.for_test()
+  @now += 1
+  @broker.step_toward(edit tx, @now)
+  for client_id in copy @client_ids {
+    expected = @feeds
+      .filter(each => each.id.client == client_id)
+      .filter(each => @now % each.step == 0 and @now - each.length > each.joined)
+      .map(each => @raw_figures(each))
+    reports = @broker.take_output(client_id).reports
+    expect reports.sorted_by(each => each.feed.name) == expected.sorted_by(each => each.feed.name)
+  }
+}
+
+fn Trial.raw_figures(self, wanted: ModelFeed) -> series.Figures {
+  start = @now - wanted.length
+  var watts = List<Int>(), missing = 0, total = i128(0)
+  for (place, period) in periods {
+    if wanted.place != :island and wanted.place != place { continue }
+    for time in start * 1000..@now * 1000 by 100 {
+      if @readings.first_where(raw => raw.place == place and raw.time == time) is some(raw) {
+        watts.push(raw.watts)
+        total += raw.watts
+      } else if time % period == 0 {
+        missing += 1
+      }
+    }
+  }
+
+  raw_summary = summary.Summary { count: watts.size, missing, total, peak: watts.max() }
+  series.Figures { feed: wanted.id, start, end: @now, summary: raw_summary }
+}
+
+test "every feed gets what the raw readings give, whoever comes and goes" (steps: List<Step>) {
+  var trial = Trial()
+  for step in steps {
+    trial.run(step)
+    trial.pass_second()
+  }
+
+  for _ in 0..25 { trial.pass_second() }
+}
+
+test "the same holds over a long and busy run" {
+  var trial = Trial(), rng = random.new(each(1, 2, 3))
+  for _ in 0..250 {
+    (member, slot) = (rng.below(3), rng.below(2) == 0)
+    trial.run(match rng.below(12) {
+      0..=2 =>
+        :subscribe(member, slot, Place.all[rng.below(3)], 1 + rng.below(12), 1 + rng.below(5))
+      3 => :unsubscribe(member, slot)
+      4..=6 => :publish_all_due(i32(rng.below(2000) - 1000))
+      7 => :publish(slot, rng.below(25), rng.below(5000))
+      else => :pass(1 + rng.below(4))
+    })
+  }
 }
