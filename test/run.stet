@@ -1,0 +1,142 @@
+// Runs the built broker on real sockets and the real clock, with its whole quota of feeds and ten
+// turbines at their fastest. Each line of figures is compared with the readings that were sent.
+//
+// The program's path is in PROGRAM, and a free port is in PORT.
+import exec
+import net
+import settings
+
+const turbine_count = 10
+const subscriber_count = 100
+const feeds_each = 100
+const published_seconds = 4
+
+fn token_of(turbine: Int) -> Text { "turbine-{turbine}-0123456789abcdef" }
+
+fn watts_of(turbine: Int, time: Int) -> Int { (time * 7919 + turbine * 104_729) % 1_000_003 - 5000 }
+
+// Turbine 0 loses one reading in every other second.
+fn is_sent(turbine: Int, time: Int, first_second: Int) -> Bool {
+  is_lost = turbine == 0 and time % 2000 == 500
+  0 <= time - first_second * 1000 < published_seconds * 1000 and not is_lost
+}
+
+// A feed's source is a turbine's number, and the number after the last turbine's means all of them.
+fn source_of(feed: Int) -> Int { feed % (turbine_count + 1) }
+
+fn length_of(feed: Int) -> Int { 1 + feed % 3 }
+
+fn step_of(feed: Int) -> Int { 1 + feed / 50 }
+
+fn expected_start(feed: Int, end: Int, first_second: Int) -> Text {
+  start = end - length_of(feed) * 1000
+  var watts = List<Int>(), missing = 0
+  for turbine in 0..turbine_count {
+    if source_of(feed) != turbine and source_of(feed) != turbine_count { continue }
+    for time in start..end {
+      if is_sent(turbine, time, first_second) {
+        watts.push(watts_of(turbine, time))
+      } else {
+        missing += 1
+      }
+    }
+  }
+
+  mark = if missing == 0 { "complete" } else { "incomplete" }
+  peak = watts.max().map(highest => "{highest}") else "none"
+  "figures {feed} {start} {end} {mark} count={watts.size} missing={missing} total={watts.sum()} peak={peak} "
+}
+
+type Peer { socket: net.Conn, unread: Text = "" }
+
+fn Peer.new(port: net.Port) -> Peer { Peer { socket: net.connect("127.0.0.1", port) } }
+
+fn Peer.next_line(edit self) -> Text {
+  loop {
+    if @unread.find('\n') is some(at) {
+      line: Text = @unread[..at]
+      @unread = copy @unread[at + 1..]
+      return line
+    }
+
+    bytes = @socket.next() else panic("the broker closed a connection")
+    @unread.add(bytes.utf8_lossy())
+  }
+}
+
+fn subscribe(port: net.Port) -> Peer {
+  var subscriber = Peer(port)
+  for feed in 0..feeds_each {
+    source = if source_of(feed) == turbine_count { "all" } else { "t{source_of(feed)}" }
+    subscriber.socket.add("subscribe {feed} {source} {length_of(feed)}s {step_of(feed)}s\n".bytes)
+  }
+
+  subscriber
+}
+
+fn publish(port: net.Port, turbine: Int, first_second: Int) {
+  var peer = Peer(port)
+  peer.socket.add("login {token_of(turbine)}\n".bytes)
+  if peer.next_line() != "ok t{turbine} 1" { panic("a turbine couldn't log in") }
+  for second in first_second..first_second + published_seconds {
+    times = List
+      .filled_by(1000, i => second * 1000 + i)
+      .filter(time => is_sent(turbine, time, first_second))
+    peer.socket.add(times.map(time => "reading {time} {watts_of(turbine, time)}\n").join("").bytes)
+    for _ in times {
+      reply = peer.next_line()
+      if reply != "ok" { panic("a reading got {reply}") }
+    }
+  }
+}
+
+// Reads until each feed has had a window that ends after the last reading. `expected` holds the
+// lines that have been worked out, since all subscribers have the same feeds.
+fn check_figures(edit subscriber: Peer, first_second: Int, edit expected: Map<(Int, Int), Text>) {
+  var next_ends = List<Int>()
+  last_end = (first_second + published_seconds) * 1000
+  while next_ends.size < feeds_each or next_ends.any(end => end <= last_end) {
+    line = subscriber.next_line()
+    match line.words().list() {
+      ["ok", end] => next_ends.push(end.to_int() else panic("no time in {line}"))
+      ["figures", name, ..] => {
+        feed = name.to_int() else panic("no feed in {line}")
+        end = next_ends[feed]
+        wanted =
+          expected.get_or_insert_by((feed, end), () => expected_start(feed, end, first_second))
+        if not line.starts_with(wanted) { panic("got {line} in place of {wanted}") }
+        next_ends[feed] += step_of(feed) * 1000
+      }
+      else => panic("a subscriber got {line}")
+    }
+  }
+}
+
+fn main() {
+  program = Env.get("PROGRAM") else panic("PROGRAM isn't set")
+  port = settings.port("PORT") else panic("PORT isn't set")
+  roster = List.filled_by(turbine_count, turbine => "t{turbine}=1ms")
+  tokens = List.filled_by(turbine_count, turbine => "t{turbine}:{token_of(turbine)}").join(",")
+  options: List<Text> = ["--listen", "127.0.0.1:{port}", "--grace", "1s"]
+  command = exec.any_program(program, options + roster)
+  start = exec.Start {
+    output: :pipe,
+    error: :inherit,
+    env: [exec.Variable { name: "TURBINE_TOKENS", value: tokens }],
+  }
+
+  :started(server) = exec.start(command, start) else panic("the broker didn't start")
+  if Exec.stream(server, :output)?.next() is none { panic("the broker didn't start") }
+
+  var subscribers = List.filled_by(subscriber_count, _ => subscribe(port))
+
+  // The readings are sent well ahead of their time, so that none is late on a slow machine.
+  first_second = Clock.now().seconds() + 10
+  for turbine in 0..turbine_count { publish(port, turbine, first_second) }
+
+  var expected = Map<(Int, Int), Text>()
+  for edit subscriber in subscribers { check_figures(edit subscriber, first_second, edit expected) }
+  if not expected.any((_, line) => line.contains(" complete ")) { panic("no window was complete") }
+
+  if exec.stop(server, :term, 10s) is not :exited(0) { panic("the broker didn't stop cleanly") }
+}
