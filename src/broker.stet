@@ -2,7 +2,7 @@
 // panics, the state stays as it was and the other connections carry on.
 import shared_state { SharedState, Table, Tx, Visitor }
 import tasks
-import ./client { Client, Output }
+import ./client { Client, Output, Report }
 import ./feed { FeedId, Schedule }
 import ./refusal { Refusal }
 import ./roster { Period, Roster, island }
@@ -24,18 +24,23 @@ pub const output_added = tasks.Notify.new()
 
 pub shared port Shared = SharedState<Broker>
 
+data Subscription { client_id: Int, name: Text, source: Text }
+
 pub type Broker {
   pub readonly now: Int,  // The first second that isn't settled.
   turbines: Table<Text, Turbine> = Table(),
   sources: Table<Text, Series> = Table(),  // Each turbine, and the island.
   clients: Table<Int, Client> = Table(),
+  subscriptions: Table<FeedId, Subscription> = Table(),
   last_client_id: Int = 0,
+  last_feed_id: FeedId = 0,
 }
 
 fn Broker.visit_tables(edit self, edit visitor: Visitor) {
   @turbines.visit_with_rows(edit visitor, Turbine.visit_tables)
   @sources.visit_with_rows(edit visitor, Series.visit_tables)
   @clients.visit_with_rows(edit visitor, Client.visit_tables)
+  @subscriptions.visit(edit visitor)
 }
 
 pub fn Broker.new(entries: Roster, now: Int) -> Broker {
@@ -72,35 +77,41 @@ pub fn Broker.connect(edit self) -> Int {
 
 // This is safe to repeat, since it's a cleanup.
 pub fn Broker.disconnect(edit self, client_id: Int) {
-  names = @clients.get(client_id)?.sources.keys() else return
-  for name in names { @leave(FeedId { client: client_id, name }) }
+  feed_ids = @clients.get(client_id)?.feeds.values() else return
+  for id in feed_ids { @end_feed(id) }
   @clients.remove(client_id)
 }
 
 // Returns the end of the feed's first window.
-pub fn Broker.subscribe(edit self, id: FeedId, source: Str, schedule: Schedule) -> Int {
+pub fn Broker.subscribe(
+  edit self,
+  client_id: Int,
+  name: Str,
+  source: Str,
+  schedule: Schedule,
+) -> Int {
   if not @sources.has(source) { fail Refusal.unknown_source }
-  if @feed_count() >= max_feeds { fail Refusal.too_many_feeds }
-  @clients.at_to_edit(id.client).add_feed(id.name, source)
+  if @subscriptions.size() >= max_feeds { fail Refusal.too_many_feeds }
+
+  id = @last_feed_id + 1
+  @clients.at_to_edit(client_id).add_feed(name, id)
+  @last_feed_id = id
+  @subscriptions.put(id, Subscription { client_id, name, source })
   @sources.at_to_edit(source).join(id, schedule)
 }
 
-fn Broker.feed_count(self) -> Int {
-  @sources.keys().sum(source => @sources.at(source).feed_count())
+pub fn Broker.unsubscribe(edit self, client_id: Int, name: Str) {
+  id = @clients.at_to_edit(client_id).remove_feed(name)
+  @end_feed(id)
 }
 
-pub fn Broker.unsubscribe(edit self, id: FeedId) {
-  if not @clients.at(id.client).sources.has(id.name) { fail Refusal.unknown_feed }
-  @leave(id)
-}
-
-fn Broker.leave(edit self, id: FeedId) {
-  source = @clients.at_to_edit(id.client).remove_feed(id.name)
-  @sources.at_to_edit(source).leave(id)
+fn Broker.end_feed(edit self, id: FeedId) {
+  @sources.at_to_edit(@subscriptions.at(id).source).leave(id)
+  @subscriptions.remove(id)
 }
 
 pub fn Broker.has_feeds(self, client_id: Int) -> Bool {
-  not @clients.at(client_id).sources.is_empty()
+  not @clients.at(client_id).feeds.is_empty()
 }
 
 pub fn Broker.has_output(self, client_id: Int) -> Bool { @clients.at(client_id).has_output() }
@@ -144,9 +155,9 @@ fn Broker.settle_second(edit self, edit tx: Tx) {
 
 fn Broker.advance_source(edit self, edit tx: Tx, source: Str, samples: [Sample]) {
   reports = @sources.at_to_edit(source).advance(samples)
-  for figures in take reports {
-    client_id = figures.feed.client
-    @clients.at_to_edit(client_id).deliver(figures)
-    tx.wake_all(output_added.derive(client_id))
+  for figures in reports {
+    subscription = @subscriptions.at(figures.feed)
+    @clients.at_to_edit(subscription.client_id).deliver(Report { name: subscription.name, figures })
+    tx.wake_all(output_added.derive(subscription.client_id))
   }
 }

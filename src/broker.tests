@@ -1,5 +1,4 @@
 import random
-import ./series
 import ./summary
 
 const every_second = Schedule { length: 1, step: 1 }
@@ -12,28 +11,28 @@ test "the broker has a quota of feeds, and a client that disconnects frees its s
     expect broker.connect() == client_id
     for i in 0..100 {
       source = if i % 2 == 0 { "north" } else { "all" }
-      _ = broker.subscribe(FeedId { client: client_id, name: "feed-{i}" }, source, every_second)
+      _ = broker.subscribe(client_id, "feed-{i}", source, every_second)
     }
   }
 
-  id = FeedId { client: broker.connect(), name: "late" }
-  expect broker.subscribe(id, "north", every_second) fails :too_many_feeds
+  latecomer = broker.connect()
+  expect broker.subscribe(latecomer, "x", "north", every_second) fails :too_many_feeds
   broker.disconnect(7)
   broker.disconnect(7)
-  expect broker.feed_count() == 9900
-  expect broker.subscribe(id, "north", every_second) == 2
+  expect broker.subscriptions.size() == 9900
+  expect broker.subscribe(latecomer, "x", "north", every_second) == 2
 }
 
 test "a feed that reuses a name gets none of the old feed's figures" {
   var broker = one_turbine(), tx = Tx.for_test()
-  id = FeedId { client: broker.connect(), name: "x" }
-  _ = broker.subscribe(id, "north", every_second)
+  client_id = broker.connect()
+  _ = broker.subscribe(client_id, "x", "north", every_second)
   for _ in 0..3 { broker.step_toward(edit tx, 3) }
-  expect broker.has_output(id.client)
+  expect broker.has_output(client_id)
 
-  broker.unsubscribe(id)
-  _ = broker.subscribe(id, "all", every_second)
-  expect not broker.has_output(id.client)
+  broker.unsubscribe(client_id, "x")
+  _ = broker.subscribe(client_id, "x", "all", every_second)
+  expect not broker.has_output(client_id)
 }
 
 // The model keeps every raw reading, and works each window out from them. It knows nothing of
@@ -56,8 +55,10 @@ type Step =
   | reconnect(member: Member)
   | pass(seconds: Short)
 
+data Line { name: Text, start: Int, end: Int, summary: summary.Summary }
 data RawReading { place: Place, time: Int, watts: Int }
-data ModelFeed { id: FeedId, place: Place, length: Int, step: Int, joined: Int }
+data FeedName { client: Int, name: Text }
+data ModelFeed { id: FeedName, place: Place, length: Int, step: Int, joined: Int }
 
 type Trial {
   broker: Broker,
@@ -89,10 +90,10 @@ fn Trial.run(edit self, step: Step) {
       }
     }
     :subscribe(member, slot, place, length, interval) => {
-      id = FeedId { client: @client_ids[member], name: "{slot}" }
+      id = FeedName { client: @client_ids[member], name: "{slot}" }
       is_new = not @feeds.any(each => each.id == id)
       expect is_new == was_done(() => {
-        _ = @broker.subscribe(id, place.source, Schedule { length, step: interval })
+        _ = @broker.subscribe(id.client, id.name, place.source, Schedule { length, step: interval })
       })
 
       if is_new {
@@ -100,8 +101,9 @@ fn Trial.run(edit self, step: Step) {
       }
     }
     :unsubscribe(member, slot) => {
-      id = FeedId { client: @client_ids[member], name: "{slot}" }
-      expect @feeds.any(each => each.id == id) == was_done(() => @broker.unsubscribe(id))
+      id = FeedName { client: @client_ids[member], name: "{slot}" }
+      expect @feeds.any(each => each.id == id)
+        == was_done(() => @broker.unsubscribe(id.client, id.name))
       @feeds.retain(each => each.id != id)
     }
     :reconnect(member) => {
@@ -137,12 +139,18 @@ fn Trial.pass_second(edit self) {
       .filter(each => each.id.client == client_id)
       .filter(each => @now % each.step == 0 and @now - each.length > each.joined)
       .map(each => @raw_figures(each))
-    reports = @broker.take_output(client_id).reports
-    expect reports.sorted_by(each => each.feed.name) == expected.sorted_by(each => each.feed.name)
+    reports = @broker.take_output(client_id).reports.map(each => Line {
+      name: each.name,
+      start: each.figures.start,
+      end: each.figures.end,
+      summary: each.figures.summary,
+    })
+
+    expect reports.sorted_by(each => each.name) == expected.sorted_by(each => each.name)
   }
 }
 
-fn Trial.raw_figures(self, wanted: ModelFeed) -> series.Figures {
+fn Trial.raw_figures(self, wanted: ModelFeed) -> Line {
   start = @now - wanted.length
   var watts = List<Int>(), missing = 0, total = i128(0)
   for (place, period) in periods {
@@ -158,7 +166,7 @@ fn Trial.raw_figures(self, wanted: ModelFeed) -> series.Figures {
   }
 
   raw_summary = summary.Summary { count: watts.size, missing, total, peak: watts.max() }
-  series.Figures { feed: wanted.id, start, end: @now, summary: raw_summary }
+  Line { name: wanted.id.name, start, end: @now, summary: raw_summary }
 }
 
 test "every feed gets what the raw readings give, whoever comes and goes" (steps: List<Step>) {

@@ -1,5 +1,6 @@
 // One connection's feeds, and the figures that it has yet to be sent.
 import shared_state { Queue, Visitor }
+import ./feed { FeedId }
 import ./refusal { Refusal }
 import ./series { Figures }
 
@@ -11,12 +12,15 @@ pub const max_unsent = 2000
 // Why the broker ends a connection. The client is sent `bye` and the case's name.
 pub type Dismissal = too_slow | clock_changed
 
+// Figures, with the name that their client gave the feed.
+pub data Report { name: Text, figures: Figures }
+
 // What a client is to be sent. If there's a dismissal, it comes last.
-pub data Output { reports: List<Figures>, dismissal: Dismissal? }
+pub data Output { reports: List<Report>, dismissal: Dismissal? }
 
 pub type Client {
-  pub readonly sources: Map<Text, Text> = Map(),  // The source of each feed, by the feed's name.
-  outbox: Queue<Figures> = Queue(),
+  pub readonly feeds: Map<Text, FeedId> = Map(),
+  outbox: Queue<Report> = Queue(),
   dismissal: Dismissal? = none,
 }
 
@@ -24,24 +28,23 @@ pub fn Client.new() -> Client { Client {} }
 
 pub fn Client.visit_tables(edit self, edit visitor: Visitor) { @outbox.visit(edit visitor) }
 
-pub fn Client.add_feed(edit self, name: Str, source: Str) {
-  if @sources.has(name) { fail Refusal.feed_exists }
-  if @sources.size >= max_feeds { fail Refusal.too_many_feeds }
-  @sources[name] = source
+pub fn Client.add_feed(edit self, name: Str, id: FeedId) {
+  if @feeds.has(name) { fail Refusal.feed_exists }
+  if @feeds.size >= max_feeds { fail Refusal.too_many_feeds }
+  @feeds[name] = id
 }
 
-// Returns the feed's source. Its unsent figures go too, or they could pass for those of a later
-// feed with the same name.
-pub fn Client.remove_feed(edit self, name: Str) -> Text {
-  source = @sources.swap_remove(name) else panic("the client has this feed")
-  @outbox.retain(figures => figures.feed.name != name)
-  source
+// The feed's unsent figures go too, or they could pass for those of a later feed with its name.
+pub fn Client.remove_feed(edit self, name: Str) -> FeedId {
+  id = @feeds.swap_remove(name) else fail Refusal.unknown_feed
+  @outbox.retain(report => report.figures.feed != id)
+  id
 }
 
 // Once some figures haven't fit, no later ones are added, so a client never sees a gap.
-pub fn Client.deliver(edit self, take figures: Figures) {
+pub fn Client.deliver(edit self, take report: Report) {
   if @outbox.size() >= max_unsent { @dismiss(:too_slow) }
-  if @dismissal is none { @outbox.push_back(figures) }
+  if @dismissal is none { @outbox.push_back(report) }
 }
 
 pub fn Client.dismiss(edit self, reason: Dismissal) { @dismissal = @dismissal else reason }
@@ -49,7 +52,7 @@ pub fn Client.dismiss(edit self, reason: Dismissal) { @dismissal = @dismissal el
 pub fn Client.has_output(self) -> Bool { not @outbox.is_empty() or @dismissal is not none }
 
 pub fn Client.take_output(edit self) -> Output {
-  var reports = List<Figures>()
-  while @outbox.pop_front() is some(figures) { reports.push(figures) }
+  var reports = List<Report>()
+  while @outbox.pop_front() is some(report) { reports.push(report) }
   Output { reports, dismissal: @dismissal }
 }

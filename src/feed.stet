@@ -8,9 +8,9 @@ pub type Seconds = Int where 1 <= it <= max_seconds
 // A window of `length` ends at every multiple of `step`.
 pub data Schedule { length: Seconds, step: Seconds }
 
-// A client chooses the names of its own feeds.
-pub data FeedId { client: Int, name: Text }
+pub type FeedId = Int
 
+// Each change to a source copies its list of feeds, so a Feed holds nothing that owns memory.
 pub data Feed {
   id: FeedId,
   schedule: Schedule,
@@ -19,7 +19,7 @@ pub data Feed {
 
 // The first window is the first that begins after `now`. An earlier one would need cuts in the
 // past, which are only there if another feed happened to need them.
-pub fn Feed.new(take id: FeedId, schedule: Schedule, now: Int) -> Feed {
+pub fn Feed.new(id: FeedId, schedule: Schedule, now: Int) -> Feed {
   end = ((now + schedule.length).floor_div(schedule.step) + 1) * schedule.step
   Feed { id, schedule, start: end - schedule.length }
 }
@@ -36,9 +36,8 @@ pub fn Feed.needs_cut_at(self, second: Int) -> Bool {
 }
 
 test "the first window is the first to begin in the future" {
-  id = FeedId { client: 1, name: "grid" }
-  expect Feed(id, Schedule { length: 60, step: 10 }, 1009).start == 1010
-  expect Feed(id, Schedule { length: 60, step: 10 }, 1010).start == 1020
-  expect Feed(id, Schedule { length: 7, step: 5 }, 1000).end() == 1010
-  expect Feed(id, Schedule { length: 2, step: 60 }, 1000).start == 1018
+  expect Feed(1, Schedule { length: 60, step: 10 }, 1009).start == 1010
+  expect Feed(1, Schedule { length: 60, step: 10 }, 1010).start == 1020
+  expect Feed(1, Schedule { length: 7, step: 5 }, 1000).end() == 1010
+  expect Feed(1, Schedule { length: 2, step: 60 }, 1000).start == 1018
 }

@@ -1,9 +1,9 @@
 // The lines that clients send and are sent. README.md describes them.
 import time
+import ./client { Report }
 import ./feed { Schedule, Seconds }
 import ./refusal { Refusal }
 import ./roster { Name }
-import ./series { Figures }
 
 pub const max_line_size = 512
 
@@ -40,13 +40,14 @@ fn whole_seconds(duration: Duration) -> Seconds {
 // All times are sent in milliseconds, as readings are stamped.
 pub fn format_second(second: Int) -> Text { "{second * 1000}" }
 
-pub fn format_figures(figures: Figures) -> Text {
+pub fn format_report(report: Report) -> Text {
+  figures = report.figures
   summary = figures.summary
   window = "{format_second(figures.start)} {format_second(figures.end)}"
   mark = if summary.is_complete() { "complete" } else { "incomplete" }
   peak = summary.peak.map(watts => "{watts}") else "none"
   average = summary.average_milliwatts().map(milliwatts => format_watts(milliwatts)) else "none"
-  "figures {figures.feed.name} {window} {mark} count={summary.count} missing={summary.missing}"
+  "figures {report.name} {window} {mark} count={summary.count} missing={summary.missing}"
     + " total={summary.total} peak={peak} average={average}\n"
 }
 

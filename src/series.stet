@@ -19,10 +19,8 @@ pub fn Series.visit_tables(edit self, edit visitor: Visitor) {
   @timeline.visit_tables(edit visitor)
 }
 
-pub fn Series.feed_count(self) -> Size { @feeds.size }
-
 // Adds a feed, and returns the end of its first window.
-pub fn Series.join(edit self, take id: FeedId, schedule: Schedule) -> Int {
+pub fn Series.join(edit self, id: FeedId, schedule: Schedule) -> Int {
   joined = Feed(id, schedule, @timeline.now)
   @feeds.push(joined)
   joined.end()

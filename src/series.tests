@@ -1,4 +1,5 @@
-fn id_of(name: Str) -> FeedId { FeedId { client: 1, name } }
+const grid = 1
+const mechanic = 2
 
 // Runs until `end`, with a reading in each second of as many watts as its number.
 fn Series.run_until(edit self, end: Int) -> List<Figures> {
@@ -11,50 +12,40 @@ fn Series.cuts(self) -> List<Int> { @timeline.cuts() }
 
 test "a feed gets each window as it ends" {
   var series = Series(0)
-  expect series.join(id_of("a"), Schedule { length: 3, step: 2 }) == 4
+  expect series.join(grid, Schedule { length: 3, step: 2 }) == 4
   expect series.run_until(7) == [
-    Figures {
-      feed: id_of("a"),
-      start: 1,
-      end: 4,
-      summary: Summary { count: 3, total: 6, peak: 3 },
-    },
-    Figures {
-      feed: id_of("a"),
-      start: 3,
-      end: 6,
-      summary: Summary { count: 3, total: 12, peak: 5 },
-    },
+    Figures { feed: grid, start: 1, end: 4, summary: Summary { count: 3, total: 6, peak: 3 } },
+    Figures { feed: grid, start: 3, end: 6, summary: Summary { count: 3, total: 12, peak: 5 } },
   ]
 }
 
 test "future slices are recut as feeds come and go" {
   var series = Series(-1)
-  _ = series.join(id_of("coarse"), Schedule { length: 100, step: 10 })
+  _ = series.join(mechanic, Schedule { length: 100, step: 10 })
   _ = series.run_until(22)
   expect series.cuts() == [0, 10, 20]
 
-  _ = series.join(id_of("fine"), Schedule { length: 3, step: 5 })
+  _ = series.join(grid, Schedule { length: 3, step: 5 })
   _ = series.run_until(36)
   expect series.cuts() == [0, 10, 20, 27, 30, 32, 35]
 
-  series.leave(id_of("fine"))
+  series.leave(grid)
   _ = series.run_until(55)
   expect series.cuts() == [0, 10, 20, 27, 30, 32, 35, 40, 50]
 }
 
 test "the grid operator and the mechanic share slices, which go when nobody needs them" {
   var series = Series(-1)
-  _ = series.join(id_of("grid"), Schedule { length: 60, step: 10 })
-  _ = series.join(id_of("mechanic"), Schedule { length: 3600, step: 60 })
+  _ = series.join(grid, Schedule { length: 60, step: 10 })
+  _ = series.join(mechanic, Schedule { length: 3600, step: 60 })
   expect series.run_until(7200).size == 715 + 61
   expect series.cuts() == List.filled_by(355, i => 3660 + 10 * i)
 
-  series.leave(id_of("mechanic"))
+  series.leave(mechanic)
   _ = series.run_until(7201)
   expect series.cuts() == [7150, 7160, 7170, 7180, 7190, 7200]
 
-  series.leave(id_of("grid"))
+  series.leave(grid)
   _ = series.run_until(7202)
   expect series.cuts().is_empty()
 }

@@ -6,7 +6,6 @@ import server/auth_throttle
 import server/config
 import server/listener
 import ./broker { Shared }
-import ./feed { FeedId }
 import ./protocol
 import ./refusal { Refusal }
 
@@ -33,7 +32,7 @@ pub fn handle_connection(edit connection: listener.Connection, tokens: config.To
   loop {
     if has_output(client_id) {
       output = shared_state.change(Shared, (state, _) => state.take_output(client_id))
-      connection.send(output.reports.map(figures => protocol.format_figures(figures)).join(""))
+      connection.send(output.reports.map(report => protocol.format_report(report)).join(""))
       if output.dismissal is some(dismissal) { return connection.send("bye {dismissal.name}\n") }
     }
 
@@ -76,14 +75,15 @@ fn Session.answer(edit self, line: [u8], socket: net.Conn, tokens: config.Tokens
       "ok"
     }
     :subscribe(name, source, length, step) => {
-      id = FeedId { client: @client_id, name }
       schedule = protocol.schedule_of(length, step)
-      end = shared_state.change(Shared, (state, _) => state.subscribe(id, source, schedule))
+      end = shared_state.change(
+        Shared,
+        (state, _) => state.subscribe(@client_id, name, source, schedule),
+      )
       "ok {protocol.format_second(end)}"
     }
     :unsubscribe(name) => {
-      id = FeedId { client: @client_id, name }
-      shared_state.change(Shared, (state, _) => state.unsubscribe(id))
+      shared_state.change(Shared, (state, _) => state.unsubscribe(@client_id, name))
       "ok"
     }
   }
