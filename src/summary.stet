@@ -8,7 +8,24 @@ pub data Summary {
   peak: Int? = none,
 }
 
+// Whether these are the figures that the raw samples give.
+pub spec fn Summary.is_exact_for(self, samples: [Sample]) -> Bool {
+  @count == samples.count(sample => sample is not none)
+    and @missing == samples.count(sample => sample is none)
+    and @total == samples.sum(sample => sample else 0)
+    and is_peak_of(@peak, samples)
+}
+
+pub spec fn is_peak_of(peak: Int?, samples: [Sample]) -> Bool {
+  highest = peak else return every sample in samples { sample is none }
+  samples.has(peak) and every sample in samples {
+    if sample is some(watts) { watts <= highest }
+  }
+}
+
 pub fn Summary.of(sample: Sample) -> Summary {
+  claim result.is_exact_for([sample])
+
   watts = sample else return Summary { missing: 1 }
   Summary { count: 1, total: watts, peak: watts }
 }
@@ -22,14 +39,30 @@ pub fn Summary.plus(self, other: Summary) -> Summary {
   }
 }
 
+pub proof fn plus_is_exact(a: Summary, b: Summary, xs: [Sample], ys: [Sample]) {
+  require a.is_exact_for(xs), b.is_exact_for(ys)
+  claim a.plus(b).is_exact_for(xs + ys)
+}
+
 fn higher(first: Int?, second: Int?) -> Int? {
   if first is some(a) and second is some(b) { max(a, b) } else { first else second }
 }
 
 pub fn Summary.is_complete(self) -> Bool { @missing == 0 }
 
+// A window is incomplete exactly when a reading that was due in it is missing.
+pub proof fn completeness_is_exact(summary: Summary, samples: [Sample]) {
+  require summary.is_exact_for(samples)
+  claim summary.is_complete() == every sample in samples { sample is not none }
+}
+
 // The mean of the readings that arrived, in thousandths of a watt. A half rounds away from zero.
 pub fn Summary.average_milliwatts(self) -> i128? {
+  claim (result is none) == (@count == 0)
+  claim if result is some(mean) and @count > 0 {
+    -@count <= 2 * (mean * @count - 1000 * @total) <= @count
+  }
+
   if @count == 0 { return none }
   @total.mul_div(1000, @count, :half_up) else panic("a mean is no larger than its readings")
 }

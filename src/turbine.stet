@@ -14,6 +14,13 @@ pub type Turbine {
   pub readonly now: Int,               // The first second that isn't settled.
   pending: Table<Int, Int> = Table(),  // The watts of each reading that's waiting, by its time.
 }
+  // Each reading that's waiting is due in a second that's still to be settled, so none is stranded.
+  claim every time: Int {
+    if @pending.has(time) { time % @period == 0 and time >= @now * 1000 }
+  }
+
+// Returns the watts of the reading that's waiting with this time, if there is one.
+pub spec fn Turbine.waiting(self, time: Int) -> Sample { @pending.get(time) }
 
 pub fn Turbine.new(period: Period, now: Int) -> Turbine { Turbine { period, now } }
 
@@ -22,6 +29,16 @@ pub fn Turbine.visit_tables(edit self, edit visitor: Visitor) { @pending.visit(e
 // Whether a reading is late doesn't depend on where time is cut. If it did, a subscriber who joined
 // could make a reading late, and so change another's figures.
 pub fn Turbine.accept(edit self, time: Int, watts: Int) {
+  // A reading is accepted exactly when it's due, in time and new.
+  claim succeeds
+    == (time % @period == 0 and time >= @now * 1000 and (old self).waiting(time) is none)
+  claim @waiting(time) == if succeeds { some(watts) } else { (old self).waiting(time) }
+  claim every other: Int {
+    other == time or @waiting(other) == (old self).waiting(other)
+  }
+
+  claim @now == old @now and @period == old @period
+
   if time.floor_mod(@period) != 0 { fail Refusal.off_schedule }
   if time.floor_div(1000) < @now { fail Refusal.late }
   if @pending.has(time) { fail Refusal.duplicate }
@@ -30,18 +47,36 @@ pub fn Turbine.accept(edit self, time: Int, watts: Int) {
 
 // Settles the next second, and returns a sample for each reading that was due in it.
 pub fn Turbine.settle_second(edit self) -> List<Sample> {
-  var samples = List<Sample>()
-  for time in due_times(@period, @now) {
-    samples.push(@pending.get(time))
-    @pending.remove(time)
+  claim result == due_times(@period, old @now).map(time => (old self).waiting(time))
+  claim @now == old @now + 1 and @period == old @period
+  claim every time: Int {
+    time < @now * 1000 or @waiting(time) == (old self).waiting(time)
   }
 
+  times = due_times(@period, @now)
+  samples = times.map(time => @pending.get(time))
+  for time in times { @pending.remove(time) }
   @now += 1
   samples
 }
 
 fn due_times(period: Period, second: Int) -> List<Int> {
+  claim every time: Int {
+    result.has(time) == (time % period == 0 and second * 1000 <= time < (second + 1) * 1000)
+  }
+
+  claim every i in 0..result.size {
+    every j in 0..i { result[j] < result[i] }
+  }
+
   first = (second * 1000).ceil_div(period)
   end = ((second + 1) * 1000).ceil_div(period)
-  List.filled_by(end - first, index => (first + index) * period)
+  times = List.filled_by(end - first, index => (first + index) * period)
+  prove every time: Int {
+    if time % period == 0 and second * 1000 <= time < (second + 1) * 1000 {
+      first <= time / period < end and times[time / period - first] == time
+    }
+  }
+
+  times
 }
