@@ -20,11 +20,23 @@ pub data Feed {
 // The first window is the first that begins after `now`. An earlier one would need cuts in the
 // past, which are only there if another feed happened to need them.
 pub fn Feed.new(id: FeedId, schedule: Schedule, now: Int) -> Feed {
+  claim result.id == id and result.schedule == schedule
+  claim now < result.start <= now + schedule.step
+  claim (result.start + schedule.length) % schedule.step == 0
+
   end = ((now + schedule.length).floor_div(schedule.step) + 1) * schedule.step
   Feed { id, schedule, start: end - schedule.length }
 }
 
 pub fn Feed.end(self) -> Int { @start + @schedule.length }
+
+// Returns the feed with its next window in place of one that ends at `now`.
+pub fn Feed.moved_on(self, now: Int) -> Feed {
+  claim result.id == @id and result.schedule == @schedule
+  claim result.start - @start == if @start + @schedule.length == now { @schedule.step } else { 0 }
+
+  if @end() == now { Feed { ..self, start: @start + @schedule.step } } else { self }
+}
 
 pub fn Feed.begins_window_at(self, second: Int) -> Bool {
   second >= @start and (second - @start) % @schedule.step == 0

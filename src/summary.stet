@@ -23,7 +23,21 @@ pub spec fn is_peak_of(peak: Int?, samples: [Sample]) -> Bool {
   }
 }
 
-pub fn Summary.of(sample: Sample) -> Summary {
+pub fn Summary.of(samples: [Sample]) -> Summary {
+  claim result.is_exact_for(samples)
+
+  var summary = Summary {}
+  for at, sample in samples {
+    invariant summary.is_exact_for(samples[..at])
+
+    proof plus_is_exact(summary, of_one(sample), samples[..at], [sample])
+    summary = summary.plus(of_one(sample))
+  }
+
+  summary
+}
+
+fn of_one(sample: Sample) -> Summary {
   claim result.is_exact_for([sample])
 
   watts = sample else return Summary { missing: 1 }
@@ -42,6 +56,12 @@ pub fn Summary.plus(self, other: Summary) -> Summary {
 pub proof fn plus_is_exact(a: Summary, b: Summary, xs: [Sample], ys: [Sample]) {
   require a.is_exact_for(xs), b.is_exact_for(ys)
   claim a.plus(b).is_exact_for(xs + ys)
+}
+
+// Exact figures depend only on the samples, and so not on where other feeds had time cut.
+pub proof fn exact_figures_are_unique(a: Summary, b: Summary, samples: [Sample]) {
+  require a.is_exact_for(samples), b.is_exact_for(samples)
+  claim a == b
 }
 
 fn higher(first: Int?, second: Int?) -> Int? {

@@ -1,6 +1,7 @@
 // One source's past, cut into slices. Each slice is summarized once, and its readings aren't kept.
 import shared_state { Table, Visitor }
-import ./summary { Summary }
+import ./history { History, past_is_unchanged, stretches_join }
+import ./summary { Summary, plus_is_exact }
 import ./turbine { Sample }
 
 // The time from `start` up to an end that its owner knows.
@@ -16,26 +17,90 @@ pub type Timeline {
   pub readonly kept_from: Int,          // Cuts before this are forgotten.
   open: Span,                           // The slice since the last cut.
   slices: Table<Int, Slice> = Table(),  // The others, each by the cut that ends it.
+  pub readonly history: ProofOnly<History>,
 }
+  claim @history.end() == @now and @kept_from <= @now
+
+  // Each span begins at a cut, unless that's forgotten, and has the figures of its raw samples.
+  claim @open.start <= @now and is_exact(@open, @now, @history)
+  claim @open.start <= @kept_from or @slices.has(@open.start)
+  claim every end: Int {
+    if @slices.get(end) is some(slice) {
+      @kept_from <= end <= @open.start
+        and slice.run.start <= slice.own.start < end
+        and (slice.own.start <= @kept_from or @slices.has(slice.own.start))
+        and (slice.run.start <= @kept_from or @slices.has(slice.run.start))
+        and is_exact(slice.own, end, @history)
+        and is_exact(slice.run, end, @history)
+    }
+  }
+
+  // No cut is inside a slice.
+  claim every end: Int {
+    every inner: Int {
+      if @slices.get(end) is some(slice) and slice.own.start < inner < end {
+        not @slices.has(inner)
+      }
+    }
+  }
+
+spec fn is_exact(span: Span, end: Int, raw: History) -> Bool {
+  span.summary.is_exact_for(raw.between(span.start, end))
+}
+
+pub spec fn Timeline.has_cut(self, second: Int) -> Bool { @slices.has(second) }
 
 pub fn Timeline.new(now: Int) -> Timeline {
-  Timeline { now, kept_from: now, open: Span { start: now, summary: Summary {} } }
+  claim result.now == now and result.kept_from == now
+
+  open = Span { start: now, summary: Summary {} }
+  Timeline { now, kept_from: now, open, history: proof_only(History { first: now, seconds: [] }) }
 }
 
-pub fn Timeline.visit_tables(edit self, edit visitor: Visitor) { @slices.visit(edit visitor) }
+pub fn Timeline.visit_tables(edit self, edit visitor: Visitor) {
+  claim @now == old @now and @kept_from == old @kept_from and @history == old @history
+  claim every second: Int { @has_cut(second) == (old self).has_cut(second) }
+
+  @slices.visit(edit visitor)
+}
 
 // Returns the cuts that are kept, in order.
 pub fn Timeline.cuts(self) -> List<Int> { @slices.keys().sorted() }
 
-// Adds the next second to the open slice.
-pub fn Timeline.add_second(edit self, samples: [Sample]) {
-  for sample in samples { @open.summary = @open.summary.plus(Summary.of(sample)) }
-  @now += 1
+// Adds the next second to the open slice, and ends that slice there if `is_cut` is set.
+pub fn Timeline.add_second(edit self, samples: [Sample], is_cut: Bool) {
+  claim @history == (old @history).with_second(samples)
+  claim @now == old @now + 1 and @kept_from == old @kept_from
+  claim every second: Int {
+    @has_cut(second) == ((old self).has_cut(second) or (is_cut and second == @now))
+  }
+
+  @extend(samples)
+  if is_cut { @cut() }
 }
 
-// Ends the open slice, and begins another.
-pub fn Timeline.cut(edit self) {
-  require @open.start < @now
+fn Timeline.extend(edit self, samples: [Sample]) {
+  claim @history == (old @history).with_second(samples)
+  claim @now == old @now + 1 and @kept_from == old @kept_from and @open.start < @now
+  claim identical(@slices, old @slices)
+
+  spec longer = @history.with_second(samples)
+  proof past_is_unchanged(@history, samples)
+  prove longer.between(@open.start, @now + 1) == @history.between(@open.start, @now) + samples
+
+  added = Summary.of(samples)
+  proof plus_is_exact(@open.summary, added, @history.between(@open.start, @now), samples)
+  @open.summary = @open.summary.plus(added)
+  @now += 1
+  @history = proof_only(longer)
+}
+
+fn Timeline.cut(edit self) {
+  proved require @open.start < @now
+  claim @now == old @now and @kept_from == old @kept_from and @history == old @history
+  claim every second: Int {
+    @has_cut(second) == ((old self).has_cut(second) or second == @now)
+  }
 
   @slices.put(@now, @closed_slice())
   @open = Span { start: @now, summary: Summary {} }
@@ -43,31 +108,59 @@ pub fn Timeline.cut(edit self) {
 
 // If the two runs before the open slice are the same size, its own run takes in both.
 fn Timeline.closed_slice(self) -> Slice {
+  claim result.own == @open and result.run.start <= @open.start
+  claim result.run.start <= @kept_from or @slices.has(result.run.start)
+  claim is_exact(result.run, @now, @history)
+
   if @slices.get(@open.start) is some(last)
       and @slices.get(last.run.start) is some(earlier)
       and earlier.run_size == last.run_size {
-    summary = earlier.run.summary.plus(last.run.summary).plus(@open.summary)
-    run = Span { start: earlier.run.start, summary }
+    both = joined(earlier.run, last.run, proof_only(@open.start), @history)
+    run = joined(both, @open, proof_only(@now), @history)
     return Slice { own: @open, run, run_size: 2 * last.run_size + 1 }
   }
 
   Slice { own: @open, run: @open, run_size: 1 }
 }
 
+// Joins a span to the one that follows it, and ends at `end`.
+fn joined(first: Span, second: Span, end: ProofOnly<Int>, raw: ProofOnly<History>) -> Span {
+  proved require first.start <= second.start <= end
+  proved require is_exact(first, second.start, raw) and is_exact(second, end, raw)
+  claim result.start == first.start and is_exact(result, end, raw)
+
+  proof stretches_join(raw, first.start, second.start, end)
+  proof plus_is_exact(
+    first.summary,
+    second.summary,
+    raw.between(first.start, second.start),
+    raw.between(second.start, end),
+  )
+  Span { start: first.start, summary: first.summary.plus(second.summary) }
+}
+
 // Combines the slices between two cuts.
 pub fn Timeline.combine(self, start: Int, end: Int) -> Summary {
-  var summary = Summary {}, reached = end
-  while reached > start {
-    span = @longest_span(start, reached)
-    summary = span.summary.plus(summary)
-    reached = span.start
+  proved require @has_cut(start) and @has_cut(end) and start <= end
+  claim result.is_exact_for(@history.between(start, end))
+
+  var covered = Span { start: end, summary: Summary {} }
+  while covered.start > start {
+    invariant start <= covered.start <= end and @has_cut(covered.start)
+    invariant is_exact(covered, end, @history)
+
+    covered = joined(@longest_span(start, covered.start), covered, proof_only(end), @history)
   }
 
-  summary
+  covered.summary
 }
 
 // Returns the longest span that ends at the cut `end`, and doesn't begin before the cut `start`.
 fn Timeline.longest_span(self, start: Int, end: Int) -> Span {
+  proved require @has_cut(start) and @has_cut(end) and start < end
+  claim start <= result.start < end and @has_cut(result.start) and is_exact(result, end, @history)
+  claim never panics
+
   slice = @slices.at(end)
   if slice.run.start >= start { slice.run } else { slice.own }
 }
@@ -75,9 +168,9 @@ fn Timeline.longest_span(self, start: Int, end: Int) -> Span {
 // Drops the slices that end before `second`. One that ends at it stays, to mark the cut.
 pub fn Timeline.forget_before(edit self, second: Int) {
   require second <= @now
+  claim @kept_from == max(second, old @kept_from) and @now == old @now and @history == old @history
+  claim every end: Int { @has_cut(end) == ((old self).has_cut(end) and end >= second) }
 
-  while @kept_from < second {
-    @slices.remove(@kept_from)
-    @kept_from += 1
-  }
+  for end in @kept_from..second { @slices.remove(end) }
+  @kept_from = max(second, @kept_from)
 }

@@ -2,8 +2,7 @@
 fn finely_cut(seconds: Int, kept: Int) -> Timeline {
   var timeline = Timeline(0)
   for second in 0..seconds {
-    timeline.add_second([second])
-    timeline.cut()
+    timeline.add_second([second], is_cut: true)
     timeline.forget_before(timeline.now - kept)
   }
 
@@ -12,13 +11,10 @@ fn finely_cut(seconds: Int, kept: Int) -> Timeline {
 
 test "slices of different lengths combine" {
   var timeline = Timeline(100)
-  timeline.add_second([1000])
-  timeline.cut()
-  timeline.add_second([5, none])
-  timeline.add_second([9, 2])
-  timeline.cut()
-  timeline.add_second([-3])
-  timeline.cut()
+  timeline.add_second([1000], is_cut: true)
+  timeline.add_second([5, none], is_cut: false)
+  timeline.add_second([9, 2], is_cut: true)
+  timeline.add_second([-3], is_cut: true)
 
   expect timeline.cuts() == [101, 103, 104]
   expect timeline.combine(101, 103) == Summary { count: 3, missing: 1, total: 16, peak: 9 }
