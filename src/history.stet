@@ -28,12 +28,5 @@ pub proof fn past_is_unchanged(history: History, samples: [Sample]) {
     if end <= history.end() {
       history.with_second(samples).between(start, end) == history.between(start, end)
     }
-  } by {
-    stretch_is_unchanged(history, samples, start, end)
   }
-}
-
-proof fn stretch_is_unchanged(history: History, samples: [Sample], start: Int, end: Int) {
-  require end <= history.end()
-  claim history.with_second(samples).between(start, end) == history.between(start, end)
 }

@@ -30,7 +30,6 @@ pub fn Summary.of(samples: [Sample]) -> Summary {
   for at, sample in samples {
     invariant summary.is_exact_for(samples[..at])
 
-    proof plus_is_exact(summary, of_one(sample), samples[..at], [sample])
     summary = summary.plus(of_one(sample))
   }
 

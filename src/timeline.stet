@@ -86,7 +86,6 @@ fn Timeline.extend(edit self, samples: [Sample]) {
 
   spec longer = @history.with_second(samples)
   proof past_is_unchanged(@history, samples)
-  prove longer.between(@open.start, @now + 1) == @history.between(@open.start, @now) + samples
 
   added = Summary.of(samples)
   proof plus_is_exact(@open.summary, added, @history.between(@open.start, @now), samples)
@@ -130,12 +129,6 @@ fn joined(first: Span, second: Span, end: ProofOnly<Int>, raw: ProofOnly<History
   claim result.start == first.start and is_exact(result, end, raw)
 
   proof stretches_join(raw, first.start, second.start, end)
-  proof plus_is_exact(
-    first.summary,
-    second.summary,
-    raw.between(first.start, second.start),
-    raw.between(second.start, end),
-  )
   Span { start: first.start, summary: first.summary.plus(second.summary) }
 }
 
@@ -146,6 +139,7 @@ pub fn Timeline.combine(self, start: Int, end: Int) -> Summary {
 
   var covered = Span { start: end, summary: Summary {} }
   while covered.start > start {
+    // It walks back from cut to cut, and so lands exactly on `start`.
     invariant start <= covered.start <= end and @has_cut(covered.start)
     invariant is_exact(covered, end, @history)
 
