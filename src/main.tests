@@ -1,7 +1,7 @@
 // These tests run the real main on a simulated network and clock.
 import tasks
 import server/scenarios {
-  checkpoint, move_clock, send_sigterm, wait, write_bytes, write_bytes_until,
+  checkpoint, close, move_clock, send_sigterm, wait, write_bytes, write_bytes_until,
 }
 
 with scenarios
@@ -86,6 +86,28 @@ test "the island's window pools the turbines, and is incomplete if one of them i
   })
 }
 
+test "subscribers who come and go at the same time don't change another's figures" {
+  with_server(() => {
+    log_in("south")
+    subscribe("grid", "x all 4s 4s")
+    _ = send("south", List.filled_by(4, i => reading(1s * i, 10 * i)).join(""))
+
+    simulate(only: [], () => {
+      _ = tasks.map_index(3, i => {
+        wait(1s * (i + 1))
+        subscribe("visitor-{i}", "x all {i + 1}s 1s")
+        wait(1s)
+        if i == 0 { _ = send("visitor-{i}", "unsubscribe x\n") }
+        if i == 1 { close("visitor-{i}") }
+      })
+    })
+
+    wait_until(7s)
+    expect receive("grid")
+      == figures("x", 0s, 4s, "incomplete count=4 missing=8 total=60 peak=30 average=15.000")
+  })
+}
+
 test "a feed's name belongs to its connection, and ends when it's unsubscribed" {
   with_server(() => {
     subscribe("a", "x south 1s 5s")
@@ -120,6 +142,18 @@ test "a connection has a quota of feeds, which doesn't affect the others" {
     subscribe_to_many("greedy")
     expect send("greedy", "subscribe more north 1s 1s\n") == "error too_many_feeds\n"
     subscribe("grid", "more north 1s 1s")
+  })
+}
+
+test "the feeds of a connection that closes make room for others" {
+  with_server(() => {
+    requests = List.filled_by(100, i => "subscribe feed-{i} south 24h 24h\n").join("")
+    for i in 0..100 { expect send("client-{i}", requests).count("ok ") == 100 }
+    expect send("grid", "subscribe x north 1m 10s\n") == "error too_many_feeds\n"
+
+    close("client-0")
+    wait(100ms)
+    subscribe("grid", "x north 1m 10s")
   })
 }
 

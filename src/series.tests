@@ -49,3 +49,16 @@ test "the grid operator and the mechanic share slices, which go when nobody need
   _ = series.run_until(7202)
   expect series.cuts().is_empty()
 }
+
+test "the longest window works with the shortest step" {
+  set_time_limit(120s)
+  day = feed.max_seconds
+  var series = Series(-1)
+  _ = series.join(grid, Schedule { length: day, step: 1 })
+  reports = series.run_until(day + 1000)
+  expect reports.size == 1001 and series.cuts().size == day
+  for start, figures in reports {
+    total = day * (2 * start + day - 1) / 2
+    expect figures.summary == Summary { count: day, total, peak: start + day - 1 }
+  }
+}
