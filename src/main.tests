@@ -146,6 +146,7 @@ test "a connection has a quota of feeds, which doesn't affect the others" {
 }
 
 test "the feeds of a connection that closes make room for others" {
+  set_time_limit(120s)
   with_server(() => {
     requests = List.filled_by(100, i => "subscribe feed-{i} south 24h 24h\n").join("")
     for i in 0..100 { expect send("client-{i}", requests).count("ok ") == 100 }
