@@ -15,3 +15,14 @@
 5. A reading that was answered `ok` counts once, in the second that it's stamped with. One that was refused counts nowhere.
 6. Nobody publishes for a turbine without its token.
 7. Time is cut only where a subscriber needs it, and a slice is dropped once no feed needs it.
+
+## Other rules
+- A feed's first window is the first that begins after the time that's settled. That can be up to a second more than the grace before the subscription.
+- Readings may arrive in any order. If two have the same time, the first stands. Several connections may log in as one turbine.
+- A reading is late by when the broker reads it. If the broker is stalled or flooded for longer than the grace, readings can be refused as late, and their windows are incomplete.
+- A window in which no reading was due is complete.
+- An average's half thousandth rounds away from zero.
+- Unsubscribing drops the feed's figures that haven't been sent.
+- A subscriber with more than 2,000 lines of figures waiting is sent those and `bye too_slow`. A client that reads nothing for a minute while the broker is writing to it is cut off.
+- A connection that hasn't logged in and has no feed is closed after a silent minute. One that closes its sending side loses its feeds.
+- If the clock is set forward by up to an hour, the skipped windows are still reported. If it's set back by up to an hour, figures pause until it has caught up, and settled seconds stay settled. After a larger jump, the broker drops everything as in a restart, and tells each client `bye clock_changed`.
