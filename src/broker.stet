@@ -122,7 +122,8 @@ pub fn Broker.take_output(edit self, client_id: Int) -> Output {
 
 // Settles one second, if any before `open_second` is left.
 pub fn Broker.step_toward(edit self, edit tx: Tx, open_second: Int) {
-  if (open_second - @now).abs() > max_clock_jump {
+  // Even with a steady clock, there's one second to settle.
+  if not (@now - max_clock_jump <= open_second <= @now + 1 + max_clock_jump) {
     @start_afresh(edit tx, open_second)
   } else if @now < open_second {
     @settle_second(edit tx)

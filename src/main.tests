@@ -289,9 +289,20 @@ test "when the clock is set back, no window is reported twice" {
   })
 }
 
+test "a feed outlasts a clock that's set by exactly an hour" {
+  with_server(() => {
+    jump = each(1h, -1h)
+    subscribe("grid", "x south 1m 1h")
+    move_clock(jump)
+    wait_until(1h + 5s)
+    expect receive("grid")
+      == figures("x", 58m, 59m, "incomplete count=0 missing=60 total=0 peak=none average=none")
+  })
+}
+
 test "when the clock is set by over an hour, the broker starts afresh" {
   with_server(() => {
-    jump = each(-2h, 2h, 24h * 3650)
+    jump = each(-2h, -1h - 5s, 1h + 5s, 2h, 24h * 3650)
     log_in("south")
     subscribe("grid", "x all 1h 1h")
     move_clock(jump)
