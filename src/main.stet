@@ -4,6 +4,7 @@ import tasks
 import server/config
 import server/listener
 import ./broker { Broker, Shared }
+import ./guests { GuestList, Guests }
 import ./pace { Grace }
 import ./roster { Roster }
 import ./talk
@@ -11,22 +12,28 @@ import ./talk
 // Gives each subscriber rolling figures of turbines' readings. TURBINE_TOKENS holds the tokens that
 // turbines log in with, as in north:TOKEN,south:TOKEN.
 data Options {
-  listen: net.Address,  // where turbines and subscribers connect
-  grace: Grace = 2s,    // how long after a second ends its readings are still accepted
-  turbines: Roster,     // each turbine and the time between its readings, as in north=100ms
+  listen: net.Address,     // where turbines and subscribers connect
+  grace: Grace = 2s,       // how long after a second ends its readings are still accepted
+  max_connections: Size?,  // by default, as many as the process's limits allow
+  turbines: Roster,        // each turbine and the time between its readings, as in north=100ms
 }
 
 Options is cli.Cli { turbines as "TURBINE" }
 
 // The exit code is 2 for a bad option, and 1 for any other failure.
 fn main() {
-  Options { listen: address, grace, turbines } = cli.read<Options>("broker")
+  Options { listen: address, grace, max_connections, turbines } = cli.read<Options>("broker")
   tokens = config.tokens_from_env("TURBINE_TOKENS")
-  with Shared = Broker(turbines, pace.first_open_second(Clock.now(), grace)).into_shared() {
+  options = listener.Options { ..talk.options, max_connections }
+  guest_list = GuestList.for_slots(options.effective_max_connections(), turbines.size)
+    else fail cli.invalid("broker", "no room for subscribers: raise --max-connections or ulimit -n")
+
+  state = Broker(turbines, pace.first_open_second(Clock.now(), grace))
+  with Shared = state.into_shared(), Guests = take guest_list {
     has_listened = listener.serve(
       address.host,
       address.port,
-      talk.options,
+      options,
       port => Console.line("listening on {address.line_with_port(port)}"),
       connection => talk.handle_connection(edit connection, tokens),
       talk.send_goodbye,

@@ -14,16 +14,16 @@ const start = 1_803_891_660_000
 fn wait_until(offset: Duration) { wait(Duration.from_ms(start - checkpoint().at) + offset) }
 
 // North has two readings a second, and south has one. West has a token, but isn't on the roster.
-fn with_server(scenario: fn()) {
+fn with_server(scenario: fn()) { with_options([], scenario) }
+
+fn with_options(options: [Str], scenario: fn()) {
   tokens = ["north", "south", "west"].map(name => "{name}:{token_of(name)}").join(",")
-  scenarios.run(
-    main,
-    settings: ["TURBINE_TOKENS={tokens}", "--listen", "127.0.0.1:8090", "north=500ms", "south=1s"],
-    () => {
-      wait_until(0s)
-      scenario()
-    },
-  )
+  variable = "TURBINE_TOKENS={tokens}"
+  usual: List<Str> = [variable, "--listen", "127.0.0.1:8090", "north=500ms", "south=1s"]
+  scenarios.run(main, settings: usual + options, () => {
+    wait_until(0s)
+    scenario()
+  })
 }
 
 // Sends text on the named connection, which stays open, and returns what arrives at once.
@@ -155,6 +155,71 @@ test "the feeds of a connection that closes make room for others" {
     close("client-0")
     wait(100ms)
     subscribe("grid", "x north 1m 10s")
+  })
+}
+
+// Eight slots, with two turbines on the roster, leave room for four guests.
+fn with_eight_slots(scenario: fn()) { with_options(["--max-connections", "8"], scenario) }
+
+test "a crowd can't keep a turbine out, and so cost a subscriber its readings" {
+  with_eight_slots(() => {
+    subscribe("grid", "x all 1s 10s")
+    request = each(
+      "subscribe x north 1h 1h\n",
+      "unsubscribe x\n",
+      "reading 0 0\n",
+      "login {token_of("west")}\n",
+      "subscr",
+      "",
+    )
+    for i in 0..12 {
+      reply = send("crowd-{i}", request)
+      if request.ends_with("\n") { expect (reply == "bye full\n") == (i >= 3) }
+    }
+
+    wait_until(9s)
+    log_in("north")
+    log_in("south")
+    expect send("north", reading(9s, 1) + reading(9.5s, 2)) == "ok\nok\n"
+    expect send("south", reading(9s, 6)) == "ok\n"
+    _ = receive("grid")
+    wait_until(12.5s)
+    expect receive("grid")
+      == figures("x", 9s, 10s, "complete count=3 missing=0 total=9 peak=6 average=3.000")
+  })
+}
+
+test "a guest keeps its place until it closes or logs in" {
+  with_eight_slots(() => {
+    for guest in ["a", "b", "c", "north"] { subscribe(guest, "x all 1h 1h") }
+    expect send("a", "unsubscribe x\n") == "ok\n"
+    refused = write_bytes("d", "subscribe x all 1h 1h\n", 1s)
+    expect refused.bytes() == "bye full\n" and refused.is_closed()
+    subscribe("a", "x all 1h 1h")
+
+    close("b")
+    log_in("north")
+    for guest in ["e", "f"] { subscribe(guest, "x all 1h 1h") }
+    expect send("g", "subscribe x all 1h 1h\n") == "bye full\n"
+  })
+}
+
+test "guests who arrive at once get exactly the places that there are" {
+  with_eight_slots(() => {
+    replies = simulate(
+      only: [],
+      () => tasks.map_index(6, i => send("guest-{i}", "subscribe x all 1h 1h\n")),
+    )
+    expect replies.count(reply => reply.starts_with("ok ")) == 4
+    expect replies.count(reply => reply == "bye full\n") == 2
+  })
+}
+
+test "turbines may take every slot, and then a newcomer is told that the broker is full" {
+  with_eight_slots(() => {
+    login = "login {token_of("north")}\n"
+    for i in 0..8 { expect send("north-{i}", login) == "ok north 500\n" }
+    expect write_bytes("north-8", login, 5s).bytes() == "bye full\n"
   })
 }
 

@@ -6,6 +6,7 @@ import server/auth_throttle
 import server/config
 import server/listener
 import ./broker { Shared }
+import ./guests { Guests }
 import ./protocol
 import ./refusal { Refusal }
 
@@ -20,6 +21,7 @@ pub const options: listener.Options = listener.Options {
 unique type Session { client_id: Int, turbine: Text? = none } cleanup disconnect(client_id)
 
 fn disconnect(client_id: Int) {
+  Guests.release(client_id)
   shared_state.change(Shared, (state, _) => state.disconnect(client_id))
 }
 
@@ -52,6 +54,8 @@ pub fn handle_connection(edit connection: listener.Connection, tokens: config.To
       }
     }
 
+    // A newcomer's first line is always read, since it may be a turbine's login.
+    if not session.may_stay() { return connection.send("bye full\n") }
     connection.send("{reply}\n")
   }
 }
@@ -59,6 +63,8 @@ pub fn handle_connection(edit connection: listener.Connection, tokens: config.To
 fn has_output(client_id: Int) -> Bool {
   shared_state.read(Shared, state => state.has_output(client_id))
 }
+
+fn Session.may_stay(self) -> Bool { @turbine is not none or Guests.admit(@client_id) }
 
 fn Session.has_business(self) -> Bool {
   @turbine is not none or shared_state.read(Shared, state => state.has_feeds(@client_id))
@@ -99,6 +105,7 @@ fn Session.log_in(edit self, token: Str, socket: net.Conn, tokens: config.Tokens
   period =
     shared_state.read(Shared, state => state.period_of(name)) else fail Refusal.unknown_turbine
   @turbine = name
+  Guests.release(@client_id)
   "ok {name} {period}"
 }
 

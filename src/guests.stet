@@ -1,0 +1,39 @@
+// The connections that haven't logged in. They may only take some of the listener's slots. If they
+// took all, they'd keep a turbine out, and cost every subscriber its readings.
+must only panic explicitly
+
+pub shared port Guests = GuestList { admit, release }
+
+pub type GuestList { limit: Size, client_ids: Set<Int> = Set() }
+  claim @client_ids.size <= @limit
+
+// Returns none if the slots leave no room for a guest.
+//
+// A quarter of the slots stay free even once each turbine has one. They're for newcomers who have
+// yet to say who they are, and for turbines whose old connections haven't been found dead.
+pub fn GuestList.for_slots(slots: Size, turbine_count: Size) -> GuestList? {
+  claim if result is some(list) { 4 * (list.limit + turbine_count) <= 3 * slots }
+  claim (result is not none) == (4 * (1 + turbine_count) <= 3 * slots)
+
+  limit = slots * 3 / 4 - turbine_count
+  if limit > 0 { GuestList { limit } } else { none }
+}
+
+// Returns false if there's no room. A guest that has been admitted keeps its place.
+fn GuestList.admit(edit self, client_id: Int) -> Bool {
+  claim result == ((old @client_ids).has(client_id) or old @client_ids.size < @limit)
+  claim result == @client_ids.has(client_id) and @limit == old @limit
+
+  if @client_ids.size < @limit { @client_ids.add(client_id) }
+  @client_ids.has(client_id)
+}
+
+// This is safe to repeat, since it's a cleanup.
+fn GuestList.release(edit self, client_id: Int) {
+  claim not @client_ids.has(client_id) and @limit == old @limit
+
+  @client_ids.swap_remove(client_id)
+}
+
+expect GuestList.for_slots(704, 10)?.limit == 518
+expect GuestList.for_slots(3, 2) is none
