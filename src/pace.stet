@@ -8,6 +8,10 @@ pub type Grace = Duration where 0s <= it <= 1m, "must be from 0s to 1m"
 
 // Returns the first second that's still open when the clock shows `moment`.
 pub fn first_open_second(moment: Moment, grace: Grace) -> Int {
+  // The grace of the second before it has passed, and its own hasn't.
+  spec micros = moment.micros() - grace.micros()
+  claim if micros >= 0 { result * 1_000_000 <= micros < (result + 1) * 1_000_000 }
+
   (moment - grace).ms().floor_div(1000)
 }
 
