@@ -1,5 +1,6 @@
 import random
-import ./summary
+import ./plain
+import ./protocol
 
 const every_second = Schedule { length: 1, step: 1 }
 
@@ -55,7 +56,6 @@ type Step =
   | reconnect(member: Member)
   | pass(seconds: Short)
 
-data Line { name: Text, start: Int, end: Int, summary: summary.Summary }
 data RawReading { place: Place, time: Int, watts: Int }
 data FeedName { client: Int, name: Text }
 data ModelFeed { id: FeedName, place: Place, length: Int, step: Int, joined: Int }
@@ -139,34 +139,26 @@ fn Trial.pass_second(edit self) {
       .filter(each => each.id.client == client_id)
       .filter(each => @now % each.step == 0 and @now - each.length > each.joined)
       .map(each => @raw_figures(each))
-    reports = @broker.take_output(client_id).reports.map(each => Line {
-      name: each.name,
-      start: each.figures.start,
-      end: each.figures.end,
-      summary: each.figures.summary,
-    })
-
-    expect reports.sorted_by(each => each.name) == expected.sorted_by(each => each.name)
+    lines = @broker.take_output(client_id).reports.map(each => protocol.format_report(each))
+    expect lines.sorted() == expected.sorted()
   }
 }
 
-fn Trial.raw_figures(self, wanted: ModelFeed) -> Line {
+fn Trial.raw_figures(self, wanted: ModelFeed) -> Text {
   start = @now - wanted.length
-  var watts = List<Int>(), missing = 0, total = i128(0)
+  var watts = List<Int>(), missing = 0
   for (place, period) in periods {
     if wanted.place != :island and wanted.place != place { continue }
     for time in start * 1000..@now * 1000 by 100 {
       if @readings.first_where(raw => raw.place == place and raw.time == time) is some(raw) {
         watts.push(raw.watts)
-        total += raw.watts
       } else if time % period == 0 {
         missing += 1
       }
     }
   }
 
-  raw_summary = summary.Summary { count: watts.size, missing, total, peak: watts.max() }
-  Line { name: wanted.id.name, start, end: @now, summary: raw_summary }
+  "figures {wanted.id.name} {start * 1000} {@now * 1000} {plain.figures_of(watts, missing)}\n"
 }
 
 test "every feed gets what the raw readings give, whoever comes and goes" (steps: List<Step>) {

@@ -52,8 +52,17 @@ pub fn format_report(report: Report) -> Text {
 }
 
 fn format_watts(milliwatts: i128) -> Text {
+  claim result == with_three_places(milliwatts)
+
   sign = if milliwatts < 0 { "-" } else { "" }
   "{sign}{milliwatts.abs() / 1000}.{Int(milliwatts.abs() % 1000).zero_pad(3)}"
+}
+
+spec fn with_three_places(thousandths: Int) -> [u8] {
+  size = max(thousandths, -thousandths)
+  places = decimal(size / 100 % 10) + decimal(size / 10 % 10) + decimal(size % 10)
+  unsigned = decimal(size / 1000) + ['.'] + places
+  if thousandths < 0 { ['-'] + unsigned } else { unsigned }
 }
 
 expect format_watts(12_050) == "12.050"

@@ -79,7 +79,11 @@ pub proof fn completeness_is_exact(summary: Summary, samples: [Sample]) {
 pub fn Summary.average_milliwatts(self) -> i128? {
   claim (result is none) == (@count == 0)
   claim if result is some(mean) and @count > 0 {
-    -@count <= 2 * (mean * @count - 1000 * @total) <= @count
+    if @total >= 0 {
+      -@count < 2 * (mean * @count - 1000 * @total) <= @count
+    } else {
+      -@count <= 2 * (mean * @count - 1000 * @total) < @count
+    }
   }
 
   if @count == 0 { return none }

@@ -28,7 +28,15 @@ fn length_of(feed: Int) -> Int { 1 + feed % 3 }
 
 fn step_of(feed: Int) -> Int { 1 + feed / 50 }
 
-fn expected_start(feed: Int, end: Int, first_second: Int) -> Text {
+// A half thousandth rounds away from zero.
+fn average_of(watts: [Int]) -> Text {
+  if watts.is_empty() { return "none" }
+  thousandths = (watts.sum().abs() * 2000 / watts.size + 1) / 2
+  sign = if watts.sum() < 0 and thousandths > 0 { "-" } else { "" }
+  "{sign}{thousandths / 1000}.{(thousandths % 1000).zero_pad(3)}"
+}
+
+fn expected_line(feed: Int, end: Int, first_second: Int) -> Text {
   start = end - length_of(feed) * 1000
   var watts = List<Int>(), missing = 0
   for turbine in 0..turbine_count {
@@ -44,7 +52,8 @@ fn expected_start(feed: Int, end: Int, first_second: Int) -> Text {
 
   mark = if missing == 0 { "complete" } else { "incomplete" }
   peak = watts.max().map(highest => "{highest}") else "none"
-  "figures {feed} {start} {end} {mark} count={watts.size} missing={missing} total={watts.sum()} peak={peak} "
+  "figures {feed} {start} {end} {mark} count={watts.size} missing={missing}"
+    + " total={watts.sum()} peak={peak} average={average_of(watts)}"
 }
 
 type Peer { socket: net.Conn, unread: Text = "" }
@@ -103,8 +112,8 @@ fn check_figures(edit subscriber: Peer, first_second: Int, edit expected: Map<(I
         feed = name.to_int() else panic("no feed in {line}")
         end = next_ends[feed]
         wanted =
-          expected.get_or_insert_by((feed, end), () => expected_start(feed, end, first_second))
-        if not line.starts_with(wanted) { panic("got {line} in place of {wanted}") }
+          expected.get_or_insert_by((feed, end), () => expected_line(feed, end, first_second))
+        if line != wanted { panic("got {line} in place of {wanted}") }
         next_ends[feed] += step_of(feed) * 1000
       }
       else => panic("a subscriber got {line}")
