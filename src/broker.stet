@@ -68,10 +68,11 @@ pub fn Broker.publish(edit self, name: Str, time: Int, watts: Int, clock: Moment
   @turbines.at_to_edit(name).accept(time, watts)
 }
 
-// Returns the new client's id.
-pub fn Broker.connect(edit self) -> Int {
+// Returns the new client's id. It's dismissed if it ever has more than `max_unsent` figures
+// waiting.
+pub fn Broker.connect(edit self, max_unsent: Size) -> Int {
   @last_client_id += 1
-  @clients.put(@last_client_id, Client())
+  @clients.put(@last_client_id, Client(max_unsent))
   @last_client_id
 }
 

@@ -2,6 +2,7 @@ import random
 import ./plain
 import ./protocol
 
+const max_unsent = 5
 const every_second = Schedule { length: 1, step: 1 }
 
 fn one_turbine() -> Broker { Broker([roster.Entry { name: "north", period: 1000 }], 0) }
@@ -9,14 +10,14 @@ fn one_turbine() -> Broker { Broker([roster.Entry { name: "north", period: 1000 
 test "the broker has a quota of feeds, and a client that disconnects frees its share" {
   var broker = one_turbine()
   for client_id in 1..=100 {
-    expect broker.connect() == client_id
+    expect broker.connect(max_unsent) == client_id
     for i in 0..100 {
       source = if i % 2 == 0 { "north" } else { "all" }
       _ = broker.subscribe(client_id, "feed-{i}", source, every_second)
     }
   }
 
-  latecomer = broker.connect()
+  latecomer = broker.connect(max_unsent)
   expect broker.subscribe(latecomer, "x", "north", every_second) fails :too_many_feeds
   broker.disconnect(7)
   broker.disconnect(7)
@@ -26,7 +27,7 @@ test "the broker has a quota of feeds, and a client that disconnects frees its s
 
 test "a feed that reuses a name gets none of the old feed's figures" {
   var broker = one_turbine(), tx = Tx.for_test()
-  client_id = broker.connect()
+  client_id = broker.connect(max_unsent)
   _ = broker.subscribe(client_id, "x", "north", every_second)
   for _ in 0..3 { broker.step_toward(edit tx, 3) }
   expect broker.has_output(client_id)
@@ -48,22 +49,43 @@ type Member = Int where 0 <= it <= 2
 type Short = Int where 1 <= it <= 12
 type Tick = Int where -6 <= it <= 24
 
+table Jump     | seconds: Int {
+  forward      | 9
+  back         | -4
+  hour_forward | 3600
+  hour_back    | -3600
+  far_forward  | 3602
+  far_back     | -3602
+}
+
 type Step =
   | publish(is_north: Bool, tick: Tick, watts: Int)
+  | publish_a_minute_ahead(is_north: Bool, tick: Tick, watts: Int)
   | publish_all_due(watts: i32)
   | subscribe(member: Member, slot: Bool, place: Place, length: Short, step: Short)
   | unsubscribe(member: Member, slot: Bool)
   | reconnect(member: Member)
+  | stop_reading(member: Member, seconds: Short)
+  | set_clock(jump: Jump)
   | pass(seconds: Short)
 
 data RawReading { place: Place, time: Int, watts: Int }
 data FeedName { client: Int, name: Text }
 data ModelFeed { id: FeedName, place: Place, length: Int, step: Int, joined: Int }
 
+data ModelClient {
+  id: Int,
+  owed: List<Text> = [],
+  dismissal: client.Dismissal? = none,
+  stalled_seconds: Int = 0,
+}
+
 type Trial {
   broker: Broker,
-  client_ids: List<Int>,
-  now: Int,
+  clients: List<ModelClient>,
+  now: Int,                                   // The first second that isn't settled.
+  clock: Int,                                 // The first second that's open. There's no grace.
+  dismissals: Set<client.Dismissal> = Set(),  // Those that have been seen.
   readings: List<RawReading> = [],
   feeds: List<ModelFeed> = [],
 }
@@ -73,14 +95,17 @@ const periods: List<(Place, Int)> = [(:north, 400), (:south, 1500)]
 fn Trial.new() -> Trial {
   entries = periods.map(((place, period)) => roster.Entry { name: place.source, period })
   var broker = Broker(entries, 1000)
-  client_ids = [broker.connect(), broker.connect(), broker.connect()]
-  Trial { broker, client_ids, now: 1000 }
+  clients = List.filled_by(3, _ => ModelClient { id: broker.connect(max_unsent) })
+  Trial { broker, clients, now: 1000, clock: 1000 }
 }
 
 fn Trial.run(edit self, step: Step) {
   match step {
     :publish(is_north, tick, watts) => {
       @publish(if is_north { :north } else { :south }, @now * 1000 + tick * 100, watts)
+    }
+    :publish_a_minute_ahead(is_north, tick, watts) => {
+      @publish(if is_north { :north } else { :south }, (@clock + 59) * 1000 + tick * 100, watts)
     }
     :publish_all_due(watts) => {
       for (place, period) in periods {
@@ -90,7 +115,7 @@ fn Trial.run(edit self, step: Step) {
       }
     }
     :subscribe(member, slot, place, length, interval) => {
-      id = FeedName { client: @client_ids[member], name: "{slot}" }
+      id = FeedName { client: @clients[member].id, name: "{slot}" }
       is_new = not @feeds.any(each => each.id == id)
       expect is_new == was_done(() => {
         _ = @broker.subscribe(id.client, id.name, place.source, Schedule { length, step: interval })
@@ -101,19 +126,24 @@ fn Trial.run(edit self, step: Step) {
       }
     }
     :unsubscribe(member, slot) => {
-      id = FeedName { client: @client_ids[member], name: "{slot}" }
+      id = FeedName { client: @clients[member].id, name: "{slot}" }
       expect @feeds.any(each => each.id == id)
         == was_done(() => @broker.unsubscribe(id.client, id.name))
       @feeds.retain(each => each.id != id)
+      @clients[member].owed.retain(line => not line.starts_with("figures {slot} "))
     }
-    :reconnect(member) => {
-      client_id = @client_ids[member]
-      @broker.disconnect(client_id)
-      @feeds.retain(each => each.id.client != client_id)
-      @client_ids[member] = @broker.connect()
-    }
+    :reconnect(member) => @reconnect(member)
+    :stop_reading(member, seconds) => @clients[member].stalled_seconds = 2 * seconds
+    :set_clock(jump) => @clock += jump.seconds
     :pass(seconds) => for _ in 0..seconds { @pass_second() }
   }
+}
+
+fn Trial.reconnect(edit self, member: Member) {
+  client_id = @clients[member].id
+  @broker.disconnect(client_id)
+  @feeds.retain(each => each.id.client != client_id)
+  @clients[member] = ModelClient { id: @broker.connect(max_unsent) }
 }
 
 fn was_done(action: fn() fails Refusal) -> Bool {
@@ -124,23 +154,69 @@ fn was_done(action: fn() fails Refusal) -> Bool {
 fn Trial.publish(edit self, place: Place, time: Int, watts: Int) {
   is_due = periods.any(((each, period)) => each == place and time % period == 0)
   is_new = not @readings.any(raw => raw.place == place and raw.time == time)
-  is_wanted = is_due and is_new and time >= @now * 1000
-  clock = Moment.from_seconds(@now)
+  is_wanted = is_due and is_new and @now * 1000 <= time <= (@clock + 60) * 1000
+  clock = Moment.from_seconds(@clock)
   expect is_wanted == was_done(() => @broker.publish(place.source, time, watts, clock))
   if is_wanted { @readings.push(RawReading { place, time, watts }) }
 }
 
+// The clock waits while the broker catches up, so other steps can come in the middle of that.
 fn Trial.pass_second(edit self) {
   var tx = Tx.for_test()
-  @now += 1
-  @broker.step_toward(edit tx, @now)
-  for client_id in copy @client_ids {
-    expected = @feeds
-      .filter(each => each.id.client == client_id)
-      .filter(each => @now % each.step == 0 and @now - each.length > each.joined)
-      .map(each => @raw_figures(each))
-    lines = @broker.take_output(client_id).reports.map(each => protocol.format_report(each))
-    expect lines.sorted() == expected.sorted()
+  if @clock <= @now { @clock += 1 }
+  @broker.step_toward(edit tx, @clock)
+
+  if @clock - @now > 3601 or @now - @clock > 3600 {
+    @now = @clock
+    @readings.clear()
+    for edit each in @clients { each.dismissal = each.dismissal else :clock_changed }
+  } else if @now < @clock {
+    @now += 1
+    for member in 0..3 { @add_owed(member) }
+  }
+
+  for member in 0..3 {
+    if @clients[member].stalled_seconds > 0 {
+      @clients[member].stalled_seconds -= 1
+    } else {
+      @read_output(member)
+    }
+  }
+}
+
+fn Trial.add_owed(edit self, member: Member) {
+  ModelClient { id, owed, dismissal, .. } = copy @clients[member]
+  if dismissal is not none { return }
+  ended = @feeds
+    .filter(each => each.id.client == id)
+    .filter(each => @now % each.step == 0 and @now - each.length > each.joined)
+    .map(each => @raw_figures(each))
+  if owed.size + ended.size <= max_unsent { return @clients[member].owed.append(ended) }
+
+  // It's up to the broker which of this second's lines get the room that's left.
+  var preview = copy @broker
+  waiting = lines_of(preview.take_output(id))
+  expect waiting.size == max_unsent
+  @clients[member].owed.append(ended.filter(line => waiting.has(line)))
+  @clients[member].dismissal = :too_slow
+}
+
+fn lines_of(output: Output) -> List<Text> {
+  output.reports.map(each => protocol.format_report(each))
+}
+
+fn Trial.read_output(edit self, member: Member) {
+  ModelClient { id, owed, dismissal, .. } = copy @clients[member]
+  expect @broker.has_output(id) == (not owed.is_empty() or dismissal is not none)
+  output = @broker.take_output(id)
+  expect lines_of(output).sorted() == owed.sorted()
+  expect output.reports.map(each => each.figures.end).is_sorted()
+  expect output.dismissal == dismissal
+
+  @clients[member].owed.clear()
+  if dismissal is some(reason) {
+    @dismissals.add(reason)
+    @reconnect(member)
   }
 }
 
@@ -184,4 +260,28 @@ test "the same holds over a long and busy run" {
       else => :pass(1 + rng.below(4))
     })
   }
+}
+
+test "the same holds while readings come early, subscribers fall behind and the clock is set" {
+  var trial = Trial(), rng = random.new(each(1, 2, 3))
+  for i in 1..=400 {
+    (member, slot) = (rng.below(3), rng.below(2) == 0)
+    trial.run(match rng.below(16) {
+      0..=3 => :subscribe(member, slot, Place.all[rng.below(3)], 1 + rng.below(6), 1 + rng.below(3))
+      4 => :unsubscribe(member, slot)
+      5..=6 => :publish_all_due(i32(rng.below(2000) - 1000))
+      7..=9 => :publish_a_minute_ahead(slot, rng.below(25), rng.below(5000))
+      10 => :stop_reading(member, 1 + rng.below(6))
+      11 => :set_clock(if slot { :forward } else { :back })
+      else => :pass(1 + rng.below(4))
+    })
+
+    if i % 150 == 0 {
+      for _ in 0..2 {
+        trial.run(:set_clock(if slot { :far_forward } else { :far_back }))
+      }
+    }
+  }
+
+  expect trial.dismissals.size == 2
 }

@@ -6,9 +6,6 @@ import ./series { Figures }
 
 pub const max_feeds = 100
 
-// A client that has more figures than this waiting is dismissed, so that it can't fill the memory.
-pub const max_unsent = 2000
-
 // Why the broker ends a connection. The client is sent `bye` and the case's name.
 pub type Dismissal = too_slow | clock_changed
 
@@ -19,12 +16,13 @@ pub data Report { name: Text, figures: Figures }
 pub data Output { reports: List<Report>, dismissal: Dismissal? }
 
 pub type Client {
+  max_unsent: Size,
   pub readonly feeds: Map<Text, FeedId> = Map(),
   outbox: Queue<Report> = Queue(),
   dismissal: Dismissal? = none,
 }
 
-pub fn Client.new() -> Client { Client {} }
+pub fn Client.new(max_unsent: Size) -> Client { Client { max_unsent } }
 
 pub fn Client.visit_tables(edit self, edit visitor: Visitor) { @outbox.visit(edit visitor) }
 
@@ -43,7 +41,7 @@ pub fn Client.remove_feed(edit self, name: Str) -> FeedId {
 
 // Once some figures haven't fit, no later ones are added, so a client never sees a gap.
 pub fn Client.deliver(edit self, take report: Report) {
-  if @outbox.size() >= max_unsent { @dismiss(:too_slow) }
+  if @outbox.size() >= @max_unsent { @dismiss(:too_slow) }
   if @dismissal is none { @outbox.push_back(report) }
 }
 

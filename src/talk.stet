@@ -17,6 +17,9 @@ pub const options: listener.Options = listener.Options {
   limits: tasks.Limits { cpu: :per_slice(10s), memory: 8 << 20 },
 }
 
+// A client that has more figures than this waiting is dismissed, so that it can't fill the memory.
+const max_unsent = 2000
+
 // The client at the other end. However its connection ends, even in a panic, its feeds end too.
 unique type Session { client_id: Int, turbine: Text? = none } cleanup disconnect(client_id)
 
@@ -29,7 +32,7 @@ fn disconnect(client_id: Int) {
 type Offense = bad_command | bad_token | try_later
 
 pub fn handle_connection(edit connection: listener.Connection, tokens: config.Tokens) {
-  client_id = shared_state.change(Shared, (state, _) => state.connect())
+  client_id = shared_state.change(Shared, (state, _) => state.connect(max_unsent))
   var session = Session { client_id }
   loop {
     if has_output(client_id) {
