@@ -21,7 +21,7 @@ test "the broker has a quota of feeds, and a client that disconnects frees its s
   expect broker.subscribe(latecomer, "x", "north", every_second) fails :too_many_feeds
   broker.disconnect(7)
   broker.disconnect(7)
-  expect broker.subscriptions.size() == 9900
+  expect broker.audience.subscriptions.size() == 9900
   expect broker.subscribe(latecomer, "x", "north", every_second) == 2
 }
 

@@ -22,7 +22,7 @@ pub fn keep_time(grace: Grace) {
     open_second = first_open_second(Clock.now(), grace)
     now = shared_state.change(Shared, (state, tx) => {
       state.step_toward(edit tx, open_second)
-      state.now
+      state.now()
     })
 
     // The shortest sleep lets the connections run between seconds while the broker catches up. The

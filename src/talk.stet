@@ -5,6 +5,7 @@ import tasks
 import server/auth_throttle
 import server/config
 import server/listener
+import ./audience
 import ./broker { Shared }
 import ./guests { Guests }
 import ./protocol
@@ -46,7 +47,7 @@ pub fn handle_connection(edit connection: listener.Connection, tokens: config.To
     connection.mark_idle()  // A shutdown doesn't wait for a connection that is between requests.
     line = connection.read_line_or(
       protocol.max_line_size,
-      broker.output_added.derive(client_id),
+      audience.output_added.derive(client_id),
       () => has_output(client_id),
     ) else continue
 
