@@ -1,8 +1,9 @@
 // The connected clients, and whose each feed is.
 import shared_state { Table, Tx, Visitor }
 import tasks
-import ./client { Client, Dismissal, Output, Report }
+import ./client { Client, Dismissal, Output }
 import ./feed { FeedId }
+import ./outbox { Report }
 import ./refusal { Refusal }
 import ./series { Figures }
 

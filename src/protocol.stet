@@ -1,7 +1,7 @@
 // The lines that clients send and are sent. README.md describes them.
 import time
-import ./client { Report }
 import ./feed { Schedule, Seconds }
+import ./outbox { Report }
 import ./refusal { Refusal }
 import ./roster { Name }
 
