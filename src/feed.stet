@@ -38,6 +38,16 @@ pub fn Feed.moved_on(self, now: Int) -> Feed {
   if @end() == now { Feed { ..self, start: @start + @schedule.step } } else { self }
 }
 
+// Whether a feed is as it was, except that it has gone on by one step if its window ended at `now`.
+pub spec fn has_moved_on(before: Feed?, after: Feed?, now: Int) -> Bool {
+  was = before else return after is none
+  step = if was.start + was.schedule.length == now { was.schedule.step } else { 0 }
+  after is some(moved)
+    and moved.id == was.id
+    and moved.schedule == was.schedule
+    and moved.start == was.start + step
+}
+
 pub fn Feed.begins_window_at(self, second: Int) -> Bool {
   second >= @start and (second - @start) % @schedule.step == 0
 }

@@ -4,6 +4,7 @@
 // that. So the future is recut whenever a feed comes or goes, and the past is left alone.
 import shared_state { Visitor }
 import ./feed { Feed, FeedId, Schedule }
+import ./history { History }
 import ./summary { Summary }
 import ./timeline { Timeline }
 import ./turbine { Sample }
@@ -11,8 +12,42 @@ import ./turbine { Sample }
 // One window of one feed. It includes the second `start`, and not the second `end`.
 pub data Figures { feed: FeedId, start: Int, end: Int, summary: Summary }
 
-pub type Series { timeline: Timeline, feeds: List<Feed> = [] }
+pub spec fn of_feed(all: [Figures], id: FeedId) -> [Figures] {
+  all.filter(figures => figures.feed == id)
+}
+
+// Whether `given` is just what a feed is owed as `raw` ends: one window's exact figures if its next
+// window ends there, and otherwise nothing.
+pub spec fn is_owed(given: [Figures], owner: Feed?, raw: History) -> Bool {
+  if owner is some(each) and each.start + each.schedule.length == raw.end() {
+    given.size == 1
+      and given[0].start == each.start
+      and given[0].end == raw.end()
+      and given[0].summary.is_exact_for(raw.between(each.start, raw.end()))
+  } else {
+    given.is_empty()
+  }
+}
+
+pub type Series { pub readonly timeline: Timeline, feeds: List<Feed> = [] }
   claim every each in @feeds { is_served(each, @timeline) }
+  claim has_distinct_ids(@feeds)
+
+spec fn has_distinct_ids(feeds: [Feed]) -> Bool {
+  every id: FeedId { with_id(feeds, id).size <= 1 }
+}
+
+spec fn with_id(feeds: [Feed], id: FeedId) -> [Feed] { feeds.filter(each => each.id == id) }
+
+pub spec fn Series.feed(self, id: FeedId) -> Feed? {
+  claim if result is some(found) {
+    found.id == id
+      and @timeline.history.first <= found.start
+      and @timeline.now < found.start + found.schedule.length
+  }
+
+  with_id(@feeds, id).first()
+}
 
 // The feed has missed no window, and each window of its that has begun did so at a cut that's kept.
 spec fn is_served(served: Feed, timeline: Timeline) -> Bool {
@@ -23,7 +58,12 @@ spec fn is_served(served: Feed, timeline: Timeline) -> Bool {
     }
 }
 
-pub fn Series.new(now: Int) -> Series { Series { timeline: Timeline(now) } }
+pub fn Series.new(now: Int) -> Series {
+  claim result.timeline.now == now and result.timeline.history.first == now
+  claim every id: FeedId { result.feed(id) is none }
+
+  Series { timeline: Timeline(now) }
+}
 
 pub fn Series.visit_tables(edit self, edit visitor: Visitor) {
   claim @feeds == old @feeds and @timeline.history == old @timeline.history
@@ -33,6 +73,9 @@ pub fn Series.visit_tables(edit self, edit visitor: Visitor) {
 
 // Adds a feed, and returns the end of its first window.
 pub fn Series.join(edit self, id: FeedId, schedule: Schedule) -> Int {
+  proved require @feed(id) is none
+  claim @feed(id) == Feed(id, schedule, @timeline.now)
+  claim every other: FeedId { other == id or @feed(other) == (old self).feed(other) }
   claim @feeds == old @feeds + [Feed(id, schedule, @timeline.now)]
   claim result == Feed(id, schedule, @timeline.now).end()
   claim identical(@timeline, old @timeline)
@@ -43,6 +86,12 @@ pub fn Series.join(edit self, id: FeedId, schedule: Schedule) -> Int {
 }
 
 pub fn Series.leave(edit self, id: FeedId) {
+  claim every other: FeedId {
+    @feed(other) == if other == id { none } else { (old self).feed(other) }
+  } by {
+    leaving_keeps_others(old @feeds, id, other)
+  }
+
   claim @feeds == (old @feeds).filter(each => each.id != id)
   claim identical(@timeline, old @timeline)
 
@@ -68,11 +117,32 @@ pub fn Series.advance(edit self, samples: [Sample]) -> List<Figures> {
 
   claim @feeds == (old @feeds).map(each => each.moved_on(@timeline.now))
 
+  // The same, as one feed sees it.
+  claim every id: FeedId {
+    is_owed(of_feed(result, id), (old self).feed(id), @timeline.history)
+  }
+
+  claim every id: FeedId {
+    feed.has_moved_on((old self).feed(id), @feed(id), @timeline.now)
+  }
+
   now = @timeline.now + 1
   @timeline.add_second(samples, is_cut: @feeds.any(each => each.needs_cut_at(now)))
   reports = @feeds.filter(each => each.end() == now).map(each => figures_of(each, @timeline))
+  prove every id: FeedId {
+    is_owed(of_feed(reports, id), with_id(@feeds, id).first(), @timeline.history)
+  } by {
+    due_feeds_are_paid(@feeds, reports, id, @timeline.history)
+  }
 
   @feeds = @feeds.map(each => each.moved_on(now))
+  prove every id: FeedId {
+    with_id(@feeds, id).size == with_id(old @feeds, id).size
+      and feed.has_moved_on(with_id(old @feeds, id).first(), with_id(@feeds, id).first(), now)
+  } by {
+    moving_keeps_ids(old @feeds, @feeds, id, now)
+  }
+
   @timeline.forget_before(min(@feeds.map(each => each.start).min() else now, now))
   reports
 }
@@ -82,4 +152,37 @@ fn figures_of(ended: Feed, timeline: Timeline) -> Figures {
 
   summary = timeline.combine(ended.start, ended.end())
   Figures { feed: ended.id, start: ended.start, end: ended.end(), summary }
+}
+
+proof fn leaving_keeps_others(feeds: [Feed], id: FeedId, other: FeedId) {
+  claim with_id(feeds.filter(each => each.id != id), other)
+    == if other == id { [] } else { with_id(feeds, other) }
+}
+
+proof fn moving_keeps_ids(before: [Feed], after: [Feed], id: FeedId, now: Int) {
+  require before.size == after.size
+  require every i in 0..before.size { feed.has_moved_on(before[i], after[i], now) }
+  claim with_id(after, id).size == with_id(before, id).size
+  claim feed.has_moved_on(with_id(before, id).first(), with_id(after, id).first(), now)
+
+  if before.size > 0 {
+    moving_keeps_ids(before[..before.size - 1], after[..after.size - 1], id, now)
+  }
+}
+
+proof fn due_feeds_are_paid(feeds: [Feed], reports: [Figures], id: FeedId, raw: History) {
+  spec due = feeds.filter(each => each.start + each.schedule.length == raw.end())
+
+  require with_id(feeds, id).size <= 1 and reports.size == due.size
+  require every i, figures in reports {
+    figures.feed == due[i].id and is_owed([figures], due[i], raw)
+  }
+
+  claim is_owed(of_feed(reports, id), with_id(feeds, id).first(), raw)
+
+  if feeds.last() is some(last) {
+    is_due = last.start + last.schedule.length == raw.end()
+    earlier = if is_due { reports[..reports.size - 1] } else { reports }
+    due_feeds_are_paid(feeds[..feeds.size - 1], earlier, id, raw)
+  }
 }

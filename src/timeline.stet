@@ -19,7 +19,7 @@ pub type Timeline {
   slices: Table<Int, Slice> = Table(),  // The others, each by the cut that ends it.
   pub readonly history: ProofOnly<History>,
 }
-  claim @history.end() == @now and @kept_from <= @now
+  claim @history.end() == @now and @history.first <= @kept_from <= @now
 
   // Each span begins at a cut, unless that's forgotten, and has the figures of its raw samples.
   claim @open.start <= @now and is_exact(@open, @now, @history)
@@ -51,7 +51,7 @@ spec fn is_exact(span: Span, end: Int, raw: History) -> Bool {
 pub spec fn Timeline.has_cut(self, second: Int) -> Bool { @slices.has(second) }
 
 pub fn Timeline.new(now: Int) -> Timeline {
-  claim result.now == now and result.kept_from == now
+  claim result.now == now and result.kept_from == now and result.history.first == now
 
   open = Span { start: now, summary: Summary {} }
   Timeline { now, kept_from: now, open, history: proof_only(History { first: now, seconds: [] }) }
