@@ -1,9 +1,11 @@
 // The turbines and their sources, which move on together a second at a time. Readings go in, and
 // feeds' figures come out. It doesn't know whose the feeds are.
 import shared_state { Table, Visitor }
-import ./feed { FeedId, Schedule }
-import ./roster { Period, Roster, island }
-import ./series { Figures, Series }
+import ./feed { Feed, FeedId, Schedule, has_moved_on }
+import ./history
+import ./ledger { Ledger }
+import ./roster { Entry, Period, Roster, island }
+import ./series { Figures, Series, is_owed, of_feed }
 import ./turbine { Sample, Turbine }
 
 pub type Farm {
@@ -12,20 +14,124 @@ pub type Farm {
   turbines: Table<Text, Turbine>,
   sources: Table<Text, Series>,  // Each turbine, and the island.
   feed_sources: Table<FeedId, Text> = Table(),
+  pub readonly accepted: ProofOnly<Ledger>,
+}
+  // It has the roster's turbines, and a source for each of them and for the island.
+  claim @accepted.entries == @entries.value and roster.has_own_names(@entries.value)
+  claim has_roster(@turbines, @sources, @entries.value)
+
+  // Each turbine is at the same second, and holds the accepted readings from there on.
+  claim every name: Text {
+    if @turbines.get(name) is some(each) { holds_future(each, name, @accepted, @now) }
+  }
+
+  // So is each source, which has been given the accepted readings up to there.
+  claim every name: Text {
+    if @sources.get(name) is some(each) { holds_past(each, name, @accepted, @now) }
+  }
+
+  // A feed is in the source that it asked for, and no other.
+  claim every id: FeedId {
+    every name: Text {
+      (@feed_sources.get(id) == name) == (feed_in(@sources, name, id) is not none)
+    }
+  }
+
+  // Nothing else adds a reading, changes one or settles a second.
+  claim every method except [accept] { identical(@accepted, old @accepted) }
+  claim every method except [settle_second] { @now == old @now }
+
+spec fn lists(entries: [Entry], name: Text) -> Bool {
+  any entry in entries { entry.name == name }
+}
+
+spec fn has_roster(
+  turbines: Table<Text, Turbine>,
+  sources: Table<Text, Series>,
+  entries: [Entry],
+) -> Bool {
+  (every entry in entries { turbines.get(entry.name)?.period == entry.period })
+    and every name: Text {
+      turbines.has(name) == lists(entries, name)
+        and sources.has(name) == (name == island or turbines.has(name))
+    }
+}
+
+spec fn holds_future(holder: Turbine, name: Text, accepted: Ledger, now: Int) -> Bool {
+  holder.now == now and every time: Int {
+    time < now * 1000 or holder.waiting(time) == accepted.reading(name, time)
+  }
+}
+
+spec fn holds_past(holder: Series, name: Text, accepted: Ledger, now: Int) -> Bool {
+  holder.timeline.now == now and accepted.has_fed(name, holder.timeline.history)
+}
+
+spec fn feed_in(sources: Table<Text, Series>, name: Text, id: FeedId) -> Feed? {
+  if sources.get(name) is some(source) { source.feed(id) } else { none }
+}
+
+pub spec fn Farm.source_of(self, id: FeedId) -> Text? { @feed_sources.get(id) }
+
+pub spec fn Farm.feed(self, id: FeedId) -> Feed? {
+  if @feed_sources.get(id) is some(name) { feed_in(@sources, name, id) } else { none }
+}
+
+pub spec fn Farm.has_same_feed(self, other: Farm, id: FeedId) -> Bool {
+  @feed(id) == other.feed(id) and @source_of(id) == other.source_of(id)
+}
+
+// Whether `given` is just what a feed is to get when the next second is settled. If its window ends
+// there, that's the figures of the readings that were accepted for its source and that window.
+pub spec fn Farm.owes(self, id: FeedId, given: [Figures]) -> Bool {
+  if @feed(id) is some(each) and each.start + each.schedule.length == @now + 1 {
+    given.size == 1
+      and given[0].start == each.start
+      and given[0].end == @now + 1
+      and @source_of(id) is some(source)
+      and given[0].summary.is_exact_for(@accepted.between(source, each.start, @now + 1))
+  } else {
+    given.is_empty()
+  }
 }
 
 pub fn Farm.new(take entries: Frozen<Roster>, now: Int) -> Farm {
+  claim result.now == now
+    and result.entries.value == entries.value
+    and result.accepted.watts.is_empty()
+  claim every id: FeedId { result.feed(id) is none }
+
+  spec empty = Ledger { entries: entries.value, watts: SpecMap() }
+  prove every name: Text {
+    empty.has_fed(name, history.History { first: now, seconds: [] })
+  } by {
+    ledger.nothing_is_fed(empty, name, history.History { first: now, seconds: [] })
+  }
+
   var turbines = Table<Text, Turbine>(), sources = Table<Text, Series>()
   sources.put(island, Series(now))
-  for entry in entries.value {
+  for at, entry in entries.value {
+    invariant has_roster(turbines, sources, entries.value[..at])
+    invariant every name: Text {
+      if turbines.get(name) is some(each) { holds_future(each, name, empty, now) }
+    }
+
+    invariant every name: Text {
+      if sources.get(name) is some(each) {
+        holds_past(each, name, empty, now) and every id: FeedId { each.feed(id) is none }
+      }
+    }
+
     turbines.put(entry.name, Turbine(entry.period, now))
     sources.put(entry.name, Series(now))
   }
 
-  Farm { entries, now, turbines, sources }
+  Farm { entries, now, turbines, sources, accepted: proof_only(empty) }
 }
 
 pub fn Farm.visit_tables(edit self, edit visitor: Visitor) {
+  claim every id: FeedId { @has_same_feed(old self, id) }
+
   @turbines.visit_with_rows(edit visitor, Turbine.visit_tables)
   @sources.visit_with_rows(edit visitor, Series.visit_tables)
   @feed_sources.visit(edit visitor)
@@ -38,17 +144,43 @@ pub fn Farm.has_source(self, name: Str) -> Bool { @sources.has(name) }
 
 // Takes a reading from a turbine that's on the roster.
 pub fn Farm.accept(edit self, name: Str, time: Int, watts: Int) {
+  claim succeeds
+    == ((old self).period_of(name) is some(period)
+      and time % period == 0
+      and time >= @now * 1000
+      and (old @accepted).reading(name, time) is none)
+  claim identical(
+    @accepted,
+    if succeeds { (old @accepted).with_reading(name, time, watts) } else { old @accepted },
+  )
+  claim every id: FeedId { @has_same_feed(old self, id) }
+
   @turbines.at_to_edit(name).accept(time, watts)
+  @accepted = proof_only(@accepted.with_reading(name, time, watts))
+  prove @accepted.has_same_past(old @accepted, @now)
+  prove every source: Text {
+    if @sources.get(source) is some(each) { holds_past(each, source, @accepted, @now) }
+  } by {
+    ledger.past_stays_fed(old @accepted, @accepted, source, @sources.at(source).timeline.history)
+  }
 }
 
 // Adds a feed, and returns the end of its first window.
 pub fn Farm.join(edit self, id: FeedId, source: Str, schedule: Schedule) -> Int {
+  proved require @feed(id) is none
+  claim @feed(id) == Feed(id, schedule, @now) and @source_of(id) == source
+  claim result == Feed(id, schedule, @now).end()
+  claim every other: FeedId { other == id or @has_same_feed(old self, other) }
+
   @feed_sources.put(id, source)
   @sources.at_to_edit(source).join(id, schedule)
 }
 
 // There's no such feed if the broker has started afresh since it joined.
 pub fn Farm.leave(edit self, id: FeedId) {
+  claim @feed(id) is none
+  claim every other: FeedId { other == id or @has_same_feed(old self, other) }
+
   source = @feed_sources.get(id) else return
   @sources.at_to_edit(source).leave(id)
   @feed_sources.remove(id)
@@ -56,14 +188,110 @@ pub fn Farm.leave(edit self, id: FeedId) {
 
 // Settles the next second, and returns the figures of the windows that end with it.
 pub fn Farm.settle_second(edit self) -> List<Figures> {
+  claim @now == old @now + 1
+  claim every id: FeedId { (old self).owes(id, of_feed(result, id)) }
+  claim every id: FeedId {
+    has_moved_on((old self).feed(id), @feed(id), @now)
+      and @source_of(id) == (old self).source_of(id)
+  }
+
   var pooled = List<Sample>(), ended = List<Figures>()
-  for entry in @entries.value {
+  for at, entry in @entries.value {
+    spec done = @entries.value[..at]
+
+    invariant has_roster(@turbines, @sources, @entries.value)
+    invariant pooled == @accepted.of_first(at, island, @now)
+    invariant every name: Text {
+      if @turbines.get(name) is some(each) {
+        holds_future(each, name, @accepted, if lists(done, name) { @now + 1 } else { @now })
+      }
+    }
+
+    invariant every name: Text {
+      if lists(done, name) {
+        (old self).has_advanced(@sources, name)
+      } else {
+        identical(@sources.get(name), (old @sources).get(name))
+      }
+    }
+
+    invariant every id: FeedId {
+      if @feed_sources.get(id) is some(name) and lists(done, name) {
+        (old self).owes(id, of_feed(ended, id))
+      } else {
+        of_feed(ended, id).is_empty()
+      }
+    }
+
+    prove not lists(done, entry.name)
     samples = @turbines.at_to_edit(entry.name).settle_second()
-    ended.append(@sources.at_to_edit(entry.name).advance(samples))
+    prove samples == @accepted.of_turbine(entry, @now)
+    proof ledger.own_source(@accepted, @entries.value.size, at, @now)
+    advance(edit @sources, edit ended, entry.name, samples, proof_only(old self))
     pooled.append(samples)
   }
 
-  ended.append(@sources.at_to_edit(island).advance(pooled))
+  prove not lists(@entries.value, island)
+  advance(edit @sources, edit ended, island, pooled, proof_only(old self))
   @now += 1
   ended
+}
+
+// Whether a source in `after` is this farm's, a second later.
+spec fn Farm.has_advanced(self, after: Table<Text, Series>, name: Text) -> Bool {
+  after.get(name) is some(each)
+    and holds_past(each, name, @accepted, @now + 1)
+    and every id: FeedId {
+      has_moved_on(feed_in(@sources, name, id), each.feed(id), @now + 1)
+    }
+}
+
+// Gives one source its samples for the second, and adds its feeds' figures to `ended`. `before` is
+// the farm as that second began.
+fn advance(
+  edit sources: Table<Text, Series>,
+  edit ended: List<Figures>,
+  name: Str,
+  samples: [Sample],
+  before: ProofOnly<Farm>,
+) {
+  proved require identical(sources.get(name), before.sources.get(name))
+  proved require samples == before.accepted.of_source(name, before.now)
+  claim before.has_advanced(sources, name) and (old sources).has(name)
+  claim every other: Text {
+    other == name or identical(sources.get(other), (old sources).get(other))
+  }
+
+  claim every id: FeedId {
+    if before.source_of(id) != name {
+      of_feed(ended, id) == of_feed(old ended, id)
+    } else if of_feed(old ended, id).is_empty() {
+      before.owes(id, of_feed(ended, id))
+    }
+  }
+
+  edit source = sources.at_to_edit(name)
+  proof ledger.one_more_is_fed(before.accepted, name, source.timeline.history)
+  added = source.advance(samples)
+
+  spec raw = source.timeline.history
+  prove every start in raw.first..raw.end() {
+    raw.between(start, raw.end()) == before.accepted.between(name, start, raw.end())
+  } by {
+    ledger.windows_agree(before.accepted, name, raw, start, raw.end())
+  }
+
+  prove every id: FeedId {
+    is_owed(of_feed(added, id), feed_in(before.sources, name, id), raw)
+  }
+
+  prove every id: FeedId {
+    if before.source_of(id) == name {
+      before.owes(id, of_feed(added, id))
+    } else {
+      of_feed(added, id).is_empty()
+    }
+  }
+
+  ended.append(added)
 }

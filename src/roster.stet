@@ -34,7 +34,15 @@ pub Entry is FromText {
 pub type Roster = List<Entry>
   where is_roster(it), "needs at least one turbine, each with its own name that isn't all"
 
+pub spec fn has_own_names(entries: [Entry]) -> Bool {
+  every i, entry in entries {
+    entry.name != island and every j in 0..i { entries[j].name != entry.name }
+  }
+}
+
 fn is_roster(entries: [Entry]) -> Bool {
+  claim if result { has_own_names(entries) }
+
   names = Set.of(entries.map(entry => entry.name))
   not entries.is_empty() and names.size == entries.size and not names.has(island)
 }

@@ -40,6 +40,8 @@ spec fn has_distinct_ids(feeds: [Feed]) -> Bool {
 spec fn with_id(feeds: [Feed], id: FeedId) -> [Feed] { feeds.filter(each => each.id == id) }
 
 pub spec fn Series.feed(self, id: FeedId) -> Feed? {
+  opaque
+
   claim if result is some(found) {
     found.id == id
       and @timeline.history.first <= found.start
@@ -67,6 +69,7 @@ pub fn Series.new(now: Int) -> Series {
 
 pub fn Series.visit_tables(edit self, edit visitor: Visitor) {
   claim @feeds == old @feeds and @timeline.history == old @timeline.history
+  claim every id: FeedId { @feed(id) == (old self).feed(id) }
 
   @timeline.visit_tables(edit visitor)
 }

@@ -22,9 +22,19 @@ pub type Turbine {
 // Returns the watts of the reading that's waiting with this time, if there is one.
 pub spec fn Turbine.waiting(self, time: Int) -> Sample { @pending.get(time) }
 
-pub fn Turbine.new(period: Period, now: Int) -> Turbine { Turbine { period, now } }
+pub fn Turbine.new(period: Period, now: Int) -> Turbine {
+  claim result.period == period and result.now == now
+  claim every time: Int { result.waiting(time) is none }
 
-pub fn Turbine.visit_tables(edit self, edit visitor: Visitor) { @pending.visit(edit visitor) }
+  Turbine { period, now }
+}
+
+pub fn Turbine.visit_tables(edit self, edit visitor: Visitor) {
+  claim @now == old @now and @period == old @period
+  claim every time: Int { @waiting(time) == (old self).waiting(time) }
+
+  @pending.visit(edit visitor)
+}
 
 // Whether a reading is late doesn't depend on where time is cut. If it did, a subscriber who joined
 // could make a reading late, and so change another's figures.
@@ -60,7 +70,17 @@ pub fn Turbine.settle_second(edit self) -> List<Sample> {
   samples
 }
 
+// The milliseconds of a second at which a reading is due.
+pub spec fn times_due(period: Period, second: Int) -> [Int] {
+  opaque
+
+  claim every time in result { second * 1000 <= time < (second + 1) * 1000 }
+
+  range_list(second * 1000, (second + 1) * 1000).filter(time => time % period == 0)
+}
+
 fn due_times(period: Period, second: Int) -> List<Int> {
+  claim result == times_due(period, second)
   claim every time: Int {
     result.has(time) == (time % period == 0 and second * 1000 <= time < (second + 1) * 1000)
   }
@@ -78,5 +98,26 @@ fn due_times(period: Period, second: Int) -> List<Int> {
     }
   }
 
+  proof multiples_are_listed(period, second * 1000, (second + 1) * 1000, first, times)
   times
+}
+
+proof fn multiples_are_listed(period: Period, from: Int, to: Int, first: Int, times: [Int]) {
+  require from <= to and (first - 1) * period < from <= first * period
+  require (first + times.size - 1) * period < to <= (first + times.size) * period
+  require every i, time in times { time == (first + i) * period }
+  claim times == range_list(from, to).filter(time => time % period == 0)
+  decreases to - from
+
+  if from == to { return }
+  is_due = to - 1 == (first + times.size - 1) * period
+  prove is_due == ((to - 1) % period == 0)
+  prove range_list(from, to) == range_list(from, to - 1) + [to - 1]
+  multiples_are_listed(
+    period,
+    from,
+    to - 1,
+    first,
+    if is_due { times[..times.size - 1] } else { times },
+  )
 }
