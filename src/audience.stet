@@ -2,6 +2,7 @@
 import shared_state { Table, Tx, Visitor }
 import tasks
 import ./client { Client, Dismissal, Output }
+import ./delivery
 import ./feed { FeedId }
 import ./outbox { Report }
 import ./refusal { Refusal }
@@ -21,16 +22,56 @@ pub type Audience {
   last_client_id: Int = 0,
   last_feed_id: FeedId = 0,
 }
+  claim every client_id: Int {
+    if @clients.has(client_id) { client_id <= @last_client_id }
+  }
+  claim every id: FeedId {
+    if @subscriptions.has(id) { id <= @last_feed_id }
+  }
 
-pub fn Audience.new() -> Audience { Audience {} }
+  // The subscriptions and the clients agree, so each feed is one client's, under one name.
+  claim every id: FeedId {
+    if @subscriptions.get(id) is some(each) { @feed_named(each.client_id, each.name) == id }
+  }
+  claim every client_id: Int {
+    every name: Text {
+      if @feed_named(client_id, name) is some(id) {
+        @subscriptions.get(id) == Subscription { client_id, name }
+      }
+    }
+  }
+
+pub spec fn Audience.feed_named(self, client_id: Int, name: Text) -> FeedId? {
+  if @clients.get(client_id) is some(owner) { owner.feeds.get(name) } else { none }
+}
+
+pub spec fn Audience.has_same_client(self, other: Audience, client_id: Int) -> Bool {
+  was = other.clients.get(client_id) else return not @clients.has(client_id)
+  @clients.get(client_id) is some(each) and each.is_same_as(was)
+}
+
+pub fn Audience.new() -> Audience {
+  claim every client_id: Int { not result.clients.has(client_id) }
+
+  Audience {}
+}
 
 pub fn Audience.visit_tables(edit self, edit visitor: Visitor) {
+  claim every client_id: Int { @has_same_client(old self, client_id) }
+
   @clients.visit_with_rows(edit visitor, Client.visit_tables)
   @subscriptions.visit(edit visitor)
 }
 
 // Returns the new client's id.
 pub fn Audience.connect(edit self, max_unsent: Size) -> Int {
+  claim not (old @clients).has(result)
+  claim @clients.get(result) is some(added)
+    and added.feeds.is_empty()
+    and added.dismissal is none
+    and added.max_unsent == max_unsent
+  claim every other: Int { other == result or @has_same_client(old self, other) }
+
   @last_client_id += 1
   @clients.put(@last_client_id, Client(max_unsent))
   @last_client_id
@@ -38,13 +79,56 @@ pub fn Audience.connect(edit self, max_unsent: Size) -> Int {
 
 // Returns the feeds that the client had.
 pub fn Audience.disconnect(edit self, client_id: Int) -> List<FeedId> {
+  claim not @clients.has(client_id)
+  claim every other: Int { other == client_id or @has_same_client(old self, other) }
+  claim every id: FeedId {
+    result.has(id) == ((old @subscriptions).get(id)?.client_id == client_id)
+  }
+
   feed_ids = @clients.get(client_id)?.feeds.values() else return []
-  for id in feed_ids { @subscriptions.remove(id) }
+  prove every name, id in @clients.at(client_id).feeds { @feed_named(client_id, name) == id }
+  prove every id in feed_ids { @subscriptions.get(id)?.client_id == client_id }
+  prove every id: FeedId {
+    if @subscriptions.get(id)?.client_id == client_id { feed_ids.has(id) }
+  }
+
+  for at, id in feed_ids {
+    invariant every each: FeedId {
+      @subscriptions.get(each)
+        == if feed_ids[..at].has(each) { none } else { (old @subscriptions).get(each) }
+    }
+
+    @subscriptions.remove(id)
+  }
+
   @clients.remove(client_id)
   feed_ids
 }
 
 pub fn Audience.add_feed(edit self, client_id: Int, name: Str) -> FeedId {
+  claim succeeds
+    == (old @subscriptions.size() < max_feeds
+      and (old @clients).get(client_id) is some(was)
+      and not was.feeds.has(name)
+      and was.feeds.size < client.max_feeds)
+  claim if succeeds {
+    not (old @subscriptions).has(result) and @feed_named(client_id, name) == result
+  } else {
+    @has_same_client(old self, client_id)
+  }
+
+  claim every other: Text {
+    other == name or @feed_named(client_id, other) == (old self).feed_named(client_id, other)
+  }
+
+  claim if (old @clients).get(client_id) is some(was) {
+    @clients.get(client_id) is some(each)
+      and each.unsent() == was.unsent()
+      and each.dismissal == was.dismissal
+  }
+
+  claim every other: Int { other == client_id or @has_same_client(old self, other) }
+
   if @subscriptions.size() >= max_feeds { fail Refusal.too_many_feeds }
 
   id = @last_feed_id + 1
@@ -55,25 +139,124 @@ pub fn Audience.add_feed(edit self, client_id: Int, name: Str) -> FeedId {
 }
 
 pub fn Audience.remove_feed(edit self, client_id: Int, name: Str) -> FeedId {
+  claim succeeds == ((old self).feed_named(client_id, name) is not none)
+  claim if succeeds {
+    (old self).feed_named(client_id, name) == result
+  } else {
+    @has_same_client(old self, client_id)
+  }
+
+  claim every other: Text {
+    @feed_named(client_id, other)
+      == if other == name { none } else { (old self).feed_named(client_id, other) }
+  }
+
+  claim if succeeds and (old @clients).get(client_id) is some(was) {
+    @clients.get(client_id) is some(each)
+      and each.unsent() == was.unsent().filter(report => report.name != name)
+      and each.dismissal == was.dismissal
+  }
+
+  claim every other: Int { other == client_id or @has_same_client(old self, other) }
+
   id = @clients.at_to_edit(client_id).remove_feed(name)
   @subscriptions.remove(id)
   id
 }
 
 pub fn Audience.take_output(edit self, client_id: Int) -> Output {
+  claim (old @clients).get(client_id) is some(was)
+    and @clients.get(client_id) is some(each)
+    and each.has_handed_over(was, result)
+  claim every other: Int { other == client_id or @has_same_client(old self, other) }
+
   @clients.at_to_edit(client_id).take_output()
 }
 
-pub fn Audience.deliver(edit self, edit tx: Tx, ended: [Figures]) {
-  for figures in ended {
-    subscription = @subscriptions.at(figures.feed)
-    @clients.at_to_edit(subscription.client_id).deliver(Report { name: subscription.name, figures })
-    tx.wake_all(output_added.derive(subscription.client_id))
+pub spec fn Audience.has_shared(self, before: Audience, ended: [Figures]) -> Bool {
+  every client_id: Int {
+    if before.clients.get(client_id) is some(was) {
+      @clients.get(client_id) is some(each) and delivery.has_share(each, was, ended)
+    } else {
+      not @clients.has(client_id)
+    }
   }
 }
 
+pub fn Audience.deliver(edit self, edit tx: Tx, ended: [Figures]) {
+  claim @has_shared(old self, ended) and identical(@subscriptions, old @subscriptions)
+
+  prove every client_id: Int {
+    if @clients.has(client_id) {
+      delivery.has_share(@clients.at(client_id), @clients.at(client_id), [])
+    }
+  } by {
+    delivery.share_of_nothing(@clients.at(client_id))
+  }
+
+  for at, figures in ended {
+    invariant @has_shared(old self, ended[..at]) and identical(@subscriptions, old @subscriptions)
+
+    @deliver_one(edit tx, figures, proof_only(old self), proof_only(ended[..at]))
+  }
+}
+
+// `earlier` has the figures that have been delivered since the audience was `before`.
+fn Audience.deliver_one(
+  edit self,
+  edit tx: Tx,
+  figures: Figures,
+  before: ProofOnly<Audience>,
+  earlier: ProofOnly<List<Figures>>,
+) {
+  proved require @has_shared(before, earlier)
+  claim @has_shared(before, earlier + [figures]) and identical(@subscriptions, old @subscriptions)
+
+  Subscription { client_id, name } = @subscriptions.at(figures.feed)
+  @clients.at_to_edit(client_id).deliver(Report { name, figures })
+  tx.wake_all(output_added.derive(client_id))
+
+  prove every id: Int {
+    if @clients.has(id) {
+      delivery.has_share(@clients.at(id), before.clients.at(id), earlier + [figures])
+    }
+  } by {
+    (after, middle, first) = (@clients.at(id), (old @clients).at(id), before.clients.at(id))
+    if id == client_id and after.dismissal is none {
+      delivery.share_with(after, middle, first, earlier, Report { name, figures })
+    } else {
+      delivery.share_without(after, middle, first, earlier, figures)
+    }
+  }
+}
+
+pub spec fn is_dismissed(now: Client?, was: Client?, reason: Dismissal) -> Bool {
+  before = was else return now is none
+  after = now else return false
+  after.dismissal == (before.dismissal else reason)
+    and after.unsent() == before.unsent()
+    and identical(after.feeds, before.feeds)
+}
+
 pub fn Audience.dismiss_all(edit self, edit tx: Tx, reason: Dismissal) {
-  for client_id in @clients.keys() {
+  claim every client_id: Int {
+    is_dismissed(@clients.get(client_id), (old @clients).get(client_id), reason)
+  }
+
+  client_ids = @clients.keys()
+  prove every each: Int {
+    if @clients.has(each) { client_ids.has(each) }
+  }
+
+  for at, client_id in client_ids {
+    invariant every each: Int {
+      if client_ids[..at].has(each) {
+        is_dismissed(@clients.get(each), (old @clients).get(each), reason)
+      } else {
+        identical(@clients.get(each), (old @clients).get(each))
+      }
+    }
+
     @clients.at_to_edit(client_id).dismiss(reason)
     tx.wake_all(output_added.derive(client_id))
   }

@@ -83,10 +83,10 @@ pub fn Client.remove_feed(edit self, name: Str) -> FeedId {
 
 // Once some figures haven't fit, no later ones are added, so a client never sees a gap.
 pub fn Client.deliver(edit self, take report: Report) {
-  require @feeds.get(report.name) == report.figures.feed
+  proved require @feeds.get(report.name) == report.figures.feed
   claim @unsent() == if @dismissal is none { old @unsent() + [report] } else { old @unsent() }
   claim (@dismissal is none) == (old @dismissal is none and old @unsent().size < @max_unsent)
-  claim identical(@feeds, old @feeds)
+  claim identical(@feeds, old @feeds) and (@dismissal == old @dismissal or @dismissal == :too_slow)
 
   if @outbox.size() >= @max_unsent { @dismiss(:too_slow) }
   if @dismissal is none { @outbox.push(report) }
@@ -105,10 +105,17 @@ pub fn Client.has_output(self) -> Bool {
   @outbox.size() > 0 or @dismissal is not none
 }
 
+// Whether `output` has all that was waiting, none of which is left to be sent again.
+pub spec fn Client.has_handed_over(self, before: Client, output: Output) -> Bool {
+  output.reports == before.unsent()
+    and @unsent().is_empty()
+    and output.dismissal == before.dismissal
+    and @dismissal == before.dismissal
+    and identical(@feeds, before.feeds)
+}
+
 pub fn Client.take_output(edit self) -> Output {
-  claim result.reports == old @unsent() and @unsent().is_empty()
-  claim result.dismissal == @dismissal and @dismissal == old @dismissal
-  claim identical(@feeds, old @feeds)
+  claim @has_handed_over(old self, result)
 
   Output { reports: @outbox.take_all(), dismissal: @dismissal }
 }

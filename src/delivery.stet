@@ -1,0 +1,80 @@
+// What it means for a client to be given its figures. Only proofs use this.
+import ./client { Client }
+import ./feed { FeedId }
+import ./outbox { Report }
+import ./series { Figures, of_feed }
+
+// Whether all that has happened is that figures were added, until there was no room for more.
+pub spec fn has_only_received(after: Client, before: Client) -> Bool {
+  if before.dismissal is not none { return after.is_same_as(before) }
+  is_full = after.unsent().size == after.max_unsent
+  identical(after.feeds, before.feeds)
+    and after.max_unsent == before.max_unsent
+    and before.unsent().is_prefix_of(after.unsent())
+    and (after.dismissal is none or (after.dismissal == :too_slow and is_full))
+}
+
+// The figures of one feed that have been added since `before`.
+pub spec fn received(after: Client, before: Client, id: FeedId) -> [Figures] {
+  opaque
+
+  added = after.unsent()[min(before.unsent().size, after.unsent().size)..]
+  of_feed(added.map(report => report.figures), id)
+}
+
+// Whether a client has been given all of its feeds' figures in `ended`, or else was dismissed at
+// the first that it missed.
+pub spec fn has_share(after: Client, before: Client, ended: [Figures]) -> Bool {
+  opaque
+
+  has_only_received(after, before) and every name: Text {
+    if before.feeds.get(name) is some(id) {
+      received(after, before, id).is_prefix_of(of_feed(ended, id))
+        and (after.dismissal is not none or received(after, before, id) == of_feed(ended, id))
+    }
+  }
+}
+
+pub proof fn share_of_nothing(before: Client) { claim has_share(before, before, []) }
+
+// The next figures were someone else's, or didn't fit.
+pub proof fn share_without(
+  after: Client,
+  middle: Client,
+  before: Client,
+  ended: [Figures],
+  next: Figures,
+) {
+  require has_share(middle, before, ended) and has_only_received(after, middle)
+  require after.unsent() == middle.unsent()
+  require after.dismissal is not none or every name: Text { middle.feeds.get(name) != next.feed }
+  claim has_share(after, before, ended + [next])
+
+  prove has_only_received(after, before)
+  prove every id: FeedId { received(after, before, id) == received(middle, before, id) }
+  prove every id: FeedId {
+    of_feed(ended + [next], id) == of_feed(ended, id) + of_feed([next], id)
+  }
+}
+
+// The next figures were added.
+pub proof fn share_with(
+  after: Client,
+  middle: Client,
+  before: Client,
+  ended: [Figures],
+  next: Report,
+) {
+  require has_share(middle, before, ended) and has_only_received(after, middle)
+  require after.unsent() == middle.unsent() + [next] and after.dismissal is none
+  claim has_share(after, before, ended + [next.figures])
+
+  prove has_only_received(after, before) and before.unsent().size <= middle.unsent().size
+  prove every id: FeedId {
+    received(after, before, id) == received(middle, before, id) + of_feed([next.figures], id)
+  }
+
+  prove every id: FeedId {
+    of_feed(ended + [next.figures], id) == of_feed(ended, id) + of_feed([next.figures], id)
+  }
+}
