@@ -105,12 +105,16 @@ pub fn Audience.disconnect(edit self, client_id: Int) -> List<FeedId> {
   feed_ids
 }
 
+// Whether a new feed would be within both quotas, and its name is free.
+pub spec fn Audience.has_room(self, client_id: Int, name: Text) -> Bool {
+  owner = @clients.get(client_id) else return false
+  @subscriptions.size() < max_feeds
+    and owner.feeds.size < client.max_feeds
+    and not owner.feeds.has(name)
+}
+
 pub fn Audience.add_feed(edit self, client_id: Int, name: Str) -> FeedId {
-  claim succeeds
-    == (old @subscriptions.size() < max_feeds
-      and (old @clients).get(client_id) is some(was)
-      and not was.feeds.has(name)
-      and was.feeds.size < client.max_feeds)
+  claim succeeds == (old self).has_room(client_id, name)
   claim if succeeds {
     not (old @subscriptions).has(result) and @feed_named(client_id, name) == result
   } else {
@@ -128,6 +132,9 @@ pub fn Audience.add_feed(edit self, client_id: Int, name: Str) -> FeedId {
   }
 
   claim every other: Int { other == client_id or @has_same_client(old self, other) }
+  claim every id: FeedId {
+    @subscriptions.has(id) == ((old @subscriptions).has(id) or (succeeds and id == result))
+  }
 
   if @subscriptions.size() >= max_feeds { fail Refusal.too_many_feeds }
 
@@ -184,6 +191,7 @@ pub spec fn Audience.has_shared(self, before: Audience, ended: [Figures]) -> Boo
 }
 
 pub fn Audience.deliver(edit self, edit tx: Tx, ended: [Figures]) {
+  proved require every figures in ended { @subscriptions.has(figures.feed) }
   claim @has_shared(old self, ended) and identical(@subscriptions, old @subscriptions)
 
   prove every client_id: Int {
