@@ -60,6 +60,11 @@ spec fn is_served(served: Feed, timeline: Timeline) -> Bool {
     }
 }
 
+spec fn is_boundary(served: Feed, second: Int) -> Bool {
+  second == served.start + served.schedule.length
+    or (second >= served.start and (second - served.start) % served.schedule.step == 0)
+}
+
 pub fn Series.new(now: Int) -> Series {
   claim result.timeline.now == now and result.timeline.history.first == now
   claim every id: FeedId { result.feed(id) is none }
@@ -127,6 +132,20 @@ pub fn Series.advance(edit self, samples: [Sample]) -> List<Figures> {
 
   claim every id: FeedId {
     feed.has_moved_on((old self).feed(id), @feed(id), @timeline.now)
+  }
+
+  // The only new cut is where a feed's window begins or ends, and none is kept from before the
+  // earliest window that's still to be reported.
+  claim every second: Int {
+    if @timeline.has_cut(second) and not (old @timeline).has_cut(second) {
+      second == @timeline.now and any each in old @feeds { is_boundary(each, second) }
+    }
+  }
+
+  claim every second: Int {
+    if @timeline.has_cut(second) and second < @timeline.now {
+      any each in @feeds { each.start <= second }
+    }
   }
 
   now = @timeline.now + 1
