@@ -20,6 +20,9 @@ data Options {
 
 Options is cli.Cli { turbines as "TURBINE" }
 
+// Readings come in by no other way than the one that checks tokens.
+claim never uses Broker.publish except [talk.handle_connection]
+
 // The exit code is 2 for a bad option, and 1 for any other failure.
 fn main() {
   Options { listen: address, grace, max_connections, turbines } = cli.read<Options>("broker")

@@ -268,6 +268,45 @@ test "a wrong token closes the connection" {
   })
 }
 
+test "a connection publishes for the turbine that it last logged in as, and no other" {
+  with_server(() => {
+    subscribe("n", "x north 1s 10s")
+    subscribe("s", "x south 1s 10s")
+    log_in("north")
+    expect send("north", reading(-1s, 3) + "login {token_of("south")}\n" + reading(-1s, 8))
+      == "ok\nok south 1000\nok\n"
+    expect send("n", reading(-0.5s, 100)) == "error not_logged_in\n"
+
+    wait_until(2.5s)
+    expect receive("n")
+      == figures("x", -1s, 0s, "incomplete count=1 missing=1 total=3 peak=3 average=3.000")
+    expect receive("s")
+      == figures("x", -1s, 0s, "complete count=1 missing=0 total=8 peak=8 average=8.000")
+  })
+}
+
+test "nothing that an outsider is sent depends on a token, and no token is logged" {
+  // The first is nearly what the outsider guesses, and the second is nothing like it.
+  secret = each("north-0123456789abcdeg", "zq7".repeat(12))
+  variable = "TURBINE_TOKENS=north:{secret}"
+  scenarios.run(main, settings: [variable, "--listen", "127.0.0.1:8090", "north=1s"], () => {
+    wait_until(0s)
+    since = checkpoint()
+    expect send("north", "login {secret}\n" + reading(-1s, 5)) == "ok north 1000\nok\n"
+    requests = "subscribe x north 1s 1m\nsubscribe y east 1s 1s\nunsubscribe y\n" + reading(0s, 1)
+    expect send("spy", requests)
+      == "ok {start}\nerror unknown_source\nerror unknown_feed\nerror not_logged_in\n"
+    for ending in ["", "f", "G", "gh"] {
+      expect send("spy-{ending}", "login north-0123456789abcde{ending}\n") == "bye bad_token\n"
+    }
+
+    wait_until(5s)
+    expect receive("spy")
+      == figures("x", -1s, 0s, "complete count=1 missing=0 total=5 peak=5 average=5.000")
+    expect not since.was_logged(secret)
+  })
+}
+
 test "only a turbine that has logged in may publish" {
   with_server(() => {
     expect send("thief", reading(0s, 5)) == "error not_logged_in\n"

@@ -6,7 +6,7 @@ import server/auth_throttle
 import server/config
 import server/listener
 import ./audience
-import ./broker { Shared }
+import ./broker { Broker, Shared }
 import ./guests { Guests }
 import ./protocol
 import ./refusal { Refusal }
@@ -32,10 +32,21 @@ fn disconnect(client_id: Int) {
 // Ends the connection, with a last line that gives the case's name.
 type Offense = bad_command | bad_token | try_later
 
+spec fn has_shown_token(turbine: Str) -> Bool {
+  any auth_throttle.verify_token_text(_, _, _) returned outcome {
+    outcome is :valid(owner) and owner == turbine
+  }
+}
+
 pub fn handle_connection(edit connection: listener.Connection, tokens: config.Tokens) {
+  // A reading is only taken for a turbine whose token this connection has given.
+  claim before Broker.publish(name: name) { has_shown_token(name) }
+
   client_id = shared_state.change(Shared, (state, _) => state.connect(max_unsent))
   var session = Session { client_id }
   loop {
+    invariant if session.turbine is some(name) { has_shown_token(name) }
+
     if has_output(client_id) {
       output = shared_state.change(Shared, (state, _) => state.take_output(client_id))
       connection.send(output.reports.map(report => protocol.format_report(report)).join(""))
