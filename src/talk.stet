@@ -42,6 +42,11 @@ pub fn handle_connection(edit connection: listener.Connection, tokens: config.To
   // A reading is only taken for a turbine whose token this connection has given.
   claim before Broker.publish(name: name) { has_shown_token(name) }
 
+  // It only ever acts as the client that it connected as.
+  claim before Broker.subscribe(client_id: id) { Broker.connect returned id }
+  claim before Broker.unsubscribe(client_id: id) { Broker.connect returned id }
+  claim before Broker.take_output(client_id: id) { Broker.connect returned id }
+
   client_id = shared_state.change(Shared, (state, _) => state.connect(max_unsent))
   var session = Session { client_id }
   loop {
