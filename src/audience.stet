@@ -203,6 +203,7 @@ pub fn Audience.deliver(edit self, edit tx: Tx, ended: [Figures]) {
   }
 
   for at, figures in ended {
+    // Each client has had its share of the figures so far.
     invariant @has_shared(old self, ended[..at]) and identical(@subscriptions, old @subscriptions)
 
     @deliver_one(edit tx, figures, proof_only(old self), proof_only(ended[..at]))

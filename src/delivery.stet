@@ -49,12 +49,6 @@ pub proof fn share_without(
   require after.unsent() == middle.unsent()
   require after.dismissal is not none or every name: Text { middle.feeds.get(name) != next.feed }
   claim has_share(after, before, ended + [next])
-
-  prove has_only_received(after, before)
-  prove every id: FeedId { received(after, before, id) == received(middle, before, id) }
-  prove every id: FeedId {
-    of_feed(ended + [next], id) == of_feed(ended, id) + of_feed([next], id)
-  }
 }
 
 // The next figures were added.

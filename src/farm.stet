@@ -157,7 +157,6 @@ pub fn Farm.accept(edit self, name: Str, time: Int, watts: Int) {
 
   @turbines.at_to_edit(name).accept(time, watts)
   @accepted = proof_only(@accepted.with_reading(name, time, watts))
-  prove @accepted.has_same_past(old @accepted, @now)
   prove every source: Text {
     if @sources.get(source) is some(each) { holds_past(each, source, @accepted, @now) }
   } by {
@@ -199,8 +198,12 @@ pub fn Farm.settle_second(edit self) -> List<Figures> {
   for at, entry in @entries.value {
     spec done = @entries.value[..at]
 
-    invariant has_roster(@turbines, @sources, @entries.value)
+    // The island gets the samples of each turbine that's done, once.
     invariant pooled == @accepted.of_first(at, island, @now)
+
+    // Those turbines and their sources are a second on, and their feeds have their figures. The
+    // rest haven't been touched.
+    invariant has_roster(@turbines, @sources, @entries.value)
     invariant every name: Text {
       if @turbines.get(name) is some(each) {
         holds_future(each, name, @accepted, if lists(done, name) { @now + 1 } else { @now })

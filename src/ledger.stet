@@ -100,22 +100,4 @@ pub spec fn Ledger.has_same_past(self, other: Ledger, now: Int) -> Bool {
 pub proof fn past_stays_fed(before: Ledger, after: Ledger, source: Text, raw: History) {
   require before.has_fed(source, raw) and after.has_same_past(before, raw.end())
   claim after.has_fed(source, raw)
-
-  prove every i in 0..raw.seconds.size {
-    after.of_source(source, raw.first + i) == before.of_source(source, raw.first + i)
-  } by {
-    second_is_unchanged(before, after, before.entries.size, source, raw.first + i)
-  }
-}
-
-proof fn second_is_unchanged(before: Ledger, after: Ledger, count: Int, source: Text, second: Int) {
-  require after.has_same_past(before, second + 1)
-  claim after.of_first(count, source, second) == before.of_first(count, source, second)
-  decreases count
-
-  if 0 < count <= before.entries.size {
-    entry = before.entries[count - 1]
-    prove after.of_turbine(entry, second) == before.of_turbine(entry, second)
-    second_is_unchanged(before, after, count - 1, source, second)
-  }
 }

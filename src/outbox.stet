@@ -51,9 +51,7 @@ pub fn Outbox.drop_feed(edit self, name: Str) {
   claim @reports == (old @reports).filter(report => report.name != name)
 
   reports = @take_all()
-  for at, report in reports {
-    invariant @reports == reports[..at].filter(each => each.name != name)
-
+  for report in reports {
     if report.name != name { @push(report) }
   }
 }

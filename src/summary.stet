@@ -28,6 +28,7 @@ pub fn Summary.of(samples: [Sample]) -> Summary {
 
   var summary = Summary {}
   for at, sample in samples {
+    // The summary is exact for the samples so far.
     invariant summary.is_exact_for(samples[..at])
 
     summary = summary.plus(of_one(sample))

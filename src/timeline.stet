@@ -88,6 +88,8 @@ fn Timeline.extend(edit self, samples: [Sample]) {
   proof past_is_unchanged(@history, samples)
 
   added = Summary.of(samples)
+
+  // The open slice stays exact, since both of its parts are.
   proof plus_is_exact(@open.summary, added, @history.between(@open.start, @now), samples)
   @open.summary = @open.summary.plus(added)
   @now += 1
@@ -141,6 +143,8 @@ pub fn Timeline.combine(self, start: Int, end: Int) -> Summary {
   while covered.start > start {
     // It walks back from cut to cut, and so lands exactly on `start`.
     invariant start <= covered.start <= end and @has_cut(covered.start)
+
+    // What it has walked over is summarized exactly.
     invariant is_exact(covered, end, @history)
 
     covered = joined(@longest_span(start, covered.start), covered, proof_only(end), @history)

@@ -111,8 +111,6 @@ proof fn multiples_are_listed(period: Period, from: Int, to: Int, first: Int, ti
 
   if from == to { return }
   is_due = to - 1 == (first + times.size - 1) * period
-  prove is_due == ((to - 1) % period == 0)
-  prove range_list(from, to) == range_list(from, to - 1) + [to - 1]
   multiples_are_listed(
     period,
     from,
