@@ -138,9 +138,21 @@ pub fn Farm.visit_tables(edit self, edit visitor: Visitor) {
 }
 
 // Returns none if the roster has no such turbine.
-pub fn Farm.period_of(self, name: Str) -> Period? { @turbines.get(name)?.period }
+pub fn Farm.period_of(self, name: Str) -> Period? {
+  claim every entry in @entries.value {
+    if entry.name == name { result == entry.period }
+  }
 
-pub fn Farm.has_source(self, name: Str) -> Bool { @sources.has(name) }
+  claim (result is not none) == lists(@entries.value, name)
+
+  @turbines.get(name)?.period
+}
+
+pub fn Farm.has_source(self, name: Str) -> Bool {
+  claim result == (name == island or lists(@entries.value, name))
+
+  @sources.has(name)
+}
 
 // Takes a reading from a turbine that's on the roster.
 pub fn Farm.accept(edit self, name: Str, time: Int, watts: Int) {
