@@ -223,6 +223,18 @@ test "turbines may take every slot, and then a newcomer is told that the broker 
   })
 }
 
+test "the broker doesn't start if it has no room for a subscriber" {
+  scenarios.run(
+    main,
+    autostart: false,
+    settings: ["TURBINE_TOKENS=north:{token_of("north")}"],
+    () => {
+      ended = scenarios.run_command("--listen 127.0.0.1:8090 --max-connections 2 north=1s")
+      expect ended.exit_code == 2 and ended.stderr.contains("no room for subscribers")
+    },
+  )
+}
+
 test "a subscriber that stops reading is dismissed without a gap, and delays nobody" {
   with_server(() => {
     subscribe_to_many("stalled")
