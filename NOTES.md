@@ -5,6 +5,7 @@
 - **What are the figures for the whole island?** The source `all` pools every turbine's readings. So its average is the mean reading, and its peak is the highest single reading. Neither is the island's combined output at some instant.
 - **What does a new subscriber get before a whole window has passed?** Nothing, so an hour's window takes an hour to come. Older slices are only there if someone else needed them, and using them would make one subscriber's figures depend on another.
 - **Who may connect?** A turbine needs its token to publish. Anyone who can reach the port may subscribe. There's no TLS.
+- **Should turbines have a port of their own?** They share one with subscribers, and a quarter of its slots are kept for newcomers. Subscribers who stay can't keep a turbine out, but a sustained flood of new connections can fill those slots too, and then a turbine has to try again.
 - **Should anything outlast a restart?** Nothing does. Subscribers have to subscribe again.
 
 ## Rules that must always hold
@@ -22,7 +23,8 @@
 - A reading is late by when the broker reads it. If the broker is stalled or flooded for longer than the grace, readings can be refused as late, and their windows are incomplete.
 - A window in which no reading was due is complete.
 - An average's half thousandth rounds away from zero.
+- Different feeds' windows that end in the same second come in no particular order.
 - Unsubscribing drops the feed's figures that haven't been sent.
 - A subscriber with more than 2,000 lines of figures waiting is sent those and `bye too_slow`. A client that reads nothing for a minute while the broker is writing to it is cut off.
 - A connection that hasn't logged in and has no feed is closed after a silent minute. One that closes its sending side loses its feeds.
-- If the clock is set forward by up to an hour, the skipped windows are still reported. If it's set back by up to an hour, figures pause until it has caught up, and settled seconds stay settled. After a larger jump, the broker drops everything as in a restart, and tells each client `bye clock_changed`.
+- If the clock is set forward by up to an hour, the skipped windows are still reported. If it's set back by up to an hour, figures pause until it has caught up, and settled seconds stay settled. After a larger jump, counted in whole seconds from the time that's settled, the broker drops everything as in a restart, and tells each client `bye clock_changed`.
