@@ -297,6 +297,19 @@ test "a connection publishes for the turbine that it last logged in as, and no o
   })
 }
 
+test "readings after a refused login don't count for the turbine that was logged in before" {
+  with_server(() => {
+    subscribe("grid", "x south 1s 10s")
+    log_in("south")
+    expect send("south", "login {token_of("west")}\n" + reading(-1s, 777))
+      == "error unknown_turbine\nerror not_logged_in\n"
+
+    wait_until(2.5s)
+    expect receive("grid")
+      == figures("x", -1s, 0s, "incomplete count=0 missing=1 total=0 peak=none average=none")
+  })
+}
+
 test "nothing that an outsider is sent depends on a token, and no token is logged" {
   // The first is nearly what the outsider guesses, and the second is nothing like it.
   secret = each("north-0123456789abcdeg", "zq7".repeat(12))
