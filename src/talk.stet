@@ -32,15 +32,13 @@ fn disconnect(client_id: Int) {
 // Ends the connection, with a last line that gives the case's name.
 type Offense = bad_command | bad_token | try_later
 
-spec fn has_shown_token(turbine: Str) -> Bool {
-  any auth_throttle.verify_token_text(_, _, _) returned outcome {
-    outcome is :valid(owner) and owner == turbine
-  }
+spec fn owns_last_token(turbine: Str) -> Bool {
+  last auth_throttle.verify_token_text returned :valid(owner) and owner == turbine
 }
 
 pub fn handle_connection(edit connection: listener.Connection, tokens: config.Tokens) {
-  // A reading is only taken for a turbine whose token this connection has given.
-  claim before Broker.publish(name: name) { has_shown_token(name) }
+  // A reading is only taken for the turbine whose token this connection gave last.
+  claim before Broker.publish(name: name) { owns_last_token(name) }
 
   // It only ever acts as the client that it connected as.
   claim before Broker.subscribe(client_id: id) { Broker.connect returned id }
@@ -50,7 +48,7 @@ pub fn handle_connection(edit connection: listener.Connection, tokens: config.To
   client_id = shared_state.change(Shared, (state, _) => state.connect(max_unsent))
   var session = Session { client_id }
   loop {
-    invariant if session.turbine is some(name) { has_shown_token(name) }
+    invariant if session.turbine is some(name) { owns_last_token(name) }
 
     if has_output(client_id) {
       output = shared_state.change(Shared, (state, _) => state.take_output(client_id))
