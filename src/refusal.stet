@@ -1,4 +1,5 @@
-// Why a command was refused. The client is sent `error` and the case's name, and nothing changes.
+// Why a command was refused. The client is sent `error` and the case's name, and the broker's
+// state doesn't change.
 pub type Refusal =
   | unknown_turbine  // The token is good, but its turbine isn't on the roster.
   | not_logged_in

@@ -114,6 +114,9 @@ fn Session.answer(edit self, line: [u8], socket: net.Conn, tokens: config.Tokens
 }
 
 fn Session.log_in(edit self, token: Str, socket: net.Conn, tokens: config.Tokens) -> Text {
+  // If this login is refused, the readings behind it mustn't pass for the last turbine's.
+  @turbine = none
+
   name = match auth_throttle.verify_token_text(socket, token, tokens) {
     :valid(owner) => owner
     :invalid => fail Offense.bad_token
