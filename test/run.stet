@@ -1,17 +1,11 @@
 // Runs the built broker on real sockets and the real clock, with its whole quota of feeds and ten
 // turbines at their fastest. Each line of figures is compared with the readings that were sent.
-//
-// The program's path is in PROGRAM, and a free port is in PORT.
-import exec
-import net
-import settings
+import ./built { Peer }
 
 const turbine_count = 10
 const subscriber_count = 100
 const feeds_each = 100
 const published_seconds = 4
-
-fn token_of(turbine: Int) -> Text { "turbine-{turbine}-0123456789abcdef" }
 
 fn watts_of(turbine: Int, time: Int) -> Int { (time * 7919 + turbine * 104_729) % 1_000_003 - 5000 }
 
@@ -56,42 +50,23 @@ fn expected_line(feed: Int, end: Int, first_second: Int) -> Text {
     + " total={watts.sum()} peak={peak} average={average_of(watts)}"
 }
 
-type Peer { socket: net.Conn, unread: Text = "" }
-
-fn Peer.new(port: net.Port) -> Peer { Peer { socket: net.connect("127.0.0.1", port) } }
-
-fn Peer.next_line(edit self) -> Text {
-  loop {
-    if @unread.find('\n') is some(at) {
-      line: Text = @unread[..at]
-      @unread = copy @unread[at + 1..]
-      return line
-    }
-
-    bytes = @socket.next() else panic("the broker closed a connection")
-    @unread.add(bytes.utf8_lossy())
-  }
-}
-
-fn subscribe(port: net.Port) -> Peer {
-  var subscriber = Peer(port)
+fn subscribe() -> Peer {
+  var subscriber = Peer()
   for feed in 0..feeds_each {
     source = if source_of(feed) == turbine_count { "all" } else { "t{source_of(feed)}" }
-    subscriber.socket.add("subscribe {feed} {source} {length_of(feed)}s {step_of(feed)}s\n".bytes)
+    subscriber.send("subscribe {feed} {source} {length_of(feed)}s {step_of(feed)}s\n")
   }
 
   subscriber
 }
 
-fn publish(port: net.Port, turbine: Int, first_second: Int) {
-  var peer = Peer(port)
-  peer.socket.add("login {token_of(turbine)}\n".bytes)
-  if peer.next_line() != "ok t{turbine} 1" { panic("a turbine couldn't log in") }
+fn publish(turbine: Int, first_second: Int) {
+  var peer = Peer.logged_in(turbine)
   for second in first_second..first_second + published_seconds {
     times = List
       .filled_by(1000, i => second * 1000 + i)
       .filter(time => is_sent(turbine, time, first_second))
-    peer.socket.add(times.map(time => "reading {time} {watts_of(turbine, time)}\n").join("").bytes)
+    peer.send(times.map(time => "reading {time} {watts_of(turbine, time)}\n").join(""))
     for _ in times {
       reply = peer.next_line()
       if reply != "ok" { panic("a reading got {reply}") }
@@ -121,31 +96,18 @@ fn check_figures(edit subscriber: Peer, first_second: Int, edit expected: Map<(I
   }
 }
 
-fn main() {
-  program = Env.get("PROGRAM") else panic("PROGRAM isn't set")
-  port = settings.port("PORT") else panic("PORT isn't set")
-  roster = List.filled_by(turbine_count, turbine => "t{turbine}=1ms")
-  tokens = List.filled_by(turbine_count, turbine => "t{turbine}:{token_of(turbine)}").join(",")
-  options: List<Text> = ["--listen", "127.0.0.1:{port}", "--grace", "1s"]
-  command = exec.any_program(program, options + roster)
-  start = exec.Start {
-    output: :pipe,
-    error: :inherit,
-    env: [exec.Variable { name: "TURBINE_TOKENS", value: tokens }],
-  }
-
-  :started(server) = exec.start(command, start) else panic("the broker didn't start")
-  if Exec.stream(server, :output)?.next() is none { panic("the broker didn't start") }
-
-  var subscribers = List.filled_by(subscriber_count, _ => subscribe(port))
+fn run_farm() {
+  var subscribers = List.filled_by(subscriber_count, _ => subscribe())
 
   // The readings are sent well ahead of their time, so that none is late on a slow machine.
   first_second = Clock.now().seconds() + 10
-  for turbine in 0..turbine_count { publish(port, turbine, first_second) }
+  for turbine in 0..turbine_count { publish(turbine, first_second) }
 
   var expected = Map<(Int, Int), Text>()
   for edit subscriber in subscribers { check_figures(edit subscriber, first_second, edit expected) }
   if not expected.any((_, line) => line.contains(" complete ")) { panic("no window was complete") }
+}
 
-  if exec.stop(server, :term, 10s) is not :exited(0) { panic("the broker didn't stop cleanly") }
+fn main() {
+  built.with_broker(built.Setup { turbine_count, grace: 1s }, run_farm)
 }

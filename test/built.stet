@@ -1,0 +1,68 @@
+// Starts the built broker for the scripts in this folder, and talks to it.
+//
+// The program's path is in PROGRAM, and a free port is in PORT.
+import exec
+import net
+import settings
+
+fn free_port() -> net.Port { settings.port("PORT") else panic("PORT isn't set") }
+
+fn token_of(turbine: Int) -> Text { "turbine-{turbine}-0123456789abcdef" }
+
+// The turbines are t0, t1 and so on, and each has a reading due every millisecond.
+pub data Setup {
+  turbine_count: Size = 1,
+  grace: Duration = 2s,
+  env: List<exec.Variable> = [],
+  limits: List<exec.ResourceLimit> = [],
+}
+
+pub fn with_broker<E>(setup: Setup, script: fn() fails E) {
+  program = Env.get("PROGRAM") else panic("PROGRAM isn't set")
+  options: List<Text> = ["--listen", "127.0.0.1:{free_port()}", "--grace", "{setup.grace}"]
+  roster = List.filled_by(setup.turbine_count, turbine => "t{turbine}=1ms")
+  tokens = List.filled_by(setup.turbine_count, turbine => "t{turbine}:{token_of(turbine)}")
+  start = exec.Start {
+    output: :pipe,
+    error: :inherit,
+    env: setup.env + [exec.Variable { name: "TURBINE_TOKENS", value: tokens.join(",") }],
+    limits: setup.limits,
+  }
+
+  :started(server) = exec.start(exec.any_program(program, options + roster), start)
+    else panic("the broker didn't start")
+  if Exec.stream(server, :output)?.next() is none { panic("the broker didn't start") }
+  script()
+  if exec.stop(server, :term, 10s) is not :exited(0) { panic("the broker didn't stop cleanly") }
+}
+
+pub type Peer { socket: net.Conn, unread: Text = "" }
+
+pub fn Peer.new() -> Peer { Peer { socket: net.connect("127.0.0.1", free_port()) } }
+
+pub fn Peer.logged_in(turbine: Int) -> Peer {
+  var peer = Peer()
+  reply = peer.ask("login {token_of(turbine)}")
+  if reply != "ok t{turbine} 1" { panic("a turbine's login got {reply}") }
+  peer
+}
+
+pub fn Peer.send(edit self, text: Str) { @socket.add(text.bytes) }
+
+pub fn Peer.ask(edit self, request: Str) -> Text {
+  @send("{request}\n")
+  @next_line()
+}
+
+pub fn Peer.next_line(edit self) -> Text {
+  loop {
+    if @unread.find('\n') is some(at) {
+      line: Text = @unread[..at]
+      @unread = copy @unread[at + 1..]
+      return line
+    }
+
+    bytes = @socket.next() else panic("the broker closed a connection")
+    @unread.add(bytes.utf8_lossy())
+  }
+}
