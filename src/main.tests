@@ -215,6 +215,49 @@ test "guests who arrive at once get exactly the places that there are" {
   })
 }
 
+// Sends all the requests at once, and returns how long it took until each had been answered.
+fn time_to_answer(connection: Str, requests: Str) -> Duration {
+  since = checkpoint()
+  count = requests.count("\n")
+  reply = write_bytes_until(
+    connection,
+    requests,
+    5s,
+    got => got.bytes().count(byte => byte == '\n') >= count,
+  )
+  expect reply.bytes().utf8_lossy().lines().size == count and not reply.is_closed()
+  Duration.from_ms(checkpoint().at - since.at)
+}
+
+test "whatever guests send, they share 5,000 commands a second, and a turbine waits for none" {
+  set_time_limit(120s)
+  pair = each(
+    "subscribe x all 1h 1h\nunsubscribe x\n",
+    "subscribe x east 1h 1h\nsubscribe x all 0s 0s\n",
+    "unsubscribe x\nreading 0 0\n",
+    "login {token_of("west")}\n".repeat(2),
+  )
+  guest_count = each(1, 10)
+  with_server(() => {
+    // A scene takes this long over any exchange, give or take a millisecond or two.
+    overhead = time_to_answer("south", "login {token_of("south")}\n")
+    (guest_times, turbine_time) = tasks.all(
+      () => tasks.map_index(
+        guest_count,
+        i => time_to_answer("guest-{i}", pair.repeat(500 / guest_count)),
+      ),
+      () => {
+        wait(50ms)
+        time_to_answer("north", "login {token_of("north")}\n" + reading(0s, 1).repeat(200))
+      },
+    )
+
+    // Of their thousand commands, the first hundred needn't wait.
+    expect guest_times.max() is some(longest) and 175ms <= longest - overhead <= 185ms
+    expect turbine_time - overhead <= 5ms
+  })
+}
+
 test "turbines may take every slot, and then a newcomer is told that the broker is full" {
   with_eight_slots(() => {
     login = "login {token_of("north")}\n"
