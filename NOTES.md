@@ -21,7 +21,7 @@
 - A feed's first window is the first that begins after the time that's settled. That can be up to a second more than the grace before the subscription.
 - Readings may arrive in any order. If two have the same time, the first stands. Several connections may log in as one turbine.
 - A connection may log in again, as another turbine. If that's refused, it's no longer logged in.
-- A reading is late by when the broker reads it. If the broker is stalled or flooded for longer than the grace, readings can be refused as late, and their windows are incomplete.
+- A reading is late by when the broker reads it. If the broker is stalled, or flooded by connections that have logged in, for longer than the grace, readings can be refused as late, and their windows are incomplete.
 - A window in which no reading was due is complete.
 - An average's half thousandth rounds away from zero.
 - Different feeds' windows that end in the same second come in no particular order.

@@ -1,6 +1,17 @@
-// The connections that haven't logged in. They may only take some of the listener's slots. If they
-// took all, they'd keep a turbine out, and cost every subscriber its readings.
+// The connections that haven't logged in. They may only take some of the listener's slots, and some
+// of the processor. If they took all of either, they'd cost every subscriber a turbine's readings.
 must only panic explicitly
+
+import rate_limit
+
+// Each of a guest's commands costs it a turn.
+pub shared port Turns = rate_limit.Limiter
+
+// The turns are for all guests together, since anyone can open more connections. A command takes
+// up to about 40 microseconds, so this leaves most of every 20 ms for readings and figures.
+pub fn new_turns() -> rate_limit.Limiter {
+  rate_limit.Limiter(rate_limit.WindowLimit { n: 100, per: 20ms }, margin: 0s)
+}
 
 pub shared port Guests = GuestList { admit, release }
 

@@ -4,7 +4,7 @@ import tasks
 import server/config
 import server/listener
 import ./broker { Broker, Shared }
-import ./guests { GuestList, Guests }
+import ./guests { GuestList, Guests, Turns }
 import ./pace { Grace }
 import ./roster { Roster }
 import ./talk
@@ -32,7 +32,7 @@ fn main() {
     else fail cli.invalid("broker", "no room for subscribers: raise --max-connections or ulimit -n")
 
   state = Broker(turbines, pace.first_open_second(Clock.now(), grace))
-  with Shared = state.into_shared(), Guests = take guest_list {
+  with Shared = state.into_shared(), Guests = take guest_list, Turns = guests.new_turns() {
     has_listened = listener.serve(
       address.host,
       address.port,

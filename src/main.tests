@@ -533,3 +533,20 @@ test "a shutdown doesn't wait for an idle client" {
     expect receive("north") == "bye shutting_down\n"
   })
 }
+
+test "a guest that's waiting for turns still gets its figures, and a goodbye at a shutdown" {
+  with_server(() => {
+    subscribe("busy", "x south 1s 1m")
+    wait_until(1.8s)
+    first = write_bytes_until("busy", "unsubscribe y\n".repeat(3000), 1s, _ => true).bytes()
+    since = checkpoint()
+    send_sigterm()
+    expect since.exit_codes() == [0]
+
+    text = first.utf8_lossy() + receive("busy")
+    refusal = "error unknown_feed\n"
+    line = figures("x", -1s, 0s, "incomplete count=0 missing=1 total=0 peak=none average=none")
+    expect text.contains(refusal + line + refusal)
+    expect text.replace(refusal, "") == line + "bye shutting_down\n"
+  })
+}

@@ -1,5 +1,6 @@
 // Handles one connection: it answers each line, and sends figures as they become ready.
 import net
+import rate_limit
 import shared_state
 import tasks
 import server/auth_throttle
@@ -7,7 +8,7 @@ import server/config
 import server/listener
 import ./audience
 import ./broker { Broker, Shared }
-import ./guests { Guests }
+import ./guests { Guests, Turns }
 import ./protocol
 import ./refusal { Refusal }
 
@@ -47,6 +48,7 @@ pub fn handle_connection(edit connection: listener.Connection, tokens: config.To
 
   client_id = shared_state.change(Shared, (state, _) => state.connect(max_unsent))
   var session = Session { client_id }
+  var is_guest = false  // A newcomer isn't one yet, so a turbine's login doesn't wait for a turn.
   loop {
     invariant if session.turbine is some(name) { owns_last_token(name) }
 
@@ -65,6 +67,7 @@ pub fn handle_connection(edit connection: listener.Connection, tokens: config.To
       () => has_output(client_id),
     ) else continue
 
+    if is_guest { wait_for_turn(edit connection) }
     reply = session.answer(line, connection.socket, tokens) catch e {
       match e {
         Refusal(refusal) => "error {refusal.name}"
@@ -75,7 +78,15 @@ pub fn handle_connection(edit connection: listener.Connection, tokens: config.To
     // A newcomer's first line is always read, since it may be a turbine's login.
     if not session.may_stay() { return connection.send("bye full\n") }
     connection.send("{reply}\n")
+    is_guest = session.turbine is none
   }
+}
+
+fn wait_for_turn(edit connection: listener.Connection) {
+  connection.flush()
+
+  // Only a shutdown interrupts this.
+  rate_limit.wait_for_turn(Turns) catch _ { fail listener.EndReason.draining }
 }
 
 fn has_output(client_id: Int) -> Bool {
