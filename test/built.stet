@@ -4,6 +4,7 @@
 import exec
 import net
 import settings
+import sockets { Sockets }
 
 fn free_port() -> net.Port { settings.port("PORT") else panic("PORT isn't set") }
 
@@ -39,6 +40,16 @@ pub fn with_broker<E>(setup: Setup, script: fn() fails E) {
 pub type Peer { socket: net.Conn, unread: Text = "" }
 
 pub fn Peer.new() -> Peer { Peer { socket: net.connect("127.0.0.1", free_port()) } }
+
+// The system holds little for this peer, so if it doesn't read, the broker's writes soon wait.
+pub fn Peer.with_small_buffers() -> Peer {
+  :ok(socket) = Sockets.open(:ipv4) else panic("there's no socket to be had")
+  is_ready = Sockets.set_option(socket, :receive_buffer, :number(1024)) is :done
+    and Sockets.set_option(socket, :segment_size, :number(536)) is :done
+    and Sockets.connect(socket, "127.0.0.1", free_port()) is :connected
+  if not is_ready { panic("a socket with small buffers couldn't connect") }
+  Peer { socket }
+}
 
 pub fn Peer.logged_in(turbine: Int) -> Peer {
   var peer = Peer()

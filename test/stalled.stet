@@ -1,0 +1,39 @@
+// Runs the built broker with little memory, and as many subscribers that stop reading as it lets
+// in. One that does read has to keep getting its figures while their queues fill.
+import exec
+import ./built { Peer }
+
+const stalled_count = 95
+const watched_seconds = 30
+
+// Each has all the feeds that it may, with the longest names. Returns none if there's no room.
+fn stall() -> Peer? {
+  requests = List.filled_by(100, feed => "subscribe {feed.zero_pad(64)} t0 1s 1s")
+  var subscriber = Peer.with_small_buffers()
+  for request in requests {
+    reply = subscriber.ask(request)
+    if reply == "bye full" { return none }
+    if reply.starts_with("error ") { panic("a subscriber got {reply}") }
+  }
+
+  subscriber
+}
+
+fn main() {
+  setup = built.Setup { env: [exec.Variable { name: "STET_MEMORY", value: "32M" }] }
+  built.with_broker(setup, () => {
+    var grid = Peer()
+    first_end = grid.ask("subscribe x t0 1s 1s").trim_prefix("ok ").to_int()
+      else panic("the first subscriber was refused")
+    stalled = List.filled_by(stalled_count, _ => stall())
+    if stalled.count(each => each is not none) < 8 { panic("too few subscribers got in") }
+
+    for second in 0..watched_seconds {
+      end = first_end + second * 1000
+      line = grid.next_line()
+      if not line.starts_with("figures x {end - 1000} {end} ") { panic("the reader got {line}") }
+    }
+
+    _ = Peer.logged_in(0)
+  })
+}
