@@ -14,6 +14,8 @@ import ./refusal { Refusal }
 
 pub const options: listener.Options = listener.Options {
   files_per_connection: 0,
+  // A client that stops reading can have a full queue waiting, and another being written.
+  memory_per_connection: 2 * max_unsent * memory_per_report,
   read_timeout: 60s,
   shutdown_timeout: 4s,
   limits: tasks.Limits { cpu: :per_slice(10s), memory: 8 << 20 },
@@ -21,6 +23,9 @@ pub const options: listener.Options = listener.Options {
 
 // A client that has more figures than this waiting is dismissed, so that it can't fill the memory.
 const max_unsent = 2000
+
+// In bytes, with the longest name.
+const memory_per_report = 256
 
 // The client at the other end. However its connection ends, even in a panic, its feeds end too.
 unique type Session { client_id: Int, turbine: Text? = none } cleanup disconnect(client_id)
