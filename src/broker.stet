@@ -195,6 +195,9 @@ pub fn Broker.has_feeds(self, client_id: Int) -> Bool {
 }
 
 pub fn Broker.has_output(self, client_id: Int) -> Bool {
+  claim @client(client_id) is some(asker)
+    and result == (not asker.unsent().is_empty() or asker.dismissal is not none)
+
   @audience.clients.at(client_id).has_output()
 }
 

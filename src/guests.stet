@@ -18,6 +18,13 @@ pub shared port Guests = GuestList { admit, release }
 pub type GuestList { limit: Size, client_ids: Set<Int> = Set() }
   claim @client_ids.size <= @limit
 
+// Whether every guest but this one is on the list just as it was.
+spec fn GuestList.has_same_others(self, before: GuestList, client_id: Int) -> Bool {
+  every other: Int {
+    other == client_id or @client_ids.has(other) == before.client_ids.has(other)
+  }
+}
+
 // Returns none if the slots leave no room for a guest.
 //
 // A quarter of the slots stay free even once each turbine has one. They're for newcomers who have
@@ -34,6 +41,7 @@ pub fn GuestList.for_slots(slots: Size, turbine_count: Size) -> GuestList? {
 fn GuestList.admit(edit self, client_id: Int) -> Bool {
   claim result == ((old @client_ids).has(client_id) or old @client_ids.size < @limit)
   claim result == @client_ids.has(client_id) and @limit == old @limit
+  claim @has_same_others(old self, client_id)
 
   if @client_ids.size < @limit { @client_ids.add(client_id) }
   @client_ids.has(client_id)
@@ -42,6 +50,7 @@ fn GuestList.admit(edit self, client_id: Int) -> Bool {
 // This is safe to repeat, since it's a cleanup.
 fn GuestList.release(edit self, client_id: Int) {
   claim not @client_ids.has(client_id) and @limit == old @limit
+  claim @has_same_others(old self, client_id)
 
   @client_ids.swap_remove(client_id)
 }

@@ -23,6 +23,9 @@ Options is cli.Cli { turbines as "TURBINE" }
 // Readings come in by no other way than the one that checks tokens.
 claim never uses Broker.publish except [talk.handle_connection]
 
+// Only the clock settles a second, so no client can make a reading late by asking.
+claim never uses Broker.step_toward except [pace.keep_time]
+
 // The exit code is 2 for a bad option, and 1 for any other failure.
 fn main() {
   Options { listen: address, grace, max_connections, turbines } = cli.read<Options>("broker")

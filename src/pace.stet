@@ -1,7 +1,7 @@
 // Moves the broker on with the clock, a second at a time.
 import shared_state
 import tasks
-import ./broker { Shared }
+import ./broker { Broker, Shared }
 
 // How long a second stays open after it ends, for readings that are still on their way.
 pub type Grace = Duration where 0s <= it <= 1m, "must be from 0s to 1m"
@@ -18,6 +18,11 @@ pub fn first_open_second(moment: Moment, grace: Grace) -> Int {
 // Runs until it's canceled. A panic here ends the process, which is better than subscribers who
 // wait for figures that never come.
 pub fn keep_time(grace: Grace) {
+  // The broker is never sent past a second whose grace the clock hasn't seen end.
+  claim before Broker.step_toward(open_second: second) {
+    last Clock.now returned moment and second == first_open_second(moment, grace)
+  }
+
   loop {
     open_second = first_open_second(Clock.now(), grace)
     now = shared_state.change(Shared, (state, tx) => {

@@ -9,7 +9,7 @@ import server/listener
 import ./audience
 import ./broker { Broker, Shared }
 import ./guests { Guests, Turns }
-import ./protocol
+import ./protocol { Command }
 import ./refusal { Refusal }
 
 pub const options: listener.Options = listener.Options {
@@ -105,6 +105,28 @@ fn Session.has_business(self) -> Bool {
 }
 
 fn Session.answer(edit self, line: [u8], socket: net.Conn, tokens: config.Tokens) -> Text {
+  // The broker is asked for just what the line says.
+  spec parsed = protocol.parse_command(line)
+  claim before Broker.publish(time: time, watts: watts, clock: clock) {
+    parsed == Command.reading(time, watts) and Clock.now returned clock
+  }
+
+  claim before Broker.subscribe(name: name, source: source, schedule: schedule) {
+    parsed == Command.subscribe(name, source, 1s * schedule.length, 1s * schedule.step)
+  }
+
+  claim before Broker.unsubscribe(name: name) { parsed == Command.unsubscribe(name) }
+
+  // Nothing is answered `ok` unless the broker has done it.
+  claim if succeeds {
+    parsed is some(done) and match done {
+      :login(_) => @turbine is not none
+      :reading(_, _) => Broker.publish returned _
+      :subscribe(_, _, _, _) => Broker.subscribe returned _
+      :unsubscribe(_) => Broker.unsubscribe returned _
+    }
+  }
+
   // A bad line closes the connection, since the client may be speaking some other protocol.
   command = protocol.parse_command(line) else fail Offense.bad_command
   match command {
