@@ -1,4 +1,5 @@
 // These tests run the real main on a simulated network and clock.
+import net
 import tasks
 import server/scenarios {
   checkpoint, close, move_clock, send_sigterm, wait, write_bytes, write_bytes_until,
@@ -320,6 +321,20 @@ test "a wrong token closes the connection" {
     reply = write_bytes("thief", "login {token_of("east")}\nlogin {token_of("north")}\n", 1s)
     expect reply.bytes() == "bye bad_token\n"
     expect reply.is_closed()
+  })
+}
+
+test "a public address that keeps guessing is told to try later, and its turbine still gets in" {
+  with_server(() => {
+    // Local addresses aren't limited. Each of the 41 connections has its address read three times.
+    for _ in 0..41 * 3 {
+      Net.peer_key.answer_next(net.PeerKey { network: 7, subnet: 7, is_public: true })
+    }
+
+    replies = tasks.map_index(40, i => send("thief-{i}", "login guess-{i}\n"))
+    expect replies.count(reply => reply == "bye bad_token\n") == 30
+    expect replies.count(reply => reply == "bye try_later\n") == 10
+    log_in("north")
   })
 }
 
