@@ -5,7 +5,11 @@
 - **What are the figures for the whole island?** The source `all` pools every turbine's readings. So its average is the mean reading, and its peak is the highest single reading. Neither is the island's combined output at some instant.
 - **What does a new subscriber get before a whole window has passed?** Nothing, so an hour's window takes an hour to come. Older slices are only there if someone else needed them, and using them would make one subscriber's figures depend on another.
 - **Who may connect?** A turbine needs its token to publish. Anyone who can reach the port may subscribe. There's no TLS.
-- **Should turbines have a port of their own?** They share one with subscribers, and a quarter of its slots are kept for newcomers. Subscribers who stay can't keep a turbine out, but a sustained flood of new connections can fill those slots too, and then a turbine has to try again.
+- **Should turbines have a port of their own?** They share one with subscribers, and a quarter of its slots are kept for newcomers. Subscribers who stay can't keep a turbine out, but a burst or a flood of new connections can fill those slots too, and then a turbine has to wait or try again.
+- **Should subscribers log in?** They don't, so the broker can't tell the grid operator from a stranger. One stranger can take all 10,000 feeds, or every place for a subscriber, and keep later subscribers out. Those who are already there keep their feeds.
+- **Should long windows be refused when memory is short?** They aren't. Anyone can have a source keep a day of one-second slices, and a broker with less memory than README.md asks for can then run out and exit.
+- **Should a broker that was stalled read its backlog before it settles?** It doesn't, so after a pause that's longer than the grace, readings that were sent in time can be refused as late. Waiting would save those, and delay everyone's figures.
+- **Should the broker refuse to start if a turbine has no token?** It starts, so that a token can be withdrawn. That turbine's readings are missing, so a misspelled name in TURBINE_TOKENS makes the windows of `all` incomplete.
 - **Should anything outlast a restart?** Nothing does. Subscribers have to subscribe again.
 
 ## Rules that must always hold
@@ -22,6 +26,7 @@
 - Readings may arrive in any order. If two have the same time, the first stands. Several connections may log in as one turbine.
 - A connection may log in again, as another turbine. If that's refused, it's no longer logged in.
 - A reading is late by when the broker reads it. If the broker is stalled, or flooded by connections that have logged in, for longer than the grace, readings can be refused as late, and their windows are incomplete.
+- A length or a step is read to the microsecond, and so is a period. Anything finer is dropped.
 - A window in which no reading was due is complete.
 - An average's half thousandth rounds away from zero.
 - Different feeds' windows that end in the same second come in no particular order.
