@@ -4,7 +4,7 @@ must only panic explicitly
 
 import rate_limit
 
-// Each of a guest's commands costs it a turn.
+// After a guest's first command, each one costs it a turn.
 pub shared port Turns = rate_limit.Limiter
 
 // The turns are for all guests together, since anyone can open more connections. A command takes

@@ -117,7 +117,7 @@ fn Session.answer(edit self, line: [u8], socket: net.Conn, tokens: config.Tokens
 
   claim before Broker.unsubscribe(name: name) { parsed == Command.unsubscribe(name) }
 
-  // Nothing is answered `ok` unless the broker has done it.
+  // A command only succeeds if the broker has carried it out.
   claim if succeeds {
     parsed is some(done) and match done {
       :login(_) => @turbine is not none
