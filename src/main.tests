@@ -279,6 +279,24 @@ test "the broker doesn't start if it has no room for a subscriber" {
   )
 }
 
+// Expects the broker to exit with 2 before it listens, and returns its standard error.
+fn refusal_to_start(variables: [Str], arguments: Str) -> Text {
+  var stderr = ""
+  scenarios.run(main, autostart: false, settings: variables, () => {
+    ended = scenarios.run_command("--listen 127.0.0.1:8090 {arguments}")
+    expect ended.exit_code == 2 and ended.stdout == ""
+    stderr = ended.stderr
+  })
+
+  expect not stderr.contains(token_of(""))  // Every token ends with this.
+  stderr
+}
+
+test "the broker doesn't start if a turbine's name is mistyped beside its token" {
+  tokens = "north:{token_of("north")},suoth:{token_of("south")}"
+  expect refusal_to_start(["TURBINE_TOKENS={tokens}"], "north=500ms south=250ms").contains("south")
+}
+
 test "a subscriber that stops reading is dismissed without a gap, and delays nobody" {
   with_server(() => {
     subscribe_to_many("stalled")
