@@ -297,6 +297,29 @@ test "the broker doesn't start if a turbine's name is mistyped beside its token"
   expect refusal_to_start(["TURBINE_TOKENS={tokens}"], "north=500ms south=250ms").contains("south")
 }
 
+test "either every listed turbine can log in, or the broker names each that can't and exits" {
+  listed: List<Str> = ["north", "south", "reef"]
+  given = listed.filter(_ => each(true, false))
+  spare: List<Str> = if each(true, false) { ["west"] } else { [] }
+  variable = "TURBINE_TOKENS={(given + spare).map(name => "{name}:{token_of(name)}").join(",")}"
+  if given == listed {
+    settings: List<Str> = [
+      variable,
+      "--listen",
+      "127.0.0.1:8090",
+      "north=1s",
+      "south=1s",
+      "reef=1s",
+    ]
+    scenarios.run(main, settings: settings, () => {
+      for name in listed { log_in(name) }
+    })
+  } else {
+    stderr = refusal_to_start([variable], "north=1s south=1s reef=1s")
+    for name in listed { expect stderr.contains(name) == not given.has(name) }
+  }
+}
+
 test "a subscriber that stops reading is dismissed without a gap, and delays nobody" {
   with_server(() => {
     subscribe_to_many("stalled")
