@@ -9,7 +9,6 @@
 - **Should subscribers log in?** They don't, so the broker can't tell the grid operator from a stranger. One stranger can take all 10,000 feeds, or every place for a subscriber, and keep later subscribers out. Those who are already there keep their feeds.
 - **Should long windows be refused when memory is short?** They aren't. Anyone can have a source keep a day of one-second slices, and a broker with less memory than README.md asks for can then run out and exit.
 - **Should a broker that was stalled read its backlog before it settles?** It doesn't, so after a pause that's longer than the grace, readings that were sent in time can be refused as late. Waiting would save those, and delay everyone's figures.
-- **Should the broker refuse to start if a turbine has no token?** It starts, so that a token can be withdrawn. That turbine's readings are missing, so a misspelled name in TURBINE_TOKENS makes the windows of `all` incomplete.
 - **Should anything outlast a restart?** Nothing does. Subscribers have to subscribe again.
 
 ## Rules that must always hold

@@ -1,8 +1,8 @@
 import cli
 import net
 import tasks
-import server/config
 import server/listener
+import ./access
 import ./broker { Broker, Shared }
 import ./guests { GuestList, Guests, Turns }
 import ./pace { Grace }
@@ -29,7 +29,7 @@ claim never uses Broker.step_toward except [pace.keep_time]
 // The exit code is 2 for a bad option, and 1 for any other failure.
 fn main() {
   Options { listen: address, grace, max_connections, turbines } = cli.read<Options>("broker")
-  tokens = config.tokens_from_env("TURBINE_TOKENS")
+  tokens = access.read_turbine_tokens(turbines)
   options = listener.Options { ..talk.options, max_connections }
   guest_list = GuestList.for_slots(options.effective_max_connections(), turbines.size)
     else fail cli.invalid("broker", "no room for subscribers: raise --max-connections or ulimit -n")

@@ -320,6 +320,12 @@ test "either every listed turbine can log in, or the broker names each that can'
   }
 }
 
+test "each turbine that has no token is named, however many there are" {
+  names = List.filled_by(300, i => i.zero_pad(64))
+  stderr = refusal_to_start([], names.map(name => "{name}=1s").join(" "))
+  expect names.all(name => stderr.contains(name))
+}
+
 test "a subscriber that stops reading is dismissed without a gap, and delays nobody" {
   with_server(() => {
     subscribe_to_many("stalled")
