@@ -70,6 +70,26 @@ test "a subscriber gets each window, and one with a missing reading is marked" {
   })
 }
 
+test "the largest and the smallest readings reach a subscriber unaltered" {
+  with_server(() => {
+    subscribe("grid", "big north 1s 1s")
+    log_in("north")
+    _ = send("north", reading(0s, Int.max_value()) + reading(0.5s, Int.max_value()))
+    _ = send("north", reading(1s, Int.min_value()) + reading(1.5s, Int.min_value()))
+
+    wait_until(4.5s)
+    highest = "total=18446744073709551614 peak=9223372036854775807 average=9223372036854775807.000"
+    lowest =
+      "total=-18446744073709551616 peak=-9223372036854775808 average=-9223372036854775808.000"
+    expect receive("grid")
+      == [
+        figures("big", -1s, 0s, "incomplete count=0 missing=2 total=0 peak=none average=none"),
+        figures("big", 0s, 1s, "complete count=2 missing=0 {highest}"),
+        figures("big", 1s, 2s, "complete count=2 missing=0 {lowest}"),
+      ].join("")
+  })
+}
+
 test "the island's window pools the turbines, and is incomplete if one of them is silent" {
   with_server(() => {
     log_in("north")
