@@ -13,7 +13,33 @@ pub type Command =
   | subscribe(name: Name, source: Text, length: Duration, step: Duration)
   | unsubscribe(name: Name)
 
+// Whether each of a command's numbers is the one that's written in its place.
+spec fn has_written_numbers(command: Command, words: [Str]) -> Bool {
+  match command {
+    :reading(stamp, watts) => words is ["reading", first, second]
+      and parsed_int(first) == stamp
+      and parsed_int(second) == watts
+    :subscribe(_, _, length, step) =>
+      words is ["subscribe", _, _, first, second] and spells(first, length) and spells(second, step)
+    :login(_) | :unsubscribe(_) => true
+  }
+}
+
+// Anything finer than a microsecond is dropped.
+spec fn spells(word: Str, duration: Duration) -> Bool {
+  time.written_duration(word) is some(nanos) and nanos.floor_div(1000) == duration.micros()
+}
+
 pub fn parse_command(line: [u8]) -> Command? {
+  claim if result is some(command) {
+    line.utf8() is some(text) and has_written_numbers(command, text.words().list())
+  }
+
+  // No reading is turned away for the size of its numbers, if they fit in 64 bits.
+  claim if line.utf8() is some(text) and text.words().list() is ["reading", stamp, watts] {
+    (result is not none) == (stamp.to_int() is not none and watts.to_int() is not none)
+  }
+
   match (try line.utf8()).words().list() {
     ["login", token] => :login(token)
     ["reading", stamp, watts] => :reading(try stamp.to_int(), try watts.to_int())

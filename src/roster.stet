@@ -24,6 +24,13 @@ pub Entry is FromText {
   misfit = "must be a lower-case name and whole milliseconds, as in north=100ms"
 
   fn read(text: Str) -> Entry? {
+    // The period is the one that's written, to the microsecond.
+    claim if result is some(entry) {
+      text.cut('=').1 is some(written)
+        and time.written_duration(written) is some(nanos)
+        and nanos / 1000 == entry.period * 1000
+    }
+
     (name, rest) = text.cut('=')
     period = try time.parse_duration(try rest)
     if period != Duration.from_ms(period.ms()) { return none }
