@@ -166,11 +166,15 @@ test "a connection has a quota of feeds, which doesn't affect the others" {
   })
 }
 
+fn hold_every_feed() {
+  requests = List.filled_by(100, i => "subscribe feed-{i} south 24h 24h\n").join("")
+  for i in 0..100 { expect send("client-{i}", requests).count("ok ") == 100 }
+}
+
 test "the feeds of a connection that closes make room for others" {
   set_time_limit(120s)
   with_server(() => {
-    requests = List.filled_by(100, i => "subscribe feed-{i} south 24h 24h\n").join("")
-    for i in 0..100 { expect send("client-{i}", requests).count("ok ") == 100 }
+    hold_every_feed()
     expect send("grid", "subscribe x north 1m 10s\n") == "error too_many_feeds\n"
 
     close("client-0")
@@ -233,6 +237,50 @@ test "guests who arrive at once get exactly the places that there are" {
     )
     expect replies.count(reply => reply.starts_with("ok ")) == 4
     expect replies.count(reply => reply == "bye full\n") == 2
+  })
+}
+
+// The grid operator has a token.
+fn with_grid(options: [Str], scenario: fn()) {
+  variable = "SUBSCRIBER_TOKENS=grid:{token_of("grid")}"
+  with_options(options + [variable[..]], scenario)
+}
+
+fn log_in_subscriber(connection: Str, name: Str) {
+  expect send(connection, "login {token_of(name)}\n") == "ok {name} subscriber\n"
+}
+
+test "a subscriber that logs in gets its feeds, though strangers hold all 10,000" {
+  set_time_limit(120s)
+  with_grid([], () => {
+    hold_every_feed()
+    expect send("grid", "subscribe g0 all 1m 10s\n") == "error too_many_feeds\n"
+    log_in_subscriber("grid", "grid")
+    for i in 0..100 { subscribe("grid", "g{i} all 1m 10s") }
+    expect send("grid", "subscribe g100 all 1m 10s\n") == "error too_many_feeds\n"
+
+    // Its feeds count when anyone else asks.
+    expect send("client-0", "unsubscribe feed-0\nsubscribe feed-0 south 24h 24h\n")
+      == "ok\nerror too_many_feeds\n"
+
+    // Only its latest login counts, and a turbine has no such right.
+    expect send("grid", "unsubscribe g0\nlogin {token_of("north")}\nsubscribe g0 all 1m 10s\n")
+      == "ok\nok north 500\nerror too_many_feeds\n"
+  })
+}
+
+test "a subscriber that logs in has room for two connections, though strangers hold every place" {
+  with_grid(["--max-connections", "40"], () => {
+    for i in 0..26 { subscribe("stranger-{i}", "x all 1h 1h") }
+    expect send("stranger-26", "subscribe x all 1h 1h\n") == "bye full\n"
+    for connection in ["a", "b"] {
+      log_in_subscriber(connection, "grid")
+      subscribe(connection, "x all 1m 10s")
+    }
+
+    log_in("north")
+    log_in("south")
+    for i in 0..26 { expect send("stranger-{i}", "unsubscribe x\n") == "ok\n" }
   })
 }
 
