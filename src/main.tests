@@ -186,17 +186,21 @@ test "the feeds of a connection that closes make room for others" {
 // Eight slots, with two turbines on the roster, leave room for four guests.
 fn with_eight_slots(scenario: fn()) { with_options(["--max-connections", "8"], scenario) }
 
+fn crowd_request() -> Text {
+  each(
+    "subscribe x north 1h 1h\n",
+    "unsubscribe x\n",
+    "reading 0 0\n",
+    "login {token_of("west")}\n",
+    "subscr",
+    "",
+  )
+}
+
 test "a crowd can't keep a turbine out, and so cost a subscriber its readings" {
   with_eight_slots(() => {
     subscribe("grid", "x all 1s 10s")
-    request = each(
-      "subscribe x north 1h 1h\n",
-      "unsubscribe x\n",
-      "reading 0 0\n",
-      "login {token_of("west")}\n",
-      "subscr",
-      "",
-    )
+    request = crowd_request()
     for i in 0..12 {
       reply = send("crowd-{i}", request)
       if request.ends_with("\n") { expect (reply == "bye full\n") == (i >= 3) }
@@ -281,6 +285,24 @@ test "a subscriber that logs in has room for two connections, though strangers h
     log_in("north")
     log_in("south")
     for i in 0..26 { expect send("stranger-{i}", "unsubscribe x\n") == "ok\n" }
+  })
+}
+
+test "whatever a crowd sends, and whenever it comes, everyone with a token gets in" {
+  (slots, name_count) = each((7, 1), (10, 2), (16, 3))
+  request = crowd_request()
+  names = List.filled_by(name_count, i => "known-{i}")
+  variable = "SUBSCRIBER_TOKENS={names.map(name => "{name}:{token_of(name)}").join(",")}"
+  with_options([variable, "--max-connections", "{slots}"], () => {
+    // Before each login, the crowd tries again for every slot.
+    owners = names + ["north", "south"] + names
+    for at, owner in owners {
+      _ = tasks.map_index(slots, i => send("crowd-{at}-{i}", request))
+      expect send("owner-{at}", "login {token_of(owner)}\n").starts_with("ok {owner} ")
+      subscribe("owner-{at}", "x all 1h 1h")
+    }
+
+    for at in 0..owners.size { expect send("owner-{at}", "unsubscribe x\n") == "ok\n" }
   })
 }
 
