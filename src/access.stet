@@ -2,15 +2,43 @@
 // was put on the wrong side of its colon.
 import settings
 import server/config
-import ./roster { Roster }
+import ./roster { Name, Roster }
 
-pub fn read_turbine_tokens(listed: Roster) -> config.Tokens {
+pub type Access { pub readonly turbines: config.Tokens, subscribers: config.Tokens }
+
+pub fn Access.from_env(listed: Roster) -> Access {
+  turbines = read_turbine_tokens(listed)
+  subscribers = read_subscriber_tokens(turbines)
+  Access { turbines, subscribers }
+}
+
+// A name counts once, however many tokens it has.
+pub fn Access.subscriber_count(self) -> Size { @subscribers.names().size }
+
+fn read_turbine_tokens(listed: Roster) -> config.Tokens {
   tokens = read_tokens("TURBINE_TOKENS")
   left_out = listed.filter(entry => not tokens.has(entry.name))
   if not left_out.is_empty() {
     // Each gets its own line, since the log cuts a long one short.
     for entry in left_out { Log.line("turbine {entry.name} has no token") }
     fail config.invalid("TURBINE_TOKENS", "each listed turbine needs a token")
+  }
+
+  tokens
+}
+
+fn read_subscriber_tokens(turbines: config.Tokens) -> config.Tokens {
+  tokens = read_tokens("SUBSCRIBER_TOKENS")
+  if tokens.names().any(name => Name.of(name) is none) {
+    fail config.invalid("SUBSCRIBER_TOKENS", "a name has to be up to 64 of a-z, 0-9, - and _")
+  }
+
+  if tokens.names().any(name => turbines.has(name)) {
+    fail config.invalid("SUBSCRIBER_TOKENS", "it shares a name with TURBINE_TOKENS")
+  }
+
+  if tokens.overlaps(turbines) {
+    fail config.invalid("SUBSCRIBER_TOKENS", "it shares a token with TURBINE_TOKENS")
   }
 
   tokens

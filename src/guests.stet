@@ -3,6 +3,7 @@
 must only panic explicitly
 
 import rate_limit
+import ./logins
 
 // After a guest's first command, each one costs it a turn.
 pub shared port Turns = rate_limit.Limiter
@@ -27,13 +28,15 @@ spec fn GuestList.has_same_others(self, before: GuestList, client_id: Int) -> Bo
 
 // Returns none if the slots leave no room for a guest.
 //
-// A quarter of the slots stay free even once each turbine has one. They're for newcomers who have
-// yet to say who they are, and for turbines whose old connections haven't been found dead.
-pub fn GuestList.for_slots(slots: Size, turbine_count: Size) -> GuestList? {
-  claim if result is some(list) { 4 * (list.limit + turbine_count) <= 3 * slots }
-  claim (result is not none) == (4 * (1 + turbine_count) <= 3 * slots)
+// A quarter of the slots stay free even once each turbine has one, and each known subscriber two.
+// They're for newcomers who have yet to say who they are, and for turbines whose old connections
+// haven't been found dead.
+pub fn GuestList.for_slots(slots: Size, turbine_count: Size, subscriber_count: Size) -> GuestList? {
+  spec kept = turbine_count + 2 * subscriber_count
+  claim if result is some(list) { 4 * (list.limit + kept) <= 3 * slots }
+  claim (result is not none) == (4 * (1 + kept) <= 3 * slots)
 
-  limit = slots * 3 / 4 - turbine_count
+  limit = slots * 3 / 4 - turbine_count - logins.max_per_name * subscriber_count
   if limit > 0 { GuestList { limit } } else { none }
 }
 
@@ -55,5 +58,5 @@ fn GuestList.release(edit self, client_id: Int) {
   @client_ids.swap_remove(client_id)
 }
 
-expect GuestList.for_slots(704, 10)?.limit == 518
-expect GuestList.for_slots(3, 2) is none
+expect GuestList.for_slots(704, 10, 0)?.limit == 518
+expect GuestList.for_slots(3, 2, 0) is none

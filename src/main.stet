@@ -2,7 +2,7 @@ import cli
 import net
 import tasks
 import server/listener
-import ./access
+import ./access { Access }
 import ./broker { Broker, Shared }
 import ./guests { GuestList, Guests, Turns }
 import ./pace { Grace }
@@ -10,7 +10,8 @@ import ./roster { Roster }
 import ./talk
 
 // Gives each subscriber rolling figures of turbines' readings. TURBINE_TOKENS holds the tokens that
-// turbines log in with, as in north:TOKEN,south:TOKEN.
+// turbines log in with, as in north:TOKEN,south:TOKEN. SUBSCRIBER_TOKENS holds any that
+// subscribers log in with, in the same form.
 data Options {
   listen: net.Address,     // where turbines and subscribers connect
   grace: Grace = 2s,       // how long after a second ends its readings are still accepted
@@ -29,9 +30,10 @@ claim never uses Broker.step_toward except [pace.keep_time]
 // The exit code is 2 for a bad option, and 1 for any other failure.
 fn main() {
   Options { listen: address, grace, max_connections, turbines } = cli.read<Options>("broker")
-  tokens = access.read_turbine_tokens(turbines)
+  access = Access.from_env(turbines)
   options = listener.Options { ..talk.options, max_connections }
-  guest_list = GuestList.for_slots(options.effective_max_connections(), turbines.size)
+  slots = options.effective_max_connections()
+  guest_list = GuestList.for_slots(slots, turbines.size, access.subscriber_count())
     else fail cli.invalid("broker", "no room for subscribers: raise --max-connections or ulimit -n")
 
   state = Broker(turbines, pace.first_open_second(Clock.now(), grace))
@@ -41,7 +43,7 @@ fn main() {
       address.port,
       options,
       port => Console.line("listening on {address.line_with_port(port)}"),
-      connection => talk.handle_connection(edit connection, tokens),
+      connection => talk.handle_connection(edit connection, access.turbines),
       talk.send_goodbye,
       background: () => pace.keep_time(grace),
     )

@@ -416,6 +416,45 @@ test "each turbine that has no token is named, however many there are" {
   expect names.all(name => stderr.contains(name))
 }
 
+test "the broker says what's wrong with SUBSCRIBER_TOKENS, and gives no token away" {
+  (north, west, grid) = (token_of("north"), token_of("west"), token_of("grid"))
+  (value, reason) = each(
+    ("grid:{north}", "shares a token"),
+    ("grid:{grid},mechanic:{west}", "shares a token"),
+    ("north:{grid}", "shares a name"),
+    ("west:{grid}", "shares a name"),
+    ("Grid Op:{grid}", "a name has to be"),
+    ("{"g".repeat(65)}:{grid}", "a name has to be"),
+    ("{token_of("GRID")}:grid", "a name has to be"),
+    ("{grid}", "name:token pairs"),
+    ("grid:{grid},mechanic:{grid}", "no token can be repeated"),
+  )
+  variables = ["TURBINE_TOKENS=north:{north},west:{west}", "SUBSCRIBER_TOKENS={value}"]
+  stderr = refusal_to_start(variables, "north=1s")
+  expect stderr.contains("SUBSCRIBER_TOKENS") and stderr.contains(reason)
+}
+
+test "the broker doesn't start if the places that it keeps leave none for a guest" {
+  turbines = "TURBINE_TOKENS=north:{token_of("north")},south:{token_of("south")}"
+  subscribers = "SUBSCRIBER_TOKENS=grid:{token_of("grid")}"
+  stderr = refusal_to_start([turbines, subscribers], "--max-connections 6 north=1s south=1s")
+  expect stderr.contains("no room for subscribers")
+}
+
+test "two places are kept for each subscriber's name, and none if there's no such name" {
+  one = "SUBSCRIBER_TOKENS=grid:{token_of("grid")}"
+  (variables, slots, places): (List<Text>, Int, Int) = each(
+    ([], 40, 28),
+    (["SUBSCRIBER_TOKENS="], 40, 28),
+    ([one], 7, 1),
+    (["{one},grid:{token_of("spare")}"], 7, 1),
+  )
+  with_options(variables + ["--max-connections", "{slots}"], () => {
+    for i in 0..places { subscribe("stranger-{i}", "x all 1h 1h") }
+    expect send("latecomer", "subscribe x all 1h 1h\n") == "bye full\n"
+  })
+}
+
 test "a subscriber that stops reading is dismissed without a gap, and delays nobody" {
   with_server(() => {
     subscribe_to_many("stalled")
