@@ -1,10 +1,16 @@
 // Who may log in. No message here repeats a name from a variable, since that could be a token that
 // was put on the wrong side of its colon.
+import net
 import settings
+import server/auth
+import server/auth_throttle
 import server/config
 import ./roster { Name, Roster }
 
-pub type Access { pub readonly turbines: config.Tokens, subscribers: config.Tokens }
+// Whose a token is.
+pub type Owner = turbine(name: Text) | subscriber(name: Text)
+
+pub type Access { turbines: config.Tokens, subscribers: config.Tokens }
 
 pub fn Access.from_env(listed: Roster) -> Access {
   turbines = read_turbine_tokens(listed)
@@ -14,6 +20,18 @@ pub fn Access.from_env(listed: Roster) -> Access {
 
 // A name counts once, however many tokens it has.
 pub fn Access.subscriber_count(self) -> Size { @subscribers.names().size }
+
+// Both kinds of token are tried in one attempt. With an attempt for each, a right token of the
+// second kind would count as a wrong guess at the first.
+pub fn Access.verify(self, socket: net.Conn, token: Str) -> auth_throttle.Outcome<Owner> {
+  origin = auth_throttle.from_conn(socket).unless_long_token_text(token)
+  auth_throttle.attempt(origin, () => @owner_of(token))
+}
+
+fn Access.owner_of(self, token: Str) -> Owner? {
+  if auth.verify_token_text(token, @turbines) is some(found) { return :turbine(found.id) }
+  :subscriber((try auth.verify_token_text(token, @subscribers)).id)
+}
 
 fn read_turbine_tokens(listed: Roster) -> config.Tokens {
   tokens = read_tokens("TURBINE_TOKENS")

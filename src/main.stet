@@ -1,10 +1,12 @@
 import cli
 import net
 import tasks
+import server/auth
 import server/listener
 import ./access { Access }
 import ./broker { Broker, Shared }
 import ./guests { GuestList, Guests, Turns }
+import ./logins { LoginList, Logins }
 import ./pace { Grace }
 import ./roster { Roster }
 import ./talk
@@ -24,6 +26,9 @@ Options is cli.Cli { turbines as "TURBINE" }
 // Readings come in by no other way than the one that checks tokens.
 claim never uses Broker.publish except [talk.handle_connection]
 
+// No token is checked by a way that doesn't slow down guessing.
+claim never uses auth.verify_token_text except [Access.verify]
+
 // Only the clock settles a second, so no client can make a reading late by asking.
 claim never uses Broker.step_toward except [pace.keep_time]
 
@@ -37,13 +42,16 @@ fn main() {
     else fail cli.invalid("broker", "no room for subscribers: raise --max-connections or ulimit -n")
 
   state = Broker(turbines, pace.first_open_second(Clock.now(), grace))
-  with Shared = state.into_shared(), Guests = take guest_list, Turns = guests.new_turns() {
+  with Shared = state.into_shared(),
+      Guests = take guest_list,
+      Logins = LoginList(),
+      Turns = guests.new_turns() {
     has_listened = listener.serve(
       address.host,
       address.port,
       options,
       port => Console.line("listening on {address.line_with_port(port)}"),
-      connection => talk.handle_connection(edit connection, access.turbines),
+      connection => talk.handle_connection(edit connection, access),
       talk.send_goodbye,
       background: () => pace.keep_time(grace),
     )

@@ -349,6 +349,15 @@ test "whatever guests send, they share 5,000 commands a second, and a turbine wa
   })
 }
 
+test "a subscriber that has logged in still shares the guests' 5,000 commands a second" {
+  with_grid([], () => {
+    overhead = time_to_answer("grid", "login {token_of("grid")}\n")
+    connections: List<Str> = ["grid", "guest"]
+    times = tasks.map(connections, name => time_to_answer(name, "unsubscribe x\n".repeat(500)))
+    expect times.max() is some(longest) and 175ms <= longest - overhead <= 185ms
+  })
+}
+
 test "turbines may take every slot, and then a newcomer is told that the broker is full" {
   with_eight_slots(() => {
     login = "login {token_of("north")}\n"
@@ -456,7 +465,8 @@ test "two places are kept for each subscriber's name, and none if there's no suc
 }
 
 test "a subscriber that stops reading is dismissed without a gap, and delays nobody" {
-  with_server(() => {
+  with_grid([], () => {
+    if each(false, true) { log_in_subscriber("stalled", "grid") }
     subscribe_to_many("stalled")
     subscribe("grid", "x south 1s 1s")
     wait_until(50.5s)
@@ -485,6 +495,17 @@ test "turbines and subscribers may be silent, and nobody else may" {
   })
 }
 
+test "a subscriber that has logged in may only be silent if it has a feed" {
+  with_grid([], () => {
+    for connection in ["a", "b"] { log_in_subscriber(connection, "grid") }
+    subscribe("a", "x north 1h 1m")
+    wait(2m)
+    expect receive("b") == "bye idle\n"
+    expect send("a", "unsubscribe x\n") == "ok\n"
+    log_in_subscriber("c", "grid")
+  })
+}
+
 test "a turbine logs in with its token, and is told its period" {
   with_server(() => {
     expect send("north", "login {token_of("north")}\n") == "ok north 500\n"
@@ -492,25 +513,108 @@ test "a turbine logs in with its token, and is told its period" {
   })
 }
 
+test "two connections may be logged in under a subscriber's name, and a third is logged out" {
+  with_grid([], () => {
+    for connection in ["a", "b", "a"] { log_in_subscriber(connection, "grid") }
+    expect send("c", "login {token_of("north")}\nlogin {token_of("grid")}\n" + reading(0s, 5))
+      == "ok north 500\nerror too_many_logins\nerror not_logged_in\n"
+
+    // However b's login ends, its place is free again.
+    ending: Str? = each(none, "south", "west", "thief")
+    if ending is some(owner) { _ = send("b", "login {token_of(owner)}\n") } else { close("b") }
+    wait(100ms)
+    log_in_subscriber("c", "grid")
+    expect send("d", "login {token_of("grid")}\n") == "error too_many_logins\n"
+  })
+}
+
+test "when a subscriber's connections log in at once, one that had a place keeps it" {
+  with_grid([], () => {
+    log_in_subscriber("grid-0", "grid")
+    replies = simulate(
+      only: [],
+      () => tasks.map_index(4, i => send("grid-{i}", "login {token_of("grid")}\n")),
+    )
+    expect replies[0] == "ok grid subscriber\n"
+    expect replies[1..].sorted()
+      == ["error too_many_logins\n", "error too_many_logins\n", "ok grid subscriber\n"]
+  })
+}
+
+test "a subscriber's login frees its place as a guest, and one that's refused needs such a place" {
+  with_grid(["--max-connections", "7"], () => {
+    for connection in ["a", "b"] {
+      subscribe(connection, "x all 1h 1h")
+      log_in_subscriber(connection, "grid")
+    }
+
+    login = "login {token_of("grid")}\n"
+    expect send("c", login + login) == "error too_many_logins\n".repeat(2)
+    expect send("d", login) == "bye full\n"
+  })
+}
+
+test "a subscriber's token publishes nothing, and logging in changes nobody's figures" {
+  with_grid([], () => {
+    for connection in ["north", "other"] { subscribe(connection, "a north 1s 1s") }
+    log_in("north")
+    expect send("north", reading(0s, 5)) == "ok\n"
+    log_in_subscriber("north", "grid")
+    expect send("north", reading(0.5s, 7)) == "error not_logged_in\n"
+
+    wait_until(4.5s)
+    empty = "incomplete count=0 missing=2 total=0 peak=none average=none"
+    for connection in ["north", "other"] {
+      expect receive(connection)
+        == [
+          figures("a", -1s, 0s, empty),
+          figures("a", 0s, 1s, "incomplete count=1 missing=1 total=5 peak=5 average=5.000"),
+          figures("a", 1s, 2s, empty),
+        ].join("")
+    }
+  })
+}
+
 test "a wrong token closes the connection" {
   with_server(() => {
-    reply = write_bytes("thief", "login {token_of("east")}\nlogin {token_of("north")}\n", 1s)
+    reply = write_bytes(
+      "thief",
+      "login {token_of(each("east", "grid"))}\nlogin {token_of("north")}\n",
+      1s,
+    )
     expect reply.bytes() == "bye bad_token\n"
     expect reply.is_closed()
   })
 }
 
+// Local addresses aren't limited. An address is read twice for a connection, and once for a login.
+fn come_from_public_address(connections: Int, logins: Int) {
+  for _ in 0..2 * connections + logins {
+    Net.peer_key.answer_next(net.PeerKey { network: 7, subnet: 7, is_public: true })
+  }
+}
+
 test "a public address that keeps guessing is told to try later, and its turbine still gets in" {
   with_server(() => {
-    // Local addresses aren't limited. Each of the 41 connections has its address read three times.
-    for _ in 0..41 * 3 {
-      Net.peer_key.answer_next(net.PeerKey { network: 7, subnet: 7, is_public: true })
-    }
-
+    come_from_public_address(connections: 41, logins: 41)
     replies = tasks.map_index(40, i => send("thief-{i}", "login guess-{i}\n"))
     expect replies.count(reply => reply == "bye bad_token\n") == 30
     expect replies.count(reply => reply == "bye try_later\n") == 10
     log_in("north")
+  })
+}
+
+// Only tokens under 16 bytes are counted.
+test "a right token of either kind isn't a wrong guess, and isn't logged" {
+  with_options(["TURBINE_TOKENS=north:zq7n,south:zq7s", "SUBSCRIBER_TOKENS=grid:zq7g"], () => {
+    come_from_public_address(connections: 41, logins: 120)
+    since = checkpoint()
+    expect send("owner", "login zq7n\nlogin zq7g\n".repeat(40))
+      == "ok north 500\nok grid subscriber\n".repeat(40)
+    replies = tasks.map_index(40, i => send("thief-{i}", "login guess-{i}\n"))
+    expect replies.count(reply => reply == "bye bad_token\n") == 30
+    expect replies.count(reply => reply == "bye try_later\n") == 10
+    expect not since.was_logged("zq7")
   })
 }
 

@@ -3,12 +3,12 @@ import net
 import rate_limit
 import shared_state
 import tasks
-import server/auth_throttle
-import server/config
 import server/listener
+import ./access { Access, Owner }
 import ./audience
 import ./broker { Broker, Shared }
 import ./guests { Guests, Turns }
+import ./logins { Logins }
 import ./protocol { Command }
 import ./refusal { Refusal }
 
@@ -28,23 +28,24 @@ const max_unsent = 2000
 const memory_per_report = 256
 
 // The client at the other end. However its connection ends, even in a panic, its feeds end too.
-unique type Session { client_id: Int, turbine: Text? = none } cleanup disconnect(client_id)
+unique type Session { client_id: Int, owner: Owner? = none } cleanup disconnect(client_id)
 
 fn disconnect(client_id: Int) {
   Guests.release(client_id)
+  Logins.release(client_id)
   shared_state.change(Shared, (state, _) => state.disconnect(client_id))
 }
 
 // Ends the connection, with a last line that gives the case's name.
 type Offense = bad_command | bad_token | try_later
 
-spec fn owns_last_token(turbine: Str) -> Bool {
-  last auth_throttle.verify_token_text returned :valid(owner) and owner == turbine
+spec fn owns_last_token(owner: Owner) -> Bool {
+  last Access.verify returned :valid(found) and found == owner
 }
 
-pub fn handle_connection(edit connection: listener.Connection, tokens: config.Tokens) {
+pub fn handle_connection(edit connection: listener.Connection, access: Access) {
   // A reading is only taken for the turbine whose token this connection gave last.
-  claim before Broker.publish(name: name) { owns_last_token(name) }
+  claim before Broker.publish(name: name) { owns_last_token(:turbine(name)) }
 
   // It only ever acts as the client that it connected as.
   claim before Broker.subscribe(client_id: id) { Broker.connect returned id }
@@ -53,9 +54,9 @@ pub fn handle_connection(edit connection: listener.Connection, tokens: config.To
 
   client_id = shared_state.change(Shared, (state, _) => state.connect(max_unsent))
   var session = Session { client_id }
-  var is_guest = false  // A newcomer isn't one yet, so a turbine's login doesn't wait for a turn.
+  var takes_turns = false  // A newcomer doesn't yet, so a turbine's login doesn't wait.
   loop {
-    invariant if session.turbine is some(name) { owns_last_token(name) }
+    invariant if session.owner is some(owner) { owns_last_token(owner) }
 
     if has_output(client_id) {
       output = shared_state.change(Shared, (state, _) => state.take_output(client_id))
@@ -72,18 +73,18 @@ pub fn handle_connection(edit connection: listener.Connection, tokens: config.To
       () => has_output(client_id),
     ) else continue
 
-    if is_guest { wait_for_turn(edit connection) }
-    reply = session.answer(line, connection.socket, tokens) catch e {
+    if takes_turns { wait_for_turn(edit connection) }
+    reply = session.answer(line, connection.socket, access) catch e {
       match e {
         Refusal(refusal) => "error {refusal.name}"
         Offense(offense) => return connection.send("bye {offense.name}\n")
       }
     }
 
-    // A newcomer's first line is always read, since it may be a turbine's login.
+    // A newcomer's first line is always read, since it may be a login.
     if not session.may_stay() { return connection.send("bye full\n") }
     connection.send("{reply}\n")
-    is_guest = session.turbine is none
+    takes_turns = not session.is_turbine()
   }
 }
 
@@ -98,13 +99,15 @@ fn has_output(client_id: Int) -> Bool {
   shared_state.read(Shared, state => state.has_output(client_id))
 }
 
-fn Session.may_stay(self) -> Bool { @turbine is not none or Guests.admit(@client_id) }
+fn Session.is_turbine(self) -> Bool { @owner is some(:turbine(_)) }
+
+fn Session.may_stay(self) -> Bool { @owner is not none or Guests.admit(@client_id) }
 
 fn Session.has_business(self) -> Bool {
-  @turbine is not none or shared_state.read(Shared, state => state.has_feeds(@client_id))
+  @is_turbine() or shared_state.read(Shared, state => state.has_feeds(@client_id))
 }
 
-fn Session.answer(edit self, line: [u8], socket: net.Conn, tokens: config.Tokens) -> Text {
+fn Session.answer(edit self, line: [u8], socket: net.Conn, access: Access) -> Text {
   // The broker is asked for just what the line says.
   spec parsed = protocol.parse_command(line)
   claim before Broker.publish(time: time, watts: watts, clock: clock) {
@@ -120,7 +123,7 @@ fn Session.answer(edit self, line: [u8], socket: net.Conn, tokens: config.Tokens
   // A command only succeeds if the broker has carried it out.
   claim if succeeds {
     parsed is some(done) and match done {
-      :login(_) => @turbine is not none
+      :login(_) => @owner is not none
       :reading(_, _) => Broker.publish returned _
       :subscribe(_, _, _, _) => Broker.subscribe returned _
       :unsubscribe(_) => Broker.unsubscribe returned _
@@ -130,9 +133,9 @@ fn Session.answer(edit self, line: [u8], socket: net.Conn, tokens: config.Tokens
   // A bad line closes the connection, since the client may be speaking some other protocol.
   command = protocol.parse_command(line) else fail Offense.bad_command
   match command {
-    :login(token) => @log_in(token, socket, tokens)
+    :login(token) => @log_in(token, socket, access)
     :reading(time, watts) => {
-      name = @turbine else fail Refusal.not_logged_in
+      some(:turbine(name)) = @owner else fail Refusal.not_logged_in
       shared_state.change(Shared, (state, _) => state.publish(name, time, watts, Clock.now()))
       "ok"
     }
@@ -151,21 +154,38 @@ fn Session.answer(edit self, line: [u8], socket: net.Conn, tokens: config.Tokens
   }
 }
 
-fn Session.log_in(edit self, token: Str, socket: net.Conn, tokens: config.Tokens) -> Text {
-  // If this login is refused, the readings behind it mustn't pass for the last turbine's.
-  @turbine = none
+fn Session.log_in(edit self, token: Str, socket: net.Conn, access: Access) -> Text {
+  // Logging in doesn't change the broker, so it changes nobody's figures.
+  claim never uses shared_state.change
 
-  name = match auth_throttle.verify_token_text(socket, token, tokens) {
-    :valid(owner) => owner
+  outcome = access.verify(socket, token)
+
+  // If this login is refused, the commands behind it mustn't pass for the last owner's. Nothing
+  // from here on waits, so a subscriber that logs in again can't lose its place to another.
+  @owner = none
+  Logins.release(@client_id)
+
+  owner = match outcome {
+    :valid(found) => found
     :invalid => fail Offense.bad_token
     :try_later => fail Offense.try_later
   }
 
-  period =
-    shared_state.read(Shared, state => state.period_of(name)) else fail Refusal.unknown_turbine
-  @turbine = name
+  reply: Text = match owner {
+    :turbine(name) => {
+      period =
+        shared_state.read(Shared, state => state.period_of(name)) else fail Refusal.unknown_turbine
+      "ok {name} {period}"
+    }
+    :subscriber(name) => {
+      if not Logins.admit(@client_id, name) { fail Refusal.too_many_logins }
+      "ok {name} subscriber"
+    }
+  }
+
+  @owner = owner
   Guests.release(@client_id)
-  "ok {name} {period}"
+  reply
 }
 
 // The listener calls this whenever a connection ends, unless handle_connection returned normally.
