@@ -8,7 +8,8 @@ import ./outbox { Report }
 import ./refusal { Refusal }
 import ./series { Figures }
 
-// All clients' feeds together. This keeps a second's work well under a second.
+// All clients' feeds together. This keeps a second's work well under a second. A client that's
+// exempt may go past it, though its feeds count when any other asks.
 const max_feeds = 10_000
 
 // This is derived by a client's id.
@@ -105,16 +106,16 @@ pub fn Audience.disconnect(edit self, client_id: Int) -> List<FeedId> {
   feed_ids
 }
 
-// Whether a new feed would be within both quotas, and its name is free.
-pub spec fn Audience.has_room(self, client_id: Int, name: Text) -> Bool {
+// Whether a new feed would be within the quotas that apply, and its name is free.
+pub spec fn Audience.has_room(self, client_id: Int, name: Text, is_exempt: Bool) -> Bool {
   owner = @clients.get(client_id) else return false
-  @subscriptions.size() < max_feeds
+  (is_exempt or @subscriptions.size() < max_feeds)
     and owner.feeds.size < client.max_feeds
     and not owner.feeds.has(name)
 }
 
-pub fn Audience.add_feed(edit self, client_id: Int, name: Str) -> FeedId {
-  claim succeeds == (old self).has_room(client_id, name)
+pub fn Audience.add_feed(edit self, client_id: Int, name: Str, is_exempt: Bool) -> FeedId {
+  claim succeeds == (old self).has_room(client_id, name, is_exempt)
   claim if succeeds {
     not (old @subscriptions).has(result) and @feed_named(client_id, name) == result
   } else {
@@ -136,7 +137,7 @@ pub fn Audience.add_feed(edit self, client_id: Int, name: Str) -> FeedId {
     @subscriptions.has(id) == ((old @subscriptions).has(id) or (succeeds and id == result))
   }
 
-  if @subscriptions.size() >= max_feeds { fail Refusal.too_many_feeds }
+  if not is_exempt and @subscriptions.size() >= max_feeds { fail Refusal.too_many_feeds }
 
   id = @last_feed_id + 1
   @clients.at_to_edit(client_id).add_feed(name, id)

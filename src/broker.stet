@@ -135,15 +135,25 @@ pub fn Broker.disconnect(edit self, client_id: Int) {
   }
 }
 
-// Returns the end of the feed's first window.
+// Returns the end of the feed's first window. `is_exempt` waives the broker's quota of feeds, but
+// not the client's own.
 pub fn Broker.subscribe(
   edit self,
   client_id: Int,
   name: Str,
   source: Str,
   schedule: Schedule,
+  is_exempt: Bool = false,
 ) -> Int {
-  claim succeeds == ((old @farm).has_source(source) and (old @audience).has_room(client_id, name))
+  claim succeeds
+    == ((old @farm).has_source(source) and (old @audience).has_room(client_id, name, is_exempt))
+
+  // Nothing that other clients hold can cost an exempt one any of its hundred feeds.
+  claim if is_exempt
+      and (old @farm).has_source(source)
+      and (old self).client(client_id) is some(asker) {
+    succeeds == (asker.feeds.size < 100 and not asker.feeds.has(name))
+  }
 
   // The new feed has the source and the windows that were asked for.
   claim if succeeds {
@@ -166,7 +176,7 @@ pub fn Broker.subscribe(
   claim every other: Int { other == client_id or @leaves_alone(old self, other) }
 
   if not @farm.has_source(source) { fail Refusal.unknown_source }
-  id = @audience.add_feed(client_id, name)
+  id = @audience.add_feed(client_id, name, is_exempt)
   @farm.join(id, source, schedule)
 }
 

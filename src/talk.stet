@@ -120,6 +120,11 @@ fn Session.answer(edit self, line: [u8], socket: net.Conn, access: Access) -> Te
 
   claim before Broker.unsubscribe(name: name) { parsed == Command.unsubscribe(name) }
 
+  // A subscriber that's logged in is exempt from the broker's quota, and nobody else is.
+  claim before Broker.subscribe(is_exempt: is_exempt) {
+    is_exempt == (old @owner is some(:subscriber(_)))
+  }
+
   // A command only succeeds if the broker has carried it out.
   claim if succeeds {
     parsed is some(done) and match done {
@@ -141,9 +146,10 @@ fn Session.answer(edit self, line: [u8], socket: net.Conn, access: Access) -> Te
     }
     :subscribe(name, source, length, step) => {
       schedule = protocol.schedule_of(length, step)
+      is_exempt = @owner is some(:subscriber(_))
       end = shared_state.change(
         Shared,
-        (state, _) => state.subscribe(@client_id, name, source, schedule),
+        (state, _) => state.subscribe(@client_id, name, source, schedule, is_exempt),
       )
       "ok {protocol.format_second(end)}"
     }

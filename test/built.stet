@@ -8,11 +8,17 @@ import sockets { Sockets }
 
 fn free_port() -> net.Port { settings.port("PORT") else panic("PORT isn't set") }
 
-fn token_of(turbine: Int) -> Text { "turbine-{turbine}-0123456789abcdef" }
+fn token_of(name: Str) -> Text { "{name}-0123456789abcdef" }
 
-// The turbines are t0, t1 and so on, and each has a reading due every millisecond.
+fn token_list(prefix: Str, count: Size) -> Text {
+  List.filled_by(count, i => "{prefix}{i}:{token_of("{prefix}{i}")}").join(",")
+}
+
+// The turbines are t0, t1 and so on, and each has a reading due every millisecond. The subscribers
+// that have tokens are s0, s1 and so on.
 pub data Setup {
   turbine_count: Size = 1,
+  subscriber_count: Size = 0,
   grace: Duration = 2s,
   env: List<exec.Variable> = [],
   limits: List<exec.ResourceLimit> = [],
@@ -22,11 +28,14 @@ pub fn with_broker<E>(setup: Setup, script: fn() fails E) {
   program = Env.get("PROGRAM") else panic("PROGRAM isn't set")
   options: List<Text> = ["--listen", "127.0.0.1:{free_port()}", "--grace", "{setup.grace}"]
   roster = List.filled_by(setup.turbine_count, turbine => "t{turbine}=1ms")
-  tokens = List.filled_by(setup.turbine_count, turbine => "t{turbine}:{token_of(turbine)}")
+  tokens = [
+    exec.Variable { name: "TURBINE_TOKENS", value: token_list("t", setup.turbine_count) },
+    exec.Variable { name: "SUBSCRIBER_TOKENS", value: token_list("s", setup.subscriber_count) },
+  ]
   start = exec.Start {
     output: :pipe,
     error: :inherit,
-    env: setup.env + [exec.Variable { name: "TURBINE_TOKENS", value: tokens.join(",") }],
+    env: setup.env + tokens,
     limits: setup.limits,
   }
 
@@ -51,10 +60,14 @@ pub fn Peer.with_small_buffers() -> Peer {
   Peer { socket }
 }
 
-pub fn Peer.logged_in(turbine: Int) -> Peer {
+pub fn Peer.logged_in(turbine: Int) -> Peer { log_in("t{turbine}", "1") }
+
+pub fn Peer.known_subscriber(subscriber: Int) -> Peer { log_in("s{subscriber}", "subscriber") }
+
+fn log_in(name: Str, last_word: Str) -> Peer {
   var peer = Peer()
-  reply = peer.ask("login {token_of(turbine)}")
-  if reply != "ok t{turbine} 1" { panic("a turbine's login got {reply}") }
+  reply = peer.ask("login {token_of(name)}")
+  if reply != "ok {name} {last_word}" { panic("{name}'s login got {reply}") }
   peer
 }
 
