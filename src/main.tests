@@ -306,6 +306,28 @@ test "whatever a crowd sends, and whenever it comes, everyone with a token gets 
   })
 }
 
+// Local addresses aren't limited. An address is read twice for a connection, and once for a login.
+fn come_from_public_address(connections: Int, logins: Int, address: u32 = 7) {
+  for _ in 0..2 * connections + logins {
+    Net.peer_key.answer_next(net.PeerKey { network: address, subnet: address, is_public: true })
+  }
+}
+
+test "a subscriber gets past a crowd, however many of them share its public address" {
+  neighbor_count = each(0, 8, 26)
+  crowd_size = each(30, 36, 40)
+  with_grid(["--max-connections", "40"], () => {
+    for i in 0..crowd_size {
+      address = if i < neighbor_count { 1 } else { 2 + i }
+      come_from_public_address(connections: 1, logins: 0, address: u32(address))
+      if i < 26 { subscribe("crowd-{i}", "x all 1h 1h") } else { _ = receive("crowd-{i}") }
+    }
+
+    come_from_public_address(connections: 1, logins: 1, address: 1)
+    log_in_subscriber("grid", "grid")
+  })
+}
+
 // Sends all the requests at once, and returns how long it took until each had been answered.
 fn time_to_answer(connection: Str, requests: Str) -> Duration {
   since = checkpoint()
@@ -585,13 +607,6 @@ test "a wrong token closes the connection" {
     expect reply.bytes() == "bye bad_token\n"
     expect reply.is_closed()
   })
-}
-
-// Local addresses aren't limited. An address is read twice for a connection, and once for a login.
-fn come_from_public_address(connections: Int, logins: Int) {
-  for _ in 0..2 * connections + logins {
-    Net.peer_key.answer_next(net.PeerKey { network: 7, subnet: 7, is_public: true })
-  }
 }
 
 test "a public address that keeps guessing is told to try later, and its turbine still gets in" {
