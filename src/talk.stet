@@ -16,6 +16,9 @@ pub const options: listener.Options = listener.Options {
   files_per_connection: 0,
   // A client that stops reading can have a full queue waiting, and another being written.
   memory_per_connection: 2 * max_unsent * memory_per_report,
+  // This turns off the listener's limit on each address's slots, which would turn away a login
+  // unread. The guest list keeps room instead, and wrong tokens are still counted by address.
+  behind_proxy: true,
   read_timeout: 60s,
   shutdown_timeout: 4s,
   limits: tasks.Limits { cpu: :per_slice(10s), memory: 8 << 20 },
