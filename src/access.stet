@@ -21,9 +21,25 @@ pub fn Access.from_env(listed: Roster) -> Access {
 // A name counts once, however many tokens it has.
 pub fn Access.subscriber_count(self) -> Size { @subscribers.names().size }
 
+// Whether the token was found under that name, among the tokens of that kind.
+spec fn Access.has_verified(self, token: Str, owner: Owner) -> Bool {
+  match owner {
+    :turbine(name) => was_found(token, @turbines, name)
+    :subscriber(name) => was_found(token, @subscribers, name)
+  }
+}
+
+spec fn was_found(token: Str, tokens: config.Tokens, name: Str) -> Bool {
+  any auth.verify_token_text(text, all) returned found {
+    text == token and identical(all, tokens) and found?.id == name
+  }
+}
+
 // Both kinds of token are tried in one attempt. With an attempt for each, a right token of the
 // second kind would count as a wrong guess at the first.
 pub fn Access.verify(self, socket: net.Conn, token: Str) -> auth_throttle.Outcome<Owner> {
+  claim if result is :valid(owner) { @has_verified(token, owner) }
+
   origin = auth_throttle.from_conn(socket).unless_long_token_text(token)
   auth_throttle.attempt(origin, () => @owner_of(token))
 }

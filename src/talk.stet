@@ -50,6 +50,11 @@ pub fn handle_connection(edit connection: listener.Connection, access: Access) {
   // A reading is only taken for the turbine whose token this connection gave last.
   claim before Broker.publish(name: name) { owns_last_token(:turbine(name)) }
 
+  // Only a subscriber's token, given last, takes it past the broker's quota of feeds.
+  claim before Broker.subscribe(is_exempt: is_exempt) {
+    if is_exempt { last Access.verify returned :valid(:subscriber(_)) }
+  }
+
   // It only ever acts as the client that it connected as.
   claim before Broker.subscribe(client_id: id) { Broker.connect returned id }
   claim before Broker.unsubscribe(client_id: id) { Broker.connect returned id }
