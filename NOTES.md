@@ -1,29 +1,33 @@
 # Notes
 
 ## Open questions
-- **Should one public address be limited in its slots?** It isn't, because such a limit turns a connection away before its token is read, and so lets strangers lock out a subscriber. The cost is that a flood from a single public address can delay logins too.
+None.
 
 ## Rules that must always hold
 1. Every total, count and peak that I'm sent is what the raw readings in that window give, for every signed 64-bit reading.
-2. Someone else joining, leaving or falling behind never changes my figures.
-3. A window is marked incomplete exactly when a reading that was due in it is missing.
+2. My lines of either kind are the same, whatever feeds and groups anyone else starts or ends, and whoever falls behind.
+3. A window of `figures` is marked incomplete exactly when a reading that was due in it is missing.
 4. While I'm subscribed I get each of my windows once, in order. If the broker can't do that, it ends my connection, and never skips one.
-5. A reading that was answered `ok` counts once, in the second that it's stamped with. One that was refused counts nowhere.
+5. A reading that was answered `ok` counts once in `figures`, in the second that it's stamped with. One that was refused counts nowhere.
 6. Nobody publishes for a turbine without its token.
 7. Time is cut only where a subscriber needs it, and a slice is dropped once no feed needs it.
-8. However many feeds and places strangers keep, a subscriber with a token can log in and get its feeds.
+8. However many feeds, groups and places strangers keep, a subscriber with a token can log in and get its feeds.
 9. A subscriber's token never publishes a reading, and no message or log gives a token away.
 10. Logging in changes nobody's figures, including my own.
+11. Every figure of an `output` line is what the accepted readings that stand in its window give, for every signed 64-bit reading. So a group's energy is the sum of its turbines' own.
+12. A missing reading is never taken as zero, or as the one before it. Its turbine is named in `output`, and the window is incomplete.
+13. Strangers' groups don't make readings late, and subscribers who stop reading don't use up the memory, however long their lines.
 
 ## Other rules
 The owner has decided these:
 - A reading is due at every multiple of its turbine's period. It's missing if it hasn't arrived when its second is settled.
-- `all` pools every turbine's readings. So its average is the mean reading, and its peak is the highest single reading.
+- For `subscribe`, `all` pools every turbine's readings. So its average is the mean reading, and its peak is the highest single reading.
 - A feed begins with a whole window, so an hour's window takes an hour to come.
 - Turbines and subscribers share one port, and there's no TLS.
 - Nothing outlasts a restart, so subscribers have to subscribe again.
 - Long windows aren't refused for memory. A broker with less than README.md asks for can run out and exit.
 - A broker that was stalled doesn't wait for its backlog before it settles.
+- One public address isn't limited in its slots.
 
 The program also keeps to these:
 - A feed's first window is the first that begins after the time that's settled. That can be up to a second more than the grace before the subscription.
