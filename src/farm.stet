@@ -6,13 +6,14 @@ import ./history
 import ./ledger { Ledger }
 import ./roster { Entry, Period, Roster, island }
 import ./series { Figures, Series, is_owed, of_feed }
+import ./summary { Summary }
 import ./turbine { Sample, Turbine }
 
 pub type Farm {
   pub readonly entries: Frozen<Roster>,
   pub readonly now: Int,  // The first second that isn't settled.
   turbines: Table<Text, Turbine>,
-  sources: Table<Text, Series>,  // Each turbine, and the island.
+  sources: Table<Text, Series<Summary>>,  // Each turbine, and the island.
   feed_sources: Table<FeedId, Text> = Table(),
   pub readonly accepted: ProofOnly<Ledger>,
 }
@@ -47,7 +48,7 @@ spec fn lists(entries: [Entry], name: Text) -> Bool {
 
 spec fn has_roster(
   turbines: Table<Text, Turbine>,
-  sources: Table<Text, Series>,
+  sources: Table<Text, Series<Summary>>,
   entries: [Entry],
 ) -> Bool {
   (every entry in entries { turbines.get(entry.name)?.period == entry.period })
@@ -63,11 +64,11 @@ spec fn holds_future(holder: Turbine, name: Text, accepted: Ledger, now: Int) ->
   }
 }
 
-spec fn holds_past(holder: Series, name: Text, accepted: Ledger, now: Int) -> Bool {
+spec fn holds_past(holder: Series<Summary>, name: Text, accepted: Ledger, now: Int) -> Bool {
   holder.timeline.now == now and accepted.has_fed(name, holder.timeline.history)
 }
 
-spec fn feed_in(sources: Table<Text, Series>, name: Text, id: FeedId) -> Feed? {
+spec fn feed_in(sources: Table<Text, Series<Summary>>, name: Text, id: FeedId) -> Feed? {
   if sources.get(name) is some(source) { source.feed(id) } else { none }
 }
 
@@ -108,7 +109,7 @@ pub fn Farm.new(take entries: Frozen<Roster>, now: Int) -> Farm {
     ledger.nothing_is_fed(empty, name, history.History { first: now, seconds: [] })
   }
 
-  var turbines = Table<Text, Turbine>(), sources = Table<Text, Series>()
+  var turbines = Table<Text, Turbine>(), sources = Table<Text, Series<Summary>>()
   sources.put(island, Series(now))
   for at, entry in entries.value {
     invariant has_roster(turbines, sources, entries.value[..at])
@@ -253,7 +254,7 @@ pub fn Farm.settle_second(edit self) -> List<Figures> {
 }
 
 // Whether a source in `after` is this farm's, a second later.
-spec fn Farm.has_advanced(self, after: Table<Text, Series>, name: Text) -> Bool {
+spec fn Farm.has_advanced(self, after: Table<Text, Series<Summary>>, name: Text) -> Bool {
   after.get(name) is some(each)
     and holds_past(each, name, @accepted, @now + 1)
     and every id: FeedId {
@@ -264,7 +265,7 @@ spec fn Farm.has_advanced(self, after: Table<Text, Series>, name: Text) -> Bool 
 // Gives one source its samples for the second, and adds its feeds' figures to `ended`. `before` is
 // the farm as that second began.
 fn advance(
-  edit sources: Table<Text, Series>,
+  edit sources: Table<Text, Series<Summary>>,
   edit ended: List<Figures>,
   name: Str,
   samples: [Sample],

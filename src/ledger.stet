@@ -42,6 +42,10 @@ pub spec fn Ledger.of_source(self, source: Text, second: Int) -> [Sample] {
 
 // A source's samples for the seconds from `start` up to `end`.
 pub spec fn Ledger.between(self, source: Text, start: Int, end: Int) -> [Sample] {
+  claim every sample in result {
+    if sample is some(watts) { Int.min_value() <= watts <= Int.max_value() }
+  }
+
   decreases end - start
 
   if end <= start { return [] }
@@ -49,23 +53,29 @@ pub spec fn Ledger.between(self, source: Text, start: Int, end: Int) -> [Sample]
 }
 
 // Whether a source has been given just its own samples, each once and in the right second.
-pub spec fn Ledger.has_fed(self, source: Text, raw: History) -> Bool {
+pub spec fn Ledger.has_fed(self, source: Text, raw: History<Sample>) -> Bool {
   opaque
 
   every i, samples in raw.seconds { samples == @of_source(source, raw.first + i) }
 }
 
-pub proof fn nothing_is_fed(ledger: Ledger, source: Text, raw: History) {
+pub proof fn nothing_is_fed(ledger: Ledger, source: Text, raw: History<Sample>) {
   require raw.seconds.is_empty()
   claim ledger.has_fed(source, raw)
 }
 
-pub proof fn one_more_is_fed(ledger: Ledger, source: Text, raw: History) {
+pub proof fn one_more_is_fed(ledger: Ledger, source: Text, raw: History<Sample>) {
   require ledger.has_fed(source, raw)
   claim ledger.has_fed(source, raw.with_second(ledger.of_source(source, raw.end())))
 }
 
-pub proof fn windows_agree(ledger: Ledger, source: Text, raw: History, start: Int, end: Int) {
+pub proof fn windows_agree(
+  ledger: Ledger,
+  source: Text,
+  raw: History<Sample>,
+  start: Int,
+  end: Int,
+) {
   require ledger.has_fed(source, raw) and raw.first <= start and end <= raw.end()
   claim raw.between(start, end) == ledger.between(source, start, end)
   decreases end - start
@@ -97,7 +107,7 @@ pub spec fn Ledger.has_same_past(self, other: Ledger, now: Int) -> Bool {
   }
 }
 
-pub proof fn past_stays_fed(before: Ledger, after: Ledger, source: Text, raw: History) {
+pub proof fn past_stays_fed(before: Ledger, after: Ledger, source: Text, raw: History<Sample>) {
   require before.has_fed(source, raw) and after.has_same_past(before, raw.end())
   claim after.has_fed(source, raw)
 }

@@ -3,22 +3,24 @@
 // No cut is planned ahead. As each second ends, it's cut there if one of the present feeds needs
 // that. So the future is recut whenever a feed comes or goes, and the past is left alone.
 import shared_state { Visitor }
+import ./digest { Digest }
 import ./feed { Feed, FeedId, Schedule }
 import ./history { History }
 import ./summary { Summary }
 import ./timeline { Timeline }
-import ./turbine { Sample }
 
 // One window of one feed. It includes the second `start`, and not the second `end`.
-pub data Figures { feed: FeedId, start: Int, end: Int, summary: Summary }
+pub data Window<D> { feed: FeedId, start: Int, end: Int, summary: D }
 
-pub spec fn of_feed(all: [Figures], id: FeedId) -> [Figures] {
+pub type Figures = Window<Summary>
+
+pub spec fn of_feed<D: Copy>(all: [Window<D>], id: FeedId) -> [Window<D>] {
   all.filter(figures => figures.feed == id)
 }
 
 // Whether `given` is just what a feed is owed as `raw` ends: one window's exact figures if its next
 // window ends there, and otherwise nothing.
-pub spec fn is_owed(given: [Figures], owner: Feed?, raw: History) -> Bool {
+pub spec fn is_owed<D: Digest>(given: [Window<D>], owner: Feed?, raw: History<D.Sample>) -> Bool {
   if owner is some(each) and each.start + each.schedule.length == raw.end() {
     given.size == 1
       and given[0].start == each.start
@@ -29,7 +31,7 @@ pub spec fn is_owed(given: [Figures], owner: Feed?, raw: History) -> Bool {
   }
 }
 
-pub type Series { pub readonly timeline: Timeline, feeds: List<Feed> = [] }
+pub type Series<D: Digest> { pub readonly timeline: Timeline<D>, feeds: List<Feed> = [] }
   claim every each in @feeds { is_served(each, @timeline) }
   claim has_distinct_ids(@feeds)
 
@@ -52,7 +54,7 @@ pub spec fn Series.feed(self, id: FeedId) -> Feed? {
 }
 
 // The feed has missed no window, and each window of its that has begun did so at a cut that's kept.
-spec fn is_served(served: Feed, timeline: Timeline) -> Bool {
+spec fn is_served<D: Digest>(served: Feed, timeline: Timeline<D>) -> Bool {
   timeline.kept_from <= served.start
     and timeline.now < served.start + served.schedule.length
     and every second in served.start..timeline.now + 1 {
@@ -65,7 +67,7 @@ spec fn is_boundary(served: Feed, second: Int) -> Bool {
     or (second >= served.start and (second - served.start) % served.schedule.step == 0)
 }
 
-pub fn Series.new(now: Int) -> Series {
+pub fn Series.new<D: Digest>(now: Int) -> Series<D> {
   claim result.timeline.now == now and result.timeline.history.first == now
   claim every id: FeedId { result.feed(id) is none }
 
@@ -107,7 +109,7 @@ pub fn Series.leave(edit self, id: FeedId) {
 }
 
 // Adds the next second's samples, and returns the figures of the windows that end with it.
-pub fn Series.advance(edit self, samples: [Sample]) -> List<Figures> {
+pub fn Series.advance(edit self, samples: [D.Sample]) -> List<Window<D>> {
   claim @timeline.history == (old @timeline.history).with_second(samples)
   claim @timeline.now == old @timeline.now + 1
 
@@ -169,11 +171,11 @@ pub fn Series.advance(edit self, samples: [Sample]) -> List<Figures> {
   reports
 }
 
-fn figures_of(ended: Feed, timeline: Timeline) -> Figures {
+fn figures_of<D: Digest>(ended: Feed, timeline: Timeline<D>) -> Window<D> {
   proved require timeline.has_cut(ended.start) and timeline.has_cut(ended.end())
 
   summary = timeline.combine(ended.start, ended.end())
-  Figures { feed: ended.id, start: ended.start, end: ended.end(), summary }
+  Window { feed: ended.id, start: ended.start, end: ended.end(), summary }
 }
 
 proof fn leaving_keeps_others(feeds: [Feed], id: FeedId, other: FeedId) {
@@ -192,7 +194,12 @@ proof fn moving_keeps_ids(before: [Feed], after: [Feed], id: FeedId, now: Int) {
   }
 }
 
-proof fn due_feeds_are_paid(feeds: [Feed], reports: [Figures], id: FeedId, raw: History) {
+proof fn due_feeds_are_paid<D: Digest>(
+  feeds: [Feed],
+  reports: [Window<D>],
+  id: FeedId,
+  raw: History<D.Sample>,
+) {
   spec due = feeds.filter(each => each.start + each.schedule.length == raw.end())
 
   require with_id(feeds, id).size <= 1 and reports.size == due.size

@@ -2,60 +2,60 @@ const grid = 1
 const mechanic = 2
 
 // Runs until `end`, with a reading in each second of as many watts as its number.
-fn Series.run_until(edit self, end: Int) -> List<Figures> {
+fn run_until(edit series: Series<Summary>, end: Int) -> List<Figures> {
   var reports = List<Figures>()
-  while @timeline.now < end { reports.append(@advance([@timeline.now])) }
+  while series.timeline.now < end { reports.append(series.advance([series.timeline.now])) }
   reports
 }
 
 fn Series.cuts(self) -> List<Int> { @timeline.cuts() }
 
 test "a feed gets each window as it ends" {
-  var series = Series(0)
+  var series = Series<Summary>(0)
   expect series.join(grid, Schedule { length: 3, step: 2 }) == 4
-  expect series.run_until(7) == [
+  expect run_until(edit series, 7) == [
     Figures { feed: grid, start: 1, end: 4, summary: Summary { count: 3, total: 6, peak: 3 } },
     Figures { feed: grid, start: 3, end: 6, summary: Summary { count: 3, total: 12, peak: 5 } },
   ]
 }
 
 test "future slices are recut as feeds come and go" {
-  var series = Series(-1)
+  var series = Series<Summary>(-1)
   _ = series.join(mechanic, Schedule { length: 100, step: 10 })
-  _ = series.run_until(22)
+  _ = run_until(edit series, 22)
   expect series.cuts() == [0, 10, 20]
 
   _ = series.join(grid, Schedule { length: 3, step: 5 })
-  _ = series.run_until(36)
+  _ = run_until(edit series, 36)
   expect series.cuts() == [0, 10, 20, 27, 30, 32, 35]
 
   series.leave(grid)
-  _ = series.run_until(55)
+  _ = run_until(edit series, 55)
   expect series.cuts() == [0, 10, 20, 27, 30, 32, 35, 40, 50]
 }
 
 test "the grid operator and the mechanic share slices, which go when nobody needs them" {
-  var series = Series(-1)
+  var series = Series<Summary>(-1)
   _ = series.join(grid, Schedule { length: 60, step: 10 })
   _ = series.join(mechanic, Schedule { length: 3600, step: 60 })
-  expect series.run_until(7200).size == 715 + 61
+  expect run_until(edit series, 7200).size == 715 + 61
   expect series.cuts() == List.filled_by(355, i => 3660 + 10 * i)
 
   series.leave(mechanic)
-  _ = series.run_until(7201)
+  _ = run_until(edit series, 7201)
   expect series.cuts() == [7150, 7160, 7170, 7180, 7190, 7200]
 
   series.leave(grid)
-  _ = series.run_until(7202)
+  _ = run_until(edit series, 7202)
   expect series.cuts().is_empty()
 }
 
 test "the longest window works with the shortest step" {
   set_time_limit(120s)
   day = feed.max_seconds
-  var series = Series(-1)
+  var series = Series<Summary>(-1)
   _ = series.join(grid, Schedule { length: day, step: 1 })
-  reports = series.run_until(day + 1000)
+  reports = run_until(edit series, day + 1000)
   expect reports.size == 1001 and series.cuts().size == day
   for start, figures in reports {
     total = day * (2 * start + day - 1) / 2

@@ -1,4 +1,5 @@
 // The figures for some stretch of time. Two summaries combine into the one for both stretches.
+import ./digest { Digest }
 import ./turbine { Sample }
 
 pub data Summary {
@@ -8,12 +9,36 @@ pub data Summary {
   peak: Int? = none,
 }
 
-// Whether these are the figures that the raw samples give.
-pub spec fn Summary.is_exact_for(self, samples: [Sample]) -> Bool {
-  @count == samples.count(sample => sample is not none)
-    and @missing == samples.count(sample => sample is none)
-    and @total == samples.sum(sample => sample else 0)
-    and is_peak_of(@peak, samples)
+pub Summary is Digest {
+  spec fn is_exact_for(self, samples: [Sample]) -> Bool {
+    @count == samples.count(sample => sample is not none)
+      and @missing == samples.count(sample => sample is none)
+      and @total == samples.sum(sample => sample else 0)
+      and is_peak_of(@peak, samples)
+  }
+
+  fn of(samples: [Sample]) -> Summary {
+    claim result.is_exact_for(samples)
+
+    var summary = Summary {}
+    for at, sample in samples {
+      // The summary is exact for the samples so far.
+      invariant summary.is_exact_for(samples[..at])
+
+      summary = summary.plus(of_one(sample))
+    }
+
+    summary
+  }
+
+  fn plus(self, other: Summary) -> Summary {
+    Summary {
+      count: @count + other.count,
+      missing: @missing + other.missing,
+      total: @total + other.total,
+      peak: higher(@peak, other.peak),
+    }
+  }
 }
 
 pub spec fn is_peak_of(peak: Int?, samples: [Sample]) -> Bool {
@@ -23,34 +48,11 @@ pub spec fn is_peak_of(peak: Int?, samples: [Sample]) -> Bool {
   }
 }
 
-pub fn Summary.of(samples: [Sample]) -> Summary {
-  claim result.is_exact_for(samples)
-
-  var summary = Summary {}
-  for at, sample in samples {
-    // The summary is exact for the samples so far.
-    invariant summary.is_exact_for(samples[..at])
-
-    summary = summary.plus(of_one(sample))
-  }
-
-  summary
-}
-
 fn of_one(sample: Sample) -> Summary {
   claim result.is_exact_for([sample])
 
   watts = sample else return Summary { missing: 1 }
   Summary { count: 1, total: watts, peak: watts }
-}
-
-pub fn Summary.plus(self, other: Summary) -> Summary {
-  Summary {
-    count: @count + other.count,
-    missing: @missing + other.missing,
-    total: @total + other.total,
-    peak: higher(@peak, other.peak),
-  }
 }
 
 pub proof fn plus_is_exact(a: Summary, b: Summary, xs: [Sample], ys: [Sample]) {

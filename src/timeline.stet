@@ -1,23 +1,22 @@
 // One source's past, cut into slices. Each slice is summarized once, and its readings aren't kept.
 import shared_state { Table, Visitor }
+import ./digest { Digest }
 import ./history { History, past_is_unchanged, stretches_join }
-import ./summary { Summary, plus_is_exact }
-import ./turbine { Sample }
 
 // The time from `start` up to an end that its owner knows.
-data Span { start: Int, summary: Summary }
+data Span<D> { start: Int, summary: D }
 
 // A slice also keeps the summary of a run of slices that ends with itself. Runs have 1, 3, 7, 15…
 // slices, as in a skew binary number. So a window of n slices is combined in about 2 log n steps,
 // and one subscriber's fine cuts don't make another's long windows slow.
-data Slice { own: Span, run: Span, run_size: Int }
+data Slice<D> { own: Span<D>, run: Span<D>, run_size: Int }
 
-pub type Timeline {
-  pub readonly now: Int,                // The next second to be added.
-  pub readonly kept_from: Int,          // Cuts before this are forgotten.
-  open: Span,                           // The slice since the last cut.
-  slices: Table<Int, Slice> = Table(),  // The others, each by the cut that ends it.
-  pub readonly history: ProofOnly<History>,
+pub type Timeline<D: Digest> {
+  pub readonly now: Int,                   // The next second to be added.
+  pub readonly kept_from: Int,             // Cuts before this are forgotten.
+  open: Span<D>,                           // The slice since the last cut.
+  slices: Table<Int, Slice<D>> = Table(),  // The others, each by the cut that ends it.
+  pub readonly history: ProofOnly<History<D.Sample>>,
 }
   claim @history.end() == @now and @history.first <= @kept_from <= @now
 
@@ -44,16 +43,16 @@ pub type Timeline {
     }
   }
 
-spec fn is_exact(span: Span, end: Int, raw: History) -> Bool {
+spec fn is_exact<D: Digest>(span: Span<D>, end: Int, raw: History<D.Sample>) -> Bool {
   span.summary.is_exact_for(raw.between(span.start, end))
 }
 
 pub spec fn Timeline.has_cut(self, second: Int) -> Bool { @slices.has(second) }
 
-pub fn Timeline.new(now: Int) -> Timeline {
+pub fn Timeline.new<D: Digest>(now: Int) -> Timeline<D> {
   claim result.now == now and result.kept_from == now and result.history.first == now
 
-  open = Span { start: now, summary: Summary {} }
+  open = Span { start: now, summary: D.of([]) }
   Timeline { now, kept_from: now, open, history: proof_only(History { first: now, seconds: [] }) }
 }
 
@@ -68,7 +67,7 @@ pub fn Timeline.visit_tables(edit self, edit visitor: Visitor) {
 pub fn Timeline.cuts(self) -> List<Int> { @slices.keys().sorted() }
 
 // Adds the next second to the open slice, and ends that slice there if `is_cut` is set.
-pub fn Timeline.add_second(edit self, samples: [Sample], is_cut: Bool) {
+pub fn Timeline.add_second(edit self, samples: [D.Sample], is_cut: Bool) {
   claim @history == (old @history).with_second(samples)
   claim @now == old @now + 1 and @kept_from == old @kept_from
   claim every second: Int {
@@ -79,7 +78,7 @@ pub fn Timeline.add_second(edit self, samples: [Sample], is_cut: Bool) {
   if is_cut { @cut() }
 }
 
-fn Timeline.extend(edit self, samples: [Sample]) {
+fn Timeline.extend(edit self, samples: [D.Sample]) {
   claim @history == (old @history).with_second(samples)
   claim @now == old @now + 1 and @kept_from == old @kept_from and @open.start < @now
   claim identical(@slices, old @slices)
@@ -87,11 +86,11 @@ fn Timeline.extend(edit self, samples: [Sample]) {
   spec longer = @history.with_second(samples)
   proof past_is_unchanged(@history, samples)
 
-  added = Summary.of(samples)
+  added = D.of(samples)
+  @open.summary = @open.summary.plus(added)
 
   // The open slice stays exact, since both of its parts are.
-  proof plus_is_exact(@open.summary, added, @history.between(@open.start, @now), samples)
-  @open.summary = @open.summary.plus(added)
+  prove @open.summary.is_exact_for(@history.between(@open.start, @now) + samples)
   @now += 1
   @history = proof_only(longer)
 }
@@ -104,11 +103,11 @@ fn Timeline.cut(edit self) {
   }
 
   @slices.put(@now, @closed_slice())
-  @open = Span { start: @now, summary: Summary {} }
+  @open = Span { start: @now, summary: D.of([]) }
 }
 
 // If the two runs before the open slice are the same size, its own run takes in both.
-fn Timeline.closed_slice(self) -> Slice {
+fn Timeline.closed_slice(self) -> Slice<D> {
   claim result.own == @open and result.run.start <= @open.start
   claim result.run.start <= @kept_from or @slices.has(result.run.start)
   claim is_exact(result.run, @now, @history)
@@ -125,7 +124,12 @@ fn Timeline.closed_slice(self) -> Slice {
 }
 
 // Joins a span to the one that follows it, and ends at `end`.
-fn joined(first: Span, second: Span, end: ProofOnly<Int>, raw: ProofOnly<History>) -> Span {
+fn joined<D: Digest>(
+  first: Span<D>,
+  second: Span<D>,
+  end: ProofOnly<Int>,
+  raw: ProofOnly<History<D.Sample>>,
+) -> Span<D> {
   proved require first.start <= second.start <= end
   proved require is_exact(first, second.start, raw) and is_exact(second, end, raw)
   claim result.start == first.start and is_exact(result, end, raw)
@@ -135,11 +139,11 @@ fn joined(first: Span, second: Span, end: ProofOnly<Int>, raw: ProofOnly<History
 }
 
 // Combines the slices between two cuts.
-pub fn Timeline.combine(self, start: Int, end: Int) -> Summary {
+pub fn Timeline.combine(self, start: Int, end: Int) -> D {
   proved require @has_cut(start) and @has_cut(end) and start <= end
   claim result.is_exact_for(@history.between(start, end))
 
-  var covered = Span { start: end, summary: Summary {} }
+  var covered = Span { start: end, summary: D.of([]) }
   while covered.start > start {
     // It walks back from cut to cut, and so lands exactly on `start`.
     invariant start <= covered.start <= end and @has_cut(covered.start)
@@ -154,7 +158,7 @@ pub fn Timeline.combine(self, start: Int, end: Int) -> Summary {
 }
 
 // Returns the longest span that ends at the cut `end`, and doesn't begin before the cut `start`.
-fn Timeline.longest_span(self, start: Int, end: Int) -> Span {
+fn Timeline.longest_span(self, start: Int, end: Int) -> Span<D> {
   proved require @has_cut(start) and @has_cut(end) and start < end
   claim start <= result.start < end and @has_cut(result.start) and is_exact(result, end, @history)
   claim never panics

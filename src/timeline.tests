@@ -1,6 +1,8 @@
+import ./summary { Summary }
+
 // Each second has one reading, of as many watts as its number, and ends with a cut.
-fn finely_cut(seconds: Int, kept: Int) -> Timeline {
-  var timeline = Timeline(0)
+fn finely_cut(seconds: Int, kept: Int) -> Timeline<Summary> {
+  var timeline = Timeline<Summary>(0)
   for second in 0..seconds {
     timeline.add_second([second], is_cut: true)
     timeline.forget_before(timeline.now - kept)
@@ -10,7 +12,7 @@ fn finely_cut(seconds: Int, kept: Int) -> Timeline {
 }
 
 test "slices of different lengths combine" {
-  var timeline = Timeline(100)
+  var timeline = Timeline<Summary>(100)
   timeline.add_second([1000], is_cut: true)
   timeline.add_second([5, none], is_cut: false)
   timeline.add_second([9, 2], is_cut: true)
