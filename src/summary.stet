@@ -78,17 +78,25 @@ pub proof fn completeness_is_exact(summary: Summary, samples: [Sample]) {
   claim summary.is_complete() == every sample in samples { sample is not none }
 }
 
-// The mean of the readings that arrived, in thousandths of a watt. A half rounds away from zero.
+// The mean of the readings that arrived, in thousandths of a watt.
 pub fn Summary.average_milliwatts(self) -> i128? {
-  claim (result is none) == (@count == 0)
-  claim if result is some(mean) and @count > 0 {
-    if @total >= 0 {
-      -@count < 2 * (mean * @count - 1000 * @total) <= @count
+  claim is_rounded_mean(result, @total, @count)
+
+  mean_milliwatts(@total, @count)
+}
+
+// A mean is rounded to the nearest thousandth, and a half away from zero.
+pub spec fn is_rounded_mean(thousandths: i128?, total: Int, count: Int) -> Bool {
+  (thousandths is none) == (count == 0) and if thousandths is some(mean) and count > 0 {
+    if total >= 0 {
+      -count < 2 * (mean * count - 1000 * total) <= count
     } else {
-      -@count <= 2 * (mean * @count - 1000 * @total) < @count
+      -count <= 2 * (mean * count - 1000 * total) < count
     }
   }
+}
 
-  if @count == 0 { return none }
-  @total.mul_div(1000, @count, :half_up) else panic("a mean is no larger than its readings")
+pub fn mean_milliwatts(total: i128, count: Int) -> i128? {
+  if count == 0 { return none }
+  total.mul_div(1000, count, :half_up) else panic("a mean is no larger than its readings")
 }
