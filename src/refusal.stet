@@ -10,6 +10,7 @@ pub type Refusal =
   | duplicate     // The turbine already has a reading for that time.
   | unknown_source
   | bad_window  // A length or a step isn't a whole number of seconds from 1s to 24h.
+  | bad_group   // A part of a group is empty or repeated, or is `all` beside another.
   | feed_exists
   | unknown_feed
   | too_many_feeds
