@@ -3,6 +3,7 @@
 // Times of readings are in milliseconds since 1970. Everything after this module counts whole
 // seconds since then.
 import shared_state { Table, Visitor }
+import ./coverage { Coverage, Stand }
 import ./refusal { Refusal }
 import ./roster { Period }
 
@@ -13,6 +14,7 @@ pub type Turbine {
   pub readonly period: Period,
   pub readonly now: Int,               // The first second that isn't settled.
   pending: Table<Int, Int> = Table(),  // The watts of each reading that's waiting, by its time.
+  latest: Sample = none,  // The last that was due before `now`, which may still stand.
 }
   // Each reading that's waiting is due in a second that's still to be settled, so none is stranded.
   claim every time: Int {
@@ -55,6 +57,26 @@ pub fn Turbine.accept(edit self, time: Int, watts: Int) {
   @pending.put(time, watts)
 }
 
+// Returns what stands in the next second to be settled.
+pub fn Turbine.coverage(self) -> Coverage {
+  start = @now * 1000
+  var covered = Coverage {}, from = 0
+  while from < 1000 {
+    due = from - (start + from).floor_mod(@period)
+    to = min(due + @period, 1000)
+    sample: Sample = if due < 0 { @latest } else { @pending.get(start + due) }
+    if sample is some(watts) {
+      covered.stands.push(Stand { from, to, watts })
+    } else {
+      covered.has_gap = true
+    }
+
+    from = to
+  }
+
+  covered
+}
+
 // Settles the next second, and returns a sample for each reading that was due in it.
 pub fn Turbine.settle_second(edit self) -> List<Sample> {
   claim result == due_times(@period, old @now).map(time => (old self).waiting(time))
@@ -66,6 +88,7 @@ pub fn Turbine.settle_second(edit self) -> List<Sample> {
   times = due_times(@period, @now)
   samples = times.map(time => @pending.get(time))
   for time in times { @pending.remove(time) }
+  if samples.last() is some(last) { @latest = last }
   @now += 1
   samples
 }

@@ -26,3 +26,22 @@ test "a refused reading counts nowhere" {
   expect turbine.accept(10_500, 5) fails :late
   expect turbine.settle_second() == [none, none]
 }
+
+test "a reading stands until the next is due, across seconds, and never longer" {
+  var turbine = Turbine(2500, 10)
+  turbine.accept(10_000, 7)
+  whole = Coverage { stands: [Stand { from: 0, to: 1000, watts: 7 }] }
+  half = Coverage { stands: [Stand { from: 0, to: 500, watts: 7 }], has_gap: true }
+  for expected in [whole, whole, half, Coverage { has_gap: true }] {
+    expect turbine.coverage() == expected
+    _ = turbine.settle_second()
+  }
+}
+
+test "nothing stands before a turbine's first reading" {
+  var turbine = Turbine(600, 10)
+  turbine.accept(10_200, 1)
+  turbine.accept(10_800, 2)
+  stands: List<Stand> = [Stand { from: 200, to: 800, watts: 1 }, Stand { from: 800, to: 1000, watts: 2 }]
+  expect turbine.coverage() == Coverage { stands, has_gap: true }
+}
