@@ -12,6 +12,11 @@ import ./timeline { Timeline }
 // One window of one feed. It includes the second `start`, and not the second `end`.
 pub data Window<D> { feed: FeedId, start: Int, end: Int, summary: D }
 
+// Returns the same window of the same feed, with other figures.
+pub fn Window.holding<D, E>(self, take summary: E) -> Window<E> {
+  Window { feed: @feed, start: @start, end: @end, summary }
+}
+
 pub type Figures = Window<Summary>
 
 pub spec fn of_feed<D: Copy>(all: [Window<D>], id: FeedId) -> [Window<D>] {
@@ -80,6 +85,8 @@ pub fn Series.visit_tables(edit self, edit visitor: Visitor) {
 
   @timeline.visit_tables(edit visitor)
 }
+
+pub fn Series.has_feeds(self) -> Bool { not @feeds.is_empty() }
 
 // Adds a feed, and returns the end of its first window.
 pub fn Series.join(edit self, id: FeedId, schedule: Schedule) -> Int {
