@@ -9,6 +9,7 @@ import ./feed { Feed, FeedId, Schedule, has_moved_on }
 import ./refusal { Refusal }
 import ./roster { Period, Roster }
 import ./series
+import ./source { Source }
 
 // How far ahead of the clock a reading may be stamped. This bounds the readings that are waiting.
 const max_lead = 1m
@@ -141,7 +142,7 @@ pub fn Broker.subscribe(
   edit self,
   client_id: Int,
   name: Str,
-  source: Str,
+  source: Source,
   schedule: Schedule,
   is_exempt: Bool = false,
 ) -> Int {

@@ -1,4 +1,5 @@
 import random
+import ./directory { Directory }
 import ./plain
 import ./protocol
 
@@ -13,27 +14,27 @@ test "the broker has a quota of feeds, and a client that disconnects frees its s
     expect broker.connect(max_unsent) == client_id
     for i in 0..100 {
       source = if i % 2 == 0 { "north" } else { "all" }
-      _ = broker.subscribe(client_id, "feed-{i}", source, every_second)
+      _ = broker.subscribe(client_id, "feed-{i}", :readings(source), every_second)
     }
   }
 
   latecomer = broker.connect(max_unsent)
-  expect broker.subscribe(latecomer, "x", "north", every_second) fails :too_many_feeds
+  expect broker.subscribe(latecomer, "x", :readings("north"), every_second) fails :too_many_feeds
   broker.disconnect(7)
   broker.disconnect(7)
   expect broker.audience.subscriptions.size() == 9900
-  expect broker.subscribe(latecomer, "x", "north", every_second) == 2
+  expect broker.subscribe(latecomer, "x", :readings("north"), every_second) == 2
 }
 
 test "a feed that reuses a name gets none of the old feed's figures" {
   var broker = one_turbine(), tx = Tx.for_test()
   client_id = broker.connect(max_unsent)
-  _ = broker.subscribe(client_id, "x", "north", every_second)
+  _ = broker.subscribe(client_id, "x", :readings("north"), every_second)
   for _ in 0..3 { broker.step_toward(edit tx, 3) }
   expect broker.has_output(client_id)
 
   broker.unsubscribe(client_id, "x")
-  _ = broker.subscribe(client_id, "x", "all", every_second)
+  _ = broker.subscribe(client_id, "x", :readings("all"), every_second)
   expect not broker.has_output(client_id)
 }
 
@@ -92,9 +93,12 @@ type Trial {
 
 const periods: List<(Place, Int)> = [(:north, 400), (:south, 1500)]
 
+fn entries() -> Roster {
+  periods.map(((place, period)) => roster.Entry { name: place.source, period })
+}
+
 fn Trial.new() -> Trial {
-  entries = periods.map(((place, period)) => roster.Entry { name: place.source, period })
-  var broker = Broker(entries, 1000)
+  var broker = Broker(entries(), 1000)
   clients = List.filled_by(3, _ => ModelClient { id: broker.connect(max_unsent) })
   Trial { broker, clients, now: 1000, clock: 1000 }
 }
@@ -118,7 +122,10 @@ fn Trial.run(edit self, step: Step) {
       id = FeedName { client: @clients[member].id, name: "{slot}" }
       is_new = not @feeds.any(each => each.id == id)
       expect is_new == was_done(() => {
-        _ = @broker.subscribe(id.client, id.name, place.source, Schedule { length, step: interval })
+        _ = @broker.subscribe(id.client, id.name, :readings(place.source), Schedule {
+          length,
+          step: interval,
+        })
       })
 
       if is_new {
@@ -202,7 +209,7 @@ fn Trial.add_owed(edit self, member: Member) {
 }
 
 fn lines_of(output: Output) -> List<Text> {
-  output.reports.map(each => protocol.format_report(each))
+  output.reports.map(each => protocol.format_report(each, Directory(entries())))
 }
 
 fn Trial.read_output(edit self, member: Member) {

@@ -22,6 +22,16 @@ pub type Combiner {
   last_gaps: Frozen<List<Int>>,
 }
 
+pub spec fn Combiner.group_of(self, id: FeedId) -> Group? { @feed_groups.get(id) }
+
+pub spec fn Combiner.feed(self, id: FeedId) -> Feed? {
+  if @feed_groups.get(id) is some(members) { feed_in(@groups, members, id) } else { none }
+}
+
+spec fn feed_in(groups: Table<Group, Series<Power>>, members: Group, id: FeedId) -> Feed? {
+  if groups.get(members) is some(shared) { shared.feed(id) } else { none }
+}
+
 pub fn Combiner.new(turbine_count: Size, now: Int) -> Combiner {
   Combiner { now, last_gaps: Frozen.of(List.filled(turbine_count, now - 1)) }
 }

@@ -2,7 +2,8 @@
 import ./client { Client }
 import ./feed { FeedId }
 import ./outbox { Report }
-import ./series { Figures, of_feed }
+import ./series { of_feed }
+import ./source { Figures }
 
 // Whether all that has happened is that figures were added, until there was no room for more.
 pub spec fn has_only_received(after: Client, before: Client) -> Bool {

@@ -1,11 +1,13 @@
-// The turbines and their sources, which move on together a second at a time. Readings go in, and
-// feeds' figures come out. It doesn't know whose the feeds are.
+// The turbines, their sources and their groups, which move on together a second at a time. Readings
+// go in, and feeds' figures come out. It doesn't know whose the feeds are.
 import shared_state { Table, Visitor }
+import ./combiner { Combiner }
 import ./feed { Feed, FeedId, Schedule, has_moved_on }
 import ./history
 import ./ledger { Ledger }
 import ./roster { Entry, Period, Roster, island }
-import ./series { Figures, Series, is_owed, of_feed }
+import ./series { Series, Window, is_owed, of_feed }
+import ./source { Content, Figures, Source }
 import ./summary { Summary }
 import ./turbine { Sample, Turbine }
 
@@ -15,6 +17,7 @@ pub type Farm {
   turbines: Table<Text, Turbine>,
   sources: Table<Text, Series<Summary>>,  // Each turbine, and the island.
   feed_sources: Table<FeedId, Text> = Table(),
+  combiner: Combiner,
   pub readonly accepted: ProofOnly<Ledger>,
 }
   // It has the roster's turbines, and a source for each of them and for the island.
@@ -72,10 +75,13 @@ spec fn feed_in(sources: Table<Text, Series<Summary>>, name: Text, id: FeedId) -
   if sources.get(name) is some(source) { source.feed(id) } else { none }
 }
 
-pub spec fn Farm.source_of(self, id: FeedId) -> Text? { @feed_sources.get(id) }
+pub spec fn Farm.source_of(self, id: FeedId) -> Source? {
+  if @feed_sources.get(id) is some(name) { return :readings(name) }
+  if @combiner.group_of(id) is some(members) { :output(members) } else { none }
+}
 
 pub spec fn Farm.feed(self, id: FeedId) -> Feed? {
-  if @feed_sources.get(id) is some(name) { feed_in(@sources, name, id) } else { none }
+  if @feed_sources.get(id) is some(name) { feed_in(@sources, name, id) } else { @combiner.feed(id) }
 }
 
 pub spec fn Farm.has_same_feed(self, other: Farm, id: FeedId) -> Bool {
@@ -90,9 +96,17 @@ pub spec fn Farm.owes(self, id: FeedId, given: [Figures]) -> Bool {
       and given[0].start == each.start
       and given[0].end == @now + 1
       and @source_of(id) is some(source)
-      and given[0].summary.is_exact_for(@accepted.between(source, each.start, @now + 1))
+      and is_exact(given[0].summary, source, @accepted, each.start, @now + 1)
   } else {
     given.is_empty()
+  }
+}
+
+spec fn is_exact(content: Content, source: Source, accepted: Ledger, start: Int, end: Int) -> Bool {
+  match source {
+    :readings(name) =>
+      content is :readings(summary) and summary.is_exact_for(accepted.between(name, start, end))
+    :output(_) => content is :output(_)
   }
 }
 
@@ -127,7 +141,8 @@ pub fn Farm.new(take entries: Frozen<Roster>, now: Int) -> Farm {
     sources.put(entry.name, Series(now))
   }
 
-  Farm { entries, now, turbines, sources, accepted: proof_only(empty) }
+  combiner = Combiner(entries.value.size, now)
+  Farm { entries, now, turbines, sources, combiner, accepted: proof_only(empty) }
 }
 
 pub fn Farm.visit_tables(edit self, edit visitor: Visitor) {
@@ -136,6 +151,7 @@ pub fn Farm.visit_tables(edit self, edit visitor: Visitor) {
   @turbines.visit_with_rows(edit visitor, Turbine.visit_tables)
   @sources.visit_with_rows(edit visitor, Series.visit_tables)
   @feed_sources.visit(edit visitor)
+  @combiner.visit_tables(edit visitor)
 }
 
 // Returns none if the roster has no such turbine.
@@ -149,10 +165,13 @@ pub fn Farm.period_of(self, name: Str) -> Period? {
   @turbines.get(name)?.period
 }
 
-pub fn Farm.has_source(self, name: Str) -> Bool {
-  claim result == (name == island or lists(@entries.value, name))
+pub fn Farm.has_source(self, source: Source) -> Bool {
+  claim result == if source is :readings(name) { name == island or lists(@entries.value, name) }
 
-  @sources.has(name)
+  match source {
+    :readings(name) => @sources.has(name)
+    :output(_) => true
+  }
 }
 
 // Takes a reading from a turbine that's on the roster.
@@ -178,14 +197,19 @@ pub fn Farm.accept(edit self, name: Str, time: Int, watts: Int) {
 }
 
 // Adds a feed, and returns the end of its first window.
-pub fn Farm.join(edit self, id: FeedId, source: Str, schedule: Schedule) -> Int {
+pub fn Farm.join(edit self, id: FeedId, source: Source, schedule: Schedule) -> Int {
   proved require @feed(id) is none
   claim @feed(id) == Feed(id, schedule, @now) and @source_of(id) == source
   claim result == Feed(id, schedule, @now).end()
   claim every other: FeedId { other == id or @has_same_feed(old self, other) }
 
-  @feed_sources.put(id, source)
-  @sources.at_to_edit(source).join(id, schedule)
+  match source {
+    :readings(name) => {
+      @feed_sources.put(id, name)
+      @sources.at_to_edit(name).join(id, schedule)
+    }
+    :output(members) => @combiner.join(id, members, schedule)
+  }
 }
 
 // There's no such feed if the broker has started afresh since it joined.
@@ -193,7 +217,7 @@ pub fn Farm.leave(edit self, id: FeedId) {
   claim @feed(id) is none
   claim every other: FeedId { other == id or @has_same_feed(old self, other) }
 
-  source = @feed_sources.get(id) else return
+  source = @feed_sources.get(id) else return @combiner.leave(id)
   @sources.at_to_edit(source).leave(id)
   @feed_sources.remove(id)
 }
@@ -207,6 +231,7 @@ pub fn Farm.settle_second(edit self) -> List<Figures> {
       and @source_of(id) == (old self).source_of(id)
   }
 
+  coverages = @entries.value.map(entry => @turbines.at(entry.name).coverage())
   var pooled = List<Sample>(), ended = List<Figures>()
   for at, entry in @entries.value {
     spec done = @entries.value[..at]
@@ -249,6 +274,9 @@ pub fn Farm.settle_second(edit self) -> List<Figures> {
 
   prove not lists(@entries.value, island)
   advance(edit @sources, edit ended, island, pooled, proof_only(old self))
+  ended.append(
+    @combiner.advance(coverages).map(window => window.holding(Content.output(window.summary)))
+  )
   @now += 1
   ended
 }
@@ -279,7 +307,7 @@ fn advance(
   }
 
   claim every id: FeedId {
-    if before.source_of(id) != name {
+    if before.feed_sources.get(id) != name {
       of_feed(ended, id) == of_feed(old ended, id)
     } else if of_feed(old ended, id).is_empty() {
       before.owes(id, of_feed(ended, id))
@@ -288,7 +316,8 @@ fn advance(
 
   edit source = sources.at_to_edit(name)
   proof ledger.one_more_is_fed(before.accepted, name, source.timeline.history)
-  added = source.advance(samples)
+  windows = source.advance(samples)
+  added = windows.map(window => window.holding(Content.readings(window.summary)))
 
   spec raw = source.timeline.history
   prove every start in raw.first..raw.end() {
@@ -298,11 +327,11 @@ fn advance(
   }
 
   prove every id: FeedId {
-    is_owed(of_feed(added, id), feed_in(before.sources, name, id), raw)
+    is_owed(of_feed(windows, id), feed_in(before.sources, name, id), raw)
   }
 
   prove every id: FeedId {
-    if before.source_of(id) == name {
+    if before.feed_sources.get(id) == name {
       before.owes(id, of_feed(added, id))
     } else {
       of_feed(added, id).is_empty()

@@ -43,6 +43,7 @@ pub proof fn same_turbines_are_one_group(a: Group, b: Group, turbine_count: Size
     prove every bit in 0..8 { has_bit(a.bits[i], bit) == has_bit(b.bits[i], bit) } by {
       prove a.has(8 * i + bit) == b.has(8 * i + bit)
     }
+
     same_bits_are_one_byte(a.bits[i], b.bits[i])
   }
 }

@@ -5,6 +5,7 @@ import server/auth
 import server/listener
 import ./access { Access }
 import ./broker { Broker, Shared }
+import ./directory { Directory }
 import ./guests { GuestList, Guests, Turns }
 import ./logins { LoginList, Logins }
 import ./pace { Grace }
@@ -41,6 +42,7 @@ fn main() {
   guest_list = GuestList.for_slots(slots, turbines.size, access.subscriber_count())
     else fail cli.invalid("broker", "no room for subscribers: raise --max-connections or ulimit -n")
 
+  directory = Directory(turbines)
   state = Broker(turbines, pace.first_open_second(Clock.now(), grace))
   with Shared = state.into_shared(),
       Guests = take guest_list,
@@ -51,7 +53,7 @@ fn main() {
       address.port,
       options,
       port => Console.line("listening on {address.line_with_port(port)}"),
-      connection => talk.handle_connection(edit connection, access),
+      connection => talk.handle_connection(edit connection, access, directory),
       talk.send_goodbye,
       background: () => pace.keep_time(grace),
     )

@@ -1,6 +1,6 @@
 // The figures that a client has yet to be sent, oldest first.
 import shared_state { Queue, Visitor }
-import ./series { Figures }
+import ./source { Figures }
 
 // Figures, with the name that their client gave the feed.
 pub data Report { name: Text, figures: Figures }

@@ -80,6 +80,8 @@ fn wider(first: Extremes?, second: Extremes?) -> Extremes? {
   Extremes { peak: high.peak, peak_at: high.peak_at, low: low.low, low_at: low.low_at }
 }
 
+pub fn Power.is_complete(self, seconds: Int) -> Bool { @known == seconds * 1000 }
+
 // The mean power of the known milliseconds, in thousandths of a watt.
 pub fn Power.average_milliwatts(self) -> i128? {
   claim summary.is_rounded_mean(result, @known_energy, @known)

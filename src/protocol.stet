@@ -1,9 +1,13 @@
 // The lines that clients send and are sent. README.md describes them.
 import time
+import ./combiner { Production }
+import ./directory { Directory }
 import ./feed { Schedule, Seconds }
 import ./outbox { Report }
+import ./power { Power }
 import ./refusal { Refusal }
 import ./roster { Name }
+import ./summary { Summary }
 
 pub const max_line_size = 512
 
@@ -11,6 +15,7 @@ pub type Command =
   | login(token: Text)
   | reading(time: Int, watts: Int)
   | subscribe(name: Name, source: Text, length: Duration, step: Duration)
+  | combine(name: Name, group: Text, length: Duration, step: Duration)
   | unsubscribe(name: Name)
 
 // Whether each of a command's numbers is the one that's written in its place.
@@ -21,6 +26,8 @@ spec fn has_written_numbers(command: Command, words: [Str]) -> Bool {
       and parsed_int(second) == watts
     :subscribe(_, _, length, step) =>
       words is ["subscribe", _, _, first, second] and spells(first, length) and spells(second, step)
+    :combine(_, _, length, step) =>
+      words is ["combine", _, _, first, second] and spells(first, length) and spells(second, step)
     :login(_) | :unsubscribe(_) => true
   }
 }
@@ -49,6 +56,12 @@ pub fn parse_command(line: [u8]) -> Command? {
       try time.parse_duration(length),
       try time.parse_duration(step),
     )
+    ["combine", name, group, length, step] => :combine(
+      try Name.of(name),
+      group,
+      try time.parse_duration(length),
+      try time.parse_duration(step),
+    )
     ["unsubscribe", name] => :unsubscribe(try Name.of(name))
     else => none
   }
@@ -66,22 +79,50 @@ fn whole_seconds(duration: Duration) -> Seconds {
 // All times are sent in milliseconds, as readings are stamped.
 pub fn format_second(second: Int) -> Text { "{second * 1000}" }
 
-pub fn format_report(report: Report) -> Text {
+pub fn format_report(report: Report, directory: Directory) -> Text {
   figures = report.figures
-  summary = figures.summary
-  window = "{format_second(figures.start)} {format_second(figures.end)}"
-  mark = if summary.is_complete() { "complete" } else { "incomplete" }
-  peak = summary.peak.map(watts => "{watts}") else "none"
-  average = summary.average_milliwatts().map(milliwatts => format_watts(milliwatts)) else "none"
-  "figures {report.name} {window} {mark} count={summary.count} missing={summary.missing}"
-    + " total={summary.total} peak={peak} average={average}\n"
+  window = "{report.name} {format_second(figures.start)} {format_second(figures.end)}"
+  match figures.summary {
+    :readings(summary) => "figures {window} {format_summary(summary)}\n"
+    :output(Production { power, absent }) => {
+      mark = format_mark(power.is_complete(figures.end - figures.start))
+      names = directory.names_in(absent)
+      absentees: Text = if names.is_empty() { "none" } else { names.join("+") }
+      "output {window} {mark} {format_power(power)} absent={absentees}\n"
+    }
+  }
 }
 
-fn format_watts(milliwatts: i128) -> Text {
-  claim result == with_three_places(milliwatts)
+fn format_mark(is_complete: Bool) -> Str {
+  if is_complete { "complete" } else { "incomplete" }
+}
 
-  sign = if milliwatts < 0 { "-" } else { "" }
-  "{sign}{milliwatts.abs() / 1000}.{Int(milliwatts.abs() % 1000).zero_pad(3)}"
+fn format_summary(summary: Summary) -> Text {
+  peak = summary.peak.map(watts => "{watts}") else "none"
+  "{format_mark(summary.is_complete())} count={summary.count} missing={summary.missing}"
+    + " total={summary.total} peak={peak} average={format_average(summary.average_milliwatts())}"
+}
+
+fn format_power(power: Power) -> Text {
+  extremes: Text = if power.extremes is some(found) {
+    "peak={found.peak} peak_at={found.peak_at} low={found.low} low_at={found.low_at}"
+  } else {
+    "peak=none peak_at=none low=none low_at=none"
+  }
+
+  "known={power.known} energy={format_thousandths(power.energy)}"
+    + " average={format_average(power.average_milliwatts())} {extremes}"
+}
+
+fn format_average(milliwatts: i128?) -> Text {
+  milliwatts.map(mean => format_thousandths(mean)) else "none"
+}
+
+fn format_thousandths(thousandths: i128) -> Text {
+  claim result == with_three_places(thousandths)
+
+  sign = if thousandths < 0 { "-" } else { "" }
+  "{sign}{thousandths.abs() / 1000}.{Int(thousandths.abs() % 1000).zero_pad(3)}"
 }
 
 spec fn with_three_places(thousandths: Int) -> [u8] {
@@ -91,9 +132,9 @@ spec fn with_three_places(thousandths: Int) -> [u8] {
   if thousandths < 0 { ['-'] + unsigned } else { unsigned }
 }
 
-expect format_watts(12_050) == "12.050"
-expect format_watts(-5) == "-0.005"
-expect format_watts(0) == "0.000"
+expect format_thousandths(12_050) == "12.050"
+expect format_thousandths(-5) == "-0.005"
+expect format_thousandths(0) == "0.000"
 expect schedule_of(24h, 1s) == Schedule { length: 86_400, step: 1 }
 expect schedule_of(each(0s, -1s, 1.5s, 24h + 1s, forever), 1s) fails :bad_window
 expect schedule_of(1s, each(0s, 999ms, 25h)) fails :bad_window

@@ -1,13 +1,14 @@
 import ./plain
-import ./series { Figures }
+import ./source { Figures }
 import ./summary { Summary }
 import ./turbine { Sample }
 
 fn check_line(samples: [Sample]) {
-  figures = Figures { feed: 1, start: 7, end: 9, summary: Summary.of(samples) }
+  figures = Figures { feed: 1, start: 7, end: 9, summary: :readings(Summary.of(samples)) }
   watts = samples.filter_map(sample => sample)
-  expect format_report(Report { name: "x", figures })
-    == "figures x 7000 9000 {plain.figures_of(watts, samples.size - watts.size)}\n"
+  expect format_report(Report { name: "x", figures }, Directory([
+    roster.Entry { name: "north", period: 1 },
+  ])) == "figures x 7000 9000 {plain.figures_of(watts, samples.size - watts.size)}\n"
 }
 
 test "a line has the figures of its raw readings" (samples: List<Sample>) { check_line(samples) }

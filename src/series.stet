@@ -6,7 +6,6 @@ import shared_state { Visitor }
 import ./digest { Digest }
 import ./feed { Feed, FeedId, Schedule }
 import ./history { History }
-import ./summary { Summary }
 import ./timeline { Timeline }
 
 // One window of one feed. It includes the second `start`, and not the second `end`.
@@ -16,8 +15,6 @@ pub data Window<D> { feed: FeedId, start: Int, end: Int, summary: D }
 pub fn Window.holding<D, E>(self, take summary: E) -> Window<E> {
   Window { feed: @feed, start: @start, end: @end, summary }
 }
-
-pub type Figures = Window<Summary>
 
 pub spec fn of_feed<D: Copy>(all: [Window<D>], id: FeedId) -> [Window<D>] {
   all.filter(figures => figures.feed == id)

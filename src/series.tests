@@ -1,9 +1,11 @@
+import ./summary { Summary }
+
 const grid = 1
 const mechanic = 2
 
 // Runs until `end`, with a reading in each second of as many watts as its number.
-fn run_until(edit series: Series<Summary>, end: Int) -> List<Figures> {
-  var reports = List<Figures>()
+fn run_until(edit series: Series<Summary>, end: Int) -> List<Window<Summary>> {
+  var reports = List<Window<Summary>>()
   while series.timeline.now < end { reports.append(series.advance([series.timeline.now])) }
   reports
 }
@@ -14,8 +16,8 @@ test "a feed gets each window as it ends" {
   var series = Series<Summary>(0)
   expect series.join(grid, Schedule { length: 3, step: 2 }) == 4
   expect run_until(edit series, 7) == [
-    Figures { feed: grid, start: 1, end: 4, summary: Summary { count: 3, total: 6, peak: 3 } },
-    Figures { feed: grid, start: 3, end: 6, summary: Summary { count: 3, total: 12, peak: 5 } },
+    Window { feed: grid, start: 1, end: 4, summary: Summary { count: 3, total: 6, peak: 3 } },
+    Window { feed: grid, start: 3, end: 6, summary: Summary { count: 3, total: 12, peak: 5 } },
   ]
 }
 

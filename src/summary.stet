@@ -87,13 +87,14 @@ pub fn Summary.average_milliwatts(self) -> i128? {
 
 // A mean is rounded to the nearest thousandth, and a half away from zero.
 pub spec fn is_rounded_mean(thousandths: i128?, total: Int, count: Int) -> Bool {
-  (thousandths is none) == (count == 0) and if thousandths is some(mean) and count > 0 {
-    if total >= 0 {
-      -count < 2 * (mean * count - 1000 * total) <= count
-    } else {
-      -count <= 2 * (mean * count - 1000 * total) < count
+  (thousandths is none) == (count == 0)
+    and if thousandths is some(mean) and count > 0 {
+      if total >= 0 {
+        -count < 2 * (mean * count - 1000 * total) <= count
+      } else {
+        -count <= 2 * (mean * count - 1000 * total) < count
+      }
     }
-  }
 }
 
 pub fn mean_milliwatts(total: i128, count: Int) -> i128? {

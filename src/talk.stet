@@ -7,10 +7,13 @@ import server/listener
 import ./access { Access, Owner }
 import ./audience
 import ./broker { Broker, Shared }
+import ./directory { Directory }
+import ./feed { Schedule }
 import ./guests { Guests, Turns }
 import ./logins { Logins }
 import ./protocol { Command }
 import ./refusal { Refusal }
+import ./source { Source }
 
 pub const options: listener.Options = listener.Options {
   files_per_connection: 0,
@@ -46,7 +49,11 @@ spec fn owns_last_token(owner: Owner) -> Bool {
   last Access.verify returned :valid(found) and found == owner
 }
 
-pub fn handle_connection(edit connection: listener.Connection, access: Access) {
+pub fn handle_connection(
+  edit connection: listener.Connection,
+  access: Access,
+  directory: Directory,
+) {
   // A reading is only taken for the turbine whose token this connection gave last.
   claim before Broker.publish(name: name) { owns_last_token(:turbine(name)) }
 
@@ -68,7 +75,9 @@ pub fn handle_connection(edit connection: listener.Connection, access: Access) {
 
     if has_output(client_id) {
       output = shared_state.change(Shared, (state, _) => state.take_output(client_id))
-      connection.send(output.reports.map(report => protocol.format_report(report)).join(""))
+      connection.send(
+        output.reports.map(report => protocol.format_report(report, directory)).join("")
+      )
       if output.dismissal is some(dismissal) { return connection.send("bye {dismissal.name}\n") }
     }
 
@@ -82,7 +91,7 @@ pub fn handle_connection(edit connection: listener.Connection, access: Access) {
     ) else continue
 
     if takes_turns { wait_for_turn(edit connection) }
-    reply = session.answer(line, connection.socket, access) catch e {
+    reply = session.answer(line, connection.socket, access, directory) catch e {
       match e {
         Refusal(refusal) => "error {refusal.name}"
         Offense(offense) => return connection.send("bye {offense.name}\n")
@@ -115,7 +124,13 @@ fn Session.has_business(self) -> Bool {
   @is_turbine() or shared_state.read(Shared, state => state.has_feeds(@client_id))
 }
 
-fn Session.answer(edit self, line: [u8], socket: net.Conn, access: Access) -> Text {
+fn Session.answer(
+  edit self,
+  line: [u8],
+  socket: net.Conn,
+  access: Access,
+  directory: Directory,
+) -> Text {
   // The broker is asked for just what the line says.
   spec parsed = protocol.parse_command(line)
   claim before Broker.publish(time: time, watts: watts, clock: clock) {
@@ -123,7 +138,13 @@ fn Session.answer(edit self, line: [u8], socket: net.Conn, access: Access) -> Te
   }
 
   claim before Broker.subscribe(name: name, source: source, schedule: schedule) {
-    parsed == Command.subscribe(name, source, 1s * schedule.length, 1s * schedule.step)
+    (length, step) = (1s * schedule.length, 1s * schedule.step)
+    match source {
+      :readings(named) => parsed == Command.subscribe(name, named, length, step)
+      :output(members) => parsed is some(:combine(_, group, _, _))
+        and parsed == Command.combine(name, group, length, step)
+        and Directory.group_named(name: group) returned members
+    }
   }
 
   claim before Broker.unsubscribe(name: name) { parsed == Command.unsubscribe(name) }
@@ -138,7 +159,7 @@ fn Session.answer(edit self, line: [u8], socket: net.Conn, access: Access) -> Te
     parsed is some(done) and match done {
       :login(_) => @owner is not none
       :reading(_, _) => Broker.publish returned _
-      :subscribe(_, _, _, _) => Broker.subscribe returned _
+      :subscribe(_, _, _, _) | :combine(_, _, _, _) => Broker.subscribe returned _
       :unsubscribe(_) => Broker.unsubscribe returned _
     }
   }
@@ -153,19 +174,26 @@ fn Session.answer(edit self, line: [u8], socket: net.Conn, access: Access) -> Te
       "ok"
     }
     :subscribe(name, source, length, step) => {
-      schedule = protocol.schedule_of(length, step)
-      is_exempt = @owner is some(:subscriber(_))
-      end = shared_state.change(
-        Shared,
-        (state, _) => state.subscribe(@client_id, name, source, schedule, is_exempt),
-      )
-      "ok {protocol.format_second(end)}"
+      @start_feed(name, :readings(source), protocol.schedule_of(length, step))
+    }
+    :combine(name, group, length, step) => {
+      schedule = protocol.schedule_of(length, step)  // A bad window is refused before a bad group.
+      @start_feed(name, :output(directory.group_named(group)), schedule)
     }
     :unsubscribe(name) => {
       shared_state.change(Shared, (state, _) => state.unsubscribe(@client_id, name))
       "ok"
     }
   }
+}
+
+fn Session.start_feed(self, name: Str, source: Source, schedule: Schedule) -> Text {
+  is_exempt = @owner is some(:subscriber(_))
+  end = shared_state.change(
+    Shared,
+    (state, _) => state.subscribe(@client_id, name, source, schedule, is_exempt),
+  )
+  "ok {protocol.format_second(end)}"
 }
 
 fn Session.log_in(edit self, token: Str, socket: net.Conn, access: Access) -> Text {

@@ -14,7 +14,7 @@ pub type Turbine {
   pub readonly period: Period,
   pub readonly now: Int,               // The first second that isn't settled.
   pending: Table<Int, Int> = Table(),  // The watts of each reading that's waiting, by its time.
-  latest: Sample = none,  // The last that was due before `now`, which may still stand.
+  latest: Sample = none,               // The last that was due before `now`, which may still stand.
 }
   // Each reading that's waiting is due in a second that's still to be settled, so none is stranded.
   claim every time: Int {

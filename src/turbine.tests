@@ -42,6 +42,9 @@ test "nothing stands before a turbine's first reading" {
   var turbine = Turbine(600, 10)
   turbine.accept(10_200, 1)
   turbine.accept(10_800, 2)
-  stands: List<Stand> = [Stand { from: 200, to: 800, watts: 1 }, Stand { from: 800, to: 1000, watts: 2 }]
+  stands: List<Stand> = [
+    Stand { from: 200, to: 800, watts: 1 },
+    Stand { from: 800, to: 1000, watts: 2 },
+  ]
   expect turbine.coverage() == Coverage { stands, has_gap: true }
 }

@@ -1,0 +1,12 @@
+// The two kinds of feed: what each is of, and what its windows hold.
+import ./combiner { Production }
+import ./group { Group }
+import ./series { Window }
+import ./summary { Summary }
+
+// `subscribe` asks for the readings of a turbine or the island, and `combine` for a group's output.
+pub type Source = readings(Text) | output(Group)
+
+pub type Content = readings(Summary) | output(Production)
+
+pub type Figures = Window<Content>
