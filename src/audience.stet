@@ -114,6 +114,13 @@ pub spec fn Audience.has_room(self, client_id: Int, name: Text, is_exempt: Bool)
     and not owner.feeds.has(name)
 }
 
+pub fn Audience.check_room(self, client_id: Int, name: Str, is_exempt: Bool) {
+  claim succeeds == @has_room(client_id, name, is_exempt)
+
+  if not is_exempt and @subscriptions.size() >= max_feeds { fail Refusal.too_many_feeds }
+  @clients.at(client_id).check_room(name)
+}
+
 pub fn Audience.add_feed(edit self, client_id: Int, name: Str, is_exempt: Bool) -> FeedId {
   claim succeeds == (old self).has_room(client_id, name, is_exempt)
   claim if succeeds {
@@ -137,8 +144,7 @@ pub fn Audience.add_feed(edit self, client_id: Int, name: Str, is_exempt: Bool) 
     @subscriptions.has(id) == ((old @subscriptions).has(id) or (succeeds and id == result))
   }
 
-  if not is_exempt and @subscriptions.size() >= max_feeds { fail Refusal.too_many_feeds }
-
+  @check_room(client_id, name, is_exempt)
   id = @last_feed_id + 1
   @clients.at_to_edit(client_id).add_feed(name, id)
   @last_feed_id = id

@@ -136,8 +136,8 @@ pub fn Broker.disconnect(edit self, client_id: Int) {
   }
 }
 
-// Returns the end of the feed's first window. `is_exempt` waives the broker's quota of feeds, but
-// not the client's own.
+// Returns the end of the feed's first window. `is_exempt` waives the broker's quotas of feeds and
+// groups, but not the client's own.
 pub fn Broker.subscribe(
   edit self,
   client_id: Int,
@@ -147,7 +147,9 @@ pub fn Broker.subscribe(
   is_exempt: Bool = false,
 ) -> Int {
   claim succeeds
-    == ((old @farm).has_source(source) and (old @audience).has_room(client_id, name, is_exempt))
+    == ((old @farm).has_source(source)
+      and (old @audience).has_room(client_id, name, is_exempt)
+      and (is_exempt or (old @farm).has_room_for(source)))
 
   // Nothing that other clients hold can cost an exempt one any of its hundred feeds.
   claim if is_exempt
@@ -177,6 +179,11 @@ pub fn Broker.subscribe(
   claim every other: Int { other == client_id or @leaves_alone(old self, other) }
 
   if not @farm.has_source(source) { fail Refusal.unknown_source }
+  if not is_exempt and not @farm.has_room_for(source) {
+    @audience.check_room(client_id, name, is_exempt)  // Its refusals come first.
+    fail Refusal.too_many_groups
+  }
+
   id = @audience.add_feed(client_id, name, is_exempt)
   @farm.join(id, source, schedule)
 }

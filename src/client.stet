@@ -49,6 +49,11 @@ pub fn Client.visit_tables(edit self, edit visitor: Visitor) {
   @outbox.visit_tables(edit visitor)
 }
 
+pub fn Client.check_room(self, name: Str) {
+  if @feeds.has(name) { fail Refusal.feed_exists }
+  if @feeds.size >= max_feeds { fail Refusal.too_many_feeds }
+}
+
 pub fn Client.add_feed(edit self, name: Str, id: FeedId) {
   claim succeeds == (not (old @feeds).has(name) and old @feeds.size < max_feeds)
   claim if succeeds { @feeds.get(name) == id } else { identical(self, old self) }
@@ -58,8 +63,7 @@ pub fn Client.add_feed(edit self, name: Str, id: FeedId) {
 
   claim @unsent() == old @unsent() and @dismissal == old @dismissal
 
-  if @feeds.has(name) { fail Refusal.feed_exists }
-  if @feeds.size >= max_feeds { fail Refusal.too_many_feeds }
+  @check_room(name)
   @feeds[name] = id
 }
 

@@ -174,6 +174,14 @@ pub fn Farm.has_source(self, source: Source) -> Bool {
   }
 }
 
+// Whether a feed of this source would be within the limit on groups.
+pub fn Farm.has_room_for(self, source: Source) -> Bool {
+  match source {
+    :readings(_) => true
+    :output(members) => @combiner.has_room_for(members)
+  }
+}
+
 // Takes a reading from a turbine that's on the roster.
 pub fn Farm.accept(edit self, name: Str, time: Int, watts: Int) {
   claim succeeds

@@ -1045,3 +1045,59 @@ test "`combine` gives the first refusal that applies, and shares its names with 
     expect send("greedy", "combine more all 1s 1s\n") == "error too_many_feeds\n"
   })
 }
+
+const twenty: List<Text> = List.filled_by(20, i => "t{i}")
+
+// A stranger holds `all`, the twenty groups that leave one out, and t0 with each of the next few.
+fn with_groups_held(count: Int, scenario: fn()) {
+  with_roster(twenty.map(name => "{name}=1ms"), () => {
+    combine("first", "all all 1h 1h")
+    for left_out in twenty {
+      combine("first", "no-{left_out} {twenty.filter(name => name != left_out).join("+")} 1h 1h")
+    }
+
+    for i in 1..=count - 21 { combine("first", "pair-{i} t0+t{i} 1h 1h") }
+    scenario()
+  })
+}
+
+test "strangers share 32 groups, and a subscriber that logs in may go past them" {
+  with_groups_held(32, () => {
+    expect send("second", "combine a t5 1h 1h\n") == "error too_many_groups\n"
+    combine("second", "a t1+t0 1h 1h")
+    expect send("second", "combine a t5 1h 1h\n") == "error feed_exists\n"
+    combine("second", "b {twenty.join("+")} 1h 1h")
+    subscribe("second", "c t5 1h 1h")
+
+    log_in("t3")
+    expect send("t3", "combine a t5 1h 1h\n") == "error too_many_groups\n"
+    log_in_subscriber("grid", "grid")
+    combine("grid", "a t5 1h 1h")
+    combine("second", "d t5 1h 1h")
+
+    expect send("first", "unsubscribe pair-1\nunsubscribe pair-2\n") == "ok\nok\n"
+    expect send("second", "combine e t6 1h 1h\n") == "error too_many_groups\n"
+    expect send("first", "unsubscribe pair-3\n") == "ok\n"
+    combine("second", "e t6 1h 1h")
+  })
+}
+
+test "too many feeds come before too many groups, and a connection's groups end with it" {
+  with_groups_held(32, () => {
+    for i in 32..100 { subscribe("first", "feed-{i} t0 1h 1h") }
+    expect send("first", "combine a t5 1h 1h\n") == "error too_many_feeds\n"
+
+    close("first")
+    wait(100ms)
+    for name in twenty { combine("second", "{name} {name} 1h 1h") }
+  })
+}
+
+test "strangers who ask for new groups at once get exactly the room that's left" {
+  with_groups_held(30, () => {
+    replies =
+      simulate(only: [], () => tasks.map_index(4, i => send("guest-{i}", "combine a t{i} 1h 1h\n")))
+    expect replies.count(reply => reply.starts_with("ok ")) == 2
+    expect replies.count(reply => reply == "error too_many_groups\n") == 2
+  })
+}

@@ -14,3 +14,4 @@ pub type Refusal =
   | feed_exists
   | unknown_feed
   | too_many_feeds
+  | too_many_groups

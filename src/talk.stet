@@ -57,7 +57,7 @@ pub fn handle_connection(
   // A reading is only taken for the turbine whose token this connection gave last.
   claim before Broker.publish(name: name) { owns_last_token(:turbine(name)) }
 
-  // Only a subscriber's token, given last, takes it past the broker's quota of feeds.
+  // Only a subscriber's token, given last, takes it past the broker's quotas.
   claim before Broker.subscribe(is_exempt: is_exempt) {
     if is_exempt { last Access.verify returned :valid(:subscriber(_)) }
   }
@@ -149,7 +149,7 @@ fn Session.answer(
 
   claim before Broker.unsubscribe(name: name) { parsed == Command.unsubscribe(name) }
 
-  // A subscriber that's logged in is exempt from the broker's quota, and nobody else is.
+  // A subscriber that's logged in is exempt from the broker's quotas, and nobody else is.
   claim before Broker.subscribe(is_exempt: is_exempt) {
     is_exempt == (old @owner is some(:subscriber(_)))
   }
