@@ -64,6 +64,7 @@ type Step =
   | publish_a_minute_ahead(is_north: Bool, tick: Tick, watts: Int)
   | publish_all_due(watts: i32)
   | subscribe(member: Member, slot: Bool, place: Place, length: Short, step: Short)
+  | combine(member: Member, slot: Bool, place: Place, length: Short, step: Short)
   | unsubscribe(member: Member, slot: Bool)
   | reconnect(member: Member)
   | stop_reading(member: Member, seconds: Short)
@@ -72,7 +73,15 @@ type Step =
 
 data RawReading { place: Place, time: Int, watts: Int }
 data FeedName { client: Int, name: Text }
-data ModelFeed { id: FeedName, place: Place, length: Int, step: Int, joined: Int }
+
+data ModelFeed {
+  id: FeedName,
+  place: Place,
+  is_combined: Bool,
+  length: Int,
+  step: Int,
+  joined: Int,
+}
 
 data ModelClient {
   id: Int,
@@ -119,30 +128,46 @@ fn Trial.run(edit self, step: Step) {
       }
     }
     :subscribe(member, slot, place, length, interval) => {
-      id = FeedName { client: @clients[member].id, name: "{slot}" }
-      is_new = not @feeds.any(each => each.id == id)
-      expect is_new == was_done(() => {
-        _ = @broker.subscribe(id.client, id.name, :readings(place.source), Schedule {
-          length,
-          step: interval,
-        })
-      })
-
-      if is_new {
-        @feeds.push(ModelFeed { id, place, length, step: interval, joined: @now })
-      }
+      @start_feed(member, slot, place, Schedule { length, step: interval }, is_combined: false)
+    }
+    :combine(member, slot, place, length, interval) => {
+      @start_feed(member, slot, place, Schedule { length, step: interval }, is_combined: true)
     }
     :unsubscribe(member, slot) => {
       id = FeedName { client: @clients[member].id, name: "{slot}" }
       expect @feeds.any(each => each.id == id)
         == was_done(() => @broker.unsubscribe(id.client, id.name))
       @feeds.retain(each => each.id != id)
-      @clients[member].owed.retain(line => not line.starts_with("figures {slot} "))
+      @clients[member].owed.retain(line => line.words().get(1) != id.name)
     }
     :reconnect(member) => @reconnect(member)
     :stop_reading(member, seconds) => @clients[member].stalled_seconds = 2 * seconds
     :set_clock(jump) => @clock += jump.seconds
     :pass(seconds) => for _ in 0..seconds { @pass_second() }
+  }
+}
+
+fn Trial.start_feed(
+  edit self,
+  member: Member,
+  slot: Bool,
+  place: Place,
+  schedule: Schedule,
+  is_combined: Bool,
+) {
+  id = FeedName { client: @clients[member].id, name: "{slot}" }
+  source: Source = if is_combined {
+    :output(Directory(entries()).group_named(place.source))
+  } else {
+    :readings(place.source)
+  }
+
+  is_new = not @feeds.any(each => each.id == id)
+  expect is_new == was_done(() => { _ = @broker.subscribe(id.client, id.name, source, schedule) })
+
+  Schedule { length, step } = schedule
+  if is_new {
+    @feeds.push(ModelFeed { id, place, is_combined, length, step, joined: @now })
   }
 }
 
@@ -197,7 +222,7 @@ fn Trial.add_owed(edit self, member: Member) {
   ended = @feeds
     .filter(each => each.id.client == id)
     .filter(each => @now % each.step == 0 and @now - each.length > each.joined)
-    .map(each => @raw_figures(each))
+    .map(each => if each.is_combined { @raw_output(each) } else { @raw_figures(each) })
   if owed.size + ended.size <= max_unsent { return @clients[member].owed.append(ended) }
 
   // It's up to the broker which of this second's lines get the room that's left.
@@ -244,6 +269,18 @@ fn Trial.raw_figures(self, wanted: ModelFeed) -> Text {
   "figures {wanted.id.name} {start * 1000} {@now * 1000} {plain.figures_of(watts, missing)}\n"
 }
 
+fn Trial.raw_output(self, wanted: ModelFeed) -> Text {
+  (from, to) = ((@now - wanted.length) * 1000, @now * 1000)
+  var group = List<plain.Logbook>()
+  for (place, period) in periods {
+    if wanted.place != :island and wanted.place != place { continue }
+    watts = Map.of(@readings.filter(raw => raw.place == place), raw => (raw.time, raw.watts))
+    group.push(plain.Logbook { name: place.source, period, watts })
+  }
+
+  "output {wanted.id.name} {from} {to} {plain.output_of(group, from, to)}\n"
+}
+
 test "every feed gets what the raw readings give, whoever comes and goes" (steps: List<Step>) {
   var trial = Trial()
   for step in steps {
@@ -256,9 +293,12 @@ test "every feed gets what the raw readings give, whoever comes and goes" (steps
 
 test "the same holds over a long and busy run" {
   var trial = Trial(), rng = random.new(each(1, 2, 3))
+  has_groups = each(false, true)
   for _ in 0..250 {
     (member, slot) = (rng.below(3), rng.below(2) == 0)
     trial.run(match rng.below(12) {
+      0..=1 if has_groups =>
+        :combine(member, slot, Place.all[rng.below(3)], 1 + rng.below(12), 1 + rng.below(5))
       0..=2 =>
         :subscribe(member, slot, Place.all[rng.below(3)], 1 + rng.below(12), 1 + rng.below(5))
       3 => :unsubscribe(member, slot)
@@ -271,9 +311,12 @@ test "the same holds over a long and busy run" {
 
 test "the same holds while readings come early, subscribers fall behind and the clock is set" {
   var trial = Trial(), rng = random.new(each(1, 2, 3))
+  has_groups = each(false, true)
   for i in 1..=400 {
     (member, slot) = (rng.below(3), rng.below(2) == 0)
     trial.run(match rng.below(16) {
+      0..=1 if has_groups =>
+        :combine(member, slot, Place.all[rng.below(3)], 1 + rng.below(6), 1 + rng.below(3))
       0..=3 => :subscribe(member, slot, Place.all[rng.below(3)], 1 + rng.below(6), 1 + rng.below(3))
       4 => :unsubscribe(member, slot)
       5..=6 => :publish_all_due(i32(rng.below(2000) - 1000))
@@ -291,4 +334,40 @@ test "the same holds while readings come early, subscribers fall behind and the 
   }
 
   expect trial.dismissals.size == 2
+}
+
+test "a group's output is what the raw readings give, at periods that fit no second" {
+  var rng = random.new(each(0..40)), tx = Tx.for_test()
+  odd_periods = [1, 7, 333, 999, 1000, 1001, 2750, 86_400_000]
+  sizes = [Int.min_value(), -1, 0, 2, Int.max_value()]
+  listed: Roster = List.filled_by(3, i => roster.Entry {
+    name: "t{i}",
+    period: odd_periods[rng.below(odd_periods.size)],
+  })
+
+  var broker = Broker(listed, 0), group = List<plain.Logbook>()
+  for entry in listed {
+    var watts = Map<Int, Int>()
+    for time in 0..12_000 by entry.period {
+      if rng.below(3 + 6000 / entry.period) > 0 { watts[time] = sizes[rng.below(sizes.size)] }
+    }
+
+    for time, each in watts { broker.publish(entry.name, time, each, Moment.epoch()) }
+    group.push(plain.Logbook { name: entry.name, period: entry.period, watts })
+  }
+
+  directory = Directory(listed)
+  client_id = broker.connect(12)
+  schedule = Schedule { length: 1 + rng.below(4), step: 1 + rng.below(3) }
+  first_end = broker.subscribe(client_id, "x", :output(directory.group_named("all")), schedule)
+  for _ in 0..12 { broker.step_toward(edit tx, 12) }
+
+  var owed = List<Text>()
+  for end in first_end..=12 by schedule.step {
+    (from, to) = ((end - schedule.length) * 1000, end * 1000)
+    owed.push("output x {from} {to} {plain.output_of(group, from, to)}\n")
+  }
+
+  expect broker.take_output(client_id).reports.map(each => protocol.format_report(each, directory))
+    == owed
 }

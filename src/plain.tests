@@ -10,6 +10,42 @@ pub fn figures_of(watts: [Int], missing: Int) -> Text {
   "{counts} total={total} peak={peak} average={quotient(total, watts.size)}"
 }
 
+// `watts` has a turbine's accepted readings, by their times.
+pub data Logbook { name: Text, period: Int, watts: Map<Int, Int> }
+
+// Works out a line of output, for the milliseconds from `from` up to `to`.
+pub fn output_of(group: [Logbook], from: Int, to: Int) -> Text {
+  var powers = List.filled(to - from, i128(0)), present = List.filled(to - from, 0)
+  var energy = i128(0), absent = List<Text>()
+  for turbine in group {
+    var stood = 0
+    for stamp, watts in turbine.watts {
+      for time in max(stamp, from)..min(stamp + turbine.period, to) {
+        powers[time - from] += watts
+        present[time - from] += 1
+        energy += watts
+        stood += 1
+      }
+    }
+
+    if stood < to - from { absent.push(turbine.name) }
+  }
+
+  known = List.filled_by(to - from, ms => ms).filter(ms => present[ms] == group.size)
+  var total = i128(0)
+  for ms in known { total += powers[ms] }
+  rest: Text = if known.min_by(ms => (-powers[ms], ms)) is some(high) and known.min_by(ms => (powers[ms], ms)) is some(low) {
+    "average={quotient(total, known.size)} peak={powers[high]} peak_at={from + high}"
+      + " low={powers[low]} low_at={from + low}"
+  } else {
+    "average=none peak=none peak_at=none low=none low_at=none"
+  }
+
+  mark = if absent.is_empty() { "complete" } else { "incomplete" }
+  if absent.is_empty() { absent.push("none") }
+  "{mark} known={known.size} energy={quotient(energy, 1000)} {rest} absent={absent.join("+")}"
+}
+
 // Divides to four places, and then rounds by the last digit.
 fn quotient(total: i128, count: Int) -> Text {
   four_places = total.abs() * 10_000 / count
