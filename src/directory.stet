@@ -27,6 +27,9 @@ pub fn Directory.new(take entries: Roster) -> Directory {
   Directory { entries, positions, everyone }
 }
 
+// The bytes that it takes to name every turbine, and so the most that any group's name needs.
+pub fn Directory.longest_name(self) -> Int { @entries.sum(entry => entry.name.size + 1) - 1 }
+
 // Whether no part is empty, repeated or `all`.
 spec fn is_well_formed(parts: [Str]) -> Bool {
   every i, part in parts {

@@ -1101,3 +1101,33 @@ test "strangers who ask for new groups at once get exactly the room that's left"
     expect replies.count(reply => reply == "error too_many_groups\n") == 2
   })
 }
+
+const long_names: List<Text> = List.filled_by(100, i => i.zero_pad(64))
+
+fn with_long_names(scenario: fn()) { with_roster(long_names.map(name => "{name}=1s"), scenario) }
+
+test "a group may name every turbine, however long that makes its line" {
+  with_long_names(() => {
+    request = "combine a {long_names.reversed().join("+")} 1s 1m\n"
+    cut = each(0, 512, 513, 3000)
+    expect send("grid", request[..cut]) == ""
+    expect send("grid", request[cut..]) == "ok {start}\n"
+
+    wait_until(2.5s)
+    absent = "absent={long_names.join("+")}"
+    expect receive("grid")
+      == output("a", -1s, 0s, ["incomplete known=0 energy=0.000", no_power, absent])
+  })
+}
+
+test "no other line may be that long, and a group's has an end too" {
+  with_long_names(() => {
+    beginning = each(
+      "login {"x".repeat(600)}",
+      "subscribe a {"x".repeat(600)}",
+      "combine a {"x".repeat(7100)}",
+    )
+    reply = write_bytes("a", beginning + each("", " 1s 1s\n"), 1s)
+    expect reply.bytes() == "bye bad_command\n" and reply.is_closed()
+  })
+}

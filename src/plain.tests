@@ -34,7 +34,8 @@ pub fn output_of(group: [Logbook], from: Int, to: Int) -> Text {
   known = List.filled_by(to - from, ms => ms).filter(ms => present[ms] == group.size)
   var total = i128(0)
   for ms in known { total += powers[ms] }
-  rest: Text = if known.min_by(ms => (-powers[ms], ms)) is some(high) and known.min_by(ms => (powers[ms], ms)) is some(low) {
+  rest: Text = if known.min_by(ms => (-powers[ms], ms)) is some(high)
+      and known.min_by(ms => (powers[ms], ms)) is some(low) {
     "average={quotient(total, known.size)} peak={powers[high]} peak_at={from + high}"
       + " low={powers[low]} low_at={from + low}"
   } else {

@@ -11,6 +11,11 @@ import ./summary { Summary }
 
 pub const max_line_size = 512
 
+// A `combine` has room for its group besides, or a large roster's groups couldn't all be asked for.
+pub fn may_be_longer(beginning: [u8]) -> Bool {
+  beginning.words().first() is some(word) and word == "combine"
+}
+
 pub type Command =
   | login(token: Text)
   | reading(time: Int, watts: Int)

@@ -84,11 +84,7 @@ pub fn handle_connection(
     // A turbine or a subscriber may be silent for long. TCP keepalive drops one that's dead.
     connection.idle_timeout = if session.has_business() { forever } else { options.idle_timeout }
     connection.mark_idle()  // A shutdown doesn't wait for a connection that is between requests.
-    line = connection.read_line_or(
-      protocol.max_line_size,
-      audience.output_added.derive(client_id),
-      () => has_output(client_id),
-    ) else continue
+    line = next_line(edit connection, client_id, directory) else continue
 
     if takes_turns { wait_for_turn(edit connection) }
     reply = session.answer(line, connection.socket, access, directory) catch e {
@@ -102,6 +98,24 @@ pub fn handle_connection(
     if not session.may_stay() { return connection.send("bye full\n") }
     connection.send("{reply}\n")
     takes_turns = not session.is_turbine()
+  }
+}
+
+// Returns none if the client has output to be sent first.
+fn next_line(
+  edit connection: listener.Connection,
+  client_id: Int,
+  directory: Directory,
+) -> List<u8>? {
+  added = audience.output_added.derive(client_id)
+  connection.read_line_or(
+    protocol.max_line_size,
+    added,
+    () => has_output(client_id),
+  ) catch :too_long {
+    if not protocol.may_be_longer(connection.buffered()) { fail listener.EndReason.too_long }
+    max_size = protocol.max_line_size + directory.longest_name()
+    connection.read_line_or(max_size, added, () => has_output(client_id))
   }
 }
 
