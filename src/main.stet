@@ -1,5 +1,6 @@
 import cli
 import net
+import semaphore
 import tasks
 import server/auth
 import server/listener
@@ -10,7 +11,7 @@ import ./guests { GuestList, Guests, Turns }
 import ./logins { LoginList, Logins }
 import ./pace { Grace }
 import ./roster { Roster }
-import ./talk
+import ./talk { Batches }
 
 // Gives each subscriber rolling figures of turbines' readings. TURBINE_TOKENS holds the tokens that
 // turbines log in with, as in north:TOKEN,south:TOKEN. SUBSCRIBER_TOKENS holds any that
@@ -37,14 +38,15 @@ claim never uses Broker.step_toward except [pace.keep_time]
 fn main() {
   Options { listen: address, grace, max_connections, turbines } = cli.read<Options>("broker")
   access = Access.from_env(turbines)
-  options = listener.Options { ..talk.options, max_connections }
+  directory = Directory(turbines)
+  options = listener.Options { ..talk.options_for(directory), max_connections }
   slots = options.effective_max_connections()
   guest_list = GuestList.for_slots(slots, turbines.size, access.subscriber_count())
     else fail cli.invalid("broker", "no room for subscribers: raise --max-connections or ulimit -n")
 
-  directory = Directory(turbines)
   state = Broker(turbines, pace.first_open_second(Clock.now(), grace))
   with Shared = state.into_shared(),
+      Batches = semaphore.Semaphore(1),
       Guests = take guest_list,
       Logins = LoginList(),
       Turns = guests.new_turns() {

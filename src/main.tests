@@ -1131,3 +1131,21 @@ test "no other line may be that long, and a group's has an end too" {
     expect reply.bytes() == "bye bad_command\n" and reply.is_closed()
   })
 }
+
+test "subscribers whose lines take many batches at the same time each get them all" {
+  with_long_names(() => {
+    requests = List.filled_by(12, feed => "combine {feed} all 1s 1m\n").join("")
+    for i in 0..3 {
+      expect send("guest-{i}", requests) == "ok {start}\n".repeat(12)
+    }
+
+    wait_until(2.5s)
+    parts: List<Text> = [
+      "incomplete known=0 energy=0.000",
+      no_power,
+      "absent={long_names.join("+")}",
+    ]
+    lines = List.filled_by(12, feed => output("{feed}", -1s, 0s, parts)).join("")
+    expect tasks.map_index(3, i => receive("guest-{i}")).all(arrived => arrived == lines)
+  })
+}

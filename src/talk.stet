@@ -1,6 +1,7 @@
 // Handles one connection: it answers each line, and sends figures as they become ready.
 import net
 import rate_limit
+import semaphore
 import shared_state
 import tasks
 import server/listener
@@ -9,16 +10,16 @@ import ./audience
 import ./broker { Broker, Shared }
 import ./directory { Directory }
 import ./feed { Schedule }
+import ./group
 import ./guests { Guests, Turns }
 import ./logins { Logins }
+import ./outbox { Report }
 import ./protocol { Command }
 import ./refusal { Refusal }
 import ./source { Source }
 
-pub const options: listener.Options = listener.Options {
+const options: listener.Options = listener.Options {
   files_per_connection: 0,
-  // A client that stops reading can have a full queue waiting, and another being written.
-  memory_per_connection: 2 * max_unsent * memory_per_report,
   // This turns off the listener's limit on each address's slots, which would turn away a login
   // unread. The guest list keeps room instead, and wrong tokens are still counted by address.
   behind_proxy: true,
@@ -27,11 +28,27 @@ pub const options: listener.Options = listener.Options {
   limits: tasks.Limits { cpu: :per_slice(10s), memory: 8 << 20 },
 }
 
+pub fn options_for(directory: Directory) -> listener.Options {
+  // A client that stops reading can have a full queue waiting, and another being written.
+  queues = 2 * max_unsent * (memory_per_report + group.memory(directory.entries.size))
+
+  // It can also have the longest line on its way in, and another on its way out.
+  lines = 2 * directory.longest_name()
+  listener.Options { ..options, memory_per_connection: queues + lines }
+}
+
 // A client that has more figures than this waiting is dismissed, so that it can't fill the memory.
 const max_unsent = 2000
 
-// In bytes, with the longest name.
+// In bytes, with the longest name, and apart from its absent turbines.
 const memory_per_report = 256
+
+// Lines are worded and sent about this many bytes at a time. A line that names every turbine is far
+// larger than its report, so a whole queue's lines might not fit in the memory.
+const batch_size = 32 << 10
+
+// Connections that have another batch to send wait in line for this semaphore's one permit.
+pub shared port Batches = semaphore.Semaphore
 
 // The client at the other end. However its connection ends, even in a panic, its feeds end too.
 unique type Session { client_id: Int, owner: Owner? = none } cleanup disconnect(client_id)
@@ -75,9 +92,7 @@ pub fn handle_connection(
 
     if has_output(client_id) {
       output = shared_state.change(Shared, (state, _) => state.take_output(client_id))
-      connection.send(
-        output.reports.map(report => protocol.format_report(report, directory)).join("")
-      )
+      send_reports(edit connection, output.reports, directory)
       if output.dismissal is some(dismissal) { return connection.send("bye {dismissal.name}\n") }
     }
 
@@ -98,6 +113,29 @@ pub fn handle_connection(
     if not session.may_stay() { return connection.send("bye full\n") }
     connection.send("{reply}\n")
     takes_turns = not session.is_turbine()
+  }
+}
+
+fn send_reports(edit connection: listener.Connection, reports: [Report], directory: Directory) {
+  var batch = ""
+  for report in reports {
+    if batch.size >= batch_size {
+      connection.send(batch)
+      batch.clear()
+      let_others_run()
+    }
+
+    batch += protocol.format_report(report, directory)
+  }
+
+  connection.send(batch)
+}
+
+// If each connection just yielded, a turbine would wait for a batch from every one of them.
+fn let_others_run() {
+  // Only a shutdown interrupts this.
+  _ = semaphore.with_permit(Batches, () => tasks.sleep(0s)) catch _ {
+    fail listener.EndReason.draining
   }
 }
 

@@ -10,14 +10,19 @@ fn free_port() -> net.Port { settings.port("PORT") else panic("PORT isn't set") 
 
 fn token_of(name: Str) -> Text { "{name}-0123456789abcdef" }
 
-fn token_list(prefix: Str, count: Size) -> Text {
-  List.filled_by(count, i => "{prefix}{i}:{token_of("{prefix}{i}")}").join(",")
+fn token_list(names: [Text]) -> Text { names.map(name => "{name}:{token_of(name)}").join(",") }
+
+pub fn numbered(prefix: Str, count: Size) -> List<Text> {
+  List.filled_by(count, i => "{prefix}{i}")
 }
+
+pub fn longest_names(count: Size) -> List<Text> { List.filled_by(count, i => i.zero_pad(64)) }
 
 // The turbines are t0, t1 and so on, and each has a reading due every millisecond. The subscribers
 // that have tokens are s0, s1 and so on.
 pub data Setup {
   turbine_count: Size = 1,
+  silent_turbines: List<Text> = [],  // These are listed too, with a reading due every second.
   subscriber_count: Size = 0,
   grace: Duration = 2s,
   env: List<exec.Variable> = [],
@@ -27,10 +32,14 @@ pub data Setup {
 pub fn with_broker<E>(setup: Setup, script: fn() fails E) {
   program = Env.get("PROGRAM") else panic("PROGRAM isn't set")
   options: List<Text> = ["--listen", "127.0.0.1:{free_port()}", "--grace", "{setup.grace}"]
-  roster = List.filled_by(setup.turbine_count, turbine => "t{turbine}=1ms")
+  turbines = numbered("t", setup.turbine_count)
+  roster = turbines.map(name => "{name}=1ms") + setup.silent_turbines.map(name => "{name}=1s")
   tokens = [
-    exec.Variable { name: "TURBINE_TOKENS", value: token_list("t", setup.turbine_count) },
-    exec.Variable { name: "SUBSCRIBER_TOKENS", value: token_list("s", setup.subscriber_count) },
+    exec.Variable { name: "TURBINE_TOKENS", value: token_list(turbines + setup.silent_turbines) },
+    exec.Variable {
+      name: "SUBSCRIBER_TOKENS",
+      value: token_list(numbered("s", setup.subscriber_count)),
+    },
   ]
   start = exec.Start {
     output: :pipe,
