@@ -14,6 +14,9 @@ pub fn new_turns() -> rate_limit.Limiter {
   rate_limit.Limiter(rate_limit.WindowLimit { n: 100, per: 20ms }, margin: 0s)
 }
 
+// A `combine` that names many turbines takes longer, so it costs another turn for each 4 KB.
+pub fn extra_turns(line_size: Size) -> Size { line_size / 4096 }
+
 pub shared port Guests = GuestList { admit, release }
 
 pub type GuestList { limit: Size, client_ids: Set<Int> = Set() }

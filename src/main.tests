@@ -346,6 +346,7 @@ test "whatever guests send, they share 5,000 commands a second, and a turbine wa
   set_time_limit(120s)
   pair = each(
     "subscribe x all 1h 1h\nunsubscribe x\n",
+    "combine x north+south 1h 1h\nunsubscribe x\n",
     "subscribe x east 1h 1h\nsubscribe x all 0s 0s\n",
     "unsubscribe x\nreading 0 0\n",
     "login {token_of("west")}\n".repeat(2),
@@ -1147,5 +1148,17 @@ test "subscribers whose lines take many batches at the same time each get them a
     ]
     lines = List.filled_by(12, feed => output("{feed}", -1s, 0s, parts)).join("")
     expect tasks.map_index(3, i => receive("guest-{i}")).all(arrived => arrived == lines)
+  })
+}
+
+test "a `combine` costs another turn for each 4 KB of its line" {
+  with_long_names(() => {
+    overhead = time_to_answer("guest", "unsubscribe x\n")
+    (size, turns) = each((4095, 1), (4096, 2))
+    request = "combine x {"x".repeat(size - 16)} 1h 1h\n"
+
+    // There are a hundred turns in each 20 ms.
+    waited = time_to_answer("guest", request.repeat(60)) - overhead
+    expect (waited >= 15ms) == (60 * turns > 100)
   })
 }

@@ -87,6 +87,7 @@ pub fn handle_connection(
   client_id = shared_state.change(Shared, (state, _) => state.connect(max_unsent))
   var session = Session { client_id }
   var takes_turns = false  // A newcomer doesn't yet, so a turbine's login doesn't wait.
+  var owed_turns = 0
   loop {
     invariant if session.owner is some(owner) { owns_last_token(owner) }
 
@@ -99,6 +100,14 @@ pub fn handle_connection(
     // A turbine or a subscriber may be silent for long. TCP keepalive drops one that's dead.
     connection.idle_timeout = if session.has_business() { forever } else { options.idle_timeout }
     connection.mark_idle()  // A shutdown doesn't wait for a connection that is between requests.
+
+    // These are paid one at a time, so that figures don't pile up meanwhile.
+    if owed_turns > 0 {
+      wait_for_turn(edit connection)
+      owed_turns -= 1
+      continue
+    }
+
     line = next_line(edit connection, client_id, directory) else continue
 
     if takes_turns { wait_for_turn(edit connection) }
@@ -113,6 +122,7 @@ pub fn handle_connection(
     if not session.may_stay() { return connection.send("bye full\n") }
     connection.send("{reply}\n")
     takes_turns = not session.is_turbine()
+    if takes_turns { owed_turns = guests.extra_turns(line.size) }
   }
 }
 
