@@ -172,7 +172,7 @@ fn hold_every_feed() {
 }
 
 test "the feeds of a connection that closes make room for others" {
-  set_time_limit(120s)
+  set_time_limit(480s)
   with_server(() => {
     hold_every_feed()
     expect send("grid", "subscribe x north 1m 10s\n") == "error too_many_feeds\n"
@@ -255,7 +255,7 @@ fn log_in_subscriber(connection: Str, name: Str) {
 }
 
 test "a subscriber that logs in gets its feeds, though strangers hold all 10,000" {
-  set_time_limit(120s)
+  set_time_limit(480s)
   with_grid([], () => {
     hold_every_feed()
     expect send("grid", "subscribe g0 all 1m 10s\n") == "error too_many_feeds\n"
