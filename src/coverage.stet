@@ -75,15 +75,71 @@ spec fn Changes.has_added(self, before: Changes, stands: [Stand], ms: Int) -> Bo
     and @lacking_at(ms) == before.lacking_at(ms) + 1 - count_at(stands, ms)
 }
 
-// Returns each of a group's milliseconds. `coverages` has every turbine's, in the roster's order.
-pub fn instants_of(members: Group, coverages: [Coverage], second: Int) -> List<Instant> {
+// The sum of a group's standing readings.
+pub spec fn total_watts(members: Group, coverages: [Coverage], ms: Int) -> Int {
+  decreases coverages.size
+
+  last = coverages.last() else return 0
+  own = if members.includes(coverages.size - 1) { watts_at(last.stands, ms) } else { 0 }
+  total_watts(members, coverages[..coverages.size - 1], ms) + own
+}
+
+// How many of its turbines have none.
+pub spec fn total_lacking(members: Group, coverages: [Coverage], ms: Int) -> Int {
+  decreases coverages.size
+
+  last = coverages.last() else return 0
+  own = if members.includes(coverages.size - 1) { 1 - count_at(last.stands, ms) } else { 0 }
+  total_lacking(members, coverages[..coverages.size - 1], ms) + own
+}
+
+spec fn Changes.are_of(self, members: Group, coverages: [Coverage]) -> Bool {
+  every ms in 0..1000 {
+    @watts_at(ms) == total_watts(members, coverages, ms)
+      and @lacking_at(ms) == total_lacking(members, coverages, ms)
+  }
+}
+
+fn Changes.of(members: Group, coverages: [Coverage]) -> Changes {
+  claim result.are_of(members, coverages)
+
   var changes = Changes {}
   for at, coverage in coverages {
+    invariant changes.are_of(members, coverages[..at])
+
     if members.has(at) { changes.add_turbine(coverage.stands) }
   }
 
+  changes
+}
+
+pub spec fn are_instants_of(
+  instants: [Instant],
+  members: Group,
+  coverages: [Coverage],
+  second: Int,
+) -> Bool {
+  instants.size == 1000 and every ms, instant in instants {
+    instant.time == second * 1000 + ms
+      and instant.watts == total_watts(members, coverages, ms)
+      and instant.is_known == (total_lacking(members, coverages, ms) == 0)
+  }
+}
+
+// Returns each of a group's milliseconds. `coverages` has every turbine's, in the roster's order.
+pub fn instants_of(members: Group, coverages: [Coverage], second: Int) -> List<Instant> {
+  claim are_instants_of(result, members, coverages, second)
+
+  changes = Changes.of(members, coverages)
   var instants = List<Instant>(), watts = i128(0), lacking = 0
   for ms in 0..1000 {
+    invariant watts == changes.watts[..ms].sum() and lacking == changes.lacking[..ms].sum()
+    invariant instants.size == ms and every done, instant in instants {
+      instant.time == second * 1000 + done
+        and instant.watts == changes.watts_at(done)
+        and instant.is_known == (changes.lacking_at(done) == 0)
+    }
+
     watts += changes.watts[ms]
     lacking += changes.lacking[ms]
     instants.push(Instant { time: second * 1000 + ms, watts, is_known: lacking == 0 })

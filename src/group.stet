@@ -24,6 +24,9 @@ pub fn Group.has(self, at: Int) -> Bool {
   at >= 0 and @bits.get(at / 8) is some(byte) and has_bit(byte, at % 8)
 }
 
+// The same, for a proof's position, which has no limit.
+pub spec fn Group.includes(self, at: Int) -> Bool { 0 <= at <= Int.max_value() and @has(at) }
+
 fn has_bit(byte: u8, bit: Int) -> Bool { ((byte >> bit) & 1) == 1 }
 
 pub fn Group.add(edit self, at: Size) {

@@ -24,9 +24,28 @@ pub type Turbine {
 // Returns the watts of the reading that's waiting with this time, if there is one.
 pub spec fn Turbine.waiting(self, time: Int) -> Sample { @pending.get(time) }
 
+// When the reading that would stand at this time was due.
+pub spec fn due_time(period: Period, time: Int) -> Int {
+  opaque
+
+  claim result <= time < result + period
+
+  time - time.floor_mod(period)
+}
+
+// Returns the reading that stands at a time that isn't settled, if there is one.
+pub spec fn Turbine.standing(self, time: Int) -> Sample {
+  opaque
+
+  due = due_time(@period, time)
+  if due < @now * 1000 { return @latest }
+  if Int.min_value() <= due <= Int.max_value() { @waiting(due) } else { none }
+}
+
 pub fn Turbine.new(period: Period, now: Int) -> Turbine {
   claim result.period == period and result.now == now
   claim every time: Int { result.waiting(time) is none }
+  claim every time: Int { result.standing(time) is none }
 
   Turbine { period, now }
 }
@@ -34,6 +53,7 @@ pub fn Turbine.new(period: Period, now: Int) -> Turbine {
 pub fn Turbine.visit_tables(edit self, edit visitor: Visitor) {
   claim @now == old @now and @period == old @period
   claim every time: Int { @waiting(time) == (old self).waiting(time) }
+  claim every time: Int { @standing(time) == (old self).standing(time) }
 
   @pending.visit(edit visitor)
 }
@@ -49,6 +69,15 @@ pub fn Turbine.accept(edit self, time: Int, watts: Int) {
     other == time or @waiting(other) == (old self).waiting(other)
   }
 
+  claim every other: Int {
+    @standing(other)
+      == if succeeds and due_time(@period, other) == time {
+        some(watts)
+      } else {
+        (old self).standing(other)
+      }
+  }
+
   claim @now == old @now and @period == old @period
 
   if time.floor_mod(@period) != 0 { fail Refusal.off_schedule }
@@ -59,12 +88,28 @@ pub fn Turbine.accept(edit self, time: Int, watts: Int) {
 
 // Returns what stands in the next second to be settled.
 pub fn Turbine.coverage(self) -> Coverage {
+  claim Int.min_value() <= @now * 1000 <= Int.max_value()
+  claim every ms in 0..1000 { result.shows(ms, @standing(@now * 1000 + ms)) }
+  claim result.has_gap == any time in @now * 1000..(@now + 1) * 1000 { @standing(time) is none }
+
   start = @now * 1000
   var covered = Coverage {}, from = 0
   while from < 1000 {
+    invariant 0 <= from <= 1000
+    invariant every ms in 0..1000 {
+      covered.shows(ms, if ms < from { @standing(start + ms) } else { none })
+    }
+
+    invariant covered.has_gap == any time in start..start + from { @standing(time) is none }
+
     due = from - (start + from).floor_mod(@period)
     to = min(due + @period, 1000)
     sample: Sample = if due < 0 { @latest } else { @pending.get(start + due) }
+    prove every time in start + from..start + to { @standing(time) == sample } by {
+      same_reading_is_due(@period, start + from, time)
+    }
+
+    prove @standing(start + from) == sample
     if sample is some(watts) {
       covered.stands.push(Stand { from, to, watts })
     } else {
@@ -85,12 +130,26 @@ pub fn Turbine.settle_second(edit self) -> List<Sample> {
     time < @now * 1000 or @waiting(time) == (old self).waiting(time)
   }
 
+  claim every time: Int {
+    if time >= @now * 1000 { @standing(time) == (old self).standing(time) }
+  } by {
+    prove due_time(@period, time) % @period == 0
+  }
+
   times = due_times(@period, @now)
   samples = times.map(time => @pending.get(time))
   for time in times { @pending.remove(time) }
   if samples.last() is some(last) { @latest = last }
   @now += 1
   samples
+}
+
+proof fn same_reading_is_due(period: Period, time: Int, other: Int) {
+  spec due = time - time.floor_mod(period)
+
+  require due <= other < due + period
+
+  claim due_time(period, other) == due
 }
 
 // The milliseconds of a second at which a reading is due.
