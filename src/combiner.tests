@@ -8,12 +8,17 @@ fn group_of(positions: [Size]) -> Group {
 
 fn steady(watts: Int) -> Coverage { Coverage { stands: [Stand { from: 0, to: 1000, watts }] } }
 
+// Tests keep no proof-only values, so any ledger will do.
+fn Combiner.add_second(edit self, coverages: [Coverage]) -> List<Window<Production>> {
+  @advance(coverages, proof_only(Ledger { entries: [], watts: SpecMap() }))
+}
+
 test "a turbine is absent from just the windows that have its gap, in just its own groups" {
   var combiner = Combiner(2, -1), ended = List<Window<Production>>()
   _ = combiner.join(1, group_of([0, 1]), Schedule { length: 2, step: 1 })
   _ = combiner.join(2, group_of([0]), Schedule { length: 2, step: 1 })
   for second in -1..5 {
-    ended.append(combiner.advance([
+    ended.append(combiner.add_second([
       steady(3),
       if second == 2 { Coverage { has_gap: true } } else { steady(4) },
     ]))
@@ -31,7 +36,7 @@ test "a group's feeds share its slices, which go with the last of them" {
   var combiner = Combiner(2, -1)
   _ = combiner.join(1, group_of([0, 1]), Schedule { length: 100, step: 10 })
   _ = combiner.join(2, group_of([1, 0]), Schedule { length: 100, step: 25 })
-  for _ in -1..30 { _ = combiner.advance([steady(3), steady(4)]) }
+  for _ in -1..30 { _ = combiner.add_second([steady(3), steady(4)]) }
 
   combiner.leave(1)
   expect combiner.groups.at(group_of([0, 1])).timeline.cuts() == [0, 10, 20, 25, 30]

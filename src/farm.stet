@@ -2,14 +2,16 @@
 // go in, and feeds' figures come out. It doesn't know whose the feeds are.
 import shared_state { Table, Visitor }
 import ./combiner { Combiner }
+import ./coverage { Coverage }
 import ./feed { Feed, FeedId, Schedule, has_moved_on }
 import ./history
 import ./ledger { Ledger }
 import ./roster { Entry, Period, Roster, island }
 import ./series { Series, Window, is_owed, of_feed }
 import ./source { Content, Figures, Source }
+import ./standing
 import ./summary { Summary }
-import ./turbine { Sample, Turbine }
+import ./turbine { Sample, Turbine, due_time }
 
 pub type Farm {
   pub readonly entries: Frozen<Roster>,
@@ -41,6 +43,12 @@ pub type Farm {
     }
   }
 
+  // The groups have been given the same readings, and their feeds are no source's.
+  claim @combiner.now == @now and @combiner.holds_past(@accepted)
+  claim every id: FeedId {
+    if @feed_sources.has(id) { @combiner.feed(id) is none }
+  }
+
   // Nothing else adds a reading, changes one or settles a second.
   claim every method except [accept] { identical(@accepted, old @accepted) }
   claim every method except [settle_second] { @now == old @now }
@@ -63,7 +71,10 @@ spec fn has_roster(
 
 spec fn holds_future(holder: Turbine, name: Text, accepted: Ledger, now: Int) -> Bool {
   holder.now == now and every time: Int {
-    time < now * 1000 or holder.waiting(time) == accepted.reading(name, time)
+    if time >= now * 1000 {
+      holder.waiting(time) == accepted.reading(name, time)
+        and holder.standing(time) == accepted.reading(name, due_time(holder.period, time))
+    }
   }
 }
 
@@ -106,7 +117,8 @@ spec fn is_exact(content: Content, source: Source, accepted: Ledger, start: Int,
   match source {
     :readings(name) =>
       content is :readings(summary) and summary.is_exact_for(accepted.between(name, start, end))
-    :output(_) => content is :output(_)
+    :output(members) =>
+      content is :output(production) and production.is_exact_for(accepted, members, start, end)
   }
 }
 
@@ -148,10 +160,35 @@ pub fn Farm.new(take entries: Frozen<Roster>, now: Int) -> Farm {
 pub fn Farm.visit_tables(edit self, edit visitor: Visitor) {
   claim every id: FeedId { @has_same_feed(old self, id) }
 
-  @turbines.visit_with_rows(edit visitor, Turbine.visit_tables)
-  @sources.visit_with_rows(edit visitor, Series.visit_tables)
+  visit_turbines(edit @turbines, edit visitor)
+  visit_sources(edit @sources, edit visitor)
   @feed_sources.visit(edit visitor)
   @combiner.visit_tables(edit visitor)
+}
+
+fn visit_turbines(edit turbines: Table<Text, Turbine>, edit visitor: Visitor) {
+  claim every name: Text { turbines.has(name) == (old turbines).has(name) }
+  claim every name: Text {
+    if turbines.get(name) is some(each) and (old turbines).get(name) is some(was) {
+      each.now == was.now and each.period == was.period and every time: Int {
+        each.waiting(time) == was.waiting(time) and each.standing(time) == was.standing(time)
+      }
+    }
+  }
+
+  turbines.visit_with_rows(edit visitor, Turbine.visit_tables)
+}
+
+fn visit_sources(edit sources: Table<Text, Series<Summary>>, edit visitor: Visitor) {
+  claim every name: Text { sources.has(name) == (old sources).has(name) }
+  claim every name: Text {
+    if sources.get(name) is some(each) and (old sources).get(name) is some(was) {
+      each.timeline.history == was.timeline.history
+        and every id: FeedId { each.feed(id) == was.feed(id) }
+    }
+  }
+
+  sources.visit_with_rows(edit visitor, Series.visit_tables)
 }
 
 // Returns none if the roster has no such turbine.
@@ -202,6 +239,8 @@ pub fn Farm.accept(edit self, name: Str, time: Int, watts: Int) {
   } by {
     ledger.past_stays_fed(old @accepted, @accepted, source, @sources.at(source).timeline.history)
   }
+
+  proof combiner.past_stays_held(@combiner, old @accepted, @accepted)
 }
 
 // Adds a feed, and returns the end of its first window.
@@ -239,53 +278,119 @@ pub fn Farm.settle_second(edit self) -> List<Figures> {
       and @source_of(id) == (old self).source_of(id)
   }
 
-  coverages = @entries.value.map(entry => @turbines.at(entry.name).coverage())
+  coverages = @coverages()
+  figures = advance_sources(edit @turbines, edit @sources, @entries.value, proof_only(old self))
+  windows = @combiner.advance(coverages, @accepted)
+  outputs = windows.map(window => window.holding(Content.output(window.summary)))
+  prove every id: FeedId {
+    if @feed_sources.has(id) {
+      of_feed(outputs, id).is_empty()
+    } else {
+      (old self).owes(id, of_feed(outputs, id))
+    }
+  } by {
+    series.same_windows_reach_feed(windows, outputs, id)
+  }
+
+  prove every id: FeedId {
+    of_feed(figures + outputs, id) == of_feed(figures, id) + of_feed(outputs, id)
+  }
+
+  @now += 1
+  figures + outputs
+}
+
+// Returns what stands in the next second, for each turbine in the roster's order.
+fn Farm.coverages(self) -> List<Coverage> {
+  claim standing.gives_coverages(@accepted, @entries.value, @now, result)
+
+  @entries.value.map(entry => @coverage_of(entry))
+}
+
+fn Farm.coverage_of(self, entry: Entry) -> Coverage {
+  claim if @turbines.get(entry.name)?.period == entry.period {
+    standing.gives_coverage(@accepted, entry, @now, result)
+  }
+
+  @turbines.at(entry.name).coverage()
+}
+
+// Settles each turbine's second, gives the sources their samples, and returns their feeds' figures.
+// `before` is the farm as that second began.
+fn advance_sources(
+  edit turbines: Table<Text, Turbine>,
+  edit sources: Table<Text, Series<Summary>>,
+  entries: [Entry],
+  before: ProofOnly<Farm>,
+) -> List<Figures> {
+  proved require identical(turbines, before.turbines) and identical(sources, before.sources)
+  proved require entries == before.entries.value
+  claim has_roster(turbines, sources, entries)
+  claim every name: Text {
+    if turbines.get(name) is some(each) {
+      holds_future(each, name, before.accepted, before.now + 1)
+    }
+  }
+
+  claim every name: Text {
+    if sources.has(name) { before.has_advanced(sources, name) }
+  }
+
+  claim every id: FeedId {
+    if before.feed_sources.has(id) {
+      before.owes(id, of_feed(result, id))
+    } else {
+      of_feed(result, id).is_empty()
+    }
+  }
+
   var pooled = List<Sample>(), ended = List<Figures>()
-  for at, entry in @entries.value {
-    spec done = @entries.value[..at]
+  for at, entry in entries {
+    spec done = entries[..at]
 
     // The island gets the samples of each turbine that's done, once.
-    invariant pooled == @accepted.of_first(at, island, @now)
+    invariant pooled == before.accepted.of_first(at, island, before.now)
 
     // Those turbines and their sources are a second on, and their feeds have their figures. The
     // rest haven't been touched.
-    invariant has_roster(@turbines, @sources, @entries.value)
+    invariant has_roster(turbines, sources, entries)
     invariant every name: Text {
-      if @turbines.get(name) is some(each) {
-        holds_future(each, name, @accepted, if lists(done, name) { @now + 1 } else { @now })
+      if turbines.get(name) is some(each) {
+        holds_future(
+          each,
+          name,
+          before.accepted,
+          if lists(done, name) { before.now + 1 } else { before.now },
+        )
       }
     }
 
     invariant every name: Text {
       if lists(done, name) {
-        (old self).has_advanced(@sources, name)
+        before.has_advanced(sources, name)
       } else {
-        identical(@sources.get(name), (old @sources).get(name))
+        identical(sources.get(name), before.sources.get(name))
       }
     }
 
     invariant every id: FeedId {
-      if @feed_sources.get(id) is some(name) and lists(done, name) {
-        (old self).owes(id, of_feed(ended, id))
+      if before.feed_sources.get(id) is some(name) and lists(done, name) {
+        before.owes(id, of_feed(ended, id))
       } else {
         of_feed(ended, id).is_empty()
       }
     }
 
     prove not lists(done, entry.name)
-    samples = @turbines.at_to_edit(entry.name).settle_second()
-    prove samples == @accepted.of_turbine(entry, @now)
-    proof ledger.own_source(@accepted, @entries.value.size, at, @now)
-    advance(edit @sources, edit ended, entry.name, samples, proof_only(old self))
+    samples = turbines.at_to_edit(entry.name).settle_second()
+    prove samples == before.accepted.of_turbine(entry, before.now)
+    proof ledger.own_source(before.accepted, entries.size, at, before.now)
+    advance(edit sources, edit ended, entry.name, samples, before)
     pooled.append(samples)
   }
 
-  prove not lists(@entries.value, island)
-  advance(edit @sources, edit ended, island, pooled, proof_only(old self))
-  ended.append(
-    @combiner.advance(coverages).map(window => window.holding(Content.output(window.summary)))
-  )
-  @now += 1
+  prove not lists(entries, island)
+  advance(edit sources, edit ended, island, pooled, before)
   ended
 }
 
@@ -344,6 +449,8 @@ fn advance(
     } else {
       of_feed(added, id).is_empty()
     }
+  } by {
+    series.same_windows_reach_feed(windows, added, id)
   }
 
   ended.append(added)

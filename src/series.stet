@@ -83,7 +83,11 @@ pub fn Series.visit_tables(edit self, edit visitor: Visitor) {
   @timeline.visit_tables(edit visitor)
 }
 
-pub fn Series.has_feeds(self) -> Bool { not @feeds.is_empty() }
+pub fn Series.has_feeds(self) -> Bool {
+  claim result or every id: FeedId { @feed(id) is none }
+
+  not @feeds.is_empty()
+}
 
 // Adds a feed, and returns the end of its first window.
 pub fn Series.join(edit self, id: FeedId, schedule: Schedule) -> Int {
@@ -121,6 +125,8 @@ pub fn Series.advance(edit self, samples: [D.Sample]) -> List<Window<D>> {
   claim every figures in result {
     figures.summary.is_exact_for(@timeline.history.between(figures.start, figures.end))
   }
+
+  claim every figures in result { @timeline.history.first <= figures.start < figures.end }
 
   // A feed is sent its window when that ends, and then moves on by a step, whoever else is there.
   spec due = (old @feeds).filter(each => each.start + each.schedule.length == old @timeline.now + 1)
@@ -217,5 +223,25 @@ proof fn due_feeds_are_paid<D: Digest>(
     is_due = last.start + last.schedule.length == raw.end()
     earlier = if is_due { reports[..reports.size - 1] } else { reports }
     due_feeds_are_paid(feeds[..feeds.size - 1], earlier, id, raw)
+  }
+}
+
+// Windows that are given other figures still go to the same feeds.
+pub proof fn same_windows_reach_feed<D: Copy + Equal, E: Copy + Equal>(
+  before: [Window<D>],
+  after: [Window<E>],
+  id: FeedId,
+) {
+  require before.size == after.size
+  require every i, window in after { window.feed == before[i].feed }
+  claim of_feed(after, id).size == of_feed(before, id).size
+  claim if of_feed(after, id).size > 0 {
+    any i in 0..after.size {
+      after[i] == of_feed(after, id)[0] and before[i] == of_feed(before, id).first()
+    }
+  }
+
+  if before.size > 0 {
+    same_windows_reach_feed(before[..before.size - 1], after[..after.size - 1], id)
   }
 }

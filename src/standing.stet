@@ -81,6 +81,21 @@ spec fn gives_extremes(
     }
 }
 
+// Whether `absent` has just those of a group's turbines that lacked a reading in that time.
+pub spec fn gives_absent(
+  accepted: Ledger,
+  members: Group,
+  from: Int,
+  to: Int,
+  absent: Group,
+) -> Bool {
+  opaque
+
+  every at, entry in accepted.entries {
+    absent.includes(at) == (members.includes(at) and was_absent(accepted, entry, from, to))
+  }
+}
+
 // A group's energy is the sum of its turbines' own.
 pub proof fn energy_adds_up(accepted: Ledger, turbines: [Entry], from: Int, to: Int) {
   claim energy_of(accepted, turbines, from, to)
@@ -149,6 +164,66 @@ pub spec fn gives_coverages(
 ) -> Bool {
   coverages.size == entries.size
     and every at, entry in entries { gives_coverage(accepted, entry, second, coverages[at]) }
+}
+
+// Whether `last_gap` is the last second before `now` in which a turbine lacked a reading.
+spec fn is_last_gap(accepted: Ledger, entry: Entry, now: Int, last_gap: Int) -> Bool {
+  last_gap < now
+    and was_absent(accepted, entry, last_gap * 1000, (last_gap + 1) * 1000)
+    and not was_absent(accepted, entry, (last_gap + 1) * 1000, now * 1000)
+}
+
+pub spec fn gives_gaps(accepted: Ledger, now: Int, last_gaps: [Int]) -> Bool {
+  opaque
+
+  last_gaps.size == accepted.entries.size
+    and every at, entry in accepted.entries { is_last_gap(accepted, entry, now, last_gaps[at]) }
+}
+
+pub proof fn all_begin_with_a_gap(accepted: Ledger, now: Int, last_gaps: [Int]) {
+  require accepted.watts.is_empty() and last_gaps.size == accepted.entries.size
+  require every last_gap in last_gaps { last_gap == now - 1 }
+  claim gives_gaps(accepted, now, last_gaps)
+
+  prove every entry in accepted.entries { reading_at(accepted, entry, now * 1000 - 1) is none }
+}
+
+pub proof fn past_keeps_its_gaps(before: Ledger, after: Ledger, now: Int, last_gaps: [Int]) {
+  require gives_gaps(before, now, last_gaps) and after.has_same_past(before, now)
+  claim gives_gaps(after, now, last_gaps)
+}
+
+pub proof fn gaps_move_on(
+  accepted: Ledger,
+  now: Int,
+  coverages: [Coverage],
+  before: [Int],
+  after: [Int],
+) {
+  require gives_gaps(accepted, now, before)
+    and gives_coverages(accepted, accepted.entries, now, coverages)
+  require after.size == coverages.size
+  require every at, last_gap in after {
+    if coverages[at].has_gap { last_gap == now } else { before.get(at) == last_gap }
+  }
+
+  claim gives_gaps(accepted, now + 1, after)
+}
+
+pub proof fn gaps_agree(
+  accepted: Ledger,
+  members: Group,
+  start: Int,
+  end: Int,
+  last_gaps: [Int],
+  absent: Group,
+) {
+  require gives_gaps(accepted, end, last_gaps)
+  require every at, last_gap in last_gaps {
+    absent.includes(at) == (members.includes(at) and last_gap >= start)
+  }
+
+  claim gives_absent(accepted, members, start * 1000, end * 1000, absent)
 }
 
 // Whether these are those turbines' milliseconds, from `from` on.

@@ -88,30 +88,30 @@ pub fn Turbine.accept(edit self, time: Int, watts: Int) {
 
 // Returns what stands in the next second to be settled.
 pub fn Turbine.coverage(self) -> Coverage {
-  claim Int.min_value() <= @now * 1000 <= Int.max_value()
+  claim Int.min_value() <= @now * 1000 and (@now + 1) * 1000 <= Int.max_value()
   claim every ms in 0..1000 { result.shows(ms, @standing(@now * 1000 + ms)) }
   claim result.has_gap == any time in @now * 1000..(@now + 1) * 1000 { @standing(time) is none }
 
-  start = @now * 1000
-  var covered = Coverage {}, from = 0
-  while from < 1000 {
-    invariant 0 <= from <= 1000
+  (start, end) = (@now * 1000, (@now + 1) * 1000)
+  var covered = Coverage {}, from = start
+  while from < end {
+    invariant start <= from <= end
     invariant every ms in 0..1000 {
-      covered.shows(ms, if ms < from { @standing(start + ms) } else { none })
+      covered.shows(ms, if start + ms < from { @standing(start + ms) } else { none })
     }
 
-    invariant covered.has_gap == any time in start..start + from { @standing(time) is none }
+    invariant covered.has_gap == any time in start..from { @standing(time) is none }
 
-    due = from - (start + from).floor_mod(@period)
-    to = min(due + @period, 1000)
-    sample: Sample = if due < 0 { @latest } else { @pending.get(start + due) }
-    prove every time in start + from..start + to { @standing(time) == sample } by {
-      same_reading_is_due(@period, start + from, time)
+    due = from - from.floor_mod(@period)
+    to = min(due + @period, end)
+    sample: Sample = if due < start { @latest } else { @pending.get(due) }
+    prove every time in from..to { @standing(time) == sample } by {
+      same_reading_is_due(@period, from, time)
     }
 
-    prove @standing(start + from) == sample
+    prove @standing(from) == sample
     if sample is some(watts) {
-      covered.stands.push(Stand { from, to, watts })
+      covered.stands.push(Stand { from: from - start, to: to - start, watts })
     } else {
       covered.has_gap = true
     }
