@@ -292,6 +292,8 @@ fn Broker.settle_second(edit self, edit tx: Tx) {
   claim @has_settled(old self)
 
   ended = @farm.settle_second()
+
+  // Each window is of a feed that exists, and so has a client to go to.
   prove every figures in ended { not series.of_feed(ended, figures.feed).is_empty() }
   prove every figures in ended { (old @farm).feed(figures.feed) is not none }
   @audience.deliver(edit tx, ended)
@@ -299,6 +301,7 @@ fn Broker.settle_second(edit self, edit tx: Tx) {
     is_paid(@client(client_id), (old self).client(client_id), old @farm)
   }
 
+  // No feed has come, gone or changed hands.
   prove every client_id: Int {
     every name: Text {
       @audience.feed_named(client_id, name) == (old @audience).feed_named(client_id, name)

@@ -3,7 +3,6 @@ import shared_state { Table, Visitor }
 import ./coverage { Coverage }
 import ./feed { Feed, FeedId, Schedule, has_moved_on }
 import ./group { Group }
-import ./history { History }
 import ./ledger { Ledger }
 import ./power { Power }
 import ./series { Series, Window, of_feed }
@@ -117,8 +116,6 @@ pub fn Combiner.new(turbine_count: Size, now: Int) -> Combiner {
     if accepted.watts.is_empty() and accepted.entries.size == turbine_count {
       result.holds_past(accepted)
     }
-  } by {
-    standing.all_begin_with_a_gap(accepted, now, result.last_gaps.value)
   }
 
   Combiner { now, last_gaps: Frozen.of(List.filled(turbine_count, now - 1)) }
@@ -146,8 +143,6 @@ pub fn Combiner.join(edit self, id: FeedId, members: Group, schedule: Schedule) 
   claim every other: FeedId { other == id or @has_same_feed(old self, other) }
   claim every accepted: Ledger {
     if (old self).holds_past(accepted) { @holds_past(accepted) }
-  } by {
-    standing.nothing_is_fed(accepted, members, History { first: @now, seconds: [] })
   }
 
   @feed_groups.put(id, members)
@@ -184,13 +179,10 @@ pub fn Combiner.advance(
     has_moved_on((old self).feed(id), @feed(id), @now) and @group_of(id) == (old self).group_of(id)
   }
 
-  last_gaps = List.filled_by(coverages.size, at => if coverages[at].has_gap {
-    @now
-  } else {
-    @last_gaps.value[at]
+  last_gaps = List.filled_by(coverages.size, at => {
+    earlier = @last_gaps.value[at]
+    if coverages[at].has_gap { @now } else { earlier }
   })
-
-  proof standing.gaps_move_on(accepted, @now, coverages, @last_gaps.value, last_gaps)
 
   in_use = @groups_in_use()
   var ended = List<Window<Production>>()

@@ -105,8 +105,6 @@ fn Changes.of(members: Group, coverages: [Coverage]) -> Changes {
 
   var changes = Changes {}
   for at, coverage in coverages {
-    invariant changes.are_of(members, coverages[..at])
-
     if members.has(at) { changes.add_turbine(coverage.stands) }
   }
 

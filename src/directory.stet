@@ -69,7 +69,6 @@ fn has_bad_part(parts: [Str]) -> Bool {
 
   var seen = Set<Str>()
   for at, part in parts {
-    invariant is_well_formed(parts[..at])
     invariant every each: Str { seen.has(each) == parts[..at].has(each) }
 
     if part.is_empty() or part == island or not seen.add(part) { return true }
@@ -87,8 +86,6 @@ fn Directory.group_of(self, names: [Str]) -> Group? {
 
   var members = Group.empty(@entries.size)
   for done, name in names {
-    invariant every each in names[..done] { @positions.has(each) }
-    invariant members.fits(@entries.size)
     invariant every at, entry in @entries { members.has(at) == names[..done].has(entry.name) }
 
     members.add(try @positions.get(name))

@@ -292,10 +292,6 @@ pub fn Farm.settle_second(edit self) -> List<Figures> {
     series.same_windows_reach_feed(windows, outputs, id)
   }
 
-  prove every id: FeedId {
-    of_feed(figures + outputs, id) == of_feed(figures, id) + of_feed(outputs, id)
-  }
-
   @now += 1
   figures + outputs
 }
@@ -437,10 +433,6 @@ fn advance(
     raw.between(start, raw.end()) == before.accepted.between(name, start, raw.end())
   } by {
     ledger.windows_agree(before.accepted, name, raw, start, raw.end())
-  }
-
-  prove every id: FeedId {
-    is_owed(of_feed(windows, id), feed_in(before.sources, name, id), raw)
   }
 
   prove every id: FeedId {

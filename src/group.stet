@@ -43,14 +43,6 @@ pub proof fn same_turbines_are_one_group(a: Group, b: Group, turbine_count: Size
   claim a == b
 
   prove every i in 0..a.bits.size { a.bits[i] == b.bits[i] } by {
-    prove every bit in 0..8 { has_bit(a.bits[i], bit) == has_bit(b.bits[i], bit) } by {
-      prove a.has(8 * i + bit) == b.has(8 * i + bit)
-    }
-
-    same_bits_are_one_byte(a.bits[i], b.bits[i])
+    prove every bit in 0..8 { has_bit(a.bits[i], bit) == has_bit(b.bits[i], bit) }
   }
-}
-
-proof fn same_bits_are_one_byte(a: u8, b: u8) {
-  claim if every bit in 0..8 { has_bit(a, bit) == has_bit(b, bit) } { a == b } by bits
 }

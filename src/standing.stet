@@ -104,7 +104,6 @@ pub proof fn energy_adds_up(accepted: Ledger, turbines: [Entry], from: Int, to: 
   if turbines.last() is some(last) {
     energy_adds_up(accepted, turbines[..turbines.size - 1], from, to)
     energies_join(accepted, turbines[..turbines.size - 1], [last], from, to)
-    prove turbines == turbines[..turbines.size - 1] + [last]
   }
 }
 
@@ -147,6 +146,7 @@ proof fn all_are_counted(accepted: Ledger, turbines: [Entry], from: Int, to: Int
   if from < to { all_are_counted(accepted, turbines, from, to - 1) }
 }
 
+// Whether this is just what stands for a turbine in that second.
 pub spec fn gives_coverage(accepted: Ledger, entry: Entry, second: Int, covered: Coverage) -> Bool {
   opaque
 
@@ -180,34 +180,9 @@ pub spec fn gives_gaps(accepted: Ledger, now: Int, last_gaps: [Int]) -> Bool {
     and every at, entry in accepted.entries { is_last_gap(accepted, entry, now, last_gaps[at]) }
 }
 
-pub proof fn all_begin_with_a_gap(accepted: Ledger, now: Int, last_gaps: [Int]) {
-  require accepted.watts.is_empty() and last_gaps.size == accepted.entries.size
-  require every last_gap in last_gaps { last_gap == now - 1 }
-  claim gives_gaps(accepted, now, last_gaps)
-
-  prove every entry in accepted.entries { reading_at(accepted, entry, now * 1000 - 1) is none }
-}
-
 pub proof fn past_keeps_its_gaps(before: Ledger, after: Ledger, now: Int, last_gaps: [Int]) {
   require gives_gaps(before, now, last_gaps) and after.has_same_past(before, now)
   claim gives_gaps(after, now, last_gaps)
-}
-
-pub proof fn gaps_move_on(
-  accepted: Ledger,
-  now: Int,
-  coverages: [Coverage],
-  before: [Int],
-  after: [Int],
-) {
-  require gives_gaps(accepted, now, before)
-    and gives_coverages(accepted, accepted.entries, now, coverages)
-  require after.size == coverages.size
-  require every at, last_gap in after {
-    if coverages[at].has_gap { last_gap == now } else { before.get(at) == last_gap }
-  }
-
-  claim gives_gaps(accepted, now + 1, after)
 }
 
 pub proof fn gaps_agree(
@@ -277,11 +252,6 @@ pub spec fn has_fed(accepted: Ledger, members: Group, raw: History<Instant>) -> 
   }
 }
 
-pub proof fn nothing_is_fed(accepted: Ledger, members: Group, raw: History<Instant>) {
-  require raw.seconds.is_empty()
-  claim has_fed(accepted, members, raw)
-}
-
 pub proof fn one_more_is_fed(
   accepted: Ledger,
   members: Group,
@@ -307,10 +277,6 @@ proof fn past_is_the_same(before: Ledger, after: Ledger, turbines: [Entry], now:
   require after.has_same_past(before, now) and time < now * 1000
   claim watts_at(after, turbines, time) == watts_at(before, turbines, time)
   claim is_known_at(after, turbines, time) == is_known_at(before, turbines, time)
-
-  prove every entry in turbines {
-    reading_at(after, entry, time) == reading_at(before, entry, time)
-  }
 }
 
 pub proof fn past_stays_fed(before: Ledger, after: Ledger, members: Group, raw: History<Instant>) {
@@ -388,10 +354,9 @@ proof fn figures_agree(
       and instants[time - from].watts == watts_at(accepted, turbines, time)
       and instants[time - from].is_known == is_known_at(accepted, turbines, time)
   }
-
-  prove gives_extremes(accepted, turbines, from, from + instants.size, power.extremes)
 }
 
+// Figures that are exact for what a group was given are exact for the accepted readings.
 pub proof fn windows_agree(
   accepted: Ledger,
   members: Group,

@@ -95,7 +95,6 @@ pub fn Turbine.coverage(self) -> Coverage {
   (start, end) = (@now * 1000, (@now + 1) * 1000)
   var covered = Coverage {}, from = start
   while from < end {
-    invariant start <= from <= end
     invariant every ms in 0..1000 {
       covered.shows(ms, if start + ms < from { @standing(start + ms) } else { none })
     }
@@ -109,7 +108,6 @@ pub fn Turbine.coverage(self) -> Coverage {
       same_reading_is_due(@period, from, time)
     }
 
-    prove @standing(from) == sample
     if sample is some(watts) {
       covered.stands.push(Stand { from: from - start, to: to - start, watts })
     } else {
