@@ -1,7 +1,8 @@
 # Notes
 
 ## Open questions
-None.
+- **Should strangers' groups be held to the memory that there is?** They aren't, since long windows aren't refused for memory. But anyone can now hold 32 groups with day-long windows, whose slices grow to about 700 MB over that day, however few turbines there are. A broker with less than README.md asks for can run out and exit.
+- **Should `none` be refused as a turbine's name?** It's still allowed. If only that turbine is absent, its line says `absent=none`, and just the mark `incomplete` shows it.
 
 ## Rules that must always hold
 1. Every total, count and peak that I'm sent is what the raw readings in that window give, for every signed 64-bit reading.
@@ -33,16 +34,19 @@ The program also keeps to these:
 - A feed's first window is the first that begins after the time that's settled. That can be up to a second more than the grace before the subscription.
 - Readings may arrive in any order. If two have the same time, the first stands. Several connections may log in as one turbine.
 - A connection whose login is refused needs a place among those that haven't logged in. If there's none, it gets `bye full` in place of `error too_many_logins` or `error unknown_turbine`.
-- A connection keeps its feeds when its login as a subscriber ends, even those past the broker's 10,000.
+- A connection keeps its feeds when its login as a subscriber ends, even those past the broker's 10,000 feeds or 32 groups.
 - A subscriber's connection that has died without closing holds its login until the broker finds it dead.
 - An empty `SUBSCRIBER_TOKENS` is the same as none. A name may have several tokens, which share its two places.
 - A message about `SUBSCRIBER_TOKENS` doesn't say which name is at fault, since that could be a misplaced token.
 - A reading is late by when the broker reads it. If the broker is stalled, or flooded by connections that have logged in as turbines, for longer than the grace, readings can be refused as late, and their windows are incomplete.
 - A length or a step is read to the microsecond, and so is a period. Anything finer is dropped.
-- A window in which no reading was due is complete.
+- A window of `figures` in which no reading was due is complete.
+- A reading that was due before the broker started, or started afresh, is missing. So a slow turbine is absent from `output` until its next is due.
+- A line may have 512 bytes, and a `combine` as many more as it takes to name every turbine. A longer one gets `bye bad_command`.
+- `combine` with a part that isn't a valid name, such as `North`, gets `error unknown_source`.
 - An average's half thousandth rounds away from zero.
 - Different feeds' windows that end in the same second come in no particular order.
 - Unsubscribing drops the feed's figures that haven't been sent.
-- A subscriber with more than 2,000 lines of figures waiting is sent those and `bye too_slow`. A client that reads nothing for a minute while the broker is writing to it is cut off.
+- A subscriber with more than 2,000 lines of figures or output waiting is sent those and `bye too_slow`. A client that reads nothing for a minute while the broker is writing to it is cut off.
 - A connection that isn't logged in as a turbine and has no feed is closed after a silent minute. One that closes its sending side loses its feeds.
 - If the clock is set forward by up to an hour, the skipped windows are still reported. If it's set back by up to an hour, figures pause until it has caught up, and settled seconds stay settled. After a larger jump, counted in whole seconds from the time that's settled, the broker drops everything as in a restart, and tells each client `bye clock_changed`.
