@@ -1049,21 +1049,21 @@ test "`combine` gives the first refusal that applies, and shares its names with 
 
 const twenty: List<Text> = List.filled_by(20, i => "t{i}")
 
-// A stranger holds `all`, the twenty groups that leave one out, and t0 with each of the next few.
-fn with_groups_held(count: Int, scenario: fn()) {
+// A stranger holds `all`, the twenty groups that leave one out, and t0 with each of t1 to t11.
+fn with_groups_held(scenario: fn()) {
   with_roster(twenty.map(name => "{name}=1ms"), () => {
     combine("first", "all all 1h 1h")
     for left_out in twenty {
       combine("first", "no-{left_out} {twenty.filter(name => name != left_out).join("+")} 1h 1h")
     }
 
-    for i in 1..=count - 21 { combine("first", "pair-{i} t0+t{i} 1h 1h") }
+    for i in 1..=11 { combine("first", "pair-{i} t0+t{i} 1h 1h") }
     scenario()
   })
 }
 
 test "strangers share 32 groups, and a subscriber that logs in may go past them" {
-  with_groups_held(32, () => {
+  with_groups_held(() => {
     expect send("second", "combine a t5 1h 1h\n") == "error too_many_groups\n"
     combine("second", "a t1+t0 1h 1h")
     expect send("second", "combine a t5 1h 1h\n") == "error feed_exists\n"
@@ -1084,7 +1084,7 @@ test "strangers share 32 groups, and a subscriber that logs in may go past them"
 }
 
 test "too many feeds come before too many groups, and a connection's groups end with it" {
-  with_groups_held(32, () => {
+  with_groups_held(() => {
     for i in 32..100 { subscribe("first", "feed-{i} t0 1h 1h") }
     expect send("first", "combine a t5 1h 1h\n") == "error too_many_feeds\n"
 
@@ -1095,7 +1095,9 @@ test "too many feeds come before too many groups, and a connection's groups end 
 }
 
 test "strangers who ask for new groups at once get exactly the room that's left" {
-  with_groups_held(30, () => {
+  with_roster(twenty[..11].map(name => "{name}=1s"), () => {
+    thirty = List.filled_by(30, i => "combine {i} t{i / 6}+t{5 + i % 6} 1h 1h\n")
+    expect send("first", thirty.join("")).count("ok ") == 30
     replies =
       simulate(only: [], () => tasks.map_index(4, i => send("guest-{i}", "combine a t{i} 1h 1h\n")))
     expect replies.count(reply => reply.starts_with("ok ")) == 2
