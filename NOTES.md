@@ -1,12 +1,11 @@
 # Notes
 
 ## Open questions
-- **Should strangers' groups be held to the memory that there is?** They aren't, since long windows aren't refused for memory. But anyone can now hold 32 groups with day-long windows, whose slices grow to about 700 MB over that day, however few turbines there are. A broker with less than README.md asks for can run out and exit.
-- **Should `none` be refused as a turbine's name?** It's still allowed. If only that turbine is absent, its line says `absent=none`, and just the mark `incomplete` shows it.
+- **Should a resize always carry straight on, at the cost of rule 7?** It doesn't always. A longer window can reach back to slices that were dropped, and another length or step can begin a window where time was never cut. To be ready for any resize, the broker would have to cut every second and keep a day of them for each source and group in use, which rule 7 and SPEC.md rule out. Borrowing others' cuts would break rule 2. So just those resizes wait, and their END is later. `1h 1m` to `10m 1m` carries on, but `1h 1m` to `10m 10s` waits about ten minutes, and `10m 1m` to `1h 1m` about fifty.
 
 ## Rules that must always hold
 1. Every total, count and peak that I'm sent is what the raw readings in that window give, for every signed 64-bit reading.
-2. My lines of either kind are the same, whatever feeds and groups anyone else starts or ends, and whoever falls behind.
+2. My lines of either kind are the same, whatever feeds and groups anyone else starts, resizes or ends, and whoever falls behind.
 3. A window of `figures` is marked incomplete exactly when a reading that was due in it is missing.
 4. While I'm subscribed I get each of my windows once, in order. If the broker can't do that, it ends my connection, and never skips one.
 5. A reading that was answered `ok` counts once in `figures`, in the second that it's stamped with. One that was refused counts nowhere.
@@ -18,6 +17,8 @@
 11. Every figure of an `output` line is what the accepted readings that stand in its window give, for every signed 64-bit reading. So a group's energy is the sum of its turbines' own.
 12. A missing reading is never taken as zero, or as the one before it. Its turbine is named in `output`, and the window is incomplete.
 13. Strangers' groups don't make readings late, and subscribers who stop reading don't use up the memory, however long their lines.
+14. After a resize's `ok END`, I get each window of the new length and step from END on, once and in order.
+15. A refused resize leaves my feed as it was.
 
 ## Other rules
 The owner has decided these:
@@ -26,12 +27,15 @@ The owner has decided these:
 - A feed begins with a whole window, so an hour's window takes an hour to come.
 - Turbines and subscribers share one port, and there's no TLS.
 - Nothing outlasts a restart, so subscribers have to subscribe again.
-- Long windows aren't refused for memory. A broker with less than README.md asks for can run out and exit.
+- Long windows and groups aren't refused for memory, so long as README.md says what they need. A broker with less than README.md asks for can run out and exit.
 - A broker that was stalled doesn't wait for its backlog before it settles.
 - One public address isn't limited in its slots.
+- A turbine may not be named `all` or `none`.
 
 The program also keeps to these:
 - A feed's first window is the first that begins after the time that's settled. That can be up to a second more than the grace before the subscription.
+- A resize counts only on that feed's own cuts, even if the same connection has another feed with more. They're those of the size that it had when the last second was settled. So a resize can be taken back until the next second is settled, and after that the old size's cuts don't count.
+- A resize gets `error unknown_feed` if the broker has just started afresh, and `bye clock_changed` follows.
 - Readings may arrive in any order. If two have the same time, the first stands. Several connections may log in as one turbine.
 - A connection whose login is refused needs a place among those that haven't logged in. If there's none, it gets `bye full` in place of `error too_many_logins` or `error unknown_turbine`.
 - A connection keeps its feeds when its login as a subscriber ends, even those past the broker's 10,000 feeds or 32 groups.
