@@ -419,6 +419,16 @@ test "the broker doesn't start if a turbine's name is mistyped beside its token"
   expect refusal_to_start(["TURBINE_TOKENS={tokens}"], "north=500ms south=250ms").contains("south")
 }
 
+test "the broker doesn't start if a turbine is named `all` or `none`" {
+  name = each("all", "none")
+  tokens = "TURBINE_TOKENS=north:{token_of("north")},{name}:{token_of(name)}"
+  expect refusal_to_start([tokens], "north=1s {name}=1s").contains("isn't all or none")
+}
+
+test "a turbine's name may begin with `none`" {
+  with_roster(["north=1s", "none-1=1s"], () => log_in("none-1"))
+}
+
 test "either every listed turbine can log in, or the broker names each that can't and exits" {
   listed: List<Str> = ["north", "south", "reef"]
   given = listed.filter(_ => each(true, false))

@@ -92,7 +92,7 @@ pub fn format_report(report: Report, directory: Directory) -> Text {
     :output(Production { power, absent }) => {
       mark = format_mark(power.is_complete(figures.end - figures.start))
       names = directory.names_in(absent)
-      absentees: Text = if names.is_empty() { "none" } else { names.join("+") }
+      absentees: Text = if names.is_empty() { roster.nobody } else { names.join("+") }
       "output {window} {mark} {format_power(power)} absent={absentees}\n"
     }
   }

@@ -4,6 +4,9 @@ import time
 // The source that pools every turbine's readings.
 pub const island = "all"
 
+// What a line of output says in place of its absent turbines' names, if there are none.
+pub const nobody = "none"
+
 // The time between a turbine's readings, in milliseconds.
 pub type Period = Int where it >= 1
 
@@ -39,7 +42,7 @@ pub Entry is FromText {
 }
 
 pub type Roster = List<Entry>
-  where is_roster(it), "needs at least one turbine, each with its own name that isn't all"
+  where is_roster(it), "needs at least one turbine, each with its own name that isn't all or none"
 
 pub spec fn has_own_names(entries: [Entry]) -> Bool {
   every i, entry in entries {
@@ -51,7 +54,10 @@ fn is_roster(entries: [Entry]) -> Bool {
   claim if result { has_own_names(entries) }
 
   names = Set.of(entries.map(entry => entry.name))
-  not entries.is_empty() and names.size == entries.size and not names.has(island)
+  not entries.is_empty()
+    and names.size == entries.size
+    and not names.has(island)
+    and not names.has(nobody)
 }
 
 expect Entry.read("north=100ms") == Entry { name: "north", period: 100 }
@@ -65,5 +71,5 @@ test "a roster's names are its own" {
   expect is_roster([north, Entry { ..north, name: "south" }])
   expect not is_roster([])
   expect not is_roster([north, Entry { ..north, period: 200 }])
-  expect not is_roster([north, Entry { ..north, name: "all" }])
+  expect not is_roster([north, Entry { ..north, name: each("all", "none") }])
 }
