@@ -1,11 +1,13 @@
 // The feeds of one source, and the slices that they share.
 //
 // No cut is planned ahead. As each second ends, it's cut there if one of the present feeds needs
-// that. So the future is recut whenever a feed comes or goes, and the past is left alone.
-import shared_state { Visitor }
+// that. So the future is recut whenever a feed comes, goes or is resized, and the past is left
+// alone.
+import shared_state { Table, Visitor }
 import ./digest { Digest }
 import ./feed { Feed, FeedId, Schedule }
 import ./history { History }
+import ./past { Past }
 import ./timeline { Timeline }
 
 // One window of one feed. It includes the second `start`, and not the second `end`.
@@ -33,7 +35,11 @@ pub spec fn is_owed<D: Digest>(given: [Window<D>], owner: Feed?, raw: History<D.
   }
 }
 
-pub type Series<D: Digest> { pub readonly timeline: Timeline<D>, feeds: List<Feed> = [] }
+pub type Series<D: Digest> {
+  pub readonly timeline: Timeline<D>,
+  feeds: List<Feed> = [],
+  pasts: Table<FeedId, Past> = Table(),
+}
   claim every each in @feeds { is_served(each, @timeline) }
   claim has_distinct_ids(@feeds)
 
@@ -81,6 +87,7 @@ pub fn Series.visit_tables(edit self, edit visitor: Visitor) {
   claim every id: FeedId { @feed(id) == (old self).feed(id) }
 
   @timeline.visit_tables(edit visitor)
+  @pasts.visit(edit visitor)
 }
 
 pub fn Series.has_feeds(self) -> Bool {
@@ -100,7 +107,17 @@ pub fn Series.join(edit self, id: FeedId, schedule: Schedule) -> Int {
 
   joined = Feed(id, schedule, @timeline.now)
   @feeds.push(joined)
+  @pasts.put(id, Past(joined, @timeline.now))
   joined.end()
+}
+
+// Gives a feed a new length and step, and returns the end of its next window.
+pub fn Series.resize(edit self, id: FeedId, schedule: Schedule) -> Int {
+  at = @feeds.find_where(each => each.id == id) else panic("only a source's own feed is resized")
+  resized = @pasts.at_to_edit(id).resize(@feeds[at], schedule, @timeline.now)
+  if resized.begins_window_at(@timeline.now) { @timeline.cut_now() }
+  @feeds[at] = resized
+  resized.end()
 }
 
 pub fn Series.leave(edit self, id: FeedId) {
@@ -114,6 +131,7 @@ pub fn Series.leave(edit self, id: FeedId) {
   claim identical(@timeline, old @timeline)
 
   @feeds.retain(each => each.id != id)
+  @pasts.remove(id)
 }
 
 // Adds the next second's samples, and returns the figures of the windows that end with it.

@@ -52,6 +52,33 @@ test "the grid operator and the mechanic share slices, which go when nobody need
   expect series.cuts().is_empty()
 }
 
+test "a resized feed cuts time only for its new windows, and keeps no more than those need" {
+  var series = Series<Summary>(-1)
+  _ = series.join(mechanic, Schedule { length: 100, step: 10 })
+  _ = run_until(edit series, 123)
+  expect series.resize(mechanic, Schedule { length: 40, step: 20 }) == 140
+  expect run_until(edit series, 145).map(window => (window.start, window.end)) == [(100, 140)]
+  expect series.cuts() == [120, 140]
+
+  // This one begins just where time is settled, in the middle of a slice.
+  expect series.resize(mechanic, Schedule { length: 5, step: 50 }) == 150
+  summary = Summary { count: 5, total: 735, peak: 149 }
+  expect run_until(edit series, 150) == [Window { feed: mechanic, start: 145, end: 150, summary }]
+  expect series.cuts() == [150]
+
+  series.leave(mechanic)
+  expect series.pasts.is_empty()
+}
+
+test "a resize doesn't borrow the cuts that another feed happens to have" {
+  var series = Series<Summary>(-1)
+  _ = series.join(mechanic, Schedule { length: 20, step: 10 })
+  if each(false, true) { _ = series.join(grid, Schedule { length: 100, step: 1 }) }
+  _ = run_until(edit series, 123)
+  (length, step, end) = each((60, 10, 170), (20, 5, 140))
+  expect series.resize(mechanic, Schedule { length, step }) == end
+}
+
 test "the longest window works with the shortest step" {
   set_time_limit(120s)
   day = feed.max_seconds

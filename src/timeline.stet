@@ -78,6 +78,11 @@ pub fn Timeline.add_second(edit self, samples: [D.Sample], is_cut: Bool) {
   if is_cut { @cut() }
 }
 
+// Ends the open slice at `now`, unless there's a cut there already.
+pub fn Timeline.cut_now(edit self) {
+  if @open.start < @now { @cut() }
+}
+
 fn Timeline.extend(edit self, samples: [D.Sample]) {
   claim @history == (old @history).with_second(samples)
   claim @now == old @now + 1 and @kept_from == old @kept_from and @open.start < @now
