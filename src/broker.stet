@@ -188,6 +188,14 @@ pub fn Broker.subscribe(
   @farm.join(id, source, schedule)
 }
 
+// Returns the end of the feed's next window.
+pub fn Broker.resize(edit self, client_id: Int, name: Str, schedule: Schedule) -> Int {
+  id = @audience.clients.at(client_id).feeds.get(name) else fail Refusal.unknown_feed
+
+  // A client still has its feeds' names after the broker has started afresh, until it's sent away.
+  @farm.resize(id, schedule) else fail Refusal.unknown_feed
+}
+
 pub fn Broker.unsubscribe(edit self, client_id: Int, name: Str) {
   claim succeeds == ((old @audience).feed_named(client_id, name) is not none)
   claim @audience.feed_named(client_id, name) is none

@@ -38,6 +38,26 @@ test "a feed that reuses a name gets none of the old feed's figures" {
   expect not broker.has_output(client_id)
 }
 
+test "a feed that went when the broker started afresh can't be resized" {
+  var broker = one_turbine(), tx = Tx.for_test()
+  client_id = broker.connect(max_unsent)
+  _ = broker.subscribe(client_id, "x", :readings("north"), every_second)
+  broker.step_toward(edit tx, 10_000)
+  expect broker.resize(client_id, "x", every_second) fails :unknown_feed
+}
+
+test "windows that are waiting at a resize are still sent, ahead of the new ones" {
+  var broker = one_turbine(), tx = Tx.for_test()
+  client_id = broker.connect(max_unsent)
+  _ = broker.subscribe(client_id, "x", :readings("north"), Schedule { length: 3, step: 1 })
+  for _ in 0..5 { broker.step_toward(edit tx, 5) }
+  expect broker.resize(client_id, "x", Schedule { length: 2, step: 2 }) == 6
+
+  for _ in 5..8 { broker.step_toward(edit tx, 8) }
+  expect broker.take_output(client_id).reports.map(each => (each.figures.start, each.figures.end))
+    == [(1, 4), (2, 5), (4, 6), (6, 8)]
+}
+
 // The model keeps every raw reading, and works each window out from them. It knows nothing of
 // slices, and each of its feeds ignores the others.
 table Place | source: Str {
@@ -65,6 +85,7 @@ type Step =
   | publish_all_due(watts: i32)
   | subscribe(member: Member, slot: Bool, place: Place, length: Short, step: Short)
   | combine(member: Member, slot: Bool, place: Place, length: Short, step: Short)
+  | resize(member: Member, slot: Bool, length: Short, step: Short)
   | unsubscribe(member: Member, slot: Bool)
   | reconnect(member: Member)
   | stop_reading(member: Member, seconds: Short)
@@ -81,6 +102,41 @@ data ModelFeed {
   length: Int,
   step: Int,
   joined: Int,
+  waits_for: Int? = none,    // The first end, if its last resize lacked a cut.
+  is_dropped: Bool = false,  // Whether the broker has started afresh since it joined.
+
+  // These are as they were when the last second was settled.
+  settled_step: Int = 0,
+  ends: List<Int> = [],  // Where its latest windows ended, one step after another.
+  cuts: List<Int> = [],  // Where a resize may begin a window in the past.
+}
+
+fn ModelFeed.has_window_ending(self, end: Int) -> Bool {
+  end % @step == 0 and end - @length > @joined and end >= (@waits_for else end)
+}
+
+fn ModelFeed.next_end(self, now: Int) -> Int {
+  var end = now + 1
+  while not @has_window_ending(end) { end += 1 }
+  end
+}
+
+fn ModelFeed.settle(edit self, now: Int) {
+  if @step != @settled_step or @next_end(now - 1) >= now + @step { @ends.clear() }
+  if @has_window_ending(now) { @ends.push(now) }
+  @settled_step = @step
+
+  start = @next_end(now) - @length
+  @cuts = @ends.filter(end => end >= start)
+  for second in start..=now by @step { @cuts.push(second) }
+}
+
+fn ModelFeed.resize(edit self, length: Short, step: Short, now: Int) {
+  if length == @length and step == @step { return }
+  self = ModelFeed { ..self, length, step, waits_for: none }
+  for second in @next_end(now) - length..now by step {
+    if not @cuts.has(second) { @waits_for = second + step + length }
+  }
 }
 
 data ModelClient {
@@ -133,6 +189,7 @@ fn Trial.run(edit self, step: Step) {
     :combine(member, slot, place, length, interval) => {
       @start_feed(member, slot, place, Schedule { length, step: interval }, is_combined: true)
     }
+    :resize(member, slot, length, interval) => @resize(member, slot, length, interval)
     :unsubscribe(member, slot) => {
       id = FeedName { client: @clients[member].id, name: "{slot}" }
       expect @feeds.any(each => each.id == id)
@@ -171,6 +228,18 @@ fn Trial.start_feed(
   }
 }
 
+fn Trial.resize(edit self, member: Member, slot: Bool, length: Short, step: Short) {
+  id = FeedName { client: @clients[member].id, name: "{slot}" }
+  schedule = Schedule { length, step }
+  at = @feeds.find_where(each => each.id == id and not each.is_dropped) else {
+    expect @broker.resize(id.client, id.name, schedule) fails :unknown_feed
+    return
+  }
+
+  @feeds[at].resize(length, step, @now)
+  expect @broker.resize(id.client, id.name, schedule) == @feeds[at].next_end(@now)
+}
+
 fn Trial.reconnect(edit self, member: Member) {
   client_id = @clients[member].id
   @broker.disconnect(client_id)
@@ -201,9 +270,14 @@ fn Trial.pass_second(edit self) {
   if @clock - @now > 3601 or @now - @clock > 3600 {
     @now = @clock
     @readings.clear()
+    for edit each in @feeds { each.is_dropped = true }
     for edit each in @clients { each.dismissal = each.dismissal else :clock_changed }
   } else if @now < @clock {
     @now += 1
+    for edit each in @feeds {
+      if not each.is_dropped { each.settle(@now) }
+    }
+
     for member in 0..3 { @add_owed(member) }
   }
 
@@ -221,7 +295,7 @@ fn Trial.add_owed(edit self, member: Member) {
   if dismissal is not none { return }
   ended = @feeds
     .filter(each => each.id.client == id)
-    .filter(each => @now % each.step == 0 and @now - each.length > each.joined)
+    .filter(each => each.has_window_ending(@now))
     .map(each => if each.is_combined { @raw_output(each) } else { @raw_figures(each) })
   if owed.size + ended.size <= max_unsent { return @clients[member].owed.append(ended) }
 
@@ -334,6 +408,24 @@ test "the same holds while readings come early, subscribers fall behind and the 
   }
 
   expect trial.dismissals.size == 2
+}
+
+test "the same holds while feeds are resized, often more than once in a second" {
+  var trial = Trial(), rng = random.new(each(0..8))
+  longest_step = each(2, 5)
+  for _ in 0..400 {
+    (member, slot, place) = (rng.below(3), rng.below(2) == 0, Place.all[rng.below(3)])
+    (length, step) = (1 + rng.below(12), 1 + rng.below(longest_step))
+    trial.run(match rng.below(32) {
+      0..=1 => :subscribe(member, slot, place, length, step)
+      2..=3 => :combine(member, slot, place, length, step)
+      4 => :unsubscribe(member, slot)
+      5 => :stop_reading(member, 1 + rng.below(2))
+      6..=8 => :publish_all_due(i32(rng.below(2000) - 1000))
+      9..=24 => :resize(member, slot, length, step)
+      else => :pass(1 + rng.below(4))
+    })
+  }
 }
 
 test "a group's output is what the raw readings give, at periods that fit no second" {

@@ -149,6 +149,12 @@ pub fn Combiner.join(edit self, id: FeedId, members: Group, schedule: Schedule) 
   @groups.get_or_insert(members, Series(@now)).join(id, schedule)
 }
 
+// Returns the end of the feed's next window, or none if it has no such feed.
+pub fn Combiner.resize(edit self, id: FeedId, schedule: Schedule) -> Int? {
+  members = try @feed_groups.get(id)
+  @groups.at_to_edit(members).resize(id, schedule)
+}
+
 // Does nothing if it has no such feed. A group's slices go with its last feed.
 pub fn Combiner.leave(edit self, id: FeedId) {
   claim @now == old @now and @feed(id) is none

@@ -259,6 +259,12 @@ pub fn Farm.join(edit self, id: FeedId, source: Source, schedule: Schedule) -> I
   }
 }
 
+// Returns the end of the feed's next window, or none if there's no such feed.
+pub fn Farm.resize(edit self, id: FeedId, schedule: Schedule) -> Int? {
+  source = @feed_sources.get(id) else return @combiner.resize(id, schedule)
+  @sources.at_to_edit(source).resize(id, schedule)
+}
+
 // There's no such feed if the broker has started afresh since it joined.
 pub fn Farm.leave(edit self, id: FeedId) {
   claim @feed(id) is none
