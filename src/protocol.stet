@@ -21,6 +21,7 @@ pub type Command =
   | reading(time: Int, watts: Int)
   | subscribe(name: Name, source: Text, length: Duration, step: Duration)
   | combine(name: Name, group: Text, length: Duration, step: Duration)
+  | resize(name: Name, length: Duration, step: Duration)
   | unsubscribe(name: Name)
 
 // Whether each of a command's numbers is the one that's written in its place.
@@ -33,6 +34,8 @@ spec fn has_written_numbers(command: Command, words: [Str]) -> Bool {
       words is ["subscribe", _, _, first, second] and spells(first, length) and spells(second, step)
     :combine(_, _, length, step) =>
       words is ["combine", _, _, first, second] and spells(first, length) and spells(second, step)
+    :resize(_, length, step) =>
+      words is ["resize", _, first, second] and spells(first, length) and spells(second, step)
     :login(_) | :unsubscribe(_) => true
   }
 }
@@ -67,6 +70,8 @@ pub fn parse_command(line: [u8]) -> Command? {
       try time.parse_duration(length),
       try time.parse_duration(step),
     )
+    ["resize", name, length, step] =>
+      :resize(try Name.of(name), try time.parse_duration(length), try time.parse_duration(step))
     ["unsubscribe", name] => :unsubscribe(try Name.of(name))
     else => none
   }

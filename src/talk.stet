@@ -81,6 +81,7 @@ pub fn handle_connection(
 
   // It only ever acts as the client that it connected as.
   claim before Broker.subscribe(client_id: id) { Broker.connect returned id }
+  claim before Broker.resize(client_id: id) { Broker.connect returned id }
   claim before Broker.unsubscribe(client_id: id) { Broker.connect returned id }
   claim before Broker.take_output(client_id: id) { Broker.connect returned id }
 
@@ -209,6 +210,10 @@ fn Session.answer(
     }
   }
 
+  claim before Broker.resize(name: name, schedule: schedule) {
+    parsed == Command.resize(name, 1s * schedule.length, 1s * schedule.step)
+  }
+
   claim before Broker.unsubscribe(name: name) { parsed == Command.unsubscribe(name) }
 
   // A subscriber that's logged in is exempt from the broker's quotas, and nobody else is.
@@ -222,6 +227,7 @@ fn Session.answer(
       :login(_) => @owner is not none
       :reading(_, _) => Broker.publish returned _
       :subscribe(_, _, _, _) | :combine(_, _, _, _) => Broker.subscribe returned _
+      :resize(_, _, _) => Broker.resize returned _
       :unsubscribe(_) => Broker.unsubscribe returned _
     }
   }
@@ -241,6 +247,11 @@ fn Session.answer(
     :combine(name, group, length, step) => {
       schedule = protocol.schedule_of(length, step)  // A bad window is refused before a bad group.
       @start_feed(name, :output(directory.group_named(group)), schedule)
+    }
+    :resize(name, length, step) => {
+      schedule = protocol.schedule_of(length, step)
+      end = shared_state.change(Shared, (state, _) => state.resize(@client_id, name, schedule))
+      "ok {protocol.format_second(end)}"
     }
     :unsubscribe(name) => {
       shared_state.change(Shared, (state, _) => state.unsubscribe(@client_id, name))
