@@ -6,6 +6,7 @@ import ./client { Client, Output }
 import ./delivery { has_only_received, received }
 import ./farm { Farm }
 import ./feed { Feed, FeedId, Schedule, has_moved_on }
+import ./past { Past }
 import ./refusal { Refusal }
 import ./roster { Period, Roster }
 import ./series
@@ -46,7 +47,7 @@ pub type Broker { farm: Farm, audience: Audience }
 
 spec fn Broker.client(self, client_id: Int) -> Client? { @audience.clients.get(client_id) }
 
-// Whether a client's name for a feed stands for the same source and the same next window.
+// Whether a client's name for a feed stands for the same source, next window and past.
 spec fn Broker.has_same_feed(self, before: Broker, client_id: Int, name: Text) -> Bool {
   named = before.audience.feed_named(client_id, name)
   @audience.feed_named(client_id, name) == named
@@ -163,6 +164,7 @@ pub fn Broker.subscribe(
     @audience.feed_named(client_id, name) is some(id)
       and @farm.source_of(id) == source
       and @farm.feed(id) == Feed(id, schedule, @farm.now)
+      and @farm.past(id) == Past(Feed(id, schedule, @farm.now), @farm.now)
       and result == Feed(id, schedule, @farm.now).end()
   } else {
     @leaves_alone(old self, client_id)
@@ -190,6 +192,32 @@ pub fn Broker.subscribe(
 
 // Returns the end of the feed's next window.
 pub fn Broker.resize(edit self, client_id: Int, name: Str, schedule: Schedule) -> Int {
+  spec before = old @farm
+  spec named = (old @audience).feed_named(client_id, name)
+
+  // Only a feed that isn't there is refused, so no quota stands in the way.
+  claim succeeds == (named is some(id) and before.feed(id) is not none)
+
+  // The feed keeps its source, and its new windows depend on nothing but its own past.
+  claim if succeeds and named is some(id) {
+    @farm.source_of(id) == before.source_of(id)
+      and past.is_resized(
+        before.past(id),
+        before.feed(id),
+        schedule,
+        @farm.now,
+        @farm.feed(id),
+        result,
+      )
+  } else {
+    @leaves_alone(old self, client_id)
+  }
+
+  // The figures that are waiting stay, and nothing else changes, for this client or any other.
+  claim identical(@audience, old @audience)
+  claim every other: Text { other == name or @has_same_feed(old self, client_id, other) }
+  claim every other: Int { other == client_id or @leaves_alone(old self, other) }
+
   id = @audience.clients.at(client_id).feeds.get(name) else fail Refusal.unknown_feed
 
   // A client still has its feeds' names after the broker has started afresh, until it's sent away.
@@ -243,6 +271,7 @@ spec fn Broker.has_settled(self, before: Broker) -> Bool {
     and (every id: FeedId {
       has_moved_on(before.farm.feed(id), @farm.feed(id), @farm.now)
         and @farm.source_of(id) == before.farm.source_of(id)
+        and @farm.past(id) == before.farm.past(id)
     })
     and every client_id: Int {
       is_paid(@client(client_id), before.client(client_id), before.farm)

@@ -4,6 +4,7 @@ import ./coverage { Coverage }
 import ./feed { Feed, FeedId, Schedule, has_moved_on }
 import ./group { Group }
 import ./ledger { Ledger }
+import ./past { Past }
 import ./power { Power }
 import ./series { Series, Window, of_feed }
 import ./standing
@@ -68,8 +69,20 @@ spec fn feed_in(groups: Table<Group, Series<Power>>, members: Group, id: FeedId)
   if groups.get(members) is some(shared) { shared.feed(id) } else { none }
 }
 
+pub spec fn Combiner.past(self, id: FeedId) -> Past? {
+  opaque
+
+  if @feed_groups.get(id) is some(members) and @groups.get(members) is some(shared) {
+    shared.past(id)
+  } else {
+    none
+  }
+}
+
 pub spec fn Combiner.has_same_feed(self, other: Combiner, id: FeedId) -> Bool {
-  @feed(id) == other.feed(id) and @group_of(id) == other.group_of(id)
+  @feed(id) == other.feed(id)
+    and @group_of(id) == other.group_of(id)
+    and @past(id) == other.past(id)
 }
 
 // Whether it has been given just what the accepted readings say, up to now.
@@ -127,8 +140,21 @@ pub fn Combiner.visit_tables(edit self, edit visitor: Visitor) {
     if (old self).holds_past(accepted) { @holds_past(accepted) }
   }
 
-  @groups.visit_with_rows(edit visitor, Series.visit_tables)
+  visit_groups(edit @groups, edit visitor)
   @feed_groups.visit(edit visitor)
+}
+
+fn visit_groups(edit groups: Table<Group, Series<Power>>, edit visitor: Visitor) {
+  claim every members: Group { groups.has(members) == (old groups).has(members) }
+  claim every members: Group {
+    if groups.get(members) is some(each) and (old groups).get(members) is some(was) {
+      each.timeline.history == was.timeline.history
+        and each.has_feeds() == was.has_feeds()
+        and every id: FeedId { each.has_same_feed(was, id) }
+    }
+  }
+
+  groups.visit_with_rows(edit visitor, Series.visit_tables)
 }
 
 pub fn Combiner.has_room_for(self, members: Group) -> Bool {
@@ -140,6 +166,7 @@ pub fn Combiner.join(edit self, id: FeedId, members: Group, schedule: Schedule) 
   proved require @feed(id) is none
   claim @now == old @now and @feed(id) == Feed(id, schedule, @now) and @group_of(id) == members
   claim result == Feed(id, schedule, @now).end()
+    and @past(id) == Past(Feed(id, schedule, @now), @now)
   claim every other: FeedId { other == id or @has_same_feed(old self, other) }
   claim every accepted: Ledger {
     if (old self).holds_past(accepted) { @holds_past(accepted) }
@@ -151,6 +178,18 @@ pub fn Combiner.join(edit self, id: FeedId, members: Group, schedule: Schedule) 
 
 // Returns the end of the feed's next window, or none if it has no such feed.
 pub fn Combiner.resize(edit self, id: FeedId, schedule: Schedule) -> Int? {
+  claim @now == old @now and @group_of(id) == (old self).group_of(id)
+  claim if result is some(end) {
+    past.is_resized((old self).past(id), (old self).feed(id), schedule, @now, @feed(id), end)
+  } else {
+    @feed(id) is none and identical(self, old self)
+  }
+
+  claim every other: FeedId { other == id or @has_same_feed(old self, other) }
+  claim every accepted: Ledger {
+    if (old self).holds_past(accepted) { @holds_past(accepted) }
+  }
+
   members = try @feed_groups.get(id)
   @groups.at_to_edit(members).resize(id, schedule)
 }
@@ -184,6 +223,8 @@ pub fn Combiner.advance(
   claim every id: FeedId {
     has_moved_on((old self).feed(id), @feed(id), @now) and @group_of(id) == (old self).group_of(id)
   }
+
+  claim every id: FeedId { @past(id) == (old self).past(id) }
 
   last_gaps = List.filled_by(coverages.size, at => {
     earlier = @last_gaps.value[at]
@@ -247,6 +288,8 @@ spec fn Combiner.has_advanced(
     and standing.has_fed(accepted, members, shared.timeline.history)
     and every id: FeedId {
       has_moved_on(feed_in(@groups, members, id), shared.feed(id), @now + 1)
+        and @groups.get(members) is some(was)
+        and shared.past(id) == was.past(id)
     }
 }
 

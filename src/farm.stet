@@ -6,6 +6,7 @@ import ./coverage { Coverage }
 import ./feed { Feed, FeedId, Schedule, has_moved_on }
 import ./history
 import ./ledger { Ledger }
+import ./past { Past }
 import ./roster { Entry, Period, Roster, island }
 import ./series { Series, Window, is_owed, of_feed }
 import ./source { Content, Figures, Source }
@@ -95,8 +96,18 @@ pub spec fn Farm.feed(self, id: FeedId) -> Feed? {
   if @feed_sources.get(id) is some(name) { feed_in(@sources, name, id) } else { @combiner.feed(id) }
 }
 
+spec fn past_in(sources: Table<Text, Series<Summary>>, name: Text, id: FeedId) -> Past? {
+  if sources.get(name) is some(source) { source.past(id) } else { none }
+}
+
+pub spec fn Farm.past(self, id: FeedId) -> Past? {
+  if @feed_sources.get(id) is some(name) { past_in(@sources, name, id) } else { @combiner.past(id) }
+}
+
 pub spec fn Farm.has_same_feed(self, other: Farm, id: FeedId) -> Bool {
-  @feed(id) == other.feed(id) and @source_of(id) == other.source_of(id)
+  @feed(id) == other.feed(id)
+    and @source_of(id) == other.source_of(id)
+    and @past(id) == other.past(id)
 }
 
 // Whether `given` is just what a feed is to get when the next second is settled. If its window ends
@@ -184,7 +195,7 @@ fn visit_sources(edit sources: Table<Text, Series<Summary>>, edit visitor: Visit
   claim every name: Text {
     if sources.get(name) is some(each) and (old sources).get(name) is some(was) {
       each.timeline.history == was.timeline.history
-        and every id: FeedId { each.feed(id) == was.feed(id) }
+        and every id: FeedId { each.has_same_feed(was, id) }
     }
   }
 
@@ -248,6 +259,7 @@ pub fn Farm.join(edit self, id: FeedId, source: Source, schedule: Schedule) -> I
   proved require @feed(id) is none
   claim @feed(id) == Feed(id, schedule, @now) and @source_of(id) == source
   claim result == Feed(id, schedule, @now).end()
+    and @past(id) == Past(Feed(id, schedule, @now), @now)
   claim every other: FeedId { other == id or @has_same_feed(old self, other) }
 
   match source {
@@ -261,6 +273,15 @@ pub fn Farm.join(edit self, id: FeedId, source: Source, schedule: Schedule) -> I
 
 // Returns the end of the feed's next window, or none if there's no such feed.
 pub fn Farm.resize(edit self, id: FeedId, schedule: Schedule) -> Int? {
+  claim @source_of(id) == (old self).source_of(id)
+  claim if result is some(end) {
+    past.is_resized((old self).past(id), (old self).feed(id), schedule, @now, @feed(id), end)
+  } else {
+    @feed(id) is none and @has_same_feed(old self, id)
+  }
+
+  claim every other: FeedId { other == id or @has_same_feed(old self, other) }
+
   source = @feed_sources.get(id) else return @combiner.resize(id, schedule)
   @sources.at_to_edit(source).resize(id, schedule)
 }
@@ -282,6 +303,7 @@ pub fn Farm.settle_second(edit self) -> List<Figures> {
   claim every id: FeedId {
     has_moved_on((old self).feed(id), @feed(id), @now)
       and @source_of(id) == (old self).source_of(id)
+      and @past(id) == (old self).past(id)
   }
 
   coverages = @coverages()
@@ -402,6 +424,7 @@ spec fn Farm.has_advanced(self, after: Table<Text, Series<Summary>>, name: Text)
     and holds_past(each, name, @accepted, @now + 1)
     and every id: FeedId {
       has_moved_on(feed_in(@sources, name, id), each.feed(id), @now + 1)
+        and each.past(id) == past_in(@sources, name, id)
     }
 }
 

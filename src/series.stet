@@ -42,6 +42,17 @@ pub type Series<D: Digest> {
 }
   claim every each in @feeds { is_served(each, @timeline) }
   claim has_distinct_ids(@feeds)
+  claim every each in @feeds { is_remembered(each, @pasts, @timeline) }
+
+spec fn is_remembered<D: Digest>(
+  owner: Feed,
+  pasts: Table<FeedId, Past>,
+  timeline: Timeline<D>,
+) -> Bool {
+  pasts.get(owner.id) is some(known) and known.is_true(owner, timeline)
+}
+
+pub spec fn Series.past(self, id: FeedId) -> Past? { @pasts.get(id) }
 
 spec fn has_distinct_ids(feeds: [Feed]) -> Bool {
   every id: FeedId { with_id(feeds, id).size <= 1 }
@@ -61,13 +72,14 @@ pub spec fn Series.feed(self, id: FeedId) -> Feed? {
   with_id(@feeds, id).first()
 }
 
+pub spec fn Series.has_same_feed(self, other: Series<D>, id: FeedId) -> Bool {
+  @feed(id) == other.feed(id) and @past(id) == other.past(id)
+}
+
 // The feed has missed no window, and each window of its that has begun did so at a cut that's kept.
 spec fn is_served<D: Digest>(served: Feed, timeline: Timeline<D>) -> Bool {
-  timeline.kept_from <= served.start
-    and timeline.now < served.start + served.schedule.length
-    and every second in served.start..timeline.now + 1 {
-      if (second - served.start) % served.schedule.step == 0 { timeline.has_cut(second) }
-    }
+  timeline.now < served.start + served.schedule.length
+    and past.has_beginnings(timeline, served.start, served.schedule.step)
 }
 
 spec fn is_boundary(served: Feed, second: Int) -> Bool {
@@ -84,10 +96,13 @@ pub fn Series.new<D: Digest>(now: Int) -> Series<D> {
 
 pub fn Series.visit_tables(edit self, edit visitor: Visitor) {
   claim @feeds == old @feeds and @timeline.history == old @timeline.history
-  claim every id: FeedId { @feed(id) == (old self).feed(id) }
+  claim every id: FeedId { @has_same_feed(old self, id) }
 
   @timeline.visit_tables(edit visitor)
   @pasts.visit(edit visitor)
+  prove every each in @feeds { is_remembered(each, @pasts, @timeline) } by {
+    past.stays_true(@pasts.at(each.id), each, old @timeline, @timeline)
+  }
 }
 
 pub fn Series.has_feeds(self) -> Bool {
@@ -100,7 +115,8 @@ pub fn Series.has_feeds(self) -> Bool {
 pub fn Series.join(edit self, id: FeedId, schedule: Schedule) -> Int {
   proved require @feed(id) is none
   claim @feed(id) == Feed(id, schedule, @timeline.now)
-  claim every other: FeedId { other == id or @feed(other) == (old self).feed(other) }
+  claim @past(id) == Past(Feed(id, schedule, @timeline.now), @timeline.now)
+  claim every other: FeedId { other == id or @has_same_feed(old self, other) }
   claim @feeds == old @feeds + [Feed(id, schedule, @timeline.now)]
   claim result == Feed(id, schedule, @timeline.now).end()
   claim identical(@timeline, old @timeline)
@@ -108,15 +124,55 @@ pub fn Series.join(edit self, id: FeedId, schedule: Schedule) -> Int {
   joined = Feed(id, schedule, @timeline.now)
   @feeds.push(joined)
   @pasts.put(id, Past(joined, @timeline.now))
+  proof past.new_is_true(@pasts.at(id), id, schedule, @timeline)
+  prove every each in old @feeds { each.id != id }
   joined.end()
 }
 
 // Gives a feed a new length and step, and returns the end of its next window.
 pub fn Series.resize(edit self, id: FeedId, schedule: Schedule) -> Int {
+  spec now = old @timeline.now
+  claim past.is_resized((old self).past(id), (old self).feed(id), schedule, now, @feed(id), result)
+  claim every other: FeedId { other == id or @has_same_feed(old self, other) }
+  claim @timeline.now == now and @timeline.history == old @timeline.history and @has_feeds()
+
+  // The only new cut is where one of its new windows begins.
+  claim every second: Int {
+    if @timeline.has_cut(second) and not (old @timeline).has_cut(second) {
+      second == now and @feed(id) is some(after) and is_boundary(after, second)
+    }
+  }
+
   at = @feeds.find_where(each => each.id == id) else panic("only a source's own feed is resized")
+  spec (owner, was) = (@feeds[at], @pasts.at(id))
   resized = @pasts.at_to_edit(id).resize(@feeds[at], schedule, @timeline.now)
+  proof past.resize_is_timely(was, owner, schedule, resized, @timeline)
   if resized.begins_window_at(@timeline.now) { @timeline.cut_now() }
   @feeds[at] = resized
+
+  prove past.keeps_cuts(old @timeline, @timeline)
+  prove every other: FeedId {
+    with_id(@feeds, other) == if other == id { [resized] } else { with_id(old @feeds, other) }
+  } by {
+    replacing_keeps_others(old @feeds, @feeds, at, other)
+  }
+
+  prove with_id(old @feeds, id) == [owner] by {
+    replacing_keeps_others(old @feeds, old @feeds, at, id)
+  }
+
+  prove every i, each in @feeds {
+    is_served(each, @timeline) and is_remembered(each, @pasts, @timeline)
+  } by {
+    if i == at and schedule != owner.schedule {
+      past.resize_is_true(was, @pasts.at(id), owner, resized, old @timeline, @timeline)
+    } else {
+      prove each == (old @feeds)[i]
+      ids_differ(old @feeds, at, i)
+      past.stays_true((old @pasts).at(each.id), each, old @timeline, @timeline)
+    }
+  }
+
   resized.end()
 }
 
@@ -125,6 +181,10 @@ pub fn Series.leave(edit self, id: FeedId) {
     @feed(other) == if other == id { none } else { (old self).feed(other) }
   } by {
     leaving_keeps_others(old @feeds, id, other)
+  }
+
+  claim every other: FeedId {
+    @past(other) == if other == id { none } else { (old self).past(other) }
   }
 
   claim @feeds == (old @feeds).filter(each => each.id != id)
@@ -164,6 +224,8 @@ pub fn Series.advance(edit self, samples: [D.Sample]) -> List<Window<D>> {
     feed.has_moved_on((old self).feed(id), @feed(id), @timeline.now)
   }
 
+  claim every id: FeedId { @past(id) == (old self).past(id) }
+
   // The only new cut is where a feed's window begins or ends, and none is kept from before the
   // earliest window that's still to be reported.
   claim every second: Int {
@@ -196,6 +258,10 @@ pub fn Series.advance(edit self, samples: [D.Sample]) -> List<Window<D>> {
   }
 
   @timeline.forget_before(min(@feeds.map(each => each.start).min() else now, now))
+  prove every i, each in @feeds { is_remembered(each, @pasts, @timeline) } by {
+    past.stays_true_in_time(@pasts.at(each.id), (old @feeds)[i], each, old @timeline, @timeline)
+  }
+
   reports
 }
 
@@ -209,6 +275,21 @@ fn figures_of<D: Digest>(ended: Feed, timeline: Timeline<D>) -> Window<D> {
 proof fn leaving_keeps_others(feeds: [Feed], id: FeedId, other: FeedId) {
   claim with_id(feeds.filter(each => each.id != id), other)
     == if other == id { [] } else { with_id(feeds, other) }
+}
+
+proof fn ids_differ(feeds: [Feed], a: Int, b: Int) {
+  require 0 <= a < feeds.size and 0 <= b < feeds.size and with_id(feeds, feeds[a].id).size <= 1
+  claim a == b or feeds[a].id != feeds[b].id
+}
+
+proof fn replacing_keeps_others(before: [Feed], after: [Feed], at: Int, id: FeedId) {
+  require before.size == after.size and 0 <= at < before.size and before[at].id == after[at].id
+  require every i in 0..before.size { i == at or after[i] == before[i] }
+  require with_id(before, id).size <= 1
+  claim with_id(after, id) == if id == after[at].id { [after[at]] } else { with_id(before, id) }
+
+  prove before == before[..at] + [before[at]] + before[at + 1..]
+  prove after == before[..at] + [after[at]] + before[at + 1..]
 }
 
 proof fn moving_keeps_ids(before: [Feed], after: [Feed], id: FeedId, now: Int) {

@@ -23,6 +23,7 @@ pub type Timeline<D: Digest> {
   // Each span begins at a cut, unless that's forgotten, and has the figures of its raw samples.
   claim @open.start <= @now and is_exact(@open, @now, @history)
   claim @open.start <= @kept_from or @slices.has(@open.start)
+  claim @open.start < @now or @slices.has(@now) or @now == @history.first
   claim every end: Int {
     if @slices.get(end) is some(slice) {
       @kept_from <= end <= @open.start
@@ -80,6 +81,12 @@ pub fn Timeline.add_second(edit self, samples: [D.Sample], is_cut: Bool) {
 
 // Ends the open slice at `now`, unless there's a cut there already.
 pub fn Timeline.cut_now(edit self) {
+  proved require @history.first < @now
+  claim @now == old @now and @kept_from == old @kept_from and @history == old @history
+  claim every second: Int {
+    @has_cut(second) == ((old self).has_cut(second) or second == @now)
+  }
+
   if @open.start < @now { @cut() }
 }
 
