@@ -40,6 +40,7 @@ pub fn Cuts.first_unbroken(self, earliest: Int, stride: Seconds, now: Int) -> In
   // This is a binary search for the number of strides.
   var low = 0, high = (now - earliest).ceil_div(stride)
   while low < high {
+    // There's no break from `high` strides on, and there's one from a stride before `low`.
     invariant 0 <= low <= high and @covers(earliest + stride * high, stride, now)
     invariant low == 0 or not @covers(earliest + stride * (low - 1), stride, now)
 
@@ -47,7 +48,6 @@ pub fn Cuts.first_unbroken(self, earliest: Int, stride: Seconds, now: Int) -> In
     if @has_all(earliest + stride * middle, stride, now) { high = middle } else { low = middle + 1 }
   }
 
-  proof one_stride_earlier(self, earliest + stride * low, stride, now)
   earliest + stride * low
 }
 
@@ -91,25 +91,15 @@ proof fn pattern_repeats(cuts: Cuts, from: Int, stride: Seconds) {
 
   (first, step) = (cuts.first, cuts.step)
   prove (2 * stride) % step == 0 by {
-    multiples_combine(from + stride, from, step)
     multiples_combine(from + 2 * stride, from, step)
     multiples_combine(from + 2 * stride, from + stride, step)
-    multiples_combine(from + stride - first, from - first, step)
     multiples_combine(from + 2 * stride - first, from - first, step)
     multiples_combine(from + 2 * stride - first, from + stride - first, step)
-    multiples_combine(stride, stride, step)
   }
 
-  multiples_combine(from + stride, 2 * stride, step)
   multiples_combine(from + stride - first, 2 * stride, step)
 }
 
 proof fn multiples_combine(a: Int, b: Int, step: Seconds) {
   claim if a % step == 0 and b % step == 0 { (a + b) % step == 0 and (a - b) % step == 0 }
-}
-
-proof fn one_stride_earlier(cuts: Cuts, from: Int, stride: Seconds, now: Int) {
-  require cuts.covers(from, stride, now)
-  claim cuts.covers(from - stride, stride, now)
-    == (from - stride >= now or cuts.includes(from - stride))
 }

@@ -148,17 +148,6 @@ spec fn has_ends<D: Digest>(timeline: Timeline<D>, from: Int, step: Seconds) -> 
   }
 }
 
-pub proof fn new_is_true<D: Digest>(
-  past: Past,
-  id: feed.FeedId,
-  schedule: Schedule,
-  timeline: Timeline<D>,
-) {
-  claim if past == Past(Feed(id, schedule, timeline.now), timeline.now) {
-    past.is_true(Feed(id, schedule, timeline.now), timeline)
-  }
-}
-
 // Whether `after` is at the same second, and has lost no cut.
 pub spec fn keeps_cuts<D: Digest>(before: Timeline<D>, after: Timeline<D>) -> Bool {
   after.now == before.now
@@ -198,10 +187,6 @@ pub proof fn stays_true_in_time<D: Digest>(
   require end != after.now or after.has_cut(end)
 
   claim past.is_true(moved, after)
-
-  prove if after.now % owner.schedule.step == 0 and end - owner.schedule.step < after.now {
-    end == after.now
-  }
 }
 
 // A resized feed has the cuts that it needs, once time has been cut where it's settled.
@@ -224,8 +209,6 @@ pub proof fn resize_is_true<D: Digest>(
   claim past.is_true(resized, after) and has_beginnings(after, resized.start, step)
 
   own = past.earlier
-  prove has_beginnings(after, own.first, own.step) and has_ends(after, own.ends_from, own.step)
-  prove own.covers(resized.start, step, now)
   prove resized.start >= now or own.includes(resized.start)
 }
 

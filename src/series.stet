@@ -124,8 +124,6 @@ pub fn Series.join(edit self, id: FeedId, schedule: Schedule) -> Int {
   joined = Feed(id, schedule, @timeline.now)
   @feeds.push(joined)
   @pasts.put(id, Past(joined, @timeline.now))
-  proof past.new_is_true(@pasts.at(id), id, schedule, @timeline)
-  prove every each in old @feeds { each.id != id }
   joined.end()
 }
 
@@ -157,9 +155,7 @@ pub fn Series.resize(edit self, id: FeedId, schedule: Schedule) -> Int {
     replacing_keeps_others(old @feeds, @feeds, at, other)
   }
 
-  prove with_id(old @feeds, id) == [owner] by {
-    replacing_keeps_others(old @feeds, old @feeds, at, id)
-  }
+  prove with_id(old @feeds, id) == [owner]
 
   prove every i, each in @feeds {
     is_served(each, @timeline) and is_remembered(each, @pasts, @timeline)
@@ -288,7 +284,6 @@ proof fn replacing_keeps_others(before: [Feed], after: [Feed], at: Int, id: Feed
   require with_id(before, id).size <= 1
   claim with_id(after, id) == if id == after[at].id { [after[at]] } else { with_id(before, id) }
 
-  prove before == before[..at] + [before[at]] + before[at + 1..]
   prove after == before[..at] + [after[at]] + before[at + 1..]
 }
 
