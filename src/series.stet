@@ -10,6 +10,11 @@ import ./history { History }
 import ./past { Past }
 import ./timeline { Timeline }
 
+// Slices that no feed needs are dropped this many seconds' worth at a time, which gets through a
+// day's in under ten minutes. No reading is read meanwhile, and every source may have a day's to
+// drop in the same second.
+const max_dropped = 150
+
 // One window of one feed. It includes the second `start`, and not the second `end`.
 pub data Window<D> { feed: FeedId, start: Int, end: Int, summary: D }
 
@@ -43,6 +48,18 @@ pub type Series<D: Digest> {
   claim every each in @feeds { is_served(each, @timeline) }
   claim has_distinct_ids(@feeds)
   claim every each in @feeds { is_remembered(each, @pasts, @timeline) }
+
+  // Whatever becomes of the feeds, no step drops much of the past, and at most a day of it is kept.
+  claim every method { has_dropped_little(old @timeline, @timeline) }
+  claim @timeline.now - @timeline.kept_from <= feed.max_seconds
+
+spec fn has_dropped_little<D: Digest>(before: Timeline<D>, after: Timeline<D>) -> Bool {
+  after.kept_from <= before.kept_from + max_dropped and every second: Int {
+    if before.has_cut(second) and not after.has_cut(second) {
+      before.kept_from <= second < after.kept_from
+    }
+  }
+}
 
 spec fn is_remembered<D: Digest>(
   owner: Feed,

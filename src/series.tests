@@ -91,3 +91,36 @@ test "the longest window works with the shortest step" {
     expect figures.summary == Summary { count: day, total, peak: start + day - 1 }
   }
 }
+
+// The ways in which a feed can stop needing a day's slices.
+type Release = window_ends | leaves | shrinks
+
+test "a day's slices go a few at a time, and all within ten minutes, however they're let go" {
+  set_time_limit(120s)
+  (day, release) = (feed.max_seconds, each(Release.all))
+  var series = Series<Summary>(-1)
+  _ = series.join(grid, Schedule { length: 60, step: 1 })
+  _ = series.join(mechanic, Schedule { length: day, step: day })
+  _ = run_until(edit series, day - 1)
+  match release {
+    :window_ends => {}
+    :leaves => series.leave(mechanic)
+    :shrinks => {
+      _ = series.resize(mechanic, Schedule { length: 30, step: 1 })
+    }
+  }
+
+  for second in day..day + 600 {
+    earliest = series.timeline.kept_from
+    windows = series.advance([second - 1])
+    expect series.timeline.kept_from - earliest <= 150
+    for window in windows {
+      (start, count) = (window.start, second - window.start)
+      total = count * (start + second - 1) / 2
+      expect window.summary == Summary { count, total, peak: second - 1 }
+    }
+  }
+
+  needed_from = if release == :window_ends { day } else { day + 540 }
+  expect series.cuts() == List.filled_by(day + 600 - needed_from, i => needed_from + i)
+}
