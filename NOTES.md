@@ -10,7 +10,7 @@
 4. While I'm subscribed I get each of my windows once, in order. If the broker can't do that, it ends my connection, and never skips one.
 5. A reading that was answered `ok` counts once in `figures`, in the second that it's stamped with. One that was refused counts nowhere.
 6. Nobody publishes for a turbine without its token.
-7. Time is cut only where a subscriber needs it, and a slice is dropped once no feed needs it.
+7. Time is cut only where a subscriber needs it, and a slice is dropped within ten minutes once no feed needs it.
 8. However many feeds, groups and places strangers keep, a subscriber with a token can log in and get its feeds.
 9. A subscriber's token never publishes a reading, and no message or log gives a token away.
 10. Logging in changes nobody's figures, including my own.
@@ -19,6 +19,7 @@
 13. Strangers' groups don't make readings late, and subscribers who stop reading don't use up the memory, however long their lines.
 14. After a resize's `ok END`, I get each window of the new length and step from END on, once and in order.
 15. A refused resize leaves my feed as it was.
+16. Nobody's feeds make a punctual reading late, whether they run, end or are resized.
 
 ## Other rules
 The owner has decided these:

@@ -239,15 +239,16 @@ pub fn Series.advance(edit self, samples: [D.Sample]) -> List<Window<D>> {
 
   claim every id: FeedId { @past(id) == (old self).past(id) }
 
-  // The only new cut is where a feed's window begins or ends, and none is kept from before the
-  // earliest window that's still to be reported.
+  // The only new cut is where a feed's window begins or ends.
   claim every second: Int {
     if @timeline.has_cut(second) and not (old @timeline).has_cut(second) {
       second == @timeline.now and any each in old @feeds { is_boundary(each, second) }
     }
   }
 
-  claim every second: Int {
+  // None is kept from before the earliest window that's still to be reported, unless as much has
+  // been dropped as one step may.
+  claim @timeline.kept_from == old @timeline.kept_from + max_dropped or every second: Int {
     if @timeline.has_cut(second) and second < @timeline.now {
       any each in @feeds { each.start <= second }
     }
@@ -270,7 +271,8 @@ pub fn Series.advance(edit self, samples: [D.Sample]) -> List<Window<D>> {
     moving_keeps_ids(old @feeds, @feeds, id, now)
   }
 
-  @timeline.forget_before(min(@feeds.map(each => each.start).min() else now, now))
+  needed_from = min(@feeds.map(each => each.start).min() else now, now)
+  @timeline.forget_before(min(needed_from, @timeline.kept_from + max_dropped))
   prove every i, each in @feeds { is_remembered(each, @pasts, @timeline) } by {
     past.stays_true_in_time(@pasts.at(each.id), (old @feeds)[i], each, old @timeline, @timeline)
   }

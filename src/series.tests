@@ -43,12 +43,13 @@ test "the grid operator and the mechanic share slices, which go when nobody need
   expect run_until(edit series, 7200).size == 715 + 61
   expect series.cuts() == List.filled_by(355, i => 3660 + 10 * i)
 
+  // An hour's slices take 24 seconds to go.
   series.leave(mechanic)
-  _ = run_until(edit series, 7201)
-  expect series.cuts() == [7150, 7160, 7170, 7180, 7190, 7200]
+  _ = run_until(edit series, 7224)
+  expect series.cuts() == [7170, 7180, 7190, 7200, 7210, 7220]
 
   series.leave(grid)
-  _ = run_until(edit series, 7202)
+  _ = run_until(edit series, 7225)
   expect series.cuts().is_empty()
 }
 
