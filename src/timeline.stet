@@ -1,7 +1,8 @@
 // One source's past, cut into slices. Each slice is summarized once, and its readings aren't kept.
-import shared_state { Table, Visitor }
+import shared_state { Visitor }
 import ./digest { Digest }
 import ./history { History, past_is_unchanged, stretches_join }
+import ./paged { Paged }
 
 // The time from `start` up to an end that its owner knows.
 data Span<D> { start: Int, summary: D }
@@ -12,10 +13,10 @@ data Span<D> { start: Int, summary: D }
 data Slice<D> { own: Span<D>, run: Span<D>, run_size: Int }
 
 pub type Timeline<D: Digest> {
-  pub readonly now: Int,                   // The next second to be added.
-  pub readonly kept_from: Int,             // Cuts before this are forgotten.
-  open: Span<D>,                           // The slice since the last cut.
-  slices: Table<Int, Slice<D>> = Table(),  // The others, each by the cut that ends it.
+  pub readonly now: Int,              // The next second to be added.
+  pub readonly kept_from: Int,        // Cuts before this are forgotten.
+  open: Span<D>,                      // The slice since the last cut.
+  slices: Paged<Slice<D>> = Paged(),  // The others, each by the cut that ends it.
   pub readonly history: ProofOnly<History<D.Sample>>,
 }
   claim @history.end() == @now and @history.first <= @kept_from <= @now
@@ -61,7 +62,7 @@ pub fn Timeline.visit_tables(edit self, edit visitor: Visitor) {
   claim @now == old @now and @kept_from == old @kept_from and @history == old @history
   claim every second: Int { @has_cut(second) == (old self).has_cut(second) }
 
-  @slices.visit(edit visitor)
+  @slices.visit_tables(edit visitor)
 }
 
 // Returns the cuts that are kept, in order.
@@ -175,7 +176,7 @@ fn Timeline.longest_span(self, start: Int, end: Int) -> Span<D> {
   claim start <= result.start < end and @has_cut(result.start) and is_exact(result, end, @history)
   claim never panics
 
-  slice = @slices.at(end)
+  slice = @slices.get(end) else panic("a cut ends a slice")
   if slice.run.start >= start { slice.run } else { slice.own }
 }
 
