@@ -1,10 +1,11 @@
 // Starts the built broker for the scripts in this folder, and talks to it.
 //
 // The program's path is in PROGRAM, and a free port is in PORT.
-import exec
+import exec { Exec }
 import net
 import settings
 import sockets { Sockets }
+import tasks
 
 fn free_port() -> net.Port { settings.port("PORT") else panic("PORT isn't set") }
 
@@ -29,7 +30,9 @@ pub data Setup {
   limits: List<exec.ResourceLimit> = [],
 }
 
-pub fn with_broker<E>(setup: Setup, script: fn() fails E) {
+pub fn with_broker<E>(setup: Setup, script: fn() fails E) { with_process(setup, _ => script()) }
+
+pub fn with_process<E>(setup: Setup, script: fn(exec.Child) fails E) {
   program = Env.get("PROGRAM") else panic("PROGRAM isn't set")
   options: List<Text> = ["--listen", "127.0.0.1:{free_port()}", "--grace", "{setup.grace}"]
   turbines = numbered("t", setup.turbine_count)
@@ -51,8 +54,14 @@ pub fn with_broker<E>(setup: Setup, script: fn() fails E) {
   :started(server) = exec.start(exec.any_program(program, options + roster), start)
     else panic("the broker didn't start")
   if Exec.stream(server, :output)?.next() is none { panic("the broker didn't start") }
-  script()
+  script(server)
   if exec.stop(server, :term, 10s) is not :exited(0) { panic("the broker didn't stop cleanly") }
+}
+
+pub fn pause(broker: exec.Child, time: Duration) {
+  if Exec.signal(broker, :stop, false) is not :done { panic("the broker wasn't stopped") }
+  _ = tasks.sleep(time)
+  if Exec.signal(broker, :cont, false) is not :done { panic("the broker wasn't continued") }
 }
 
 pub type Peer { socket: net.Conn, unread: Text = "" }
@@ -87,6 +96,11 @@ pub fn Peer.ask(edit self, request: Str) -> Text {
   @next_line()
 }
 
+// Reads all that comes, and keeps none of it, until this is canceled or the connection ends.
+pub fn Peer.discard_all(self) {
+  while (@socket.next() catch _ { none }) is not none {}
+}
+
 pub fn Peer.next_line(edit self) -> Text {
   loop {
     if @unread.find('\n') is some(at) {
@@ -97,5 +111,30 @@ pub fn Peer.next_line(edit self) -> Text {
 
     bytes = @socket.next() else panic("the broker closed a connection")
     @unread.add(bytes.utf8_lossy())
+  }
+}
+
+// Asks for a hundred feeds with a line every second, and doesn't wait for the replies.
+pub fn Peer.with_busy_feeds(take self) -> Peer {
+  @send(List.filled_by(100, feed => "combine {feed} all 1s 1s\n").join(""))
+  self
+}
+
+// Reads those feeds' lines as they come. Each window up to `end` has to arrive once, and in order.
+pub fn Peer.watch_busy_feeds(edit self, end: Moment) {
+  var next_ends = List<Int>()
+  while next_ends.size < 100 or next_ends.any(next => next < end.ms()) {
+    line = @next_line()
+    match line.words().list() {
+      ["ok", first] => next_ends.push(first.to_int() else panic("no time in {line}"))
+      ["output", name, ..] => {
+        edit next = next_ends[name.to_int() else panic("no feed in {line}")]
+        if not line.starts_with("output {name} {next - 1000} {next} ") { panic("{next} was due") }
+        next += 1000
+      }
+      ["error", "unknown_feed"] => {}
+      ["bye", "too_slow"] => panic("a subscriber who reads at once was dismissed as too slow")
+      else => panic("a subscriber who reads at once got {line}")
+    }
   }
 }
