@@ -806,6 +806,64 @@ test "when the clock is set forward, the windows that it skipped are reported as
   })
 }
 
+// Reads each line as it comes, until `subscribe_to_many`'s feeds have had their windows up to
+// `end`. Returns how long that took, and expects each window once, in order.
+fn follow_many(connection: Str, end: Duration, requests: Str = "") -> Duration {
+  since = checkpoint()
+  last = "figures feed-99 {start + (end - 1s).ms()} "
+  reply = write_bytes_until(connection, requests, 1m, got => got.bytes().contains(last))
+  took = Duration.from_ms(checkpoint().at - since.at)
+
+  text = reply.bytes().utf8_lossy()
+  lines = text.lines().filter(line => line != "error unknown_feed")
+  expect not reply.is_closed() and lines.size >= 100 * (end.seconds() + 1)
+  for i, line in lines {
+    expect line.starts_with("figures feed-{i % 100} {start + (i / 100 - 1) * 1000} ")
+  }
+
+  took
+}
+
+type Neighbors = nobody | readers | stalled | flooders
+
+test "a subscriber who reads gets every window that the clock skipped, whatever others do" {
+  set_time_limit(120s)
+  (neighbors, is_known, link_delay) = (each(Neighbors.all), each(false, true), each(0s, 300ms))
+  with_grid([], () => {
+    if is_known { log_in_subscriber("grid", "grid") }
+    subscribe_to_many("grid")
+    if neighbors is :readers | :stalled {
+      for i in 0..2 { subscribe_to_many("other-{i}") }
+    }
+
+    // The broker next looks at the clock as this second ends.
+    wait_until(0.98s)
+    move_clock(1m)
+    (took, _) = tasks.all(
+      () => {
+        wait(10ms + link_delay)
+        follow_many(
+          "grid",
+          59s,
+          "unsubscribe x\n".repeat(if neighbors == :flooders { 3 } else { 0 }),
+        )
+      },
+      () => match neighbors {
+        :readers => tasks.each_index(2, i => { _ = follow_many("other-{i}", 59s) })
+        :flooders =>
+          tasks.each_index(300, i => { _ = send("other-{i}", "unsubscribe x\n".repeat(5)) })
+        :nobody | :stalled => {}
+      },
+    )
+
+    // Those who have stopped reading are dismissed, and not waited for.
+    expect took < 1s
+    if neighbors == :stalled {
+      expect write_bytes_until("other-0", [], 5s, _ => false).bytes().ends_with("bye too_slow\n")
+    }
+  })
+}
+
 test "when the clock is set back, no window is reported twice" {
   with_server(() => {
     log_in("south")
