@@ -5,13 +5,14 @@ import tasks
 import server/auth
 import server/listener
 import ./access { Access }
+import ./batches { Batches }
 import ./broker { Broker, Shared }
 import ./directory { Directory }
 import ./guests { GuestList, Guests, Turns }
 import ./logins { LoginList, Logins }
 import ./pace { Grace }
 import ./roster { Roster }
-import ./talk { Batches }
+import ./talk
 
 // Gives each subscriber rolling figures of turbines' readings. TURBINE_TOKENS holds the tokens that
 // turbines log in with, as in north:TOKEN,south:TOKEN. SUBSCRIBER_TOKENS holds any that

@@ -1,6 +1,7 @@
 // Moves the broker on with the clock, a second at a time.
 import shared_state
 import tasks
+import ./batches
 import ./broker { Broker, Shared }
 
 // How long a second stays open after it ends, for readings that are still on their way.
@@ -24,6 +25,7 @@ pub fn keep_time(grace: Grace) {
   }
 
   loop {
+    began = Clock.monotonic()
     open_second = first_open_second(Clock.now(), grace)
     now = shared_state.change(Shared, (state, tx) => {
       state.step_toward(edit tx, open_second)
@@ -34,5 +36,15 @@ pub fn keep_time(grace: Grace) {
     // longest is so that it notices when the clock is set.
     due = Moment.from_seconds(now + 1) + grace
     if tasks.sleep(min(max(due - Clock.now(), 1ms), 1s)) is not :woke { return }
+    while Clock.monotonic() - began < time_to_send() {
+      if tasks.sleep(1ms) is not :woke { return }
+    }
   }
+}
+
+// How long a second's figures are given to go out before the next is settled. Catching up could
+// otherwise make lines faster than they're written, and so fill the queues of those who read at
+// once. This is never over a second, so it can't put the broker further behind.
+fn time_to_send() -> Duration {
+  if batches.is_anyone_waiting() { 1s } else { 0s }
 }

@@ -1,12 +1,12 @@
 // Handles one connection: it answers each line, and sends figures as they become ready.
 import net
 import rate_limit
-import semaphore
 import shared_state
 import tasks
 import server/listener
 import ./access { Access, Owner }
 import ./audience
+import ./batches
 import ./broker { Broker, Shared }
 import ./directory { Directory }
 import ./feed { Schedule }
@@ -46,9 +46,6 @@ const memory_per_report = 256
 // Lines are worded and sent about this many bytes at a time. A line that names every turbine is far
 // larger than its report, so a whole queue's lines might not fit in the memory.
 const batch_size = 32 << 10
-
-// Connections that have another batch to send wait in line for this semaphore's one permit.
-pub shared port Batches = semaphore.Semaphore
 
 // The client at the other end. However its connection ends, even in a panic, its feeds end too.
 unique type Session { client_id: Int, owner: Owner? = none } cleanup disconnect(client_id)
@@ -133,21 +130,13 @@ fn send_reports(edit connection: listener.Connection, reports: [Report], directo
     if batch.size >= batch_size {
       connection.send(batch)
       batch.clear()
-      let_others_run()
+      batches.let_others_run() catch _ { fail listener.EndReason.draining }  // It's a shutdown.
     }
 
     batch += protocol.format_report(report, directory)
   }
 
   connection.send(batch)
-}
-
-// If each connection just yielded, a turbine would wait for a batch from every one of them.
-fn let_others_run() {
-  // Only a shutdown interrupts this.
-  _ = semaphore.with_permit(Batches, () => tasks.sleep(0s)) catch _ {
-    fail listener.EndReason.draining
-  }
 }
 
 // Returns none if the client has output to be sent first.
