@@ -255,6 +255,13 @@ pub fn Broker.has_output(self, client_id: Int) -> Bool {
   @audience.clients.at(client_id).has_output()
 }
 
+// Returns the most lines of the last settled second that any one client has yet to take.
+pub fn Broker.most_untaken(self) -> Size {
+  counts =
+    @audience.clients.keys().map(id => @audience.clients.at(id).count_unsent_ending_at(@now()))
+  counts.max() else 0
+}
+
 pub fn Broker.take_output(edit self, client_id: Int) -> Output {
   claim (old self).client(client_id) is some(before)
     and @client(client_id) is some(after)

@@ -58,6 +58,24 @@ test "windows that are waiting at a resize are still sent, ahead of the new ones
     == [(1, 4), (2, 5), (4, 6), (6, 8)]
 }
 
+test "only the last second's untaken lines slow the broker, and not a dismissed client's" {
+  var broker = one_turbine(), tx = Tx.for_test(), counts = List<Size>()
+  for feed_count in [1, 2] {
+    client_id = broker.connect(max_unsent)
+    _ = broker.subscribe(client_id, "quiet", :readings("north"), Schedule { length: 60, step: 60 })
+    for i in 0..feed_count {
+      _ = broker.subscribe(client_id, "{i}", :readings("all"), every_second)
+    }
+  }
+
+  for _ in 0..7 {
+    broker.step_toward(edit tx, 7)
+    counts.push(broker.most_untaken())
+  }
+
+  expect counts == [0, 2, 2, 1, 1, 1, 0]
+}
+
 // The model keeps every raw reading, and works each window out from them. It knows nothing of
 // slices, and each of its feeds ignores the others.
 table Place | source: Str {

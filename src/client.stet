@@ -109,6 +109,8 @@ pub fn Client.has_output(self) -> Bool {
   @outbox.size() > 0 or @dismissal is not none
 }
 
+pub fn Client.count_unsent_ending_at(self, end: Int) -> Size { @outbox.count_ending_at(end) }
+
 // Whether `output` has all that was waiting, none of which is left to be sent again.
 pub spec fn Client.has_handed_over(self, before: Client, output: Output) -> Bool {
   output.reports == before.unsent()

@@ -30,6 +30,13 @@ pub fn Outbox.size(self) -> Size {
   @queue.size()
 }
 
+// Counts the newest figures, as far back as their windows end at `end`.
+pub fn Outbox.count_ending_at(self, end: Int) -> Size {
+  var count = 0
+  while @queue.get(@size() - 1 - count)?.figures.end == end { count += 1 }
+  count
+}
+
 pub fn Outbox.push(edit self, take report: Report) {
   claim @reports == old @reports + [report]
 

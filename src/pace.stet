@@ -7,6 +7,10 @@ import ./broker { Broker, Shared }
 // How long a second stays open after it ends, for readings that are still on their way.
 pub type Grace = Duration where 0s <= it <= 1m, "must be from 0s to 1m"
 
+// While the broker catches up, a client whose link is full is queued 4,000 lines a second. So one
+// that has stopped reading fills its queue, and is dismissed, within half a second.
+const time_per_line = 250us
+
 // Returns the first second that's still open when the clock shows `moment`.
 pub fn first_open_second(moment: Moment, grace: Grace) -> Int {
   // The grace of the second before it has passed, and its own hasn't.
@@ -46,5 +50,6 @@ pub fn keep_time(grace: Grace) {
 // otherwise make lines faster than they're written, and so fill the queues of those who read at
 // once. This is never over a second, so it can't put the broker further behind.
 fn time_to_send() -> Duration {
-  if batches.is_anyone_waiting() { 1s } else { 0s }
+  if batches.is_anyone_waiting() { return 1s }
+  time_per_line * shared_state.read(Shared, state => state.most_untaken())
 }
