@@ -8,12 +8,12 @@ import ./access { Access, Owner }
 import ./audience
 import ./batches
 import ./broker { Broker, Shared }
+import ./client { Dismissal }
 import ./directory { Directory }
 import ./feed { Schedule }
 import ./group
 import ./guests { Guests, Turns }
 import ./logins { Logins }
-import ./outbox { Report }
 import ./protocol { Command }
 import ./refusal { Refusal }
 import ./source { Source }
@@ -89,26 +89,24 @@ pub fn handle_connection(
   loop {
     invariant if session.owner is some(owner) { owns_last_token(owner) }
 
-    if has_output(client_id) {
-      output = shared_state.change(Shared, (state, _) => state.take_output(client_id))
-      send_reports(edit connection, output.reports, directory)
-      if output.dismissal is some(dismissal) { return connection.send("bye {dismissal.name}\n") }
+    if send_figures(edit connection, client_id, directory) is some(dismissal) {
+      return connection.send("bye {dismissal.name}\n")
     }
 
     // A turbine or a subscriber may be silent for long. TCP keepalive drops one that's dead.
     connection.idle_timeout = if session.has_business() { forever } else { options.idle_timeout }
     connection.mark_idle()  // A shutdown doesn't wait for a connection that is between requests.
 
-    // These are paid one at a time, so that figures don't pile up meanwhile.
+    // These are paid one at a time, so that a dismissal doesn't wait for them all.
     if owed_turns > 0 {
-      wait_for_turn(edit connection)
+      wait_for_turn(edit connection, client_id, directory)
       owed_turns -= 1
       continue
     }
 
     line = next_line(edit connection, client_id, directory) else continue
 
-    if takes_turns { wait_for_turn(edit connection) }
+    if takes_turns { wait_for_turn(edit connection, client_id, directory) }
     reply = session.answer(line, connection.socket, access, directory) catch e {
       match e {
         Refusal(refusal) => "error {refusal.name}"
@@ -124,9 +122,16 @@ pub fn handle_connection(
   }
 }
 
-fn send_reports(edit connection: listener.Connection, reports: [Report], directory: Directory) {
+// Sends the figures that are waiting, and returns the client's dismissal if it has one.
+fn send_figures(
+  edit connection: listener.Connection,
+  client_id: Int,
+  directory: Directory,
+) -> Dismissal? {
+  if not has_output(client_id) { return none }
+  output = shared_state.change(Shared, (state, _) => state.take_output(client_id))
   var batch = ""
-  for report in reports {
+  for report in output.reports {
     if batch.size >= batch_size {
       connection.send(batch)
       batch.clear()
@@ -137,6 +142,8 @@ fn send_reports(edit connection: listener.Connection, reports: [Report], directo
   }
 
   connection.send(batch)
+  connection.mark_idle()
+  output.dismissal
 }
 
 // Returns none if the client has output to be sent first.
@@ -157,24 +164,50 @@ fn next_line(
   }
 }
 
-fn wait_for_turn(edit connection: listener.Connection) {
+// Figures are sent meanwhile, or a long line of strangers could let the client's queue fill up.
+fn wait_for_turn(edit connection: listener.Connection, client_id: Int, directory: Directory) {
   connection.flush()
+  if not has_feeds(client_id) { return take_turn() }
 
+  turn_came = tasks.Notify.new()
+  _ = turn_came.watch(
+    turn => tasks.all(
+      () => while not turn.was_woken()
+          and tasks.cancel_on_wake(turn_came, () => wait_for_output(client_id))
+          and send_figures(edit connection, client_id, directory) is none {
+        connection.flush()
+      },
+      () => {
+        take_turn()
+        turn_came.wake_all()
+      },
+    )
+  )
+}
+
+fn take_turn() {
   // Only a shutdown interrupts this.
   rate_limit.wait_for_turn(Turns) catch _ { fail listener.EndReason.draining }
+}
+
+// Returns false if it's canceled first.
+fn wait_for_output(client_id: Int) -> Bool {
+  audience.output_added.derive(client_id).wait_until(() => has_output(client_id))
 }
 
 fn has_output(client_id: Int) -> Bool {
   shared_state.read(Shared, state => state.has_output(client_id))
 }
 
+fn has_feeds(client_id: Int) -> Bool {
+  shared_state.read(Shared, state => state.has_feeds(client_id))
+}
+
 fn Session.is_turbine(self) -> Bool { @owner is some(:turbine(_)) }
 
 fn Session.may_stay(self) -> Bool { @owner is not none or Guests.admit(@client_id) }
 
-fn Session.has_business(self) -> Bool {
-  @is_turbine() or shared_state.read(Shared, state => state.has_feeds(@client_id))
-}
+fn Session.has_business(self) -> Bool { @is_turbine() or has_feeds(@client_id) }
 
 fn Session.answer(
   edit self,
