@@ -590,6 +590,73 @@ test "a subscriber's login frees its place as a guest, and one that's refused ne
   })
 }
 
+// Sends a command, and returns its reply apart from the figures that came with it.
+fn ask(connection: Str, request: Str) -> Text {
+  send(connection, "{request}\n").lines().filter(line => not line.starts_with("figures ")).join("")
+}
+
+test "the oldest login gives way to a third, and its connection keeps its feeds" {
+  set_time_limit(480s)
+  with_grid([], () => {
+    hold_every_feed()
+    wait_until(1m)
+    for connection in ["a", "b"] { log_in_subscriber(connection, "grid") }
+    expect send("b", "subscribe b north 1s 1s\n") == "ok {start + 60_000}\n"
+    for connection in ["a", "c"] { log_in_subscriber(connection, "grid") }
+
+    wait_until(1m + 4.5s)
+    empty = "incomplete count=0 missing=2 total=0 peak=none average=none"
+    expect receive("b")
+      == List.filled_by(3, i => figures("b", 59s + 1s * i, 1m + 1s * i, empty)).join("")
+    expect ask("b", "subscribe x north 1s 1s") == "error too_many_feeds"
+    for connection in ["a", "c"] { subscribe(connection, "x north 1s 1s") }
+  })
+}
+
+fn is_sent_away(connection: Str) -> Bool {
+  reply = write_bytes_until(connection, [], 5s, _ => false)
+  reply.is_closed() and reply.bytes().utf8_lossy().lines().last() == "bye full"
+}
+
+test "a subscriber's dead connections make way for new ones, though strangers hold every place" {
+  with_grid(["--max-connections", "40"], () => {
+    for i in 0..26 { subscribe("stranger-{i}", "x all 1h 1h") }
+    for i in 0..42 {
+      log_in_subscriber("grid-{i}", "grid")
+      subscribe("grid-{i}", "x all 1s 1s")
+    }
+
+    log_in("north")
+    log_in("south")
+    for i in 0..40 { expect is_sent_away("grid-{i}") }
+    for i in 0..26 { expect send("stranger-{i}", "unsubscribe x\n") == "ok\n" }
+  })
+}
+
+test "a connection that loses its login while it isn't reading is cut off only if it has no place" {
+  has_place = each(false, true)
+  with_grid(["--max-connections", "7"], () => {
+    if not has_place { subscribe("stranger", "x all 1h 1h") }
+    log_in_subscriber("a", "grid")
+    subscribe_to_many("a")
+    wait(15s)  // Its link is full by now.
+    for connection in ["b", "c"] { log_in_subscriber(connection, "grid") }
+
+    wait(1.5s)
+    if has_place {
+      _ = follow_many("a", 14s)
+      expect send("latecomer", "subscribe x all 1h 1h\n") == "bye full\n"
+    } else {
+      // Its slot is free again, though it still hasn't read.
+      for i in 0..4 {
+        expect send("north-{i}", "login {token_of("north")}\n") == "ok north 500\n"
+      }
+
+      expect write_bytes_until("a", [], 1s, _ => false).is_closed()
+    }
+  })
+}
+
 test "a subscriber's token publishes nothing, and logging in changes nobody's figures" {
   with_grid([], () => {
     for connection in ["north", "other"] { subscribe(connection, "a north 1s 1s") }
