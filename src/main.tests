@@ -1,5 +1,6 @@
 // These tests run the real main on a simulated network and clock.
 import net
+import random
 import tasks
 import server/scenarios {
   checkpoint, close, move_clock, send_sigterm, wait, write_bytes, write_bytes_until,
@@ -655,6 +656,71 @@ test "a connection that loses its login while it isn't reading is cut off only i
       expect write_bytes_until("a", [], 1s, _ => false).is_closed()
     }
   })
+}
+
+// Who is connected, going by README.md's words alone. There are three places for guests.
+type Attendance {
+  logins: List<(Text, Text)> = [],  // Each connection and its name, with the oldest login first.
+  guests: List<Text> = [],
+}
+
+fn Attendance.forget(edit self, connection: Str) {
+  @logins.retain(login => login.0 != connection)
+  @guests.retain(guest => guest != connection)
+}
+
+// Returns the connection that this login sends away, if there is one.
+fn Attendance.log_in(edit self, connection: Str, name: Str) -> Text? {
+  @forget(connection)
+  @logins.push((connection, name))
+  [(oldest, _), _, _] = @logins.filter(login => login.1 == name) else return none
+  @forget(oldest)
+  if @guests.size == 3 { return oldest }
+  @guests.push(oldest)
+  none
+}
+
+test "whoever logs in, leaves or stays, the newest login wins, and ends only what it has to" {
+  var rng = random.new(each(0..6)), present = Attendance {}
+  variable = "SUBSCRIBER_TOKENS=grid:{token_of("grid")},mechanic:{token_of("mechanic")}"
+  with_options(
+    [variable, "--max-connections", "12"],
+    () => for _ in 0..60 {
+      connection = "peer-{rng.below(9)}"
+      is_present =
+        present.guests.has(connection) or present.logins.any(login => login.0 == connection)
+      var sent_away: Text? = none
+      match rng.below(8) {
+        0 if is_present => {
+          close(connection)
+          wait(100ms)
+          present.forget(connection)
+        }
+        1..=2 if not is_present => if present.guests.size < 3 {
+          subscribe(connection, "x all 1h 1h")
+          present.guests.push(connection)
+        } else {
+          expect send(connection, "subscribe x all 1h 1h\n") == "bye full\n"
+          close(connection)
+        }
+        else => {
+          name = if rng.below(3) == 0 { "mechanic" } else { "grid" }
+          log_in_subscriber(connection, name)
+          if not is_present { subscribe(connection, "x all 1h 1h") }
+          sent_away = present.log_in(connection, name)
+        }
+      }
+
+      if sent_away is some(loser) {
+        expect is_sent_away(loser)
+        close(loser)
+      }
+
+      for other in present.guests + present.logins.map(login => login.0) {
+        expect send(other, "subscribe x all 1h 1h\n") == "error feed_exists\n"
+      }
+    },
+  )
 }
 
 test "a subscriber's token publishes nothing, and logging in changes nobody's figures" {

@@ -295,6 +295,9 @@ fn Session.log_in(edit self, token: Str, socket: net.Conn, access: Access) -> Te
   // Logging in doesn't change the broker, so it changes nobody's figures.
   claim never uses shared_state.change
 
+  // Nothing that other connections have done can keep a subscriber's token from logging in.
+  claim if last Access.verify returned :valid(:subscriber(_)) { succeeds }
+
   outcome = access.verify(socket, token)
 
   // If this login is refused, the commands behind it mustn't pass for the last owner's. Nothing
