@@ -17,7 +17,7 @@ pub fn new_turns() -> rate_limit.Limiter {
 // A `combine` that names many turbines takes longer, so it costs another turn for each 4 KB.
 pub fn extra_turns(line_size: Size) -> Size { line_size / 4096 }
 
-pub shared port Guests = GuestList { admit, release }
+pub shared port Guests = GuestList { admit, has, release }
 
 pub type GuestList { limit: Size, client_ids: Set<Int> = Set() }
   claim @client_ids.size <= @limit
@@ -52,6 +52,8 @@ fn GuestList.admit(edit self, client_id: Int) -> Bool {
   if @client_ids.size < @limit { @client_ids.add(client_id) }
   @client_ids.has(client_id)
 }
+
+fn GuestList.has(self, client_id: Int) -> Bool { @client_ids.has(client_id) }
 
 // This is safe to repeat, since it's a cleanup.
 fn GuestList.release(edit self, client_id: Int) {

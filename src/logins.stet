@@ -1,40 +1,46 @@
-// The connections that are logged in as subscribers.
+// The connections that are logged in as subscribers. The newest login wins, since an older one's
+// connection may have died without closing.
 must only panic explicitly
 
 // Each of these has a slot kept for it, so one more could take a turbine's.
 pub const max_per_name = 2
 
-pub shared port Logins = LoginList { admit, release }
+pub shared port Logins = LoginList { admit, has, release }
 
-// Each client's id, with the name that it's logged in under.
-pub type LoginList { names: Map<Int, Text> = Map() }
-  claim every name: Text { @count_of(name) <= 2 }
+data Login { client_id: Int, name: Text }
+
+// The oldest comes first.
+pub type LoginList { logins: List<Login> = [] }
+  claim every name: Text { under(@logins, name).size <= 2 }
 
 pub fn LoginList.new() -> LoginList { LoginList {} }
 
-spec fn LoginList.count_of(self, name: Str) -> Int { @names.values().count(each => each == name) }
+spec fn under(logins: [Login], name: Text) -> [Login] { logins.filter(each => each.name == name) }
 
-// Whether every client but this one is on the list just as it was.
-spec fn LoginList.has_same_others(self, before: LoginList, client_id: Int) -> Bool {
-  every other: Int {
-    other == client_id or @names.get(other) == before.names.get(other)
-  }
+spec fn without(logins: [Login], client_id: Int?) -> [Login] {
+  logins.filter(each => each.client_id != client_id)
 }
 
-// Returns false if both of the name's places are taken.
-fn LoginList.admit(edit self, client_id: Int, name: Str) -> Bool {
-  claim result == ((old self).count_of(name) < 2)
-  claim if result { @names.get(client_id) == name } else { identical(self, old self) }
-  claim @has_same_others(old self, client_id)
+// Replaces any login that the client had. Returns the client that loses its own to make room.
+fn LoginList.admit(edit self, client_id: Int, name: Str) -> Int? {
+  spec others = without(old @logins, client_id)
+  spec rivals = under(others, name)
+  claim if rivals.size == 2 { result == rivals[0].client_id } else { result is none }
+  claim @logins == without(others, result) + [Login { client_id, name }]
 
-  if @names.count((_, each) => each == name) >= max_per_name { return false }
-  @names[client_id] = name
-  true
+  @release(client_id)
+  holders = @logins.filter(each => each.name == name)
+  loser: Int? = if holders.size >= max_per_name { holders[0].client_id } else { none }
+  if loser is some(oldest) { @release(oldest) }
+  @logins.push(Login { client_id, name })
+  loser
 }
+
+fn LoginList.has(self, client_id: Int) -> Bool { @logins.any(each => each.client_id == client_id) }
 
 // This is safe to repeat, since it's a cleanup.
 fn LoginList.release(edit self, client_id: Int) {
-  claim not @names.has(client_id) and @has_same_others(old self, client_id)
+  claim @logins == without(old @logins, client_id)
 
-  @names.swap_remove(client_id)
+  @logins.retain(each => each.client_id != client_id)
 }

@@ -550,31 +550,36 @@ test "a turbine logs in with its token, and is told its period" {
   })
 }
 
-test "two connections may be logged in under a subscriber's name, and a third is logged out" {
-  with_grid([], () => {
-    for connection in ["a", "b", "a"] { log_in_subscriber(connection, "grid") }
-    expect send("c", "login {token_of("north")}\nlogin {token_of("grid")}\n" + reading(0s, 5))
-      == "ok north 500\nerror too_many_logins\nerror not_logged_in\n"
+// Seven slots leave one place for a guest, and a stranger has it.
+fn with_no_place_left(scenario: fn()) {
+  with_grid(["--max-connections", "7"], () => {
+    subscribe("stranger", "x all 1h 1h")
+    scenario()
+  })
+}
 
-    // However b's login ends, its place is free again.
+test "however a subscriber's login ends, the next one ends no other" {
+  with_no_place_left(() => {
+    for connection in ["a", "b"] { log_in_subscriber(connection, "grid") }
     ending: Str? = each(none, "south", "west", "thief")
     if ending is some(owner) { _ = send("b", "login {token_of(owner)}\n") } else { close("b") }
     wait(100ms)
     log_in_subscriber("c", "grid")
-    expect send("d", "login {token_of("grid")}\n") == "error too_many_logins\n"
+    subscribe("a", "x all 1h 1h")
+
+    log_in_subscriber("d", "grid")
+    expect is_sent_away("a")
   })
 }
 
-test "when a subscriber's connections log in at once, one that had a place keeps it" {
-  with_grid([], () => {
-    log_in_subscriber("grid-0", "grid")
+test "when a subscriber's connections log in at once, each gets in, and two of them stay" {
+  with_no_place_left(() => {
     replies = simulate(
       only: [],
       () => tasks.map_index(4, i => send("grid-{i}", "login {token_of("grid")}\n")),
     )
-    expect replies[0] == "ok grid subscriber\n"
-    expect replies[1..].sorted()
-      == ["error too_many_logins\n", "error too_many_logins\n", "ok grid subscriber\n"]
+    expect replies.count(reply => reply == "ok grid subscriber\n") == 2
+    expect replies.count(reply => reply == "ok grid subscriber\nbye full\n") == 2
   })
 }
 
@@ -585,8 +590,8 @@ test "a subscriber's login frees its place as a guest, and one that's refused ne
       log_in_subscriber(connection, "grid")
     }
 
-    login = "login {token_of("grid")}\n"
-    expect send("c", login + login) == "error too_many_logins\n".repeat(2)
+    login = "login {token_of("west")}\n"
+    expect send("c", login + login) == "error unknown_turbine\n".repeat(2)
     expect send("d", login) == "bye full\n"
   })
 }

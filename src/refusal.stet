@@ -2,7 +2,6 @@
 // state doesn't change.
 pub type Refusal =
   | unknown_turbine  // The token is good, but its turbine isn't on the roster.
-  | too_many_logins  // The token is good, but two other connections have its subscriber's name.
   | not_logged_in
   | off_schedule  // The reading's time isn't a multiple of its turbine's period.
   | late          // The reading's second is settled.

@@ -14,6 +14,7 @@ import ./feed { Schedule }
 import ./group
 import ./guests { Guests, Turns }
 import ./logins { Logins }
+import ./outbox { Report }
 import ./protocol { Command }
 import ./refusal { Refusal }
 import ./source { Source }
@@ -47,7 +48,11 @@ const memory_per_report = 256
 // larger than its report, so a whole queue's lines might not fit in the memory.
 const batch_size = 32 << 10
 
+// How long a connection that's being turned away may take to read what it's being sent.
+const last_words_timeout = 1s
+
 // The client at the other end. However its connection ends, even in a panic, its feeds end too.
+// `owner` is whose token it gave last, though a subscriber may have lost that login since.
 unique type Session { client_id: Int, owner: Owner? = none } cleanup disconnect(client_id)
 
 fn disconnect(client_id: Int) {
@@ -89,8 +94,9 @@ pub fn handle_connection(
   loop {
     invariant if session.owner is some(owner) { owns_last_token(owner) }
 
-    if send_figures(edit connection, client_id, directory) is some(dismissal) {
-      return connection.send("bye {dismissal.name}\n")
+    if session.is_turned_away() { return session.say_bye(edit connection, "full") }
+    if session.send_figures(edit connection, directory) is some(dismissal) {
+      return session.say_bye(edit connection, dismissal.name)
     }
 
     // A turbine or a subscriber may be silent for long. TCP keepalive drops one that's dead.
@@ -99,39 +105,66 @@ pub fn handle_connection(
 
     // These are paid one at a time, so that a dismissal doesn't wait for them all.
     if owed_turns > 0 {
-      wait_for_turn(edit connection, client_id, directory)
+      session.wait_for_turn(edit connection, directory)
       owed_turns -= 1
       continue
     }
 
-    line = next_line(edit connection, client_id, directory) else continue
+    line = session.next_line(edit connection, directory) else continue
 
-    if takes_turns { wait_for_turn(edit connection, client_id, directory) }
+    if takes_turns { session.wait_for_turn(edit connection, directory) }
+    if session.is_turned_away() { continue }
     reply = session.answer(line, connection.socket, access, directory) catch e {
       match e {
         Refusal(refusal) => "error {refusal.name}"
-        Offense(offense) => return connection.send("bye {offense.name}\n")
+        Offense(offense) => return session.say_bye(edit connection, offense.name)
       }
     }
 
     // A newcomer's first line is always read, since it may be a login.
-    if not session.may_stay() { return connection.send("bye full\n") }
-    connection.send("{reply}\n")
+    if not session.may_stay() { return session.say_bye(edit connection, "full") }
+    session.write(edit connection, to => to.send("{reply}\n"))
     takes_turns = not session.is_turbine()
     if takes_turns { owed_turns = guests.extra_turns(line.size) }
   }
 }
 
-// Sends the figures that are waiting, and returns the client's dismissal if it has one.
-fn send_figures(
+// A subscriber that's turned away may be dead, and would keep its slot while a write waited for it.
+fn Session.write(
+  self,
   edit connection: listener.Connection,
-  client_id: Int,
+  send: fn(edit listener.Connection) fails listener.EndReason,
+) {
+  if @owner is not some(:subscriber(_)) { return send(edit connection) }
+  tasks.cancel_when(
+    () => {
+      send(edit connection)
+      connection.flush()
+    },
+    () => if @news().wait_until(() => @is_turned_away()) { _ = tasks.sleep(last_words_timeout) },
+  )
+}
+
+fn Session.say_bye(self, edit connection: listener.Connection, reason: Str) {
+  @write(edit connection, to => to.send("bye {reason}\n"))
+}
+
+// Sends the figures that are waiting, and returns the client's dismissal if it has one.
+fn Session.send_figures(
+  self,
+  edit connection: listener.Connection,
   directory: Directory,
 ) -> Dismissal? {
-  if not has_output(client_id) { return none }
-  output = shared_state.change(Shared, (state, _) => state.take_output(client_id))
+  if not has_output(@client_id) { return none }
+  output = shared_state.change(Shared, (state, _) => state.take_output(@client_id))
+  @write(edit connection, to => send_reports(edit to, output.reports, directory))
+  connection.mark_idle()
+  output.dismissal
+}
+
+fn send_reports(edit connection: listener.Connection, reports: [Report], directory: Directory) {
   var batch = ""
-  for report in output.reports {
+  for report in reports {
     if batch.size >= batch_size {
       connection.send(batch)
       batch.clear()
@@ -142,47 +175,39 @@ fn send_figures(
   }
 
   connection.send(batch)
-  connection.mark_idle()
-  output.dismissal
 }
 
-// Returns none if the client has output to be sent first.
-fn next_line(
-  edit connection: listener.Connection,
-  client_id: Int,
-  directory: Directory,
-) -> List<u8>? {
-  added = audience.output_added.derive(client_id)
-  connection.read_line_or(
-    protocol.max_line_size,
-    added,
-    () => has_output(client_id),
-  ) catch :too_long {
+// This is woken when the client has output, or is turned away.
+fn Session.news(self) -> tasks.Notify { audience.output_added.derive(@client_id) }
+
+fn Session.has_news(self) -> Bool { has_output(@client_id) or @is_turned_away() }
+
+// Returns none if there's news to be sent first.
+fn Session.next_line(self, edit connection: listener.Connection, directory: Directory) -> List<u8>? {
+  connection.read_line_or(protocol.max_line_size, @news(), () => @has_news()) catch :too_long {
     if not protocol.may_be_longer(connection.buffered()) { fail listener.EndReason.too_long }
     max_size = protocol.max_line_size + directory.longest_name()
-    connection.read_line_or(max_size, added, () => has_output(client_id))
+    connection.read_line_or(max_size, @news(), () => @has_news())
   }
 }
 
 // Figures are sent meanwhile, or a long line of strangers could let the client's queue fill up.
-fn wait_for_turn(edit connection: listener.Connection, client_id: Int, directory: Directory) {
+fn Session.wait_for_turn(self, edit connection: listener.Connection, directory: Directory) {
   connection.flush()
-  if not has_feeds(client_id) { return take_turn() }
+  if not has_feeds(@client_id) { return take_turn() }
 
   turn_came = tasks.Notify.new()
-  _ = turn_came.watch(
-    turn => tasks.all(
-      () => while not turn.was_woken()
-          and tasks.cancel_on_wake(turn_came, () => wait_for_output(client_id))
-          and send_figures(edit connection, client_id, directory) is none {
-        connection.flush()
-      },
-      () => {
-        take_turn()
-        turn_came.wake_all()
-      },
-    )
-  )
+  _ = turn_came.watch(turn => tasks.all(
+    () => while not turn.was_woken()
+        and tasks.cancel_on_wake(turn_came, () => @wait_for_output())
+        and @send_figures(edit connection, directory) is none {
+      connection.flush()
+    },
+    () => {
+      take_turn()
+      turn_came.wake_all()
+    },
+  ))
 }
 
 fn take_turn() {
@@ -191,9 +216,7 @@ fn take_turn() {
 }
 
 // Returns false if it's canceled first.
-fn wait_for_output(client_id: Int) -> Bool {
-  audience.output_added.derive(client_id).wait_until(() => has_output(client_id))
-}
+fn Session.wait_for_output(self) -> Bool { @news().wait_until(() => has_output(@client_id)) }
 
 fn has_output(client_id: Int) -> Bool {
   shared_state.read(Shared, state => state.has_output(client_id))
@@ -204,6 +227,13 @@ fn has_feeds(client_id: Int) -> Bool {
 }
 
 fn Session.is_turbine(self) -> Bool { @owner is some(:turbine(_)) }
+
+fn Session.is_subscriber(self) -> Bool { @owner is some(:subscriber(_)) and Logins.has(@client_id) }
+
+// Whether it has lost a subscriber's login to a newer one, and there was no guest's place for it.
+fn Session.is_turned_away(self) -> Bool {
+  @owner is some(:subscriber(_)) and not Logins.has(@client_id) and not Guests.has(@client_id)
+}
 
 fn Session.may_stay(self) -> Bool { @owner is not none or Guests.admit(@client_id) }
 
@@ -240,7 +270,7 @@ fn Session.answer(
 
   // A subscriber that's logged in is exempt from the broker's quotas, and nobody else is.
   claim before Broker.subscribe(is_exempt: is_exempt) {
-    is_exempt == (old @owner is some(:subscriber(_)))
+    is_exempt == (old @owner is some(:subscriber(_)) and last Logins.has returned true)
   }
 
   // A command only succeeds if the broker has carried it out.
@@ -283,7 +313,7 @@ fn Session.answer(
 }
 
 fn Session.start_feed(self, name: Str, source: Source, schedule: Schedule) -> Text {
-  is_exempt = @owner is some(:subscriber(_))
+  is_exempt = @is_subscriber()
   end = shared_state.change(
     Shared,
     (state, _) => state.subscribe(@client_id, name, source, schedule, is_exempt),
@@ -301,7 +331,7 @@ fn Session.log_in(edit self, token: Str, socket: net.Conn, access: Access) -> Te
   outcome = access.verify(socket, token)
 
   // If this login is refused, the commands behind it mustn't pass for the last owner's. Nothing
-  // from here on waits, so a subscriber that logs in again can't lose its place to another.
+  // from here on waits, so no stranger can take a place that this frees for a loser.
   @owner = none
   Logins.release(@client_id)
 
@@ -317,14 +347,15 @@ fn Session.log_in(edit self, token: Str, socket: net.Conn, access: Access) -> Te
         shared_state.read(Shared, state => state.period_of(name)) else fail Refusal.unknown_turbine
       "ok {name} {period}"
     }
-    :subscriber(name) => {
-      if not Logins.admit(@client_id, name) { fail Refusal.too_many_logins }
-      "ok {name} subscriber"
-    }
+    :subscriber(name) => "ok {name} subscriber"
   }
 
   @owner = owner
   Guests.release(@client_id)
+  if owner is :subscriber(name) and Logins.admit(@client_id, name) is some(loser) {
+    if not Guests.admit(loser) { audience.output_added.derive(loser).wake_all() }
+  }
+
   reply
 }
 
