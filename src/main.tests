@@ -376,12 +376,31 @@ test "whatever guests send, they share 5,000 commands a second, and a turbine wa
   })
 }
 
-test "a subscriber that has logged in still shares the guests' 5,000 commands a second" {
-  with_grid([], () => {
-    overhead = time_to_answer("grid", "login {token_of("grid")}\n")
-    connections: List<Str> = ["grid", "guest"]
-    times = tasks.map(connections, name => time_to_answer(name, "unsubscribe x\n".repeat(500)))
-    expect times.max() is some(longest) and 175ms <= longest - overhead <= 185ms
+test "subscribers that log in share 1,000 commands a second, which guests neither take nor get" {
+  set_time_limit(120s)
+  pair = each("subscribe x all 1h 1h\nunsubscribe x\n", "unsubscribe x\nreading 0 0\n")
+  names: List<Str> = each(["grid"], ["grid", "grid", "mechanic", "mechanic"])
+  guest_count = each(0, 1, 50)
+  variable = "SUBSCRIBER_TOKENS=grid:{token_of("grid")},mechanic:{token_of("mechanic")}"
+  with_options([variable], () => {
+    // The first guest is one that has lost its login.
+    overhead = time_to_answer("guest-0", "login {token_of("grid")}\n")
+    for connection in ["a", "b"] { log_in_subscriber(connection, "grid") }
+    for i, name in names { log_in_subscriber("known-{i}", name) }
+    (guest_times, known_times) = tasks.all(
+      () => tasks.map_index(
+        guest_count,
+        i => time_to_answer("guest-{i}", pair.repeat(500 / guest_count)),
+      ),
+      () => tasks.map_index(
+        names.size,
+        i => time_to_answer("known-{i}", pair.repeat(100 / names.size)),
+      ),
+    )
+
+    // Each has a fifth of a second's commands, of which the first tenth needn't wait.
+    expect known_times.max() is some(longest) and 175ms <= longest - overhead <= 185ms
+    if guest_times.max() is some(longest) { expect 175ms <= longest - overhead <= 185ms }
   })
 }
 
