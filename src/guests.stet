@@ -5,7 +5,7 @@ must only panic explicitly
 import rate_limit
 import ./logins
 
-// After a guest's first command, each one costs it a turn. Logged-in subscribers share these turns.
+// After a guest's first command, each one costs it a turn.
 pub shared port Turns = rate_limit.Limiter
 
 // The turns are for all guests together, since anyone can open more connections. A command takes

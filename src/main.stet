@@ -9,7 +9,7 @@ import ./batches { Batches }
 import ./broker { Broker, Shared }
 import ./directory { Directory }
 import ./guests { GuestList, Guests, Turns }
-import ./logins { LoginList, Logins }
+import ./logins { LoginList, Logins, SubscriberTurns }
 import ./pace { Grace }
 import ./roster { Roster }
 import ./talk
@@ -50,6 +50,7 @@ fn main() {
       Batches = semaphore.Semaphore(1),
       Guests = take guest_list,
       Logins = LoginList(),
+      SubscriberTurns = logins.new_turns(),
       Turns = guests.new_turns() {
     has_listened = listener.serve(
       address.host,

@@ -13,7 +13,7 @@ import ./directory { Directory }
 import ./feed { Schedule }
 import ./group
 import ./guests { Guests, Turns }
-import ./logins { Logins }
+import ./logins { Logins, SubscriberTurns }
 import ./outbox { Report }
 import ./protocol { Command }
 import ./refusal { Refusal }
@@ -194,7 +194,7 @@ fn Session.next_line(self, edit connection: listener.Connection, directory: Dire
 // Figures are sent meanwhile, or a long line of strangers could let the client's queue fill up.
 fn Session.wait_for_turn(self, edit connection: listener.Connection, directory: Directory) {
   connection.flush()
-  if not has_feeds(@client_id) { return take_turn() }
+  if not has_feeds(@client_id) { return @take_turn() }
 
   turn_came = tasks.Notify.new()
   _ = turn_came.watch(turn => tasks.all(
@@ -204,15 +204,19 @@ fn Session.wait_for_turn(self, edit connection: listener.Connection, directory: 
       connection.flush()
     },
     () => {
-      take_turn()
+      @take_turn()
       turn_came.wake_all()
     },
   ))
 }
 
-fn take_turn() {
-  // Only a shutdown interrupts this.
-  rate_limit.wait_for_turn(Turns) catch _ { fail listener.EndReason.draining }
+// Only a shutdown interrupts this.
+fn Session.take_turn(self) {
+  if @is_subscriber() {
+    rate_limit.wait_for_turn(SubscriberTurns) catch _ { fail listener.EndReason.draining }
+  } else {
+    rate_limit.wait_for_turn(Turns) catch _ { fail listener.EndReason.draining }
+  }
 }
 
 // Returns false if it's canceled first.
