@@ -5,7 +5,7 @@ import tasks
 import server/auth
 import server/listener
 import ./access { Access }
-import ./batches { Batches }
+import ./batches { Batches, SubscriberBatches }
 import ./broker { Broker, Shared }
 import ./directory { Directory }
 import ./guests { GuestList, Guests, Turns }
@@ -48,6 +48,7 @@ fn main() {
   state = Broker(turbines, pace.first_open_second(Clock.now(), grace))
   with Shared = state.into_shared(),
       Batches = semaphore.Semaphore(1),
+      SubscriberBatches = semaphore.Semaphore(1),
       Guests = take guest_list,
       Logins = LoginList(),
       SubscriberTurns = logins.new_turns(),

@@ -157,18 +157,23 @@ fn Session.send_figures(
 ) -> Dismissal? {
   if not has_output(@client_id) { return none }
   output = shared_state.change(Shared, (state, _) => state.take_output(@client_id))
-  @write(edit connection, to => send_reports(edit to, output.reports, directory))
+  @write(edit connection, to => @send_reports(edit to, output.reports, directory))
   connection.mark_idle()
   output.dismissal
 }
 
-fn send_reports(edit connection: listener.Connection, reports: [Report], directory: Directory) {
+fn Session.send_reports(
+  self,
+  edit connection: listener.Connection,
+  reports: [Report],
+  directory: Directory,
+) {
   var batch = ""
   for report in reports {
     if batch.size >= batch_size {
       connection.send(batch)
       batch.clear()
-      batches.let_others_run() catch _ { fail listener.EndReason.draining }  // It's a shutdown.
+      batches.let_others_run(@is_subscriber()) catch _ { fail listener.EndReason.draining }
     }
 
     batch += protocol.format_report(report, directory)
@@ -183,7 +188,11 @@ fn Session.news(self) -> tasks.Notify { audience.output_added.derive(@client_id)
 fn Session.has_news(self) -> Bool { has_output(@client_id) or @is_turned_away() }
 
 // Returns none if there's news to be sent first.
-fn Session.next_line(self, edit connection: listener.Connection, directory: Directory) -> List<u8>? {
+fn Session.next_line(
+  self,
+  edit connection: listener.Connection,
+  directory: Directory,
+) -> List<u8>? {
   connection.read_line_or(protocol.max_line_size, @news(), () => @has_news()) catch :too_long {
     if not protocol.may_be_longer(connection.buffered()) { fail listener.EndReason.too_long }
     max_size = protocol.max_line_size + directory.longest_name()
@@ -197,17 +206,19 @@ fn Session.wait_for_turn(self, edit connection: listener.Connection, directory: 
   if not has_feeds(@client_id) { return @take_turn() }
 
   turn_came = tasks.Notify.new()
-  _ = turn_came.watch(turn => tasks.all(
-    () => while not turn.was_woken()
-        and tasks.cancel_on_wake(turn_came, () => @wait_for_output())
-        and @send_figures(edit connection, directory) is none {
-      connection.flush()
-    },
-    () => {
-      @take_turn()
-      turn_came.wake_all()
-    },
-  ))
+  _ = turn_came.watch(
+    turn => tasks.all(
+      () => while not turn.was_woken()
+          and tasks.cancel_on_wake(turn_came, () => @wait_for_output())
+          and @send_figures(edit connection, directory) is none {
+        connection.flush()
+      },
+      () => {
+        @take_turn()
+        turn_came.wake_all()
+      },
+    )
+  )
 }
 
 // Only a shutdown interrupts this.
