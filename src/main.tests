@@ -499,6 +499,37 @@ test "the broker says what's wrong with SUBSCRIBER_TOKENS, and gives no token aw
   expect stderr.contains("SUBSCRIBER_TOKENS") and stderr.contains(reason)
 }
 
+test "the broker doesn't start with a swapped, short, long or spaced token, and prints none of it" {
+  good = "north:{token_of("north")},south:{token_of("south")}"
+  (short, long) = ("zq7".repeat(5), "zq7".repeat(167))
+  (turbines, subscribers, variable, reason): (Text, Text, Str, Str) = each(
+    (good, "grid-secret-0123456789abcdef:grid", "SUBSCRIBER_TOKENS", "under 16 bytes"),
+    (good, "grid:with a space 0123456789", "SUBSCRIBER_TOKENS", "whitespace"),
+    (good, "grid:{short}", "SUBSCRIBER_TOKENS", "under 16 bytes"),
+    (good, "grid:{long}", "SUBSCRIBER_TOKENS", "over 500 bytes"),
+    ("north:{short},south:{token_of("south")}", "", "TURBINE_TOKENS", "under 16 bytes"),
+    ("north:{long},south:{token_of("south")}", "", "TURBINE_TOKENS", "over 500 bytes"),
+    ("{good},west-secret-0123456789:west", "", "TURBINE_TOKENS", "under 16 bytes"),
+    ("{token_of("north")}:north,south:{token_of("south")}", "", "TURBINE_TOKENS", "under 16 bytes"),
+  )
+  variables = ["TURBINE_TOKENS={turbines}", "SUBSCRIBER_TOKENS={subscribers}"]
+  stderr = refusal_to_start(variables, "north=500ms south=250ms")
+  expect stderr.lines().last() is some(line) and line.contains(variable) and line.contains(reason)
+  for part in ["zq7", "0123456789", "grid", "north", "west"] { expect not stderr.contains(part) }
+}
+
+test "a token may have 16 bytes, or 500" {
+  (north, grid) = ("n".repeat(16), "g".repeat(500))
+  variables = [
+    "TURBINE_TOKENS=north:{north},south:{token_of("south")}",
+    "SUBSCRIBER_TOKENS=grid:{grid}",
+  ]
+  with_options(variables, () => {
+    expect send("north", "login {north}\n") == "ok north 500\n"
+    expect send("grid", "login {grid}\r\n") == "ok grid subscriber\n"
+  })
+}
+
 test "the broker doesn't start if the places that it keeps leave none for a guest" {
   turbines = "TURBINE_TOKENS=north:{token_of("north")},south:{token_of("south")}"
   subscribers = "SUBSCRIBER_TOKENS=grid:{token_of("grid")}"
