@@ -1,4 +1,5 @@
 // These tests run the real main on a simulated network and clock.
+import json
 import net
 import random
 import tasks
@@ -516,6 +517,51 @@ test "the broker doesn't start with a swapped, short, long or spaced token, and 
   stderr = refusal_to_start(variables, "north=500ms south=250ms")
   expect stderr.lines().last() is some(line) and line.contains(variable) and line.contains(reason)
   for part in ["zq7", "0123456789", "grid", "north", "west"] { expect not stderr.contains(part) }
+}
+
+// Each token, and whether README.md allows it. An é has two bytes.
+const candidate_tokens: List<(Text, Bool)> = [
+  ("zq7", false),
+  ("zq7".pad_end(15, 'x'), false),
+  ("zq7".pad_end(16, 'x'), true),
+  ("zq7".pad_end(500, 'x'), true),
+  ("zq7".pad_end(501, 'x'), false),
+  ("zq7" + "é".repeat(6), false),
+  ("zq7" + "é".repeat(7), true),
+  ("zq7" + "é".repeat(249), false),
+  ("zq7:a:b:c:d:e:f:", true),
+  ("zq7-0123456789 abcdef", false),
+  ("zq7-0123456789\tabcdef", false),
+  ("zq7-0123456789\u{a0}abcdef", false),
+  ("zq7-0123456789abcdef ", false),
+]
+
+test "wherever and however a token is given, it can log in, or the broker doesn't start" {
+  set_time_limit(120s)
+  ((token, is_allowed), is_turbine) = (each(candidate_tokens), each(false, true))
+  (variable, other, name) = if is_turbine {
+    ("TURBINE_TOKENS", "south", "north")
+  } else {
+    ("SUBSCRIBER_TOKENS", "mechanic", "grid")
+  }
+
+  var pairs: List<(Text, Text)> = [(other, token_of(other)), (name, token)]
+  if each(false, true) { pairs.reverse() }
+  value = if each(false, true) {
+    json.encode(Map.of(pairs, pair => (pair.1, pair.0)))
+  } else {
+    pairs.map(pair => "{pair.0}:{pair.1}").join(",")
+  }
+
+  setting = "{variable}={value}"
+  if is_allowed {
+    with_options([setting], () => {
+      expect send("owner", "login {token}\n").starts_with("ok {name} ")
+    })
+  } else {
+    stderr = refusal_to_start(["TURBINE_TOKENS=north:{token_of("north")}", setting], "north=1s")
+    expect stderr.contains(variable) and not stderr.contains("zq7") and not stderr.contains(name)
+  }
 }
 
 test "a token may have 16 bytes, or 500" {
