@@ -1,5 +1,6 @@
 // Who may log in. No message here repeats a name from a variable, since that could be a token that
 // was put on the wrong side of its colon.
+import json
 import net
 import settings
 import server/auth
@@ -79,5 +80,30 @@ fn read_subscriber_tokens(turbines: config.Tokens) -> config.Tokens {
 }
 
 fn read_tokens(variable: Literal) -> config.Tokens {
-  if settings.has(variable) { config.tokens_from_env(variable) } else { config.empty_tokens() }
+  if not settings.has(variable) { return config.empty_tokens() }
+  tokens = config.tokens_from_env(variable)
+
+  // The library keeps only the tokens' hashes, so the variable is read again to check them.
+  value = settings.secret(variable) else return tokens
+  written = tokens_in(value.expose()) else fail config.invalid(variable, "it isn't valid JSON")
+  for token in written {
+    if fault_in(token) is some(fault) { fail config.invalid(variable, fault) }
+  }
+
+  tokens
+}
+
+// The library takes name:token pairs, or a JSON object that maps each token to its name.
+fn tokens_in(value: Str) -> List<Text>? {
+  if value.trim().starts_with("\{") { return (try json.try_decode<Map<Text, Text>>(value)).keys() }
+  value.split(',').map(pair => pair.cut(':').1 else "")
+}
+
+// A short token can be guessed, and may be a name that was swapped with its token. A `login` can't
+// carry one that's much longer, or that's two words.
+fn fault_in(token: Str) -> LogLine? {
+  if token.size < 16 { return "a token is under 16 bytes, or was swapped with its name" }
+  if token.size > 500 { return "a token is over 500 bytes" }
+  if token.chars.any(char => char.is_space()) { return "a token has whitespace in it" }
+  none
 }

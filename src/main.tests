@@ -491,7 +491,8 @@ test "the broker says what's wrong with SUBSCRIBER_TOKENS, and gives no token aw
     ("west:{grid}", "shares a name"),
     ("Grid Op:{grid}", "a name has to be"),
     ("{"g".repeat(65)}:{grid}", "a name has to be"),
-    ("{token_of("GRID")}:grid", "a name has to be"),
+    ("{token_of("GRID")}:grid", "under 16 bytes"),
+    ("{token_of("GRID")}:{"g".repeat(16)}", "a name has to be"),
     ("{grid}", "name:token pairs"),
     ("grid:{grid},mechanic:{grid}", "no token can be repeated"),
   )
@@ -867,17 +868,16 @@ test "a public address that keeps guessing is told to try later, and its turbine
   })
 }
 
-// Only tokens under 16 bytes are counted.
 test "a right token of either kind isn't a wrong guess, and isn't logged" {
-  with_options(["TURBINE_TOKENS=north:zq7n,south:zq7s", "SUBSCRIBER_TOKENS=grid:zq7g"], () => {
+  with_grid([], () => {
     come_from_public_address(connections: 41, logins: 120)
     since = checkpoint()
-    expect send("owner", "login zq7n\nlogin zq7g\n".repeat(40))
+    expect send("owner", "login {token_of("north")}\nlogin {token_of("grid")}\n".repeat(40))
       == "ok north 500\nok grid subscriber\n".repeat(40)
     replies = tasks.map_index(40, i => send("thief-{i}", "login guess-{i}\n"))
     expect replies.count(reply => reply == "bye bad_token\n") == 30
     expect replies.count(reply => reply == "bye try_later\n") == 10
-    expect not since.was_logged("zq7")
+    expect not since.was_logged(token_of(""))
   })
 }
 
