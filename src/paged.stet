@@ -38,17 +38,19 @@ pub fn Paged.put(edit self, second: Int, row: V) {
   @pages.get_or_insert(page_of(second), Table()).put(second, row)
 }
 
-// A page goes with its last row.
-pub fn Paged.remove(edit self, second: Int) {
+// Rows are removed oldest first, so a page goes with its last second.
+pub fn Paged.remove_oldest(edit self, second: Int) {
+  proved require every other: Int { other >= second or @get(other) is none }
   claim @get(second) is none
   claim every other: Int {
     other == second or identical(@get(other), (old self).get(other))
   }
 
-  if not @has(second) { return }
-  edit page = @pages.at_to_edit(page_of(second))
-  page.remove(second)
-  if page.is_empty() { @pages.remove(page_of(second)) }
+  if second.floor_mod(page_size) == page_size - 1 {
+    @pages.remove(page_of(second))
+  } else if @has(second) {
+    @pages.at_to_edit(page_of(second)).remove(second)
+  }
 }
 
 test "a page holds only its own seconds, and goes with the last of them" {
@@ -56,7 +58,7 @@ test "a page holds only its own seconds, and goes with the last of them" {
   for second in -1500..1500 { squares.put(second, second * second) }
   expect squares.pages.size() == 4 and not squares.pages.any((_, page) => page.size() > page_size)
 
-  for second in -2000..1024 { squares.remove(second) }
-  expect squares.pages.size() == 1 and squares.get(1023) is none and squares.get(1100) == 1_210_000
-  expect squares.keys().sorted() == List.filled_by(476, i => 1024 + i)
+  for second in -2000..1030 { squares.remove_oldest(second) }
+  expect squares.pages.size() == 1 and squares.get(1029) is none and squares.get(1100) == 1_210_000
+  expect squares.keys().sorted() == List.filled_by(470, i => 1030 + i)
 }

@@ -186,6 +186,6 @@ pub fn Timeline.forget_before(edit self, second: Int) {
   claim @kept_from == max(second, old @kept_from) and @now == old @now and @history == old @history
   claim every end: Int { @has_cut(end) == ((old self).has_cut(end) and end >= second) }
 
-  for end in @kept_from..second { @slices.remove(end) }
+  for end in @kept_from..second { @slices.remove_oldest(end) }
   @kept_from = max(second, @kept_from)
 }
