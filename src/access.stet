@@ -102,7 +102,10 @@ fn tokens_in(value: Str) -> List<Text>? {
 // A short token can be guessed, and may be a name that was swapped with its token. A `login` can't
 // carry one that's much longer, or that's two words.
 fn fault_in(token: Str) -> LogLine? {
-  if token.size < 16 { return "a token is under 16 bytes, or was swapped with its name" }
+  if token.size < 16 {
+    return "a token is under 16 bytes, or was swapped with its name"
+  }
+
   if token.size > 500 { return "a token is over 500 bytes" }
   if token.chars.any(char => char.is_space()) { return "a token has whitespace in it" }
   none

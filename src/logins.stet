@@ -40,7 +40,11 @@ fn LoginList.admit(edit self, client_id: Int, name: Str) -> Int? {
   @release(client_id)
   holders = @logins.filter(each => each.name == name)
   loser: Int? = if holders.size >= max_per_name { holders[0].client_id } else { none }
-  if loser is some(oldest) { @release(oldest) }
+  if loser is some(oldest) {
+    proof leaving_frees_a_place(@logins, oldest, name)
+    @release(oldest)
+  }
+
   @logins.push(Login { client_id, name })
   loser
 }
@@ -52,4 +56,17 @@ fn LoginList.release(edit self, client_id: Int) {
   claim @logins == without(old @logins, client_id)
 
   @logins.retain(each => each.client_id != client_id)
+  prove every name: Text { under(@logins, name).size <= 2 } by {
+    leaving_frees_a_place(old @logins, client_id, name)
+  }
+}
+
+proof fn leaving_frees_a_place(logins: [Login], client_id: Int, name: Text) {
+  spec (before, after) = (under(logins, name), under(without(logins, client_id), name))
+  claim after.size <= before.size
+  claim if before.size > 0 and before[0].client_id == client_id { after.size < before.size }
+
+  if logins.size > 0 {
+    leaving_frees_a_place(logins[..logins.size - 1], client_id, name)
+  }
 }
