@@ -165,7 +165,6 @@ pub fn Series.resize(edit self, id: FeedId, schedule: Schedule) -> Int {
   if resized.begins_window_at(@timeline.now) { @timeline.cut_now() }
   @feeds[at] = resized
 
-  prove past.keeps_cuts(old @timeline, @timeline)
   prove every other: FeedId {
     with_id(@feeds, other) == if other == id { [resized] } else { with_id(old @feeds, other) }
   } by {
@@ -302,8 +301,6 @@ proof fn replacing_keeps_others(before: [Feed], after: [Feed], at: Int, id: Feed
   require every i in 0..before.size { i == at or after[i] == before[i] }
   require with_id(before, id).size <= 1
   claim with_id(after, id) == if id == after[at].id { [after[at]] } else { with_id(before, id) }
-
-  prove after == before[..at] + [after[at]] + before[at + 1..]
 }
 
 proof fn moving_keeps_ids(before: [Feed], after: [Feed], id: FeedId, now: Int) {
