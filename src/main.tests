@@ -16,17 +16,61 @@ const start = 1_803_891_660_000
 
 fn wait_until(offset: Duration) { wait(Duration.from_ms(start - checkpoint().at) + offset) }
 
-// North has two readings a second, and south has one. West has a token, but isn't on the roster.
-fn with_server(scenario: fn()) { with_options([], scenario) }
+// The value of a variable that gives each name its own token.
+fn tokens_for(names: [Str]) -> Text { names.map(name => "{name}:{token_of(name)}").join(",") }
 
-fn with_options(options: [Str], scenario: fn()) {
-  tokens = ["north", "south", "west"].map(name => "{name}:{token_of(name)}").join(",")
-  variable = "TURBINE_TOKENS={tokens}"
-  usual: List<Str> = [variable, "--listen", "127.0.0.1:8090", "north=500ms", "south=1s"]
-  scenarios.run(main, settings: usual + options, () => {
+// How a broker is started. As it stands, north has two readings a second, and south has one. West
+// has a token, but isn't listed. A variable or an option that's none is left out.
+data Setup {
+  turbines: List<Text> = ["north=500ms", "south=1s"],
+  turbine_tokens: Text? = tokens_for(["north", "south", "west"]),
+  subscriber_tokens: Text? = none,
+  grace: Text? = none,
+  slots: Int? = none,
+}
+
+// The same, and the grid operator has a token.
+const grid_is_known = Setup { subscriber_tokens: tokens_for(["grid"]) }
+
+// Each of these turbines has a token, and so has the grid operator.
+fn Setup.listing(turbines: [Text]) -> Setup {
+  turbine_tokens = tokens_for(turbines.map(entry => entry.cut('=').0))
+  Setup { ..grid_is_known, turbines, turbine_tokens }
+}
+
+fn Setup.variables(self) -> List<Text> {
+  var variables = List<Text>()
+  if @turbine_tokens is some(value) { variables.push("TURBINE_TOKENS={value}") }
+  if @subscriber_tokens is some(value) { variables.push("SUBSCRIBER_TOKENS={value}") }
+  variables
+}
+
+fn Setup.arguments(self) -> List<Text> {
+  var options: List<Text> = ["--listen", "127.0.0.1:8090"]
+  if @grace is some(grace) { options += ["--grace", grace] }
+  if @slots is some(slots) { options += ["--max-connections", "{slots}"] }
+  options + @turbines
+}
+
+// Starts a broker, and plays the scene from `start` on.
+fn with_broker(setup: Setup, scene: fn()) {
+  scenarios.run(main, settings: setup.variables() + setup.arguments(), () => {
     wait_until(0s)
-    scenario()
+    scene()
   })
+}
+
+// Expects the broker to exit with 2 before it listens, and returns its standard error.
+fn refusal_to_start(setup: Setup) -> Text {
+  var stderr = ""
+  scenarios.run(main, autostart: false, settings: setup.variables(), () => {
+    ended = scenarios.run_command(setup.arguments().join(" "))
+    expect ended.exit_code == 2 and ended.stdout == ""
+    stderr = ended.stderr
+  })
+
+  expect not stderr.contains(token_of(""))  // Every token ends with this.
+  stderr
 }
 
 // Sends text on the named connection, which stays open, and returns what arrives at once.
@@ -53,7 +97,7 @@ fn subscribe(connection: Str, request: Str) {
 }
 
 test "a subscriber gets each window, and one with a missing reading is marked" {
-  with_server(() => {
+  with_broker(Setup {}, () => {
     log_in("north")
     expect send("grid", "subscribe n north 2s 1s\n") == "ok {start + 1000}\n"
     _ = send("north", reading(-1s, 10) + reading(-0.5s, 30) + reading(0s, -5) + reading(0.5s, 2))
@@ -73,7 +117,7 @@ test "a subscriber gets each window, and one with a missing reading is marked" {
 }
 
 test "the largest and the smallest readings reach a subscriber unaltered" {
-  with_server(() => {
+  with_broker(Setup {}, () => {
     subscribe("grid", "big north 1s 1s")
     log_in("north")
     _ = send("north", reading(0s, Int.max_value()) + reading(0.5s, Int.max_value()))
@@ -93,7 +137,7 @@ test "the largest and the smallest readings reach a subscriber unaltered" {
 }
 
 test "the island's window pools the turbines, and is incomplete if one of them is silent" {
-  with_server(() => {
+  with_broker(Setup {}, () => {
     log_in("north")
     log_in("south")
     subscribe("grid", "island all 1s 1s")
@@ -110,7 +154,7 @@ test "the island's window pools the turbines, and is incomplete if one of them i
 }
 
 test "subscribers who come and go at the same time don't change another's figures" {
-  with_server(() => {
+  with_broker(Setup {}, () => {
     log_in("south")
     subscribe("grid", "x all 4s 4s")
     _ = send("south", List.filled_by(4, i => reading(1s * i, 10 * i)).join(""))
@@ -132,7 +176,7 @@ test "subscribers who come and go at the same time don't change another's figure
 }
 
 test "a feed's name belongs to its connection, and ends when it's unsubscribed" {
-  with_server(() => {
+  with_broker(Setup {}, () => {
     subscribe("a", "x south 1s 5s")
     subscribe("b", "x south 1s 5s")
     expect send("a", "subscribe x north 1s 1s\n") == "error feed_exists\n"
@@ -146,7 +190,7 @@ test "a feed's name belongs to its connection, and ends when it's unsubscribed" 
 }
 
 test "a subscription needs a source on the roster, and whole seconds up to a day" {
-  with_server(() => {
+  with_broker(Setup {}, () => {
     expect send("a", "subscribe x west 1s 1s\n") == "error unknown_source\n"
     expect send("a", "subscribe x north 1500ms 1s\n") == "error bad_window\n"
     expect send("a", "subscribe x north 1m 0s\n") == "error bad_window\n"
@@ -161,7 +205,7 @@ fn subscribe_to_many(connection: Str) {
 }
 
 test "a connection has a quota of feeds, which doesn't affect the others" {
-  with_server(() => {
+  with_broker(Setup {}, () => {
     subscribe_to_many("greedy")
     expect send("greedy", "subscribe more north 1s 1s\n") == "error too_many_feeds\n"
     subscribe("grid", "more north 1s 1s")
@@ -177,7 +221,7 @@ fn hold_feeds(connections: Int) {
 
 test "the feeds of a connection that closes make room for others" {
   set_time_limit(480s)
-  with_server(() => {
+  with_broker(Setup {}, () => {
     hold_every_feed()
     expect send("grid", "subscribe x north 1m 10s\n") == "error too_many_feeds\n"
 
@@ -188,7 +232,7 @@ test "the feeds of a connection that closes make room for others" {
 }
 
 // Eight slots, with two turbines on the roster, leave room for four guests.
-fn with_eight_slots(scenario: fn()) { with_options(["--max-connections", "8"], scenario) }
+const eight_slots = Setup { slots: 8 }
 
 fn crowd_request() -> Text {
   each(
@@ -202,7 +246,7 @@ fn crowd_request() -> Text {
 }
 
 test "a crowd can't keep a turbine out, and so cost a subscriber its readings" {
-  with_eight_slots(() => {
+  with_broker(eight_slots, () => {
     subscribe("grid", "x all 1s 10s")
     request = crowd_request()
     for i in 0..12 {
@@ -223,7 +267,7 @@ test "a crowd can't keep a turbine out, and so cost a subscriber its readings" {
 }
 
 test "a guest keeps its place until it closes or logs in" {
-  with_eight_slots(() => {
+  with_broker(eight_slots, () => {
     for guest in ["a", "b", "c", "north"] { subscribe(guest, "x all 1h 1h") }
     expect send("a", "unsubscribe x\n") == "ok\n"
     refused = write_bytes("d", "subscribe x all 1h 1h\n", 1s)
@@ -238,7 +282,7 @@ test "a guest keeps its place until it closes or logs in" {
 }
 
 test "guests who arrive at once get exactly the places that there are" {
-  with_eight_slots(() => {
+  with_broker(eight_slots, () => {
     replies = simulate(
       only: [],
       () => tasks.map_index(6, i => send("guest-{i}", "subscribe x all 1h 1h\n")),
@@ -248,19 +292,13 @@ test "guests who arrive at once get exactly the places that there are" {
   })
 }
 
-// The grid operator has a token.
-fn with_grid(options: [Str], scenario: fn()) {
-  variable = "SUBSCRIBER_TOKENS=grid:{token_of("grid")}"
-  with_options(options + [variable[..]], scenario)
-}
-
 fn log_in_subscriber(connection: Str, name: Str) {
   expect send(connection, "login {token_of(name)}\n") == "ok {name} subscriber\n"
 }
 
 test "a subscriber that logs in gets its feeds, though strangers hold all 10,000" {
   set_time_limit(480s)
-  with_grid([], () => {
+  with_broker(grid_is_known, () => {
     hold_every_feed()
     expect send("grid", "subscribe g0 all 1m 10s\n") == "error too_many_feeds\n"
     log_in_subscriber("grid", "grid")
@@ -278,7 +316,7 @@ test "a subscriber that logs in gets its feeds, though strangers hold all 10,000
 }
 
 test "a subscriber that logs in has room for two connections, though strangers hold every place" {
-  with_grid(["--max-connections", "40"], () => {
+  with_broker(Setup { ..grid_is_known, slots: 40 }, () => {
     for i in 0..26 { subscribe("stranger-{i}", "x all 1h 1h") }
     expect send("stranger-26", "subscribe x all 1h 1h\n") == "bye full\n"
     for connection in ["a", "b"] {
@@ -296,8 +334,7 @@ test "whatever a crowd sends, and whenever it comes, everyone with a token gets 
   (slots, name_count) = each((7, 1), (10, 2), (16, 3))
   request = crowd_request()
   names = List.filled_by(name_count, i => "known-{i}")
-  variable = "SUBSCRIBER_TOKENS={names.map(name => "{name}:{token_of(name)}").join(",")}"
-  with_options([variable, "--max-connections", "{slots}"], () => {
+  with_broker(Setup { subscriber_tokens: tokens_for(names), slots }, () => {
     // Before each login, the crowd tries again for every slot.
     owners = names + ["north", "south"] + names
     for at, owner in owners {
@@ -320,7 +357,7 @@ fn come_from_public_address(connections: Int, logins: Int, address: u32 = 7) {
 test "a subscriber gets past a crowd, however many of them share its public address" {
   neighbor_count = each(0, 8, 26)
   crowd_size = each(30, 36, 40)
-  with_grid(["--max-connections", "40"], () => {
+  with_broker(Setup { ..grid_is_known, slots: 40 }, () => {
     for i in 0..crowd_size {
       address = if i < neighbor_count { 1 } else { 2 + i }
       come_from_public_address(connections: 1, logins: 0, address: u32(address))
@@ -357,7 +394,7 @@ test "whatever guests send, they share 5,000 commands a second, and a turbine wa
     "login {token_of("west")}\n".repeat(2),
   )
   guest_count = each(1, 10)
-  with_server(() => {
+  with_broker(Setup {}, () => {
     // A scene takes this long over any exchange, give or take a millisecond or two.
     overhead = time_to_answer("south", "login {token_of("south")}\n")
     (guest_times, turbine_time) = tasks.all(
@@ -382,8 +419,7 @@ test "subscribers that log in share 1,000 commands a second, which guests neithe
   pair = each("subscribe x all 1h 1h\nunsubscribe x\n", "unsubscribe x\nreading 0 0\n")
   names: List<Str> = each(["grid"], ["grid", "grid", "mechanic", "mechanic"])
   guest_count = each(0, 1, 50)
-  variable = "SUBSCRIBER_TOKENS=grid:{token_of("grid")},mechanic:{token_of("mechanic")}"
-  with_options([variable], () => {
+  with_broker(Setup { subscriber_tokens: tokens_for(["grid", "mechanic"]) }, () => {
     // The first guest is one that has lost its login.
     overhead = time_to_answer("guest-0", "login {token_of("grid")}\n")
     for connection in ["a", "b"] { log_in_subscriber(connection, "grid") }
@@ -406,7 +442,7 @@ test "subscribers that log in share 1,000 commands a second, which guests neithe
 }
 
 test "turbines may take every slot, and then a newcomer is told that the broker is full" {
-  with_eight_slots(() => {
+  with_broker(eight_slots, () => {
     login = "login {token_of("north")}\n"
     for i in 0..8 { expect send("north-{i}", login) == "ok north 500\n" }
     expect write_bytes("north-8", login, 5s).bytes() == "bye full\n"
@@ -414,71 +450,42 @@ test "turbines may take every slot, and then a newcomer is told that the broker 
 }
 
 test "the broker doesn't start if it has no room for a subscriber" {
-  scenarios.run(
-    main,
-    autostart: false,
-    settings: ["TURBINE_TOKENS=north:{token_of("north")}"],
-    () => {
-      ended = scenarios.run_command("--listen 127.0.0.1:8090 --max-connections 2 north=1s")
-      expect ended.exit_code == 2 and ended.stderr.contains("no room for subscribers")
-    },
-  )
-}
-
-// Expects the broker to exit with 2 before it listens, and returns its standard error.
-fn refusal_to_start(variables: [Str], arguments: Str) -> Text {
-  var stderr = ""
-  scenarios.run(main, autostart: false, settings: variables, () => {
-    ended = scenarios.run_command("--listen 127.0.0.1:8090 {arguments}")
-    expect ended.exit_code == 2 and ended.stdout == ""
-    stderr = ended.stderr
-  })
-
-  expect not stderr.contains(token_of(""))  // Every token ends with this.
-  stderr
+  setup = Setup { turbines: ["north=1s"], turbine_tokens: tokens_for(["north"]), slots: 2 }
+  expect refusal_to_start(setup).contains("no room for subscribers")
 }
 
 test "the broker doesn't start if a turbine's name is mistyped beside its token" {
-  tokens = "north:{token_of("north")},suoth:{token_of("south")}"
-  expect refusal_to_start(["TURBINE_TOKENS={tokens}"], "north=500ms south=250ms").contains("south")
+  turbine_tokens = "north:{token_of("north")},suoth:{token_of("south")}"
+  expect refusal_to_start(Setup { turbine_tokens }).contains("south")
 }
 
 test "the broker doesn't start if a turbine is named `all` or `none`" {
   name = each("all", "none")
-  tokens = "TURBINE_TOKENS=north:{token_of("north")},{name}:{token_of(name)}"
-  expect refusal_to_start([tokens], "north=1s {name}=1s").contains("isn't all or none")
+  expect refusal_to_start(Setup.listing(["north=1s", "{name}=1s"])).contains("isn't all or none")
 }
 
 test "a turbine's name may begin with `none`" {
-  with_roster(["north=1s", "none-1=1s"], () => log_in("none-1"))
+  with_broker(Setup.listing(["north=1s", "none-1=1s"]), () => log_in("none-1"))
 }
 
 test "either every listed turbine can log in, or the broker names each that can't and exits" {
   listed: List<Str> = ["north", "south", "reef"]
   given = listed.filter(_ => each(true, false))
   spare: List<Str> = if each(true, false) { ["west"] } else { [] }
-  variable = "TURBINE_TOKENS={(given + spare).map(name => "{name}:{token_of(name)}").join(",")}"
+  turbines = listed.map(name => "{name}=1s")
+  setup = Setup { turbines, turbine_tokens: tokens_for(given + spare) }
   if given == listed {
-    settings: List<Str> = [
-      variable,
-      "--listen",
-      "127.0.0.1:8090",
-      "north=1s",
-      "south=1s",
-      "reef=1s",
-    ]
-    scenarios.run(main, settings: settings, () => {
-      for name in listed { log_in(name) }
-    })
+    with_broker(setup, () => for name in listed { log_in(name) })
   } else {
-    stderr = refusal_to_start([variable], "north=1s south=1s reef=1s")
+    stderr = refusal_to_start(setup)
     for name in listed { expect stderr.contains(name) == not given.has(name) }
   }
 }
 
 test "each turbine that has no token is named, however many there are" {
   names = List.filled_by(300, i => i.zero_pad(64))
-  stderr = refusal_to_start([], names.map(name => "{name}=1s").join(" "))
+  stderr =
+    refusal_to_start(Setup { turbines: names.map(name => "{name}=1s"), turbine_tokens: none })
   expect names.all(name => stderr.contains(name))
 }
 
@@ -496,8 +503,7 @@ test "the broker says what's wrong with SUBSCRIBER_TOKENS, and gives no token aw
     ("{grid}", "name:token pairs"),
     ("grid:{grid},mechanic:{grid}", "no token can be repeated"),
   )
-  variables = ["TURBINE_TOKENS=north:{north},west:{west}", "SUBSCRIBER_TOKENS={value}"]
-  stderr = refusal_to_start(variables, "north=1s")
+  stderr = refusal_to_start(Setup { subscriber_tokens: value })
   expect stderr.contains("SUBSCRIBER_TOKENS") and stderr.contains(reason)
 }
 
@@ -514,8 +520,7 @@ test "the broker doesn't start with a swapped, short, long or spaced token, and 
     ("{good},west-secret-0123456789:west", "", "TURBINE_TOKENS", "under 16 bytes"),
     ("{token_of("north")}:north,south:{token_of("south")}", "", "TURBINE_TOKENS", "under 16 bytes"),
   )
-  variables = ["TURBINE_TOKENS={turbines}", "SUBSCRIBER_TOKENS={subscribers}"]
-  stderr = refusal_to_start(variables, "north=500ms south=250ms")
+  stderr = refusal_to_start(Setup { turbine_tokens: turbines, subscriber_tokens: subscribers })
   expect stderr.lines().last() is some(line) and line.contains(variable) and line.contains(reason)
   for part in ["zq7", "0123456789", "grid", "north", "west"] { expect not stderr.contains(part) }
 }
@@ -554,52 +559,47 @@ test "wherever and however a token is given, it can log in, or the broker doesn'
     pairs.map(pair => "{pair.0}:{pair.1}").join(",")
   }
 
-  setting = "{variable}={value}"
+  setup = if is_turbine {
+    Setup { turbine_tokens: value }
+  } else {
+    Setup { subscriber_tokens: value }
+  }
+
   if is_allowed {
-    with_options([setting], () => {
+    with_broker(setup, () => {
       expect send("owner", "login {token}\n").starts_with("ok {name} ")
     })
   } else {
-    stderr = refusal_to_start(["TURBINE_TOKENS=north:{token_of("north")}", setting], "north=1s")
+    stderr = refusal_to_start(setup)
     expect stderr.contains(variable) and not stderr.contains("zq7") and not stderr.contains(name)
   }
 }
 
 test "a token may have 16 bytes, or 500" {
   (north, grid) = ("n".repeat(16), "g".repeat(500))
-  variables = [
-    "TURBINE_TOKENS=north:{north},south:{token_of("south")}",
-    "SUBSCRIBER_TOKENS=grid:{grid}",
-  ]
-  with_options(variables, () => {
+  turbine_tokens = "north:{north},south:{token_of("south")}"
+  with_broker(Setup { turbine_tokens, subscriber_tokens: "grid:{grid}" }, () => {
     expect send("north", "login {north}\n") == "ok north 500\n"
     expect send("grid", "login {grid}\r\n") == "ok grid subscriber\n"
   })
 }
 
 test "the broker doesn't start if the places that it keeps leave none for a guest" {
-  turbines = "TURBINE_TOKENS=north:{token_of("north")},south:{token_of("south")}"
-  subscribers = "SUBSCRIBER_TOKENS=grid:{token_of("grid")}"
-  stderr = refusal_to_start([turbines, subscribers], "--max-connections 6 north=1s south=1s")
-  expect stderr.contains("no room for subscribers")
+  expect refusal_to_start(Setup { ..grid_is_known, slots: 6 }).contains("no room for subscribers")
 }
 
 test "two places are kept for each subscriber's name, and none if there's no such name" {
-  one = "SUBSCRIBER_TOKENS=grid:{token_of("grid")}"
-  (variables, slots, places): (List<Text>, Int, Int) = each(
-    ([], 40, 28),
-    (["SUBSCRIBER_TOKENS="], 40, 28),
-    ([one], 7, 1),
-    (["{one},grid:{token_of("spare")}"], 7, 1),
-  )
-  with_options(variables + ["--max-connections", "{slots}"], () => {
+  one = tokens_for(["grid"])
+  (subscriber_tokens, slots, places): (Text?, Int, Int) =
+    each((none, 40, 28), ("", 40, 28), (one, 7, 1), ("{one},grid:{token_of("spare")}", 7, 1))
+  with_broker(Setup { subscriber_tokens, slots }, () => {
     for i in 0..places { subscribe("stranger-{i}", "x all 1h 1h") }
     expect send("latecomer", "subscribe x all 1h 1h\n") == "bye full\n"
   })
 }
 
 test "a subscriber that stops reading is dismissed without a gap, and delays nobody" {
-  with_grid([], () => {
+  with_broker(grid_is_known, () => {
     if each(false, true) { log_in_subscriber("stalled", "grid") }
     subscribe_to_many("stalled")
     subscribe("grid", "x south 1s 1s")
@@ -618,7 +618,7 @@ test "a subscriber that stops reading is dismissed without a gap, and delays nob
 }
 
 test "turbines and subscribers may be silent, and nobody else may" {
-  with_server(() => {
+  with_broker(Setup {}, () => {
     log_in("north")
     subscribe("mechanic", "x north 1h 1m")
     expect receive("loiterer") == ""
@@ -630,7 +630,7 @@ test "turbines and subscribers may be silent, and nobody else may" {
 }
 
 test "a subscriber that has logged in may only be silent if it has a feed" {
-  with_grid([], () => {
+  with_broker(grid_is_known, () => {
     for connection in ["a", "b"] { log_in_subscriber(connection, "grid") }
     subscribe("a", "x north 1h 1m")
     wait(2m)
@@ -641,17 +641,17 @@ test "a subscriber that has logged in may only be silent if it has a feed" {
 }
 
 test "a turbine logs in with its token, and is told its period" {
-  with_server(() => {
+  with_broker(Setup {}, () => {
     expect send("north", "login {token_of("north")}\n") == "ok north 500\n"
     expect send("west", "login {token_of("west")}\n") == "error unknown_turbine\n"
   })
 }
 
 // Seven slots leave one place for a guest, and a stranger has it.
-fn with_no_place_left(scenario: fn()) {
-  with_grid(["--max-connections", "7"], () => {
+fn with_no_place_left(scene: fn()) {
+  with_broker(Setup { ..grid_is_known, slots: 7 }, () => {
     subscribe("stranger", "x all 1h 1h")
-    scenario()
+    scene()
   })
 }
 
@@ -681,7 +681,7 @@ test "when a subscriber's connections log in at once, each gets in, and two of t
 }
 
 test "a subscriber's login frees its place as a guest, and one that's refused needs such a place" {
-  with_grid(["--max-connections", "7"], () => {
+  with_broker(Setup { ..grid_is_known, slots: 7 }, () => {
     for connection in ["a", "b"] {
       subscribe(connection, "x all 1h 1h")
       log_in_subscriber(connection, "grid")
@@ -700,7 +700,7 @@ fn ask(connection: Str, request: Str) -> Text {
 
 test "the oldest login gives way to a third, and its connection keeps its feeds" {
   set_time_limit(480s)
-  with_grid([], () => {
+  with_broker(grid_is_known, () => {
     hold_every_feed()
     wait_until(1m)
     for connection in ["a", "b"] { log_in_subscriber(connection, "grid") }
@@ -722,7 +722,7 @@ fn is_sent_away(connection: Str) -> Bool {
 }
 
 test "a subscriber's dead connections make way for new ones, though strangers hold every place" {
-  with_grid(["--max-connections", "40"], () => {
+  with_broker(Setup { ..grid_is_known, slots: 40 }, () => {
     for i in 0..26 { subscribe("stranger-{i}", "x all 1h 1h") }
     for i in 0..42 {
       log_in_subscriber("grid-{i}", "grid")
@@ -738,7 +738,7 @@ test "a subscriber's dead connections make way for new ones, though strangers ho
 
 test "a connection that loses its login while it isn't reading is cut off only if it has no place" {
   has_place = each(false, true)
-  with_grid(["--max-connections", "7"], () => {
+  with_broker(Setup { ..grid_is_known, slots: 7 }, () => {
     if not has_place { subscribe("stranger", "x all 1h 1h") }
     log_in_subscriber("a", "grid")
     subscribe_to_many("a")
@@ -784,9 +784,8 @@ fn Attendance.log_in(edit self, connection: Str, name: Str) -> Text? {
 
 test "whoever logs in, leaves or stays, the newest login wins, and ends only what it has to" {
   var rng = random.new(each(0..6)), present = Attendance {}
-  variable = "SUBSCRIBER_TOKENS=grid:{token_of("grid")},mechanic:{token_of("mechanic")}"
-  with_options(
-    [variable, "--max-connections", "12"],
+  with_broker(
+    Setup { subscriber_tokens: tokens_for(["grid", "mechanic"]), slots: 12 },
     () => for _ in 0..60 {
       connection = "peer-{rng.below(9)}"
       is_present =
@@ -826,7 +825,7 @@ test "whoever logs in, leaves or stays, the newest login wins, and ends only wha
 }
 
 test "a subscriber's token publishes nothing, and logging in changes nobody's figures" {
-  with_grid([], () => {
+  with_broker(grid_is_known, () => {
     for connection in ["north", "other"] { subscribe(connection, "a north 1s 1s") }
     log_in("north")
     expect send("north", reading(0s, 5)) == "ok\n"
@@ -847,7 +846,7 @@ test "a subscriber's token publishes nothing, and logging in changes nobody's fi
 }
 
 test "a wrong token closes the connection" {
-  with_server(() => {
+  with_broker(Setup {}, () => {
     reply = write_bytes(
       "thief",
       "login {token_of(each("east", "grid"))}\nlogin {token_of("north")}\n",
@@ -859,7 +858,7 @@ test "a wrong token closes the connection" {
 }
 
 test "a public address that keeps guessing is told to try later, and its turbine still gets in" {
-  with_server(() => {
+  with_broker(Setup {}, () => {
     come_from_public_address(connections: 41, logins: 41)
     replies = tasks.map_index(40, i => send("thief-{i}", "login guess-{i}\n"))
     expect replies.count(reply => reply == "bye bad_token\n") == 30
@@ -869,7 +868,7 @@ test "a public address that keeps guessing is told to try later, and its turbine
 }
 
 test "a right token of either kind isn't a wrong guess, and isn't logged" {
-  with_grid([], () => {
+  with_broker(grid_is_known, () => {
     come_from_public_address(connections: 41, logins: 120)
     since = checkpoint()
     expect send("owner", "login {token_of("north")}\nlogin {token_of("grid")}\n".repeat(40))
@@ -882,7 +881,7 @@ test "a right token of either kind isn't a wrong guess, and isn't logged" {
 }
 
 test "a connection publishes for the turbine that it last logged in as, and no other" {
-  with_server(() => {
+  with_broker(Setup {}, () => {
     subscribe("n", "x north 1s 10s")
     subscribe("s", "x south 1s 10s")
     log_in("north")
@@ -899,7 +898,7 @@ test "a connection publishes for the turbine that it last logged in as, and no o
 }
 
 test "readings after a refused login don't count for the turbine that was logged in before" {
-  with_server(() => {
+  with_broker(Setup {}, () => {
     subscribe("grid", "x south 1s 10s")
     log_in("south")
     expect send("south", "login {token_of("west")}\n" + reading(-1s, 777))
@@ -914,9 +913,7 @@ test "readings after a refused login don't count for the turbine that was logged
 test "nothing that an outsider is sent depends on a token, and no token is logged" {
   // The first is nearly what the outsider guesses, and the second is nothing like it.
   secret = each("north-0123456789abcdeg", "zq7".repeat(12))
-  variable = "TURBINE_TOKENS=north:{secret}"
-  scenarios.run(main, settings: [variable, "--listen", "127.0.0.1:8090", "north=1s"], () => {
-    wait_until(0s)
+  with_broker(Setup { turbines: ["north=1s"], turbine_tokens: "north:{secret}" }, () => {
     since = checkpoint()
     expect send("north", "login {secret}\n" + reading(-1s, 5)) == "ok north 1000\nok\n"
     requests = "subscribe x north 1s 1m\nsubscribe y east 1s 1s\nunsubscribe y\n" + reading(0s, 1)
@@ -934,7 +931,7 @@ test "nothing that an outsider is sent depends on a token, and no token is logge
 }
 
 test "only a turbine that has logged in may publish" {
-  with_server(() => {
+  with_broker(Setup {}, () => {
     expect send("thief", reading(0s, 5)) == "error not_logged_in\n"
     _ = send("west", "login {token_of("west")}\n")
     expect send("west", reading(0s, 5)) == "error not_logged_in\n"
@@ -944,7 +941,7 @@ test "only a turbine that has logged in may publish" {
 }
 
 test "a reading has to be on its turbine's schedule, new, and not far ahead" {
-  with_server(() => {
+  with_broker(Setup {}, () => {
     log_in("north")
     expect send("north", reading(500ms, 5) + reading(500ms, 5)) == "ok\nerror duplicate\n"
     expect send("north", reading(501ms, 5)) == "error off_schedule\n"
@@ -955,7 +952,7 @@ test "a reading has to be on its turbine's schedule, new, and not far ahead" {
 }
 
 test "a reading is late once the grace after its second has passed" {
-  with_server(() => {
+  with_broker(Setup {}, () => {
     log_in("north")
     wait_until(2.9s)
     expect send("north", reading(0s, 5)) == "ok\n"
@@ -967,7 +964,7 @@ test "a reading is late once the grace after its second has passed" {
 test "whatever the grace, a reading counts until it ends, and figures are sent when it does" {
   grace = each(0s, 250ms, 1.5s, 7s, 1m)
   is_in_time = each(true, false)
-  with_options(["--grace", "{grace.ms()}ms"], () => {
+  with_broker(Setup { grace: "{grace.ms()}ms" }, () => {
     log_in("south")
     wait_until(90s)
     expect send("grid", "subscribe x south 1s 3m\n") == "ok {start + 120_000}\n"
@@ -985,7 +982,7 @@ test "whatever the grace, a reading counts until it ends, and figures are sent w
 }
 
 test "a reading may be a minute ahead of the clock, whatever the grace" {
-  with_options(["--grace", each("0s", "1m")], () => {
+  with_broker(Setup { grace: each("0s", "1m") }, () => {
     log_in("south")
     is_early = each(true, false)
     wait_until(10s + if is_early { -5ms } else { 5ms })
@@ -995,7 +992,7 @@ test "a reading may be a minute ahead of the clock, whatever the grace" {
 
 // With `only: []` there are no faults, and just the order of the server's tasks changes.
 test "when a turbine's connections send the same reading at once, one of them is accepted" {
-  with_server(() => {
+  with_broker(Setup {}, () => {
     for i in 0..3 { _ = send("north-{i}", "login {token_of("north")}\n") }
     replies = simulate(only: [], () => tasks.map_index(3, i => send("north-{i}", reading(9s, i))))
     expect replies.sorted() == ["error duplicate\n", "error duplicate\n", "ok\n"]
@@ -1003,7 +1000,7 @@ test "when a turbine's connections send the same reading at once, one of them is
 }
 
 test "a line that isn't a command closes the connection" {
-  with_server(() => {
+  with_broker(Setup {}, () => {
     line = each(
       "",
       "hello",
@@ -1030,7 +1027,7 @@ test "a line that isn't a command closes the connection" {
 }
 
 test "when the clock is set forward, the windows that it skipped are reported as incomplete" {
-  with_server(() => {
+  with_broker(Setup {}, () => {
     subscribe("grid", "x south 1m 1m")
     move_clock(10m)
     wait(5s)
@@ -1063,7 +1060,7 @@ type Neighbors = nobody | readers | stalled | flooders
 test "a subscriber who reads gets every window that the clock skipped, whatever others do" {
   set_time_limit(120s)
   (neighbors, is_known, link_delay) = (each(Neighbors.all), each(false, true), each(0s, 300ms))
-  with_grid([], () => {
+  with_broker(grid_is_known, () => {
     if is_known { log_in_subscriber("grid", "grid") }
     subscribe_to_many("grid")
     if neighbors is :readers | :stalled {
@@ -1099,7 +1096,7 @@ test "a subscriber who reads gets every window that the clock skipped, whatever 
 }
 
 test "when the clock is set back, no window is reported twice" {
-  with_server(() => {
+  with_broker(Setup {}, () => {
     log_in("south")
     subscribe("grid", "x south 1s 1s")
     wait_until(2.5s)
@@ -1114,7 +1111,7 @@ test "when the clock is set back, no window is reported twice" {
 }
 
 test "a feed outlasts a clock that's set by exactly an hour" {
-  with_server(() => {
+  with_broker(Setup {}, () => {
     jump = each(1h, -1h)
     subscribe("grid", "x south 1m 1h")
     move_clock(jump)
@@ -1125,7 +1122,7 @@ test "a feed outlasts a clock that's set by exactly an hour" {
 }
 
 test "when the clock is set by over an hour, the broker starts afresh" {
-  with_server(() => {
+  with_broker(Setup {}, () => {
     jump = each(-2h, -1h - 5s, 1h + 5s, 2h, 24h * 3650)
     log_in("south")
     subscribe("grid", "x all 1h 1h")
@@ -1147,7 +1144,7 @@ test "when the clock is set by over an hour, the broker starts afresh" {
 }
 
 test "a shutdown doesn't wait for an idle client" {
-  with_server(() => {
+  with_broker(Setup {}, () => {
     _ = send("north", "login {token_of("north")}\n")
     since = checkpoint()
     send_sigterm()
@@ -1158,7 +1155,7 @@ test "a shutdown doesn't wait for an idle client" {
 }
 
 test "a guest that's waiting for turns still gets its figures, and a goodbye at a shutdown" {
-  with_server(() => {
+  with_broker(Setup {}, () => {
     subscribe("busy", "x south 1s 1m")
     wait_until(1.8s)
     first = write_bytes_until("busy", "unsubscribe y\n".repeat(3000), 1s, _ => true).bytes()
@@ -1174,24 +1171,7 @@ test "a guest that's waiting for turns still gets its figures, and a goodbye at 
   })
 }
 
-// Each turbine that's listed has a token, and so has the grid operator.
-fn with_roster(entries: [Text], scenario: fn()) {
-  tokens = entries.map(entry => "{entry.cut('=').0}:{token_of(entry.cut('=').0)}").join(",")
-  usual: List<Text> = [
-    "TURBINE_TOKENS={tokens}",
-    "SUBSCRIBER_TOKENS=grid:{token_of("grid")}",
-    "--listen",
-    "127.0.0.1:8090",
-  ]
-  scenarios.run(main, settings: usual + entries, () => {
-    wait_until(0s)
-    scenario()
-  })
-}
-
-fn with_three_turbines(scenario: fn()) {
-  with_roster(["north=500ms", "south=250ms", "reef=1500ms"], scenario)
-}
+const three_turbines = Setup.listing(["north=500ms", "south=250ms", "reef=1500ms"])
 
 // Sends a turbine's readings in the order that they're due, from the start of the scene on.
 fn publish(turbine: Str, period: Duration, samples: [Int?]) {
@@ -1224,7 +1204,7 @@ fn expect_once_each(connection: Str, lines: [Text]) {
 }
 
 test "a group's output adds its turbines up, where `all` pools their readings" {
-  with_roster(["north=100ms", "south=250ms"], () => {
+  with_broker(Setup.listing(["north=100ms", "south=250ms"]), () => {
     expect send("grid", "combine grid all 2s 1s\nsubscribe old all 2s 1s\n")
       == "ok {start + 1000}\n".repeat(2)
     publish("north", 100ms, List.filled(20, some(100_000)))
@@ -1241,7 +1221,7 @@ test "a group's output adds its turbines up, where `all` pools their readings" {
 }
 
 test "each group has its own peak and low, and none if one of its turbines is silent" {
-  with_three_turbines(() => {
+  with_broker(three_turbines, () => {
     for request in ["a south+north", "b south", "c all"] { combine("grid", "{request} 1s 1s") }
     publish("north", 500ms, [10, 40])
     publish("south", 250ms, [30, 5, -50, 0])
@@ -1258,7 +1238,7 @@ test "each group has its own peak and low, and none if one of its turbines is si
 }
 
 test "missing readings are left out and named, whoever else comes and goes in the group" {
-  with_three_turbines(() => {
+  with_broker(three_turbines, () => {
     has_visitor = each(false, true)
     combine("grid", "a south+north 2s 1s")
     if has_visitor { combine("visitor", "x north+south 1s 1s") }
@@ -1279,7 +1259,7 @@ test "missing readings are left out and named, whoever else comes and goes in th
 }
 
 test "a reading counts in each window where it stands, and no longer" {
-  with_three_turbines(() => {
+  with_broker(three_turbines, () => {
     combine("grid", "a north+reef 1s 1s")
     subscribe("grid", "b reef 1s 1s")
     publish("north", 500ms, [1, 2, 3, 4, 5, 6])
@@ -1298,7 +1278,7 @@ test "a reading counts in each window where it stands, and no longer" {
 }
 
 test "a reading still stands for a feed that was asked for after it was settled" {
-  with_roster(["slow=20s"], () => {
+  with_broker(Setup.listing(["slow=20s"]), () => {
     publish("slow", 20s, [7])
     wait_until(7s)
     combine("grid", "a slow 1s 1s")
@@ -1313,7 +1293,7 @@ test "a reading still stands for a feed that was asked for after it was settled"
 }
 
 test "the largest and the smallest readings are combined exactly" {
-  with_three_turbines(() => {
+  with_broker(three_turbines, () => {
     (most, least) = (Int.max_value(), Int.min_value())
     combine("grid", "a north+south 1s 1s")
     publish("north", 500ms, [most, least])
@@ -1328,7 +1308,7 @@ test "the largest and the smallest readings are combined exactly" {
 }
 
 test "`combine` gives the first refusal that applies, and shares its names with `subscribe`" {
-  with_three_turbines(() => {
+  with_broker(three_turbines, () => {
     script: List<(Str, Text)> = [
       ("combine a north+ 0s 1s", "error bad_window"),
       ("combine a north+ 1s 1s", "error bad_group"),
@@ -1359,15 +1339,15 @@ test "`combine` gives the first refusal that applies, and shares its names with 
 const twenty: List<Text> = List.filled_by(20, i => "t{i}")
 
 // A stranger holds `all`, the twenty groups that leave one out, and t0 with each of t1 to t11.
-fn with_groups_held(scenario: fn()) {
-  with_roster(twenty.map(name => "{name}=1ms"), () => {
+fn with_groups_held(scene: fn()) {
+  with_broker(Setup.listing(twenty.map(name => "{name}=1ms")), () => {
     combine("first", "all all 1h 1h")
     for left_out in twenty {
       combine("first", "no-{left_out} {twenty.filter(name => name != left_out).join("+")} 1h 1h")
     }
 
     for i in 1..=11 { combine("first", "pair-{i} t0+t{i} 1h 1h") }
-    scenario()
+    scene()
   })
 }
 
@@ -1404,7 +1384,7 @@ test "too many feeds come before too many groups, and a connection's groups end 
 }
 
 test "strangers who ask for new groups at once get exactly the room that's left" {
-  with_roster(twenty[..11].map(name => "{name}=1s"), () => {
+  with_broker(Setup.listing(twenty[..11].map(name => "{name}=1s")), () => {
     thirty = List.filled_by(30, i => "combine {i} t{i / 6}+t{5 + i % 6} 1h 1h\n")
     expect send("first", thirty.join("")).count("ok ") == 30
     replies =
@@ -1416,10 +1396,10 @@ test "strangers who ask for new groups at once get exactly the room that's left"
 
 const long_names: List<Text> = List.filled_by(100, i => i.zero_pad(64))
 
-fn with_long_names(scenario: fn()) { with_roster(long_names.map(name => "{name}=1s"), scenario) }
+const long_roster = Setup.listing(long_names.map(name => "{name}=1s"))
 
 test "a group may name every turbine, however long that makes its line" {
-  with_long_names(() => {
+  with_broker(long_roster, () => {
     request = "combine a {long_names.reversed().join("+")} 1s 1m\n"
     cut = each(0, 512, 513, 3000)
     expect send("grid", request[..cut]) == ""
@@ -1433,7 +1413,7 @@ test "a group may name every turbine, however long that makes its line" {
 }
 
 test "no other line may be that long, and a group's has an end too" {
-  with_long_names(() => {
+  with_broker(long_roster, () => {
     beginning = each(
       "login {"x".repeat(600)}",
       "subscribe a {"x".repeat(600)}",
@@ -1445,7 +1425,7 @@ test "no other line may be that long, and a group's has an end too" {
 }
 
 test "subscribers whose lines take many batches at the same time each get them all" {
-  with_long_names(() => {
+  with_broker(long_roster, () => {
     requests = List.filled_by(12, feed => "combine {feed} all 1s 1m\n").join("")
     for i in 0..3 {
       expect send("guest-{i}", requests) == "ok {start}\n".repeat(12)
@@ -1463,7 +1443,7 @@ test "subscribers whose lines take many batches at the same time each get them a
 }
 
 test "a `combine` costs another turn for each 4 KB of its line" {
-  with_long_names(() => {
+  with_broker(long_roster, () => {
     overhead = time_to_answer("guest", "unsubscribe x\n")
     (size, turns) = each((4095, 1), (4096, 2))
     request = "combine x {"x".repeat(size - 16)} 1h 1h\n"
@@ -1488,11 +1468,11 @@ fn send_readings() {
 }
 
 // The grid operator asks for the feeds, and then the turbines send their readings.
-fn with_feeds(requests: [Str], scenario: fn()) {
-  with_roster(["north=1s", "south=500ms"], () => {
+fn with_feeds(requests: [Str], scene: fn()) {
+  with_broker(Setup.listing(["north=1s", "south=500ms"]), () => {
     for request in requests { expect send("grid", "{request}\n").starts_with("ok ") }
     send_readings()
-    scenario()
+    scene()
   })
 }
 
@@ -1579,7 +1559,7 @@ test "a resize that's refused, or is another connection's, leaves the feed as it
 test "a stranger may resize a feed, though every feed and group is taken" {
   set_time_limit(480s)
   others = List.filled_by(4, i => "t{i}=1s")
-  with_roster(others + ["north=1s", "south=500ms"], () => {
+  with_broker(Setup.listing(others + ["north=1s", "south=500ms"]), () => {
     combine("grid", "g south+north 6s 2s")
     var groups: List<List<Text>> = [[]]
     for name in ["north", "t0", "t1", "t2", "t3"] { groups += groups.map(names => names + [name]) }
