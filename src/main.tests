@@ -498,7 +498,6 @@ test "the broker says what's wrong with SUBSCRIBER_TOKENS, and gives no token aw
     ("west:{grid}", "shares a name"),
     ("Grid Op:{grid}", "a name has to be"),
     ("{"g".repeat(65)}:{grid}", "a name has to be"),
-    ("{token_of("GRID")}:grid", "under 16 bytes"),
     ("{token_of("GRID")}:{"g".repeat(16)}", "a name has to be"),
     ("{grid}", "name:token pairs"),
     ("grid:{grid},mechanic:{grid}", "no token can be repeated"),
@@ -507,44 +506,47 @@ test "the broker says what's wrong with SUBSCRIBER_TOKENS, and gives no token aw
   expect stderr.contains("SUBSCRIBER_TOKENS") and stderr.contains(reason)
 }
 
-test "the broker doesn't start with a swapped, short, long or spaced token, and prints none of it" {
-  good = "north:{token_of("north")},south:{token_of("south")}"
-  (short, long) = ("zq7".repeat(5), "zq7".repeat(167))
-  (turbines, subscribers, variable, reason): (Text, Text, Str, Str) = each(
-    (good, "grid-secret-0123456789abcdef:grid", "SUBSCRIBER_TOKENS", "under 16 bytes"),
-    (good, "grid:with a space 0123456789", "SUBSCRIBER_TOKENS", "whitespace"),
-    (good, "grid:{short}", "SUBSCRIBER_TOKENS", "under 16 bytes"),
-    (good, "grid:{long}", "SUBSCRIBER_TOKENS", "over 500 bytes"),
-    ("north:{short},south:{token_of("south")}", "", "TURBINE_TOKENS", "under 16 bytes"),
-    ("north:{long},south:{token_of("south")}", "", "TURBINE_TOKENS", "over 500 bytes"),
-    ("{good},west-secret-0123456789:west", "", "TURBINE_TOKENS", "under 16 bytes"),
-    ("{token_of("north")}:north,south:{token_of("south")}", "", "TURBINE_TOKENS", "under 16 bytes"),
-  )
-  stderr = refusal_to_start(Setup { turbine_tokens: turbines, subscriber_tokens: subscribers })
+// Expects the broker not to start, and to say which variable is wrong and why, but none of what's
+// in it.
+fn expect_bad_token(setup: Setup, variable: Str, reason: Str) {
+  stderr = refusal_to_start(setup)
   expect stderr.lines().last() is some(line) and line.contains(variable) and line.contains(reason)
   for part in ["zq7", "0123456789", "grid", "north", "west"] { expect not stderr.contains(part) }
 }
 
-// Each token, and whether README.md allows it. An é has two bytes.
-const candidate_tokens: List<(Text, Bool)> = [
-  ("zq7", false),
-  ("zq7".pad_end(15, 'x'), false),
-  ("zq7".pad_end(16, 'x'), true),
-  ("zq7".pad_end(500, 'x'), true),
-  ("zq7".pad_end(501, 'x'), false),
-  ("zq7" + "é".repeat(6), false),
-  ("zq7" + "é".repeat(7), true),
-  ("zq7" + "é".repeat(249), false),
-  ("zq7:a:b:c:d:e:f:", true),
-  ("zq7-0123456789 abcdef", false),
-  ("zq7-0123456789\tabcdef", false),
-  ("zq7-0123456789\u{a0}abcdef", false),
-  ("zq7-0123456789abcdef ", false),
+test "the broker doesn't start if a name and its token are swapped" {
+  (north, south) = (tokens_for(["north"]), tokens_for(["south"]))
+  (setup, variable) = each(
+    (Setup { subscriber_tokens: "grid-secret-0123456789abcdef:grid" }, "SUBSCRIBER_TOKENS"),
+    (Setup { subscriber_tokens: "{token_of("GRID")}:grid" }, "SUBSCRIBER_TOKENS"),
+    (Setup { turbine_tokens: "{north},{south},west-secret-0123456789:west" }, "TURBINE_TOKENS"),
+    (Setup { turbine_tokens: "{token_of("north")}:north,{south}" }, "TURBINE_TOKENS"),
+  )
+  expect_bad_token(setup, variable, "under 16 bytes")
+}
+
+// Each token, and why README.md doesn't allow it, if it doesn't. An é has two bytes.
+const candidate_tokens: List<(Text, Text?)> = [
+  ("zq7", "under 16 bytes"),
+  ("zq7".pad_end(15, 'x'), "under 16 bytes"),
+  ("zq7".pad_end(16, 'x'), none),
+  ("zq7".pad_end(500, 'x'), none),
+  ("zq7".pad_end(501, 'x'), "over 500 bytes"),
+  ("zq7" + "é".repeat(6), "under 16 bytes"),
+  ("zq7" + "é".repeat(7), none),
+  ("zq7" + "é".repeat(249), "over 500 bytes"),
+  ("zq7:a:b:c:d:e:f:", none),
+  ("zq7-0123456789 abcdef", "whitespace"),
+  ("zq7-0123456789\u{a0}abcdef", "whitespace"),
+
+  // Among name:token pairs, the library refuses these first, in its own words.
+  ("zq7-0123456789\tabcdef", "space"),
+  ("zq7-0123456789abcdef ", "space"),
 ]
 
 test "wherever and however a token is given, it can log in, or the broker doesn't start" {
   set_time_limit(120s)
-  ((token, is_allowed), is_turbine) = (each(candidate_tokens), each(false, true))
+  ((token, fault), is_turbine) = (each(candidate_tokens), each(false, true))
   (variable, other, name) = if is_turbine {
     ("TURBINE_TOKENS", "south", "north")
   } else {
@@ -565,13 +567,12 @@ test "wherever and however a token is given, it can log in, or the broker doesn'
     Setup { subscriber_tokens: value }
   }
 
-  if is_allowed {
+  if fault is some(reason) {
+    expect_bad_token(setup, variable, reason)
+  } else {
     with_broker(setup, () => {
       expect send("owner", "login {token}\n").starts_with("ok {name} ")
     })
-  } else {
-    stderr = refusal_to_start(setup)
-    expect stderr.contains(variable) and not stderr.contains("zq7") and not stderr.contains(name)
   }
 }
 
