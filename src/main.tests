@@ -1,27 +1,22 @@
-// These tests run the real main on a simulated network and clock.
+// Starts the real main on a simulated network and clock, and tests which settings it starts with.
+// The tests of a running broker are in scenes/, with a file for each subject.
 import json
-import net
 import random
 import tasks
 import server/scenarios {
   checkpoint, close, move_clock, send_sigterm, wait, write_bytes, write_bytes_until,
 }
+import ./scenes/steps {
+  ask, combine, come_from_public_address, extremes, figures, follow_many, hold_every_feed,
+  hold_feeds, log_in, log_in_subscriber, long_names, no_power, output, reading, receive, send,
+  start, subscribe, subscribe_to_many, token_of, tokens_for, wait_until,
+}
 
 with scenarios
 
-fn token_of(turbine: Str) -> Text { "{turbine}-0123456789abcdef" }
-
-// Each scene begins at this time, in milliseconds. It's 2027-03-01 09:01 UTC.
-const start = 1_803_891_660_000
-
-fn wait_until(offset: Duration) { wait(Duration.from_ms(start - checkpoint().at) + offset) }
-
-// The value of a variable that gives each name its own token.
-fn tokens_for(names: [Str]) -> Text { names.map(name => "{name}:{token_of(name)}").join(",") }
-
 // How a broker is started. As it stands, north has two readings a second, and south has one. West
 // has a token, but isn't listed. A variable or an option that's none is left out.
-data Setup {
+pub data Setup {
   turbines: List<Text> = ["north=500ms", "south=1s"],
   turbine_tokens: Text? = tokens_for(["north", "south", "west"]),
   subscriber_tokens: Text? = none,
@@ -30,13 +25,15 @@ data Setup {
 }
 
 // The same, and the grid operator has a token.
-const grid_is_known = Setup { subscriber_tokens: tokens_for(["grid"]) }
+pub const grid_is_known = Setup { subscriber_tokens: tokens_for(["grid"]) }
 
 // Each of these turbines has a token, and so has the grid operator.
-fn Setup.listing(turbines: [Text]) -> Setup {
+pub fn Setup.listing(turbines: [Text]) -> Setup {
   turbine_tokens = tokens_for(turbines.map(entry => entry.cut('=').0))
   Setup { ..grid_is_known, turbines, turbine_tokens }
 }
+
+pub const long_roster = Setup.listing(long_names.map(name => "{name}=1s"))
 
 fn Setup.variables(self) -> List<Text> {
   var variables = List<Text>()
@@ -53,7 +50,7 @@ fn Setup.arguments(self) -> List<Text> {
 }
 
 // Starts a broker, and plays the scene from `start` on.
-fn with_broker(setup: Setup, scene: fn()) {
+pub fn with_broker(setup: Setup, scene: fn()) {
   scenarios.run(main, settings: setup.variables() + setup.arguments(), () => {
     wait_until(0s)
     scene()
@@ -71,164 +68,6 @@ fn refusal_to_start(setup: Setup) -> Text {
 
   expect not stderr.contains(token_of(""))  // Every token ends with this.
   stderr
-}
-
-// Sends text on the named connection, which stays open, and returns what arrives at once.
-fn send(connection: Str, text: Str) -> Text {
-  write_bytes(connection, text, 200ms).bytes().utf8_lossy()
-}
-
-fn receive(connection: Str) -> Text { send(connection, "") }
-
-// Logs a turbine in, on a connection that has its name.
-fn log_in(turbine: Str) {
-  expect send(turbine, "login {token_of(turbine)}\n").starts_with("ok {turbine} ")
-}
-
-fn reading(offset: Duration, watts: Int) -> Text { "reading {start + offset.ms()} {watts}\n" }
-
-// The line for a feed's window, whose ends are counted from the start of the scene.
-fn figures(name: Str, from: Duration, to: Duration, rest: Str) -> Text {
-  "figures {name} {start + from.ms()} {start + to.ms()} {rest}\n"
-}
-
-fn subscribe(connection: Str, request: Str) {
-  expect send(connection, "subscribe {request}\n").starts_with("ok ")
-}
-
-test "a subscriber gets each window, and one with a missing reading is marked" {
-  with_broker(Setup {}, () => {
-    log_in("north")
-    expect send("grid", "subscribe n north 2s 1s\n") == "ok {start + 1000}\n"
-    _ = send("north", reading(-1s, 10) + reading(-0.5s, 30) + reading(0s, -5) + reading(0.5s, 2))
-    _ = send("north", reading(1.5s, 7))
-
-    wait_until(2.5s)
-    expect receive("grid") == ""
-    wait_until(6.5s)
-    expect receive("grid")
-      == [
-        figures("n", -1s, 1s, "complete count=4 missing=0 total=37 peak=30 average=9.250"),
-        figures("n", 0s, 2s, "incomplete count=3 missing=1 total=4 peak=7 average=1.333"),
-        figures("n", 1s, 3s, "incomplete count=1 missing=3 total=7 peak=7 average=7.000"),
-        figures("n", 2s, 4s, "incomplete count=0 missing=4 total=0 peak=none average=none"),
-      ].join("")
-  })
-}
-
-test "the largest and the smallest readings reach a subscriber unaltered" {
-  with_broker(Setup {}, () => {
-    subscribe("grid", "big north 1s 1s")
-    log_in("north")
-    _ = send("north", reading(0s, Int.max_value()) + reading(0.5s, Int.max_value()))
-    _ = send("north", reading(1s, Int.min_value()) + reading(1.5s, Int.min_value()))
-
-    wait_until(4.5s)
-    highest = "total=18446744073709551614 peak=9223372036854775807 average=9223372036854775807.000"
-    lowest =
-      "total=-18446744073709551616 peak=-9223372036854775808 average=-9223372036854775808.000"
-    expect receive("grid")
-      == [
-        figures("big", -1s, 0s, "incomplete count=0 missing=2 total=0 peak=none average=none"),
-        figures("big", 0s, 1s, "complete count=2 missing=0 {highest}"),
-        figures("big", 1s, 2s, "complete count=2 missing=0 {lowest}"),
-      ].join("")
-  })
-}
-
-test "the island's window pools the turbines, and is incomplete if one of them is silent" {
-  with_broker(Setup {}, () => {
-    log_in("north")
-    log_in("south")
-    subscribe("grid", "island all 1s 1s")
-    _ = send("north", reading(-1s, 10) + reading(-0.5s, 30) + reading(0s, 1) + reading(0.5s, 2))
-    _ = send("south", reading(-1s, 50))
-
-    wait_until(3.5s)
-    expect receive("grid")
-      == [
-        figures("island", -1s, 0s, "complete count=3 missing=0 total=90 peak=50 average=30.000"),
-        figures("island", 0s, 1s, "incomplete count=2 missing=1 total=3 peak=2 average=1.500"),
-      ].join("")
-  })
-}
-
-test "subscribers who come and go at the same time don't change another's figures" {
-  with_broker(Setup {}, () => {
-    log_in("south")
-    subscribe("grid", "x all 4s 4s")
-    _ = send("south", List.filled_by(4, i => reading(1s * i, 10 * i)).join(""))
-
-    simulate(only: [], () => {
-      _ = tasks.map_index(3, i => {
-        wait(1s * (i + 1))
-        subscribe("visitor-{i}", "x all {i + 1}s 1s")
-        wait(1s)
-        if i == 0 { _ = send("visitor-{i}", "unsubscribe x\n") }
-        if i == 1 { close("visitor-{i}") }
-      })
-    })
-
-    wait_until(7s)
-    expect receive("grid")
-      == figures("x", 0s, 4s, "incomplete count=4 missing=8 total=60 peak=30 average=15.000")
-  })
-}
-
-test "a feed's name belongs to its connection, and ends when it's unsubscribed" {
-  with_broker(Setup {}, () => {
-    subscribe("a", "x south 1s 5s")
-    subscribe("b", "x south 1s 5s")
-    expect send("a", "subscribe x north 1s 1s\n") == "error feed_exists\n"
-    expect send("a", "unsubscribe x\nunsubscribe x\n") == "ok\nerror unknown_feed\n"
-
-    wait_until(3s)
-    expect receive("a") == ""
-    expect receive("b")
-      == figures("x", -1s, 0s, "incomplete count=0 missing=1 total=0 peak=none average=none")
-  })
-}
-
-test "a subscription needs a source on the roster, and whole seconds up to a day" {
-  with_broker(Setup {}, () => {
-    expect send("a", "subscribe x west 1s 1s\n") == "error unknown_source\n"
-    expect send("a", "subscribe x north 1500ms 1s\n") == "error bad_window\n"
-    expect send("a", "subscribe x north 1m 0s\n") == "error bad_window\n"
-    subscribe("a", "x north 24h 24h")
-  })
-}
-
-// Subscribes to as many feeds as a connection may have, each with a window every second.
-fn subscribe_to_many(connection: Str) {
-  requests = List.filled_by(100, i => "subscribe feed-{i} south 1s 1s\n").join("")
-  expect send(connection, requests).count("ok ") == 100
-}
-
-test "a connection has a quota of feeds, which doesn't affect the others" {
-  with_broker(Setup {}, () => {
-    subscribe_to_many("greedy")
-    expect send("greedy", "subscribe more north 1s 1s\n") == "error too_many_feeds\n"
-    subscribe("grid", "more north 1s 1s")
-  })
-}
-
-fn hold_every_feed() { hold_feeds(connections: 100) }
-
-fn hold_feeds(connections: Int) {
-  requests = List.filled_by(100, i => "subscribe feed-{i} south 24h 24h\n").join("")
-  for i in 0..connections { expect send("client-{i}", requests).count("ok ") == 100 }
-}
-
-test "the feeds of a connection that closes make room for others" {
-  set_time_limit(480s)
-  with_broker(Setup {}, () => {
-    hold_every_feed()
-    expect send("grid", "subscribe x north 1m 10s\n") == "error too_many_feeds\n"
-
-    close("client-0")
-    wait(100ms)
-    subscribe("grid", "x north 1m 10s")
-  })
 }
 
 // Eight slots, with two turbines on the roster, leave room for four guests.
@@ -292,29 +131,6 @@ test "guests who arrive at once get exactly the places that there are" {
   })
 }
 
-fn log_in_subscriber(connection: Str, name: Str) {
-  expect send(connection, "login {token_of(name)}\n") == "ok {name} subscriber\n"
-}
-
-test "a subscriber that logs in gets its feeds, though strangers hold all 10,000" {
-  set_time_limit(480s)
-  with_broker(grid_is_known, () => {
-    hold_every_feed()
-    expect send("grid", "subscribe g0 all 1m 10s\n") == "error too_many_feeds\n"
-    log_in_subscriber("grid", "grid")
-    for i in 0..100 { subscribe("grid", "g{i} all 1m 10s") }
-    expect send("grid", "subscribe g100 all 1m 10s\n") == "error too_many_feeds\n"
-
-    // Its feeds count when anyone else asks.
-    expect send("client-0", "unsubscribe feed-0\nsubscribe feed-0 south 24h 24h\n")
-      == "ok\nerror too_many_feeds\n"
-
-    // Only its latest login counts, and a turbine has no such right.
-    expect send("grid", "unsubscribe g0\nlogin {token_of("north")}\nsubscribe g0 all 1m 10s\n")
-      == "ok\nok north 500\nerror too_many_feeds\n"
-  })
-}
-
 test "a subscriber that logs in has room for two connections, though strangers hold every place" {
   with_broker(Setup { ..grid_is_known, slots: 40 }, () => {
     for i in 0..26 { subscribe("stranger-{i}", "x all 1h 1h") }
@@ -345,13 +161,6 @@ test "whatever a crowd sends, and whenever it comes, everyone with a token gets 
 
     for at in 0..owners.size { expect send("owner-{at}", "unsubscribe x\n") == "ok\n" }
   })
-}
-
-// Local addresses aren't limited. An address is read twice for a connection, and once for a login.
-fn come_from_public_address(connections: Int, logins: Int, address: u32 = 7) {
-  for _ in 0..2 * connections + logins {
-    Net.peer_key.answer_next(net.PeerKey { network: address, subnet: address, is_public: true })
-  }
 }
 
 test "a subscriber gets past a crowd, however many of them share its public address" {
@@ -452,6 +261,10 @@ test "turbines may take every slot, and then a newcomer is told that the broker 
 test "the broker doesn't start if it has no room for a subscriber" {
   setup = Setup { turbines: ["north=1s"], turbine_tokens: tokens_for(["north"]), slots: 2 }
   expect refusal_to_start(setup).contains("no room for subscribers")
+}
+
+test "the broker doesn't start if the places that it keeps leave none for a guest" {
+  expect refusal_to_start(Setup { ..grid_is_known, slots: 6 }).contains("no room for subscribers")
 }
 
 test "the broker doesn't start if a turbine's name is mistyped beside its token" {
@@ -585,10 +398,6 @@ test "a token may have 16 bytes, or 500" {
   })
 }
 
-test "the broker doesn't start if the places that it keeps leave none for a guest" {
-  expect refusal_to_start(Setup { ..grid_is_known, slots: 6 }).contains("no room for subscribers")
-}
-
 test "two places are kept for each subscriber's name, and none if there's no such name" {
   one = tokens_for(["grid"])
   (subscriber_tokens, slots, places): (Text?, Int, Int) =
@@ -692,11 +501,6 @@ test "a subscriber's login frees its place as a guest, and one that's refused ne
     expect send("c", login + login) == "error unknown_turbine\n".repeat(2)
     expect send("d", login) == "bye full\n"
   })
-}
-
-// Sends a command, and returns its reply apart from the figures that came with it.
-fn ask(connection: Str, request: Str) -> Text {
-  send(connection, "{request}\n").lines().filter(line => not line.starts_with("figures ")).join("")
 }
 
 test "the oldest login gives way to a third, and its connection keeps its feeds" {
@@ -941,65 +745,6 @@ test "only a turbine that has logged in may publish" {
   })
 }
 
-test "a reading has to be on its turbine's schedule, new, and not far ahead" {
-  with_broker(Setup {}, () => {
-    log_in("north")
-    expect send("north", reading(500ms, 5) + reading(500ms, 5)) == "ok\nerror duplicate\n"
-    expect send("north", reading(501ms, 5)) == "error off_schedule\n"
-    expect send("north", reading(1m, 5) + reading(62s, 5)) == "ok\nerror early\n"
-    expect send("north", "reading {Int.max_value()} 5\n") == "error early\n"
-    expect send("north", "reading -9223372036854775000 5\n") == "error late\n"
-  })
-}
-
-test "a reading is late once the grace after its second has passed" {
-  with_broker(Setup {}, () => {
-    log_in("north")
-    wait_until(2.9s)
-    expect send("north", reading(0s, 5)) == "ok\n"
-    wait_until(3.1s)
-    expect send("north", reading(500ms, 5) + reading(1s, 5)) == "error late\nok\n"
-  })
-}
-
-test "whatever the grace, a reading counts until it ends, and figures are sent when it does" {
-  grace = each(0s, 250ms, 1.5s, 7s, 1m)
-  is_in_time = each(true, false)
-  with_broker(Setup { grace: "{grace.ms()}ms" }, () => {
-    log_in("south")
-    wait_until(90s)
-    expect send("grid", "subscribe x south 1s 3m\n") == "ok {start + 120_000}\n"
-
-    wait_until(2m + grace + if is_in_time { -5ms } else { 5ms })
-    expect send("south", reading(119s, 5)) == if is_in_time { "ok\n" } else { "error late\n" }
-    rest = if is_in_time {
-      "complete count=1 missing=0 total=5 peak=5 average=5.000"
-    } else {
-      "incomplete count=0 missing=1 total=0 peak=none average=none"
-    }
-
-    expect receive("grid") == figures("x", 119s, 2m, rest)
-  })
-}
-
-test "a reading may be a minute ahead of the clock, whatever the grace" {
-  with_broker(Setup { grace: each("0s", "1m") }, () => {
-    log_in("south")
-    is_early = each(true, false)
-    wait_until(10s + if is_early { -5ms } else { 5ms })
-    expect send("south", reading(70s, 5)) == if is_early { "error early\n" } else { "ok\n" }
-  })
-}
-
-// With `only: []` there are no faults, and just the order of the server's tasks changes.
-test "when a turbine's connections send the same reading at once, one of them is accepted" {
-  with_broker(Setup {}, () => {
-    for i in 0..3 { _ = send("north-{i}", "login {token_of("north")}\n") }
-    replies = simulate(only: [], () => tasks.map_index(3, i => send("north-{i}", reading(9s, i))))
-    expect replies.sorted() == ["error duplicate\n", "error duplicate\n", "ok\n"]
-  })
-}
-
 test "a line that isn't a command closes the connection" {
   with_broker(Setup {}, () => {
     line = each(
@@ -1036,24 +781,6 @@ test "when the clock is set forward, the windows that it skipped are reported as
     expect receive("grid")
       == List.filled_by(10, i => figures("x", 1m * i, 1m * (i + 1), empty)).join("")
   })
-}
-
-// Reads each line as it comes, until `subscribe_to_many`'s feeds have had their windows up to
-// `end`. Returns how long that took, and expects each window once, in order.
-fn follow_many(connection: Str, end: Duration, requests: Str = "") -> Duration {
-  since = checkpoint()
-  last = "figures feed-99 {start + (end - 1s).ms()} "
-  reply = write_bytes_until(connection, requests, 1m, got => got.bytes().contains(last))
-  took = Duration.from_ms(checkpoint().at - since.at)
-
-  text = reply.bytes().utf8_lossy()
-  lines = text.lines().filter(line => line != "error unknown_feed")
-  expect not reply.is_closed() and lines.size >= 100 * (end.seconds() + 1)
-  for i, line in lines {
-    expect line.starts_with("figures feed-{i % 100} {start + (i / 100 - 1) * 1000} ")
-  }
-
-  took
 }
 
 type Neighbors = nobody | readers | stalled | flooders
@@ -1184,20 +911,6 @@ fn publish(turbine: Str, period: Duration, samples: [Int?]) {
 
   expect send(turbine, lines) == "ok\n".repeat(lines.count("\n"))
 }
-
-fn combine(connection: Str, request: Str) {
-  expect send(connection, "combine {request}\n").starts_with("ok ")
-}
-
-fn output(name: Str, from: Duration, to: Duration, parts: [Text]) -> Text {
-  "output {name} {start + from.ms()} {start + to.ms()} {parts.join(" ")}\n"
-}
-
-fn extremes(peak: i128, peak_at: Duration, low: i128, low_at: Duration) -> Text {
-  "peak={peak} peak_at={start + peak_at.ms()} low={low} low_at={start + low_at.ms()}"
-}
-
-const no_power = "average=none peak=none peak_at=none low=none low_at=none"
 
 fn expect_once_each(connection: Str, lines: [Text]) {
   arrived = receive(connection)
@@ -1394,10 +1107,6 @@ test "strangers who ask for new groups at once get exactly the room that's left"
     expect replies.count(reply => reply == "error too_many_groups\n") == 2
   })
 }
-
-const long_names: List<Text> = List.filled_by(100, i => i.zero_pad(64))
-
-const long_roster = Setup.listing(long_names.map(name => "{name}=1s"))
 
 test "a group may name every turbine, however long that makes its line" {
   with_broker(long_roster, () => {
