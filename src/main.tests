@@ -1,15 +1,14 @@
 // Starts the real main on a simulated network and clock, and tests which settings it starts with.
 // The tests of a running broker are in scenes/, with a file for each subject.
 import json
-import random
 import tasks
 import server/scenarios {
   checkpoint, close, move_clock, send_sigterm, wait, write_bytes, write_bytes_until,
 }
 import ./scenes/steps {
-  ask, combine, come_from_public_address, extremes, figures, follow_many, hold_every_feed,
-  hold_feeds, log_in, log_in_subscriber, long_names, no_power, output, reading, receive, send,
-  start, subscribe, subscribe_to_many, token_of, tokens_for, wait_until,
+  combine, come_from_public_address, extremes, figures, follow_many, hold_feeds, log_in,
+  log_in_subscriber, long_names, no_power, output, reading, receive, send, start, subscribe,
+  subscribe_to_many, token_of, tokens_for, wait_until,
 }
 
 with scenarios
@@ -447,301 +446,6 @@ test "a subscriber that has logged in may only be silent if it has a feed" {
     expect receive("b") == "bye idle\n"
     expect send("a", "unsubscribe x\n") == "ok\n"
     log_in_subscriber("c", "grid")
-  })
-}
-
-test "a turbine logs in with its token, and is told its period" {
-  with_broker(Setup {}, () => {
-    expect send("north", "login {token_of("north")}\n") == "ok north 500\n"
-    expect send("west", "login {token_of("west")}\n") == "error unknown_turbine\n"
-  })
-}
-
-// Seven slots leave one place for a guest, and a stranger has it.
-fn with_no_place_left(scene: fn()) {
-  with_broker(Setup { ..grid_is_known, slots: 7 }, () => {
-    subscribe("stranger", "x all 1h 1h")
-    scene()
-  })
-}
-
-test "however a subscriber's login ends, the next one ends no other" {
-  with_no_place_left(() => {
-    for connection in ["a", "b"] { log_in_subscriber(connection, "grid") }
-    ending: Str? = each(none, "south", "west", "thief")
-    if ending is some(owner) { _ = send("b", "login {token_of(owner)}\n") } else { close("b") }
-    wait(100ms)
-    log_in_subscriber("c", "grid")
-    subscribe("a", "x all 1h 1h")
-
-    log_in_subscriber("d", "grid")
-    expect is_sent_away("a")
-  })
-}
-
-test "when a subscriber's connections log in at once, each gets in, and two of them stay" {
-  with_no_place_left(() => {
-    replies = simulate(
-      only: [],
-      () => tasks.map_index(4, i => send("grid-{i}", "login {token_of("grid")}\n")),
-    )
-    expect replies.count(reply => reply == "ok grid subscriber\n") == 2
-    expect replies.count(reply => reply == "ok grid subscriber\nbye full\n") == 2
-  })
-}
-
-test "a subscriber's login frees its place as a guest, and one that's refused needs such a place" {
-  with_broker(Setup { ..grid_is_known, slots: 7 }, () => {
-    for connection in ["a", "b"] {
-      subscribe(connection, "x all 1h 1h")
-      log_in_subscriber(connection, "grid")
-    }
-
-    login = "login {token_of("west")}\n"
-    expect send("c", login + login) == "error unknown_turbine\n".repeat(2)
-    expect send("d", login) == "bye full\n"
-  })
-}
-
-test "the oldest login gives way to a third, and its connection keeps its feeds" {
-  set_time_limit(480s)
-  with_broker(grid_is_known, () => {
-    hold_every_feed()
-    wait_until(1m)
-    for connection in ["a", "b"] { log_in_subscriber(connection, "grid") }
-    expect send("b", "subscribe b north 1s 1s\n") == "ok {start + 60_000}\n"
-    for connection in ["a", "c"] { log_in_subscriber(connection, "grid") }
-
-    wait_until(1m + 4.5s)
-    empty = "incomplete count=0 missing=2 total=0 peak=none average=none"
-    expect receive("b")
-      == List.filled_by(3, i => figures("b", 59s + 1s * i, 1m + 1s * i, empty)).join("")
-    expect ask("b", "subscribe x north 1s 1s") == "error too_many_feeds"
-    for connection in ["a", "c"] { subscribe(connection, "x north 1s 1s") }
-  })
-}
-
-fn is_sent_away(connection: Str) -> Bool {
-  reply = write_bytes_until(connection, [], 5s, _ => false)
-  reply.is_closed() and reply.bytes().utf8_lossy().lines().last() == "bye full"
-}
-
-test "a subscriber's dead connections make way for new ones, though strangers hold every place" {
-  with_broker(Setup { ..grid_is_known, slots: 40 }, () => {
-    for i in 0..26 { subscribe("stranger-{i}", "x all 1h 1h") }
-    for i in 0..42 {
-      log_in_subscriber("grid-{i}", "grid")
-      subscribe("grid-{i}", "x all 1s 1s")
-    }
-
-    log_in("north")
-    log_in("south")
-    for i in 0..40 { expect is_sent_away("grid-{i}") }
-    for i in 0..26 { expect send("stranger-{i}", "unsubscribe x\n") == "ok\n" }
-  })
-}
-
-test "a connection that loses its login while it isn't reading is cut off only if it has no place" {
-  has_place = each(false, true)
-  with_broker(Setup { ..grid_is_known, slots: 7 }, () => {
-    if not has_place { subscribe("stranger", "x all 1h 1h") }
-    log_in_subscriber("a", "grid")
-    subscribe_to_many("a")
-    wait(15s)  // Its link is full by now.
-    for connection in ["b", "c"] { log_in_subscriber(connection, "grid") }
-
-    wait(1.5s)
-    if has_place {
-      _ = follow_many("a", 14s)
-      expect send("latecomer", "subscribe x all 1h 1h\n") == "bye full\n"
-    } else {
-      // Its slot is free again, though it still hasn't read.
-      for i in 0..4 {
-        expect send("north-{i}", "login {token_of("north")}\n") == "ok north 500\n"
-      }
-
-      expect write_bytes_until("a", [], 1s, _ => false).is_closed()
-    }
-  })
-}
-
-// Who is connected, going by README.md's words alone. There are three places for guests.
-type Attendance {
-  logins: List<(Text, Text)> = [],  // Each connection and its name, with the oldest login first.
-  guests: List<Text> = [],
-}
-
-fn Attendance.forget(edit self, connection: Str) {
-  @logins.retain(login => login.0 != connection)
-  @guests.retain(guest => guest != connection)
-}
-
-// Returns the connection that this login sends away, if there is one.
-fn Attendance.log_in(edit self, connection: Str, name: Str) -> Text? {
-  @forget(connection)
-  @logins.push((connection, name))
-  [(oldest, _), _, _] = @logins.filter(login => login.1 == name) else return none
-  @forget(oldest)
-  if @guests.size == 3 { return oldest }
-  @guests.push(oldest)
-  none
-}
-
-test "whoever logs in, leaves or stays, the newest login wins, and ends only what it has to" {
-  var rng = random.new(each(0..6)), present = Attendance {}
-  with_broker(
-    Setup { subscriber_tokens: tokens_for(["grid", "mechanic"]), slots: 12 },
-    () => for _ in 0..60 {
-      connection = "peer-{rng.below(9)}"
-      is_present =
-        present.guests.has(connection) or present.logins.any(login => login.0 == connection)
-      var sent_away: Text? = none
-      match rng.below(8) {
-        0 if is_present => {
-          close(connection)
-          wait(100ms)
-          present.forget(connection)
-        }
-        1..=2 if not is_present => if present.guests.size < 3 {
-          subscribe(connection, "x all 1h 1h")
-          present.guests.push(connection)
-        } else {
-          expect send(connection, "subscribe x all 1h 1h\n") == "bye full\n"
-          close(connection)
-        }
-        else => {
-          name = if rng.below(3) == 0 { "mechanic" } else { "grid" }
-          log_in_subscriber(connection, name)
-          if not is_present { subscribe(connection, "x all 1h 1h") }
-          sent_away = present.log_in(connection, name)
-        }
-      }
-
-      if sent_away is some(loser) {
-        expect is_sent_away(loser)
-        close(loser)
-      }
-
-      for other in present.guests + present.logins.map(login => login.0) {
-        expect send(other, "subscribe x all 1h 1h\n") == "error feed_exists\n"
-      }
-    },
-  )
-}
-
-test "a subscriber's token publishes nothing, and logging in changes nobody's figures" {
-  with_broker(grid_is_known, () => {
-    for connection in ["north", "other"] { subscribe(connection, "a north 1s 1s") }
-    log_in("north")
-    expect send("north", reading(0s, 5)) == "ok\n"
-    log_in_subscriber("north", "grid")
-    expect send("north", reading(0.5s, 7)) == "error not_logged_in\n"
-
-    wait_until(4.5s)
-    empty = "incomplete count=0 missing=2 total=0 peak=none average=none"
-    for connection in ["north", "other"] {
-      expect receive(connection)
-        == [
-          figures("a", -1s, 0s, empty),
-          figures("a", 0s, 1s, "incomplete count=1 missing=1 total=5 peak=5 average=5.000"),
-          figures("a", 1s, 2s, empty),
-        ].join("")
-    }
-  })
-}
-
-test "a wrong token closes the connection" {
-  with_broker(Setup {}, () => {
-    reply = write_bytes(
-      "thief",
-      "login {token_of(each("east", "grid"))}\nlogin {token_of("north")}\n",
-      1s,
-    )
-    expect reply.bytes() == "bye bad_token\n"
-    expect reply.is_closed()
-  })
-}
-
-test "a public address that keeps guessing is told to try later, and its turbine still gets in" {
-  with_broker(Setup {}, () => {
-    come_from_public_address(connections: 41, logins: 41)
-    replies = tasks.map_index(40, i => send("thief-{i}", "login guess-{i}\n"))
-    expect replies.count(reply => reply == "bye bad_token\n") == 30
-    expect replies.count(reply => reply == "bye try_later\n") == 10
-    log_in("north")
-  })
-}
-
-test "a right token of either kind isn't a wrong guess, and isn't logged" {
-  with_broker(grid_is_known, () => {
-    come_from_public_address(connections: 41, logins: 120)
-    since = checkpoint()
-    expect send("owner", "login {token_of("north")}\nlogin {token_of("grid")}\n".repeat(40))
-      == "ok north 500\nok grid subscriber\n".repeat(40)
-    replies = tasks.map_index(40, i => send("thief-{i}", "login guess-{i}\n"))
-    expect replies.count(reply => reply == "bye bad_token\n") == 30
-    expect replies.count(reply => reply == "bye try_later\n") == 10
-    expect not since.was_logged(token_of(""))
-  })
-}
-
-test "a connection publishes for the turbine that it last logged in as, and no other" {
-  with_broker(Setup {}, () => {
-    subscribe("n", "x north 1s 10s")
-    subscribe("s", "x south 1s 10s")
-    log_in("north")
-    expect send("north", reading(-1s, 3) + "login {token_of("south")}\n" + reading(-1s, 8))
-      == "ok\nok south 1000\nok\n"
-    expect send("n", reading(-0.5s, 100)) == "error not_logged_in\n"
-
-    wait_until(2.5s)
-    expect receive("n")
-      == figures("x", -1s, 0s, "incomplete count=1 missing=1 total=3 peak=3 average=3.000")
-    expect receive("s")
-      == figures("x", -1s, 0s, "complete count=1 missing=0 total=8 peak=8 average=8.000")
-  })
-}
-
-test "readings after a refused login don't count for the turbine that was logged in before" {
-  with_broker(Setup {}, () => {
-    subscribe("grid", "x south 1s 10s")
-    log_in("south")
-    expect send("south", "login {token_of("west")}\n" + reading(-1s, 777))
-      == "error unknown_turbine\nerror not_logged_in\n"
-
-    wait_until(2.5s)
-    expect receive("grid")
-      == figures("x", -1s, 0s, "incomplete count=0 missing=1 total=0 peak=none average=none")
-  })
-}
-
-test "nothing that an outsider is sent depends on a token, and no token is logged" {
-  // The first is nearly what the outsider guesses, and the second is nothing like it.
-  secret = each("north-0123456789abcdeg", "zq7".repeat(12))
-  with_broker(Setup { turbines: ["north=1s"], turbine_tokens: "north:{secret}" }, () => {
-    since = checkpoint()
-    expect send("north", "login {secret}\n" + reading(-1s, 5)) == "ok north 1000\nok\n"
-    requests = "subscribe x north 1s 1m\nsubscribe y east 1s 1s\nunsubscribe y\n" + reading(0s, 1)
-    expect send("spy", requests)
-      == "ok {start}\nerror unknown_source\nerror unknown_feed\nerror not_logged_in\n"
-    for ending in ["", "f", "G", "gh"] {
-      expect send("spy-{ending}", "login north-0123456789abcde{ending}\n") == "bye bad_token\n"
-    }
-
-    wait_until(5s)
-    expect receive("spy")
-      == figures("x", -1s, 0s, "complete count=1 missing=0 total=5 peak=5 average=5.000")
-    expect not since.was_logged(secret)
-  })
-}
-
-test "only a turbine that has logged in may publish" {
-  with_broker(Setup {}, () => {
-    expect send("thief", reading(0s, 5)) == "error not_logged_in\n"
-    _ = send("west", "login {token_of("west")}\n")
-    expect send("west", reading(0s, 5)) == "error not_logged_in\n"
-    log_in("north")
-    expect send("north", reading(0s, 5)) == "ok\n"
   })
 }
 
