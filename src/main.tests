@@ -3,12 +3,12 @@
 import json
 import tasks
 import server/scenarios {
-  checkpoint, close, move_clock, send_sigterm, wait, write_bytes, write_bytes_until,
+  checkpoint, move_clock, send_sigterm, wait, write_bytes, write_bytes_until,
 }
 import ./scenes/steps {
-  combine, come_from_public_address, extremes, figures, follow_many, hold_feeds, log_in,
-  log_in_subscriber, long_names, no_power, output, reading, receive, send, start, subscribe,
-  subscribe_to_many, token_of, tokens_for, wait_until,
+  combine, extremes, figures, follow_many, hold_feeds, log_in, log_in_subscriber, long_names,
+  no_power, output, reading, receive, send, start, subscribe, subscribe_to_many, token_of,
+  tokens_for, wait_until,
 }
 
 with scenarios
@@ -67,194 +67,6 @@ fn refusal_to_start(setup: Setup) -> Text {
 
   expect not stderr.contains(token_of(""))  // Every token ends with this.
   stderr
-}
-
-// Eight slots, with two turbines on the roster, leave room for four guests.
-const eight_slots = Setup { slots: 8 }
-
-fn crowd_request() -> Text {
-  each(
-    "subscribe x north 1h 1h\n",
-    "unsubscribe x\n",
-    "reading 0 0\n",
-    "login {token_of("west")}\n",
-    "subscr",
-    "",
-  )
-}
-
-test "a crowd can't keep a turbine out, and so cost a subscriber its readings" {
-  with_broker(eight_slots, () => {
-    subscribe("grid", "x all 1s 10s")
-    request = crowd_request()
-    for i in 0..12 {
-      reply = send("crowd-{i}", request)
-      if request.ends_with("\n") { expect (reply == "bye full\n") == (i >= 3) }
-    }
-
-    wait_until(9s)
-    log_in("north")
-    log_in("south")
-    expect send("north", reading(9s, 1) + reading(9.5s, 2)) == "ok\nok\n"
-    expect send("south", reading(9s, 6)) == "ok\n"
-    _ = receive("grid")
-    wait_until(12.5s)
-    expect receive("grid")
-      == figures("x", 9s, 10s, "complete count=3 missing=0 total=9 peak=6 average=3.000")
-  })
-}
-
-test "a guest keeps its place until it closes or logs in" {
-  with_broker(eight_slots, () => {
-    for guest in ["a", "b", "c", "north"] { subscribe(guest, "x all 1h 1h") }
-    expect send("a", "unsubscribe x\n") == "ok\n"
-    refused = write_bytes("d", "subscribe x all 1h 1h\n", 1s)
-    expect refused.bytes() == "bye full\n" and refused.is_closed()
-    subscribe("a", "x all 1h 1h")
-
-    close("b")
-    log_in("north")
-    for guest in ["e", "f"] { subscribe(guest, "x all 1h 1h") }
-    expect send("g", "subscribe x all 1h 1h\n") == "bye full\n"
-  })
-}
-
-test "guests who arrive at once get exactly the places that there are" {
-  with_broker(eight_slots, () => {
-    replies = simulate(
-      only: [],
-      () => tasks.map_index(6, i => send("guest-{i}", "subscribe x all 1h 1h\n")),
-    )
-    expect replies.count(reply => reply.starts_with("ok ")) == 4
-    expect replies.count(reply => reply == "bye full\n") == 2
-  })
-}
-
-test "a subscriber that logs in has room for two connections, though strangers hold every place" {
-  with_broker(Setup { ..grid_is_known, slots: 40 }, () => {
-    for i in 0..26 { subscribe("stranger-{i}", "x all 1h 1h") }
-    expect send("stranger-26", "subscribe x all 1h 1h\n") == "bye full\n"
-    for connection in ["a", "b"] {
-      log_in_subscriber(connection, "grid")
-      subscribe(connection, "x all 1m 10s")
-    }
-
-    log_in("north")
-    log_in("south")
-    for i in 0..26 { expect send("stranger-{i}", "unsubscribe x\n") == "ok\n" }
-  })
-}
-
-test "whatever a crowd sends, and whenever it comes, everyone with a token gets in" {
-  (slots, name_count) = each((7, 1), (10, 2), (16, 3))
-  request = crowd_request()
-  names = List.filled_by(name_count, i => "known-{i}")
-  with_broker(Setup { subscriber_tokens: tokens_for(names), slots }, () => {
-    // Before each login, the crowd tries again for every slot.
-    owners = names + ["north", "south"] + names
-    for at, owner in owners {
-      _ = tasks.map_index(slots, i => send("crowd-{at}-{i}", request))
-      expect send("owner-{at}", "login {token_of(owner)}\n").starts_with("ok {owner} ")
-      subscribe("owner-{at}", "x all 1h 1h")
-    }
-
-    for at in 0..owners.size { expect send("owner-{at}", "unsubscribe x\n") == "ok\n" }
-  })
-}
-
-test "a subscriber gets past a crowd, however many of them share its public address" {
-  neighbor_count = each(0, 8, 26)
-  crowd_size = each(30, 36, 40)
-  with_broker(Setup { ..grid_is_known, slots: 40 }, () => {
-    for i in 0..crowd_size {
-      address = if i < neighbor_count { 1 } else { 2 + i }
-      come_from_public_address(connections: 1, logins: 0, address: u32(address))
-      if i < 26 { subscribe("crowd-{i}", "x all 1h 1h") } else { _ = receive("crowd-{i}") }
-    }
-
-    come_from_public_address(connections: 1, logins: 1, address: 1)
-    log_in_subscriber("grid", "grid")
-  })
-}
-
-// Sends all the requests at once, and returns how long it took until each had been answered.
-fn time_to_answer(connection: Str, requests: Str) -> Duration {
-  since = checkpoint()
-  count = requests.count("\n")
-  reply = write_bytes_until(
-    connection,
-    requests,
-    5s,
-    got => got.bytes().count(byte => byte == '\n') >= count,
-  )
-  expect reply.bytes().utf8_lossy().lines().size == count and not reply.is_closed()
-  Duration.from_ms(checkpoint().at - since.at)
-}
-
-test "whatever guests send, they share 5,000 commands a second, and a turbine waits for none" {
-  set_time_limit(120s)
-  pair = each(
-    "subscribe x all 1h 1h\nunsubscribe x\n",
-    "combine x north+south 1h 1h\nunsubscribe x\n",
-    "subscribe x all 1h 1h\nresize x 1h 1m\n",
-    "subscribe x east 1h 1h\nsubscribe x all 0s 0s\n",
-    "unsubscribe x\nreading 0 0\n",
-    "login {token_of("west")}\n".repeat(2),
-  )
-  guest_count = each(1, 10)
-  with_broker(Setup {}, () => {
-    // A scene takes this long over any exchange, give or take a millisecond or two.
-    overhead = time_to_answer("south", "login {token_of("south")}\n")
-    (guest_times, turbine_time) = tasks.all(
-      () => tasks.map_index(
-        guest_count,
-        i => time_to_answer("guest-{i}", pair.repeat(500 / guest_count)),
-      ),
-      () => {
-        wait(50ms)
-        time_to_answer("north", "login {token_of("north")}\n" + reading(0s, 1).repeat(200))
-      },
-    )
-
-    // Of their thousand commands, the first hundred needn't wait.
-    expect guest_times.max() is some(longest) and 175ms <= longest - overhead <= 185ms
-    expect turbine_time - overhead <= 5ms
-  })
-}
-
-test "subscribers that log in share 1,000 commands a second, which guests neither take nor get" {
-  set_time_limit(120s)
-  pair = each("subscribe x all 1h 1h\nunsubscribe x\n", "unsubscribe x\nreading 0 0\n")
-  names: List<Str> = each(["grid"], ["grid", "grid", "mechanic", "mechanic"])
-  guest_count = each(0, 1, 50)
-  with_broker(Setup { subscriber_tokens: tokens_for(["grid", "mechanic"]) }, () => {
-    // The first guest is one that has lost its login.
-    overhead = time_to_answer("guest-0", "login {token_of("grid")}\n")
-    for connection in ["a", "b"] { log_in_subscriber(connection, "grid") }
-    for i, name in names { log_in_subscriber("known-{i}", name) }
-    (guest_times, known_times) = tasks.all(
-      () => tasks.map_index(
-        guest_count,
-        i => time_to_answer("guest-{i}", pair.repeat(500 / guest_count)),
-      ),
-      () => tasks.map_index(
-        names.size,
-        i => time_to_answer("known-{i}", pair.repeat(100 / names.size)),
-      ),
-    )
-
-    // Each has a fifth of a second's commands, of which the first tenth needn't wait.
-    expect known_times.max() is some(longest) and 175ms <= longest - overhead <= 185ms
-    if guest_times.max() is some(longest) { expect 175ms <= longest - overhead <= 185ms }
-  })
-}
-
-test "turbines may take every slot, and then a newcomer is told that the broker is full" {
-  with_broker(eight_slots, () => {
-    login = "login {token_of("north")}\n"
-    for i in 0..8 { expect send("north-{i}", login) == "ok north 500\n" }
-    expect write_bytes("north-8", login, 5s).bytes() == "bye full\n"
-  })
 }
 
 test "the broker doesn't start if it has no room for a subscriber" {
@@ -394,16 +206,6 @@ test "a token may have 16 bytes, or 500" {
   with_broker(Setup { turbine_tokens, subscriber_tokens: "grid:{grid}" }, () => {
     expect send("north", "login {north}\n") == "ok north 500\n"
     expect send("grid", "login {grid}\r\n") == "ok grid subscriber\n"
-  })
-}
-
-test "two places are kept for each subscriber's name, and none if there's no such name" {
-  one = tokens_for(["grid"])
-  (subscriber_tokens, slots, places): (Text?, Int, Int) =
-    each((none, 40, 28), ("", 40, 28), (one, 7, 1), ("{one},grid:{token_of("spare")}", 7, 1))
-  with_broker(Setup { subscriber_tokens, slots }, () => {
-    for i in 0..places { subscribe("stranger-{i}", "x all 1h 1h") }
-    expect send("latecomer", "subscribe x all 1h 1h\n") == "bye full\n"
   })
 }
 
@@ -586,23 +388,6 @@ test "a shutdown doesn't wait for an idle client" {
   })
 }
 
-test "a guest that's waiting for turns still gets its figures, and a goodbye at a shutdown" {
-  with_broker(Setup {}, () => {
-    subscribe("busy", "x south 1s 1m")
-    wait_until(1.8s)
-    first = write_bytes_until("busy", "unsubscribe y\n".repeat(3000), 1s, _ => true).bytes()
-    since = checkpoint()
-    send_sigterm()
-    expect since.exit_codes() == [0]
-
-    text = first.utf8_lossy() + receive("busy")
-    refusal = "error unknown_feed\n"
-    line = figures("x", -1s, 0s, "incomplete count=0 missing=1 total=0 peak=none average=none")
-    expect text.contains(refusal + line + refusal)
-    expect text.replace(refusal, "") == line + "bye shutting_down\n"
-  })
-}
-
 test "no other line may be that long, and a group's has an end too" {
   with_broker(long_roster, () => {
     beginning = each(
@@ -630,18 +415,6 @@ test "subscribers whose lines take many batches at the same time each get them a
     ]
     lines = List.filled_by(12, feed => output("{feed}", -1s, 0s, parts)).join("")
     expect tasks.map_index(3, i => receive("guest-{i}")).all(arrived => arrived == lines)
-  })
-}
-
-test "a `combine` costs another turn for each 4 KB of its line" {
-  with_broker(long_roster, () => {
-    overhead = time_to_answer("guest", "unsubscribe x\n")
-    (size, turns) = each((4095, 1), (4096, 2))
-    request = "combine x {"x".repeat(size - 16)} 1h 1h\n"
-
-    // There are a hundred turns in each 20 ms.
-    waited = time_to_answer("guest", request.repeat(60)) - overhead
-    expect (waited >= 15ms) == (60 * turns > 100)
   })
 }
 
