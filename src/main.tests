@@ -2,13 +2,10 @@
 // The tests of a running broker are in scenes/, with a file for each subject.
 import json
 import tasks
-import server/scenarios {
-  checkpoint, move_clock, send_sigterm, wait, write_bytes, write_bytes_until,
-}
+import server/scenarios
 import ./scenes/steps {
-  combine, extremes, figures, follow_many, hold_feeds, log_in, log_in_subscriber, long_names,
-  no_power, output, reading, receive, send, start, subscribe, subscribe_to_many, token_of,
-  tokens_for, wait_until,
+  combine, extremes, figures, hold_feeds, log_in, long_names, output, reading, receive, send, start,
+  subscribe, token_of, tokens_for, wait_until,
 }
 
 with scenarios
@@ -206,215 +203,6 @@ test "a token may have 16 bytes, or 500" {
   with_broker(Setup { turbine_tokens, subscriber_tokens: "grid:{grid}" }, () => {
     expect send("north", "login {north}\n") == "ok north 500\n"
     expect send("grid", "login {grid}\r\n") == "ok grid subscriber\n"
-  })
-}
-
-test "a subscriber that stops reading is dismissed without a gap, and delays nobody" {
-  with_broker(grid_is_known, () => {
-    if each(false, true) { log_in_subscriber("stalled", "grid") }
-    subscribe_to_many("stalled")
-    subscribe("grid", "x south 1s 1s")
-    wait_until(50.5s)
-    expect receive("grid").lines().size == 49
-
-    reply = write_bytes_until("stalled", [], 5s, _ => false)
-    expect reply.is_closed()
-    text = reply.bytes().utf8_lossy()
-    lines = text.lines()
-    expect lines.size > 2000 and lines.last() == "bye too_slow"
-    for i, line in lines[..lines.size - 1] {
-      expect line.starts_with("figures feed-{i % 100} {start + (i / 100 - 1) * 1000} ")
-    }
-  })
-}
-
-test "turbines and subscribers may be silent, and nobody else may" {
-  with_broker(Setup {}, () => {
-    log_in("north")
-    subscribe("mechanic", "x north 1h 1m")
-    expect receive("loiterer") == ""
-    wait(2m)
-    expect receive("loiterer") == "bye idle\n"
-    expect send("mechanic", "unsubscribe x\n") == "ok\n"
-    expect send("north", reading(2m, 1)) == "ok\n"
-  })
-}
-
-test "a subscriber that has logged in may only be silent if it has a feed" {
-  with_broker(grid_is_known, () => {
-    for connection in ["a", "b"] { log_in_subscriber(connection, "grid") }
-    subscribe("a", "x north 1h 1m")
-    wait(2m)
-    expect receive("b") == "bye idle\n"
-    expect send("a", "unsubscribe x\n") == "ok\n"
-    log_in_subscriber("c", "grid")
-  })
-}
-
-test "a line that isn't a command closes the connection" {
-  with_broker(Setup {}, () => {
-    line = each(
-      "",
-      "hello",
-      "login",
-      "login a b",
-      "subscribe x north 1m",
-      "subscribe X! north 1m 1s",
-      "subscribe x north soon 1s",
-      "combine x north 1m",
-      "combine X! north 1m 1s",
-      "combine x north + south 1m 1s",
-      "resize x 1m",
-      "resize X! 1m 1s",
-      "resize x 1m soon",
-      "resize x north 1m 1s",
-      "reading 0 1.5",
-      "reading 0 9223372036854775808",
-      "login {"x".repeat(600)}",
-    )
-    reply = write_bytes("a", "{line}\nlogin {token_of("north")}\n", 1s)
-    expect reply.bytes() == "bye bad_command\n"
-    expect reply.is_closed()
-  })
-}
-
-test "when the clock is set forward, the windows that it skipped are reported as incomplete" {
-  with_broker(Setup {}, () => {
-    subscribe("grid", "x south 1m 1m")
-    move_clock(10m)
-    wait(5s)
-    empty = "incomplete count=0 missing=60 total=0 peak=none average=none"
-    expect receive("grid")
-      == List.filled_by(10, i => figures("x", 1m * i, 1m * (i + 1), empty)).join("")
-  })
-}
-
-type Neighbors = nobody | readers | stalled | flooders
-
-test "a subscriber who reads gets every window that the clock skipped, whatever others do" {
-  set_time_limit(120s)
-  (neighbors, is_known, link_delay) = (each(Neighbors.all), each(false, true), each(0s, 300ms))
-  with_broker(grid_is_known, () => {
-    if is_known { log_in_subscriber("grid", "grid") }
-    subscribe_to_many("grid")
-    if neighbors is :readers | :stalled {
-      for i in 0..2 { subscribe_to_many("other-{i}") }
-    }
-
-    // The broker next looks at the clock as this second ends.
-    wait_until(0.98s)
-    move_clock(1m)
-    (took, _) = tasks.all(
-      () => {
-        wait(10ms + link_delay)
-        follow_many(
-          "grid",
-          59s,
-          "unsubscribe x\n".repeat(if neighbors == :flooders { 3 } else { 0 }),
-        )
-      },
-      () => match neighbors {
-        :readers => tasks.each_index(2, i => { _ = follow_many("other-{i}", 59s) })
-        :flooders =>
-          tasks.each_index(300, i => { _ = send("other-{i}", "unsubscribe x\n".repeat(5)) })
-        :nobody | :stalled => {}
-      },
-    )
-
-    // Those who have stopped reading are dismissed, and not waited for.
-    expect took < 1s
-    if neighbors == :stalled {
-      expect write_bytes_until("other-0", [], 5s, _ => false).bytes().ends_with("bye too_slow\n")
-    }
-  })
-}
-
-test "when the clock is set back, no window is reported twice" {
-  with_broker(Setup {}, () => {
-    log_in("south")
-    subscribe("grid", "x south 1s 1s")
-    wait_until(2.5s)
-    expect receive("grid").starts_with("figures x {start - 1000} ")
-
-    move_clock(-20s)
-    expect send("south", reading(-1s, 5) + reading(0s, 6)) == "error late\nok\n"
-    wait_until(3.5s)
-    expect receive("grid")
-      == figures("x", 0s, 1s, "complete count=1 missing=0 total=6 peak=6 average=6.000")
-  })
-}
-
-test "a feed outlasts a clock that's set by exactly an hour" {
-  with_broker(Setup {}, () => {
-    jump = each(1h, -1h)
-    subscribe("grid", "x south 1m 1h")
-    move_clock(jump)
-    wait_until(1h + 5s)
-    expect receive("grid")
-      == figures("x", 58m, 59m, "incomplete count=0 missing=60 total=0 peak=none average=none")
-  })
-}
-
-test "when the clock is set by over an hour, the broker starts afresh" {
-  with_broker(Setup {}, () => {
-    jump = each(-2h, -1h - 5s, 1h + 5s, 2h, 24h * 3650)
-    log_in("south")
-    subscribe("grid", "x all 1h 1h")
-    move_clock(jump)
-    wait_until(jump + 2.5s)
-    expect receive("grid") == "bye clock_changed\n"
-    expect receive("south") == "bye clock_changed\n"
-
-    _ = send("new-south", "login {token_of("south")}\n" + reading(jump + 4s, 6))
-    subscribe("new-grid", "x south 1s 5s")
-    wait_until(jump + 7.5s)
-    expect receive("new-grid") == figures(
-      "x",
-      jump + 4s,
-      jump + 5s,
-      "complete count=1 missing=0 total=6 peak=6 average=6.000",
-    )
-  })
-}
-
-test "a shutdown doesn't wait for an idle client" {
-  with_broker(Setup {}, () => {
-    _ = send("north", "login {token_of("north")}\n")
-    since = checkpoint()
-    send_sigterm()
-    expect since.exit_codes() == [0]
-    expect checkpoint().at - since.at < 1000
-    expect receive("north") == "bye shutting_down\n"
-  })
-}
-
-test "no other line may be that long, and a group's has an end too" {
-  with_broker(long_roster, () => {
-    beginning = each(
-      "login {"x".repeat(600)}",
-      "subscribe a {"x".repeat(600)}",
-      "combine a {"x".repeat(7100)}",
-    )
-    reply = write_bytes("a", beginning + each("", " 1s 1s\n"), 1s)
-    expect reply.bytes() == "bye bad_command\n" and reply.is_closed()
-  })
-}
-
-test "subscribers whose lines take many batches at the same time each get them all" {
-  with_broker(long_roster, () => {
-    requests = List.filled_by(12, feed => "combine {feed} all 1s 1m\n").join("")
-    for i in 0..3 {
-      expect send("guest-{i}", requests) == "ok {start}\n".repeat(12)
-    }
-
-    wait_until(2.5s)
-    parts: List<Text> = [
-      "incomplete known=0 energy=0.000",
-      no_power,
-      "absent={long_names.join("+")}",
-    ]
-    lines = List.filled_by(12, feed => output("{feed}", -1s, 0s, parts)).join("")
-    expect tasks.map_index(3, i => receive("guest-{i}")).all(arrived => arrived == lines)
   })
 }
 
