@@ -62,6 +62,22 @@ fn refusal_to_start(setup: Setup) -> Text {
   stderr
 }
 
+test "the broker needs a grace of up to a minute, and turbines of whole milliseconds, each once" {
+  north = Setup.listing(["north=1s"])
+  _ = refusal_to_start(
+    each(
+      Setup { ..north, grace: "61s" },
+      Setup { ..north, turbines: ["north=1.5ms"] },
+      Setup { ..north, turbines: ["north=1s", "north=2s"] },
+      Setup { ..north, turbines: [] },
+    )
+  )
+}
+
+test "the broker starts with the longest grace and the shortest period" {
+  with_broker(Setup { ..Setup.listing(["north=1ms"]), grace: "1m" }, () => log_in("north"))
+}
+
 test "the broker doesn't start if it has no room for a subscriber" {
   setup = Setup { turbines: ["north=1s"], turbine_tokens: tokens_for(["north"]), slots: 2 }
   expect refusal_to_start(setup).contains("no room for subscribers")

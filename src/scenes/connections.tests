@@ -1,10 +1,11 @@
 // Bad lines, long lines, silence, slow readers and shutdown.
+import net
 import tasks
 import server/scenarios { checkpoint, send_sigterm, wait, write_bytes, write_bytes_until }
 import ../main { Setup, grid_is_known, long_roster, with_broker }
 import ./steps {
-  log_in, log_in_subscriber, long_names, no_power, output, reading, receive, send, start, subscribe,
-  subscribe_to_many, token_of, wait_until,
+  ask, combine, figures, log_in, log_in_subscriber, long_names, no_power, output, reading, receive,
+  send, start, subscribe, subscribe_to_many, token_of, wait_until,
 }
 
 with scenarios
@@ -36,7 +37,18 @@ test "a line that isn't a command closes the connection" {
   })
 }
 
-test "no other line may be that long, and a group's has an end too" {
+test "a line may have 512 bytes and a name 64, and it has to be UTF-8" {
+  with_broker(Setup {}, () => {
+    expect ask("a", "unsubscribe x".pad_end(512)) == "error unknown_feed"
+    expect ask("b", "unsubscribe x".pad_end(513)) == "bye bad_command"
+    expect ask("c", "subscribe {"x".repeat(64)} all 1s 1s") == "ok {start}"
+    expect ask("d", "subscribe {"x".repeat(65)} all 1s 1s") == "bye bad_command"
+    expect write_bytes("e", concat(["unsubscribe ", [0xFF], "\n"]), 1s).bytes()
+      == "bye bad_command\n"
+  })
+}
+
+test "only a `combine` may have a longer line, and that has an end too" {
   with_broker(long_roster, () => {
     beginning = each(
       "login {"x".repeat(600)}",
@@ -63,6 +75,42 @@ test "subscribers whose lines take many batches at the same time each get them a
     ]
     lines = List.filled_by(12, feed => output("{feed}", -1s, 0s, parts)).join("")
     expect tasks.map_index(3, i => receive("guest-{i}")).all(arrived => arrived == lines)
+  })
+}
+
+// Sends text on a new connection and closes its sending side. Returns all that arrives before the
+// broker closes it.
+fn send_and_finish(text: Str) -> Text {
+  socket = net.connect("127.0.0.1", 8090) catch _ { panic("the broker isn't listening") }
+  expect Net.write(socket, text) == :sent
+  Net.shutdown(socket)
+
+  var arrived = List<u8>()
+  while Net.read(socket, edit arrived, 4096) is :ok(_) {}
+  arrived.utf8_lossy()
+}
+
+test "a reading that's cut short by a closed connection doesn't count" {
+  with_broker(Setup.listing(["north=500ms", "south=250ms"]), () => {
+    log_in_subscriber("grid", "grid")
+    subscribe("grid", "a north 1s 1s")
+    unfinished = reading(1.5s, 12).trim_end()
+    expect send_and_finish("login {token_of("north")}\n" + reading(1s, 7) + unfinished)
+      == "ok north 500\nok\n"
+    log_in("north")
+    expect send("north", reading(1.5s, 12_345)) == "ok\n"
+
+    wait_until(4.5s)
+    rest = "complete count=2 missing=0 total=12352 peak=12345 average=6176.000"
+    expect receive("grid").ends_with(figures("a", 1s, 2s, rest))
+  })
+}
+
+test "a connection that closes its sending side gets all its replies, and loses its feeds" {
+  with_broker(Setup.listing(List.filled_by(33, i => "t{i}=1s")), () => {
+    requests = List.filled_by(32, i => "combine g{i} t{i} 1h 1h\n").join("")
+    expect send_and_finish(requests) == "ok {start + (59m + 1h).ms()}\n".repeat(32)
+    combine("other", "x t32 1h 1h")
   })
 }
 

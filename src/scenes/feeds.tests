@@ -2,7 +2,7 @@
 import server/scenarios { close, wait }
 import ../main { Setup, grid_is_known, with_broker }
 import ./steps {
-  figures, hold_every_feed, log_in_subscriber, receive, send, subscribe, subscribe_to_many,
+  ask, figures, hold_every_feed, log_in_subscriber, receive, send, subscribe, subscribe_to_many,
   token_of, wait_until,
 }
 
@@ -28,6 +28,21 @@ test "a subscription needs a source on the roster, and whole seconds up to a day
     expect send("a", "subscribe x north 1500ms 1s\n") == "error bad_window\n"
     expect send("a", "subscribe x north 1m 0s\n") == "error bad_window\n"
     subscribe("a", "x north 24h 24h")
+  })
+}
+
+test "a length or a step may be written in any units, and needs one" {
+  with_broker(Setup {}, () => {
+    for (first, second) in [
+      ("a north 1h30m 1.5m", "b north 5400s 90s"),
+      ("c north 1d 1h", "d north 24h 3600000ms"),
+    ] {
+      reply = ask("grid", "subscribe {first}")
+      expect reply.starts_with("ok ") and ask("grid", "subscribe {second}") == reply
+    }
+
+    expect ask("grid", "resize a 86401s 1s") == "error bad_window"
+    expect ask("grid", "resize a 60 10") == "bye bad_command"
   })
 }
 

@@ -4,8 +4,8 @@ import tasks
 import server/scenarios { close, wait, write_bytes_until }
 import ../main { Setup, grid_is_known, with_broker }
 import ./steps {
-  ask, figures, follow_many, hold_every_feed, log_in, log_in_subscriber, receive, send, start,
-  subscribe, subscribe_to_many, token_of, tokens_for, wait_until,
+  combine, no_power, output, ask, figures, follow_many, hold_every_feed, log_in, log_in_subscriber,
+  receive, send, start, subscribe, subscribe_to_many, token_of, tokens_for, wait_until,
 }
 
 with scenarios
@@ -76,6 +76,28 @@ test "the oldest login gives way to a third, and its connection keeps its feeds"
       == List.filled_by(3, i => figures("b", 59s + 1s * i, 1m + 1s * i, empty)).join("")
     expect ask("b", "subscribe x north 1s 1s") == "error too_many_feeds"
     for connection in ["a", "c"] { subscribe(connection, "x north 1s 1s") }
+  })
+}
+
+test "a connection that loses its login keeps its groups, and can't add one until it logs in again" {
+  with_broker(Setup.listing(List.filled_by(34, i => "t{i}=1s")), () => {
+    requests = List.filled_by(32, i => "combine g{i} t{i} 1h 1h\n").join("")
+    expect send("stranger", requests).count("ok ") == 32
+    log_in_subscriber("a", "grid")
+    expect ask("a", "combine x t32 1s 1s") == "ok {start}"
+    for connection in ["b", "c"] { log_in_subscriber(connection, "grid") }
+
+    wait_until(4.1s)
+    parts: List<Text> = ["incomplete known=0 energy=0.000", no_power, "absent=t32"]
+    expect receive("a") == List.filled_by(3, i => output("x", 1s * (i - 1), 1s * i, parts)).join("")
+    expect ask("a", "combine y t33 1h 1h") == "error too_many_groups"
+    combine("a", "z t32 1h 1h")
+    expect ask("a", "resize z 2h 1h").starts_with("ok ")
+
+    log_in_subscriber("a", "grid")
+    combine("a", "y t33 1h 1h")
+    expect ask("b", "combine w t0+t1 1h 1h") == "error too_many_groups"
+    combine("c", "w t0+t1 1h 1h")
   })
 }
 
