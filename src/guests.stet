@@ -1,21 +1,8 @@
-// The connections that haven't logged in. They may only take some of the listener's slots, and some
-// of the processor. If they took all of either, they'd cost every subscriber a turbine's readings.
+// The connections that haven't logged in. They may only take some of the listener's slots. If they
+// took all of them, they'd cost every subscriber a turbine's readings.
 must only panic explicitly
 
-import rate_limit
 import ./logins
-
-// After a guest's first command, each one costs it a turn.
-pub shared port Turns = rate_limit.Limiter
-
-// The turns are for all guests together, since anyone can open more connections. A command takes
-// up to about 40 microseconds, so this leaves most of every 20 ms for readings and figures.
-pub fn new_turns() -> rate_limit.Limiter {
-  rate_limit.Limiter(rate_limit.WindowLimit { n: 100, per: 20ms }, margin: 0s)
-}
-
-// A `combine` that names many turbines takes longer, so it costs another turn for each 4 KB.
-pub fn extra_turns(line_size: Size) -> Size { line_size / 4096 }
 
 pub shared port Guests = GuestList { admit, has, release }
 

@@ -2,17 +2,8 @@
 // connection may have died without closing.
 must only panic explicitly
 
-import rate_limit
-
 // Each of these has a slot kept for it, so one more could take a turbine's.
 pub const max_per_name = 2
-
-// They share turns of their own, so that no stranger's command is ahead of theirs.
-pub shared port SubscriberTurns = rate_limit.Limiter
-
-pub fn new_turns() -> rate_limit.Limiter {
-  rate_limit.Limiter(rate_limit.WindowLimit { n: 20, per: 20ms }, margin: 0s)
-}
 
 pub shared port Logins = LoginList { admit, has, release }
 

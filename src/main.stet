@@ -1,15 +1,14 @@
 import cli
 import net
-import semaphore
 import tasks
 import server/auth
 import server/listener
 import ./access { Access }
-import ./batches { Batches, SubscriberBatches }
 import ./broker { Broker, Shared }
 import ./directory { Directory }
-import ./guests { GuestList, Guests, Turns }
-import ./logins { LoginList, Logins, SubscriberTurns }
+import ./guests { GuestList, Guests }
+import ./lane { LaneQueues, Lanes }
+import ./logins { LoginList, Logins }
 import ./pace { Grace }
 import ./roster { Roster }
 import ./talk
@@ -47,12 +46,9 @@ fn main() {
 
   state = Broker(turbines, pace.first_open_second(Clock.now(), grace))
   with Shared = state.into_shared(),
-      Batches = semaphore.Semaphore(1),
-      SubscriberBatches = semaphore.Semaphore(1),
       Guests = take guest_list,
       Logins = LoginList(),
-      SubscriberTurns = logins.new_turns(),
-      Turns = guests.new_turns() {
+      Lanes = LaneQueues() {
     has_listened = listener.serve(
       address.host,
       address.port,

@@ -1,8 +1,8 @@
 // Moves the broker on with the clock, a second at a time.
 import shared_state
 import tasks
-import ./batches
 import ./broker { Broker, Shared }
+import ./lane { Lanes }
 
 // How long a second stays open after it ends, for readings that are still on their way.
 pub type Grace = Duration where 0s <= it <= 1m, "must be from 0s to 1m"
@@ -50,6 +50,6 @@ pub fn keep_time(grace: Grace) {
 // otherwise make lines faster than they're written, and so fill the queues of those who read at
 // once. This is never over a second, so it can't put the broker further behind.
 fn time_to_send() -> Duration {
-  if batches.is_anyone_waiting() { return 1s }
+  if Lanes.has_waiting_batch() { return 1s }
   time_per_line * shared_state.read(Shared, state => state.most_untaken())
 }

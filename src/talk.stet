@@ -1,19 +1,18 @@
 // Handles one connection: it answers each line, and sends figures as they become ready.
 import net
-import rate_limit
 import shared_state
 import tasks
 import server/listener
 import ./access { Access, Owner }
 import ./audience
-import ./batches
 import ./broker { Broker, Shared }
 import ./client { Dismissal }
 import ./directory { Directory }
 import ./feed { Schedule }
 import ./group
-import ./guests { Guests, Turns }
-import ./logins { Logins, SubscriberTurns }
+import ./guests { Guests }
+import ./lane { Lane }
+import ./logins { Logins }
 import ./outbox { Report }
 import ./protocol { Command }
 import ./refusal { Refusal }
@@ -125,7 +124,7 @@ pub fn handle_connection(
     if not session.may_stay() { return session.say_bye(edit connection, "full") }
     session.write(edit connection, to => to.send("{reply}\n"))
     takes_turns = not session.is_turbine()
-    if takes_turns { owed_turns = guests.extra_turns(line.size) }
+    if takes_turns { owed_turns = lane.extra_turns(line.size) }
   }
 }
 
@@ -173,7 +172,7 @@ fn Session.send_reports(
     if batch.size >= batch_size {
       connection.send(batch)
       batch.clear()
-      batches.let_others_run(@is_subscriber()) catch _ { fail listener.EndReason.draining }
+      @lane().let_others_run() catch _ { fail listener.EndReason.draining }
     }
 
     batch += protocol.format_report(report, directory)
@@ -223,11 +222,11 @@ fn Session.wait_for_turn(self, edit connection: listener.Connection, directory: 
 
 // Only a shutdown interrupts this.
 fn Session.take_turn(self) {
-  if @is_subscriber() {
-    rate_limit.wait_for_turn(SubscriberTurns) catch _ { fail listener.EndReason.draining }
-  } else {
-    rate_limit.wait_for_turn(Turns) catch _ { fail listener.EndReason.draining }
-  }
+  @lane().take_turn() catch _ { fail listener.EndReason.draining }
+}
+
+fn Session.lane(self) -> Lane {
+  if @is_subscriber() { :subscribers } else { :guests }
 }
 
 // Returns false if it's canceled first.
