@@ -4,8 +4,6 @@ must only panic explicitly
 
 import ./logins
 
-pub shared port Guests = GuestList { admit, has, release }
-
 pub type GuestList { limit: Size, client_ids: Set<Int> = Set() }
   claim @client_ids.size <= @limit
 
@@ -31,7 +29,7 @@ pub fn GuestList.for_slots(slots: Size, turbine_count: Size, subscriber_count: S
 }
 
 // Returns false if there's no room. A guest that has been admitted keeps its place.
-fn GuestList.admit(edit self, client_id: Int) -> Bool {
+pub fn GuestList.admit(edit self, client_id: Int) -> Bool {
   claim result == ((old @client_ids).has(client_id) or old @client_ids.size < @limit)
   claim result == @client_ids.has(client_id) and @limit == old @limit
   claim @has_same_others(old self, client_id)
@@ -40,10 +38,10 @@ fn GuestList.admit(edit self, client_id: Int) -> Bool {
   @client_ids.has(client_id)
 }
 
-fn GuestList.has(self, client_id: Int) -> Bool { @client_ids.has(client_id) }
+pub fn GuestList.has(self, client_id: Int) -> Bool { @client_ids.has(client_id) }
 
 // This is safe to repeat, since it's a cleanup.
-fn GuestList.release(edit self, client_id: Int) {
+pub fn GuestList.release(edit self, client_id: Int) {
   claim not @client_ids.has(client_id) and @limit == old @limit
   claim @has_same_others(old self, client_id)
 

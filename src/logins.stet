@@ -5,8 +5,6 @@ must only panic explicitly
 // Each of these has a slot kept for it, so one more could take a turbine's.
 pub const max_per_name = 2
 
-pub shared port Logins = LoginList { admit, has, release }
-
 data Login { client_id: Int, name: Text }
 
 // The oldest comes first.
@@ -22,7 +20,7 @@ spec fn without(logins: [Login], client_id: Int?) -> [Login] {
 }
 
 // Replaces any login that the client had. Returns the client that loses its own to make room.
-fn LoginList.admit(edit self, client_id: Int, name: Str) -> Int? {
+pub fn LoginList.admit(edit self, client_id: Int, name: Str) -> Int? {
   spec others = without(old @logins, client_id)
   spec rivals = under(others, name)
   claim if rivals.size == 2 { result == rivals[0].client_id } else { result is none }
@@ -40,10 +38,12 @@ fn LoginList.admit(edit self, client_id: Int, name: Str) -> Int? {
   loser
 }
 
-fn LoginList.has(self, client_id: Int) -> Bool { @logins.any(each => each.client_id == client_id) }
+pub fn LoginList.has(self, client_id: Int) -> Bool {
+  @logins.any(each => each.client_id == client_id)
+}
 
 // This is safe to repeat, since it's a cleanup.
-fn LoginList.release(edit self, client_id: Int) {
+pub fn LoginList.release(edit self, client_id: Int) {
   claim @logins == without(old @logins, client_id)
 
   @logins.retain(each => each.client_id != client_id)

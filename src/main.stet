@@ -6,10 +6,10 @@ import server/listener
 import ./access { Access }
 import ./broker { Broker, Shared }
 import ./directory { Directory }
-import ./guests { GuestList, Guests }
+import ./guests { GuestList }
 import ./lane { LaneQueues, Lanes }
-import ./logins { LoginList, Logins }
 import ./pace { Grace }
+import ./places { PlaceLists, Places }
 import ./roster { Roster }
 import ./talk
 
@@ -45,10 +45,7 @@ fn main() {
     else fail cli.invalid("broker", "no room for subscribers: raise --max-connections or ulimit -n")
 
   state = Broker(turbines, pace.first_open_second(Clock.now(), grace))
-  with Shared = state.into_shared(),
-      Guests = take guest_list,
-      Logins = LoginList(),
-      Lanes = LaneQueues() {
+  with Shared = state.into_shared(), Places = PlaceLists(guest_list), Lanes = LaneQueues() {
     has_listened = listener.serve(
       address.host,
       address.port,

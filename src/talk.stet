@@ -10,12 +10,12 @@ import ./client { Dismissal }
 import ./directory { Directory }
 import ./feed { Schedule }
 import ./group
-import ./guests { Guests }
-import ./lane { Lane }
-import ./logins { Logins }
+import ./lane
 import ./outbox { Report }
+import ./places { Places }
 import ./protocol { Command }
 import ./refusal { Refusal }
+import ./role { Role }
 import ./source { Source }
 
 const options: listener.Options = listener.Options {
@@ -51,12 +51,23 @@ const batch_size = 32 << 10
 const last_words_timeout = 1s
 
 // The client at the other end. However its connection ends, even in a panic, its feeds end too.
-// `owner` is whose token it gave last, though a subscriber may have lost that login since.
-unique type Session { client_id: Int, owner: Owner? = none } cleanup disconnect(client_id)
+unique type Session { client_id: Int, last_token: Owner? = none } cleanup disconnect(client_id)
+
+// Ask again after a wait, since another connection can take a subscriber's login at any time.
+fn Session.role(self) -> Role {
+  match @last_token {
+    none => if Places.held_by(@client_id) is none { :newcomer } else { :guest }
+    some(:turbine(_)) => :turbine
+    some(:subscriber(_)) => match Places.held_by(@client_id) {
+      some(:login) => :subscriber
+      some(:guest) => :guest
+      none => :turned_away
+    }
+  }
+}
 
 fn disconnect(client_id: Int) {
-  Guests.release(client_id)
-  Logins.release(client_id)
+  Places.release(client_id)
   shared_state.change(Shared, (state, _) => state.disconnect(client_id))
 }
 
@@ -88,12 +99,11 @@ pub fn handle_connection(
 
   client_id = shared_state.change(Shared, (state, _) => state.connect(max_unsent))
   var session = Session { client_id }
-  var takes_turns = false  // A newcomer doesn't yet, so a turbine's login doesn't wait.
-  var owed_turns = 0
+  var owed_turns = 0  // What its last line cost beyond its own turn.
   loop {
-    invariant if session.owner is some(owner) { owns_last_token(owner) }
+    invariant if session.last_token is some(owner) { owns_last_token(owner) }
 
-    if session.is_turned_away() { return session.say_bye(edit connection, "full") }
+    if session.role() == :turned_away { return session.say_bye(edit connection, "full") }
     if session.send_figures(edit connection, directory) is some(dismissal) {
       return session.say_bye(edit connection, dismissal.name)
     }
@@ -111,8 +121,8 @@ pub fn handle_connection(
 
     line = session.next_line(edit connection, directory) else continue
 
-    if takes_turns { session.wait_for_turn(edit connection, directory) }
-    if session.is_turned_away() { continue }
+    if session.role().takes_turns { session.wait_for_turn(edit connection, directory) }
+    if session.role() == :turned_away { continue }
     reply = session.answer(line, connection.socket, access, directory) catch e {
       match e {
         Refusal(refusal) => "error {refusal.name}"
@@ -121,10 +131,12 @@ pub fn handle_connection(
     }
 
     // A newcomer's first line is always read, since it may be a login.
-    if not session.may_stay() { return session.say_bye(edit connection, "full") }
+    if session.role() == :newcomer and not Places.admit_guest(client_id) {
+      return session.say_bye(edit connection, "full")
+    }
+
     session.write(edit connection, to => to.send("{reply}\n"))
-    takes_turns = not session.is_turbine()
-    if takes_turns { owed_turns = lane.extra_turns(line.size) }
+    if session.role().takes_turns { owed_turns = lane.extra_turns(line.size) }
   }
 }
 
@@ -134,13 +146,15 @@ fn Session.write(
   edit connection: listener.Connection,
   send: fn(edit listener.Connection) fails listener.EndReason,
 ) {
-  if @owner is not some(:subscriber(_)) { return send(edit connection) }
+  if @role() is not :subscriber | :turned_away { return send(edit connection) }
   tasks.cancel_when(
     () => {
       send(edit connection)
       connection.flush()
     },
-    () => if @news().wait_until(() => @is_turned_away()) { _ = tasks.sleep(last_words_timeout) },
+    () => if @news().wait_until(() => @role() == :turned_away) {
+      _ = tasks.sleep(last_words_timeout)
+    },
   )
 }
 
@@ -172,7 +186,7 @@ fn Session.send_reports(
     if batch.size >= batch_size {
       connection.send(batch)
       batch.clear()
-      @lane().let_others_run() catch _ { fail listener.EndReason.draining }
+      @role().lane.let_others_run() catch _ { fail listener.EndReason.draining }
     }
 
     batch += protocol.format_report(report, directory)
@@ -184,7 +198,7 @@ fn Session.send_reports(
 // This is woken when the client has output, or is turned away.
 fn Session.news(self) -> tasks.Notify { audience.output_added.derive(@client_id) }
 
-fn Session.has_news(self) -> Bool { has_output(@client_id) or @is_turned_away() }
+fn Session.has_news(self) -> Bool { has_output(@client_id) or @role() == :turned_away }
 
 // Returns none if there's news to be sent first.
 fn Session.next_line(
@@ -222,11 +236,7 @@ fn Session.wait_for_turn(self, edit connection: listener.Connection, directory: 
 
 // Only a shutdown interrupts this.
 fn Session.take_turn(self) {
-  @lane().take_turn() catch _ { fail listener.EndReason.draining }
-}
-
-fn Session.lane(self) -> Lane {
-  if @is_subscriber() { :subscribers } else { :guests }
+  @role().lane.take_turn() catch _ { fail listener.EndReason.draining }
 }
 
 // Returns false if it's canceled first.
@@ -240,18 +250,7 @@ fn has_feeds(client_id: Int) -> Bool {
   shared_state.read(Shared, state => state.has_feeds(client_id))
 }
 
-fn Session.is_turbine(self) -> Bool { @owner is some(:turbine(_)) }
-
-fn Session.is_subscriber(self) -> Bool { @owner is some(:subscriber(_)) and Logins.has(@client_id) }
-
-// Whether it has lost a subscriber's login to a newer one, and there was no guest's place for it.
-fn Session.is_turned_away(self) -> Bool {
-  @owner is some(:subscriber(_)) and not Logins.has(@client_id) and not Guests.has(@client_id)
-}
-
-fn Session.may_stay(self) -> Bool { @owner is not none or Guests.admit(@client_id) }
-
-fn Session.has_business(self) -> Bool { @is_turbine() or has_feeds(@client_id) }
+fn Session.has_business(self) -> Bool { @role() == :turbine or has_feeds(@client_id) }
 
 fn Session.answer(
   edit self,
@@ -284,13 +283,14 @@ fn Session.answer(
 
   // A subscriber that's logged in is exempt from the broker's quotas, and nobody else is.
   claim before Broker.subscribe(is_exempt: is_exempt) {
-    is_exempt == (old @owner is some(:subscriber(_)) and last Logins.has returned true)
+    is_exempt
+      == (old @last_token is some(:subscriber(_)) and last Places.held_by returned some(:login))
   }
 
   // A command only succeeds if the broker has carried it out.
   claim if succeeds {
     parsed is some(done) and match done {
-      :login(_) => @owner is not none
+      :login(_) => @last_token is not none
       :reading(_, _) => Broker.publish returned _
       :subscribe(_, _, _, _) | :combine(_, _, _, _) => Broker.subscribe returned _
       :resize(_, _, _) => Broker.resize returned _
@@ -303,7 +303,7 @@ fn Session.answer(
   match command {
     :login(token) => @log_in(token, socket, access)
     :reading(time, watts) => {
-      some(:turbine(name)) = @owner else fail Refusal.not_logged_in
+      some(:turbine(name)) = @last_token else fail Refusal.not_logged_in
       shared_state.change(Shared, (state, _) => state.publish(name, time, watts, Clock.now()))
       "ok"
     }
@@ -327,7 +327,7 @@ fn Session.answer(
 }
 
 fn Session.start_feed(self, name: Str, source: Source, schedule: Schedule) -> Text {
-  is_exempt = @is_subscriber()
+  is_exempt = @role() == :subscriber
   end = shared_state.change(
     Shared,
     (state, _) => state.subscribe(@client_id, name, source, schedule, is_exempt),
@@ -345,9 +345,9 @@ fn Session.log_in(edit self, token: Str, socket: net.Conn, access: Access) -> Te
   outcome = access.verify(socket, token)
 
   // If this login is refused, the commands behind it mustn't pass for the last owner's. Nothing
-  // from here on waits, so no stranger can take a place that this frees for a loser.
-  @owner = none
-  Logins.release(@client_id)
+  // from here on waits, so no other connection sees this one between two logins.
+  @last_token = none
+  Places.end_login(@client_id)
 
   owner = match outcome {
     :valid(found) => found
@@ -355,22 +355,23 @@ fn Session.log_in(edit self, token: Str, socket: net.Conn, access: Access) -> Te
     :try_later => fail Offense.try_later
   }
 
-  reply: Text = match owner {
+  match owner {
     :turbine(name) => {
       period =
         shared_state.read(Shared, state => state.period_of(name)) else fail Refusal.unknown_turbine
+      @last_token = owner
+      Places.release(@client_id)
       "ok {name} {period}"
     }
-    :subscriber(name) => "ok {name} subscriber"
-  }
+    :subscriber(name) => {
+      @last_token = owner
+      if Places.admit_login(@client_id, name) is some(turned_away) {
+        audience.output_added.derive(turned_away).wake_all()
+      }
 
-  @owner = owner
-  Guests.release(@client_id)
-  if owner is :subscriber(name) and Logins.admit(@client_id, name) is some(loser) {
-    if not Guests.admit(loser) { audience.output_added.derive(loser).wake_all() }
+      "ok {name} subscriber"
+    }
   }
-
-  reply
 }
 
 // The listener calls this whenever a connection ends, unless handle_connection returned normally.
