@@ -14,3 +14,6 @@ pub type Refusal =
   | unknown_feed
   | too_many_feeds
   | too_many_groups
+
+// Ends the connection, with a last line that gives the case's name.
+pub type Offense = bad_command | bad_token | try_later
