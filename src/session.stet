@@ -47,6 +47,7 @@ pub spec fn Session.has_subscriber_token(self) -> Bool { @last_token is some(:su
 
 pub spec fn Session.has_token(self) -> Bool { @last_token is not none }
 
+// Whether the token that it remembers is the one that was checked last.
 pub spec fn Session.is_verified(self) -> Bool {
   if @last_token is some(owner) { owns_last_token(owner) }
 }
@@ -110,3 +111,6 @@ pub fn Session.has_output(self) -> Bool {
 pub fn Session.news(self) -> tasks.Notify { audience.output_added.derive(@client_id) }
 
 pub fn Session.has_news(self) -> Bool { @has_output() or @role() == :turned_away }
+
+// Returns false if it's canceled first.
+pub fn Session.wait_for_output(self) -> Bool { @news().wait_until(() => @has_output()) }

@@ -12,6 +12,7 @@ import ./protocol
 import ./refusal { Offense, Refusal }
 import ./sending { say_bye, send_figures, send_reply }
 import ./session { Session, owns_last_token }
+import ./turns { wait_for_turn }
 
 const options: listener.Options = listener.Options {
   files_per_connection: 0,
@@ -92,7 +93,6 @@ pub fn handle_connection(
 
     // A newcomer's first line is always read, since it may be a login.
     if not session.find_place() { return say_bye(session, edit connection, "full") }
-
     send_reply(session, edit connection, reply)
     if session.role().takes_turns { owed_turns = lane.extra_turns(line.size) }
   }
@@ -104,46 +104,12 @@ fn next_line(
   edit connection: listener.Connection,
   directory: Directory,
 ) -> List<u8>? {
-  connection.read_line_or(
-    protocol.max_line_size,
-    session.news(),
-    () => session.has_news(),
-  ) catch :too_long {
+  news = session.news()
+  connection.read_line_or(protocol.max_line_size, news, () => session.has_news()) catch :too_long {
     if not protocol.may_be_longer(connection.buffered()) { fail listener.EndReason.too_long }
     max_size = protocol.max_line_size + directory.longest_name()
-    connection.read_line_or(max_size, session.news(), () => session.has_news())
+    connection.read_line_or(max_size, news, () => session.has_news())
   }
-}
-
-// Figures are sent meanwhile, or a long line of strangers could let the client's queue fill up.
-fn wait_for_turn(session: Session, edit connection: listener.Connection, directory: Directory) {
-  connection.flush()
-  if not session.has_feeds() { return take_turn(session) }
-
-  turn_came = tasks.Notify.new()
-  _ = turn_came.watch(
-    turn => tasks.all(
-      () => while not turn.was_woken()
-          and tasks.cancel_on_wake(turn_came, () => wait_for_output(session))
-          and send_figures(session, edit connection, directory) is none {
-        connection.flush()
-      },
-      () => {
-        take_turn(session)
-        turn_came.wake_all()
-      },
-    )
-  )
-}
-
-// Only a shutdown interrupts this.
-fn take_turn(session: Session) {
-  session.role().lane.take_turn() catch _ { fail listener.EndReason.draining }
-}
-
-// Returns false if it's canceled first.
-fn wait_for_output(session: Session) -> Bool {
-  session.news().wait_until(() => session.has_output())
 }
 
 // The listener calls this whenever a connection ends, unless handle_connection returned normally.
