@@ -54,8 +54,8 @@ fn Trial.hold(edit self, name: Str, source: Source, schedule: Schedule) {
 fn Trial.strangers(self) -> List<Int> { @feeds.chunks(100).map(own => own[0].client_id) }
 
 fn Trial.take_lines(self, client_id: Int) -> List<Text> {
-  output = shared_state.change(Shared, (state, _) => state.take_output(client_id))
-  output.reports.map(report => protocol.format_report(report, @directory))
+  mail = shared_state.change(Shared, (state, _) => state.take_mail(client_id))
+  mail.reports.map(report => protocol.format_report(report, @directory))
 }
 
 fn Trial.timed<E>(edit self, change: pure fn(edit Broker, edit Tx) fails E) {
@@ -77,7 +77,7 @@ fn Trial.pass_until(edit self, end: Int) {
   while settled() < end {
     @settle_second()
     for client_id in @strangers() {
-      _ = shared_state.change(Shared, (state, _) => state.take_output(client_id))
+      _ = shared_state.change(Shared, (state, _) => state.take_mail(client_id))
     }
   }
 }

@@ -1,19 +1,19 @@
 // The connected clients, and whose each feed is.
 import shared_state { Table, Tx, Visitor }
 import tasks
-import ./client { Client, Dismissal, Output }
+import ./client { Client, Dismissal, Mail }
 import ./delivery
 import ./feed { FeedId }
 import ./outbox { Report }
 import ./refusal { Refusal }
 import ./source { Figures }
 
-// All clients' feeds together. This keeps a second's work well under a second. A client that's
+// This keeps a second's work well under a second. A client that's
 // exempt may go past it, though its feeds count when any other asks.
-const max_feeds = 10_000
+const max_feeds_in_all = 10_000
 
-// This is derived by a client's id.
-pub const output_added = tasks.Notify.new()
+// Derived by a client's id, this is woken when that client has mail or is turned away.
+pub const news = tasks.Notify.new()
 
 pub data Subscription { client_id: Int, name: Text }
 
@@ -109,15 +109,15 @@ pub fn Audience.disconnect(edit self, client_id: Int) -> List<FeedId> {
 // Whether a new feed would be within the quotas that apply, and its name is free.
 pub spec fn Audience.has_room(self, client_id: Int, name: Text, is_exempt: Bool) -> Bool {
   owner = @clients.get(client_id) else return false
-  (is_exempt or @subscriptions.size() < max_feeds)
-    and owner.feeds.size < client.max_feeds
+  (is_exempt or @subscriptions.size() < max_feeds_in_all)
+    and owner.feeds.size < client.max_feeds_per_client
     and not owner.feeds.has(name)
 }
 
 pub fn Audience.check_room(self, client_id: Int, name: Str, is_exempt: Bool) {
   claim succeeds == @has_room(client_id, name, is_exempt)
 
-  if not is_exempt and @subscriptions.size() >= max_feeds { fail Refusal.too_many_feeds }
+  if not is_exempt and @subscriptions.size() >= max_feeds_in_all { fail Refusal.too_many_feeds }
   @clients.at(client_id).check_room(name)
 }
 
@@ -178,13 +178,13 @@ pub fn Audience.remove_feed(edit self, client_id: Int, name: Str) -> FeedId {
   id
 }
 
-pub fn Audience.take_output(edit self, client_id: Int) -> Output {
+pub fn Audience.take_mail(edit self, client_id: Int) -> Mail {
   claim (old @clients).get(client_id) is some(was)
     and @clients.get(client_id) is some(each)
     and each.has_handed_over(was, result)
   claim every other: Int { other == client_id or @has_same_client(old self, other) }
 
-  @clients.at_to_edit(client_id).take_output()
+  @clients.at_to_edit(client_id).take_mail()
 }
 
 pub spec fn Audience.has_shared(self, before: Audience, ended: [Figures]) -> Bool {
@@ -230,7 +230,7 @@ fn Audience.deliver_one(
 
   Subscription { client_id, name } = @subscriptions.at(figures.feed)
   @clients.at_to_edit(client_id).deliver(Report { name, figures })
-  tx.wake_all(output_added.derive(client_id))
+  tx.wake_all(news.derive(client_id))
 
   prove every id: Int {
     if @clients.has(id) {
@@ -274,6 +274,6 @@ pub fn Audience.dismiss_all(edit self, edit tx: Tx, reason: Dismissal) {
     }
 
     @clients.at_to_edit(client_id).dismiss(reason)
-    tx.wake_all(output_added.derive(client_id))
+    tx.wake_all(news.derive(client_id))
   }
 }

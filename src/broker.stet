@@ -2,7 +2,7 @@
 // panics, the state stays as it was and the other connections carry on.
 import shared_state { SharedState, Tx, Visitor }
 import ./audience { Audience }
-import ./client { Client, Output }
+import ./client { Client, Mail }
 import ./delivery { has_only_received, received }
 import ./farm { Farm }
 import ./feed { Feed, FeedId, Schedule, has_moved_on }
@@ -248,11 +248,11 @@ pub fn Broker.has_feeds(self, client_id: Int) -> Bool {
   not @audience.clients.at(client_id).feeds.is_empty()
 }
 
-pub fn Broker.has_output(self, client_id: Int) -> Bool {
+pub fn Broker.has_mail(self, client_id: Int) -> Bool {
   claim @client(client_id) is some(asker)
     and result == (not asker.unsent().is_empty() or asker.dismissal is not none)
 
-  @audience.clients.at(client_id).has_output()
+  @audience.clients.at(client_id).has_mail()
 }
 
 // Returns the most lines of the last settled second that any one client has yet to take.
@@ -262,13 +262,13 @@ pub fn Broker.most_untaken(self) -> Size {
   counts.max() else 0
 }
 
-pub fn Broker.take_output(edit self, client_id: Int) -> Output {
+pub fn Broker.take_mail(edit self, client_id: Int) -> Mail {
   claim (old self).client(client_id) is some(before)
     and @client(client_id) is some(after)
     and after.has_handed_over(before, result)
   claim every other: Int { other == client_id or @leaves_alone(old self, other) }
 
-  @audience.take_output(client_id)
+  @audience.take_mail(client_id)
 }
 
 // Whether one more second has been settled, and each client has been given what it was owed.

@@ -31,11 +31,11 @@ test "a feed that reuses a name gets none of the old feed's figures" {
   client_id = broker.connect(max_unsent)
   _ = broker.subscribe(client_id, "x", :readings("north"), every_second)
   for _ in 0..3 { broker.step_toward(edit tx, 3) }
-  expect broker.has_output(client_id)
+  expect broker.has_mail(client_id)
 
   broker.unsubscribe(client_id, "x")
   _ = broker.subscribe(client_id, "x", :readings("all"), every_second)
-  expect not broker.has_output(client_id)
+  expect not broker.has_mail(client_id)
 }
 
 test "a feed that went when the broker started afresh can't be resized" {
@@ -54,7 +54,7 @@ test "windows that are waiting at a resize are still sent, ahead of the new ones
   expect broker.resize(client_id, "x", Schedule { length: 2, step: 2 }) == 6
 
   for _ in 5..8 { broker.step_toward(edit tx, 8) }
-  expect broker.take_output(client_id).reports.map(each => (each.figures.start, each.figures.end))
+  expect broker.take_mail(client_id).reports.map(each => (each.figures.start, each.figures.end))
     == [(1, 4), (2, 5), (4, 6), (6, 8)]
 }
 
@@ -303,7 +303,7 @@ fn Trial.pass_second(edit self) {
     if @clients[member].stalled_seconds > 0 {
       @clients[member].stalled_seconds -= 1
     } else {
-      @read_output(member)
+      @read_mail(member)
     }
   }
 }
@@ -319,23 +319,23 @@ fn Trial.add_owed(edit self, member: Member) {
 
   // It's up to the broker which of this second's lines get the room that's left.
   var preview = copy @broker
-  waiting = lines_of(preview.take_output(id))
+  waiting = lines_of(preview.take_mail(id))
   expect waiting.size == max_unsent
   @clients[member].owed.append(ended.filter(line => waiting.has(line)))
   @clients[member].dismissal = :too_slow
 }
 
-fn lines_of(output: Output) -> List<Text> {
-  output.reports.map(each => protocol.format_report(each, Directory(entries())))
+fn lines_of(mail: Mail) -> List<Text> {
+  mail.reports.map(each => protocol.format_report(each, Directory(entries())))
 }
 
-fn Trial.read_output(edit self, member: Member) {
+fn Trial.read_mail(edit self, member: Member) {
   ModelClient { id, owed, dismissal, .. } = copy @clients[member]
-  expect @broker.has_output(id) == (not owed.is_empty() or dismissal is not none)
-  output = @broker.take_output(id)
-  expect lines_of(output).sorted() == owed.sorted()
-  expect output.reports.map(each => each.figures.end).is_sorted()
-  expect output.dismissal == dismissal
+  expect @broker.has_mail(id) == (not owed.is_empty() or dismissal is not none)
+  mail = @broker.take_mail(id)
+  expect lines_of(mail).sorted() == owed.sorted()
+  expect mail.reports.map(each => each.figures.end).is_sorted()
+  expect mail.dismissal == dismissal
 
   @clients[member].owed.clear()
   if dismissal is some(reason) {
@@ -478,6 +478,6 @@ test "a group's output is what the raw readings give, at periods that fit no sec
     owed.push("output x {from} {to} {plain.output_of(group, from, to)}\n")
   }
 
-  expect broker.take_output(client_id).reports.map(each => protocol.format_report(each, directory))
+  expect broker.take_mail(client_id).reports.map(each => protocol.format_report(each, directory))
     == owed
 }

@@ -4,13 +4,13 @@ import ./feed { FeedId }
 import ./outbox { Outbox, Report }
 import ./refusal { Refusal }
 
-pub const max_feeds = 100
+pub const max_feeds_per_client = 100
 
 // Why the broker ends a connection. The client is sent `bye` and the case's name.
 pub type Dismissal = too_slow | clock_changed
 
 // What a client is to be sent. If there's a dismissal, it comes last.
-pub data Output { reports: List<Report>, dismissal: Dismissal? }
+pub data Mail { reports: List<Report>, dismissal: Dismissal? }
 
 pub type Client {
   pub readonly max_unsent: Size,
@@ -51,11 +51,11 @@ pub fn Client.visit_tables(edit self, edit visitor: Visitor) {
 
 pub fn Client.check_room(self, name: Str) {
   if @feeds.has(name) { fail Refusal.feed_exists }
-  if @feeds.size >= max_feeds { fail Refusal.too_many_feeds }
+  if @feeds.size >= max_feeds_per_client { fail Refusal.too_many_feeds }
 }
 
 pub fn Client.add_feed(edit self, name: Str, id: FeedId) {
-  claim succeeds == (not (old @feeds).has(name) and old @feeds.size < max_feeds)
+  claim succeeds == (not (old @feeds).has(name) and old @feeds.size < max_feeds_per_client)
   claim if succeeds { @feeds.get(name) == id } else { identical(self, old self) }
   claim every other: Text {
     other == name or @feeds.get(other) == (old @feeds).get(other)
@@ -103,7 +103,7 @@ pub fn Client.dismiss(edit self, reason: Dismissal) {
   @dismissal = @dismissal else reason
 }
 
-pub fn Client.has_output(self) -> Bool {
+pub fn Client.has_mail(self) -> Bool {
   claim result == (not @unsent().is_empty() or @dismissal is not none)
 
   @outbox.size() > 0 or @dismissal is not none
@@ -111,17 +111,17 @@ pub fn Client.has_output(self) -> Bool {
 
 pub fn Client.count_unsent_ending_at(self, end: Int) -> Size { @outbox.count_ending_at(end) }
 
-// Whether `output` has all that was waiting, none of which is left to be sent again.
-pub spec fn Client.has_handed_over(self, before: Client, output: Output) -> Bool {
-  output.reports == before.unsent()
+// Whether `mail` has all that was waiting, none of which is left to be sent again.
+pub spec fn Client.has_handed_over(self, before: Client, mail: Mail) -> Bool {
+  mail.reports == before.unsent()
     and @unsent().is_empty()
-    and output.dismissal == before.dismissal
+    and mail.dismissal == before.dismissal
     and @dismissal == before.dismissal
     and identical(@feeds, before.feeds)
 }
 
-pub fn Client.take_output(edit self) -> Output {
+pub fn Client.take_mail(edit self) -> Mail {
   claim @has_handed_over(old self, result)
 
-  Output { reports: @outbox.take_all(), dismissal: @dismissal }
+  Mail { reports: @outbox.take_all(), dismissal: @dismissal }
 }

@@ -42,17 +42,17 @@ pub fn say_bye(session: Session, edit connection: listener.Connection, reason: S
   write(session, edit connection, to => to.send("bye {reason}\n"))
 }
 
-// Sends the figures that are waiting, and returns the client's dismissal if it has one.
-pub fn send_figures(
+// Sends the lines that are waiting, and returns the client's dismissal if it has one.
+pub fn send_mail(
   session: Session,
   edit connection: listener.Connection,
   directory: Directory,
 ) -> Dismissal? {
-  if not session.has_output() { return none }
-  output = shared_state.change(Shared, (state, _) => state.take_output(session.client_id))
-  write(session, edit connection, to => send_reports(session, edit to, output.reports, directory))
+  if not session.has_mail() { return none }
+  mail = shared_state.change(Shared, (state, _) => state.take_mail(session.client_id))
+  write(session, edit connection, to => send_reports(session, edit to, mail.reports, directory))
   connection.mark_idle()
-  output.dismissal
+  mail.dismissal
 }
 
 fn send_reports(

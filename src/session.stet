@@ -88,7 +88,7 @@ pub fn Session.log_in(edit self, token: Str, socket: net.Conn, access: Access) -
     :subscriber(name) => {
       @last_token = owner
       if Places.admit_login(@client_id, name) is some(turned_away) {
-        audience.output_added.derive(turned_away).wake_all()
+        audience.news.derive(turned_away).wake_all()
       }
 
       "ok {name} subscriber"
@@ -103,14 +103,13 @@ pub fn Session.has_feeds(self) -> Bool {
   shared_state.read(Shared, state => state.has_feeds(@client_id))
 }
 
-pub fn Session.has_output(self) -> Bool {
-  shared_state.read(Shared, state => state.has_output(@client_id))
+pub fn Session.has_mail(self) -> Bool {
+  shared_state.read(Shared, state => state.has_mail(@client_id))
 }
 
-// This is woken when the client has output, or is turned away.
-pub fn Session.news(self) -> tasks.Notify { audience.output_added.derive(@client_id) }
+pub fn Session.news(self) -> tasks.Notify { audience.news.derive(@client_id) }
 
-pub fn Session.has_news(self) -> Bool { @has_output() or @role() == :turned_away }
+pub fn Session.has_news(self) -> Bool { @has_mail() or @role() == :turned_away }
 
 // Returns false if it's canceled first.
-pub fn Session.wait_for_output(self) -> Bool { @news().wait_until(() => @has_output()) }
+pub fn Session.wait_for_mail(self) -> Bool { @news().wait_until(() => @has_mail()) }

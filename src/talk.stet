@@ -10,7 +10,7 @@ import ./group
 import ./lane
 import ./protocol
 import ./refusal { Offense, Refusal }
-import ./sending { say_bye, send_figures, send_reply }
+import ./sending { say_bye, send_mail, send_reply }
 import ./session { Session, owns_last_token }
 import ./turns { wait_for_turn }
 
@@ -56,7 +56,7 @@ pub fn handle_connection(
   claim before Broker.subscribe(client_id: id) { Broker.connect returned id }
   claim before Broker.resize(client_id: id) { Broker.connect returned id }
   claim before Broker.unsubscribe(client_id: id) { Broker.connect returned id }
-  claim before Broker.take_output(client_id: id) { Broker.connect returned id }
+  claim before Broker.take_mail(client_id: id) { Broker.connect returned id }
 
   var session = Session(max_unsent)
   var owed_turns = 0  // What its last line cost beyond its own turn.
@@ -64,7 +64,7 @@ pub fn handle_connection(
     invariant session.is_verified()
 
     if session.role() == :turned_away { return say_bye(session, edit connection, "full") }
-    if send_figures(session, edit connection, directory) is some(dismissal) {
+    if send_mail(session, edit connection, directory) is some(dismissal) {
       return say_bye(session, edit connection, dismissal.name)
     }
 

@@ -2,7 +2,7 @@
 import tasks
 import server/listener
 import ./directory { Directory }
-import ./sending { send_figures }
+import ./sending { send_mail }
 import ./session { Session }
 
 // The connection's feeds are served meanwhile, or a long wait could let its queue fill up. So one
@@ -41,8 +41,8 @@ fn send_until_turn(
 ) {
   while not turn.was_woken() {
     // The turn only cancels this wait, since a canceled write would end the connection.
-    if not tasks.cancel_on_wake(turn_came, () => session.wait_for_output()) { return }
-    if send_figures(session, edit connection, directory) is not none { return }
+    if not tasks.cancel_on_wake(turn_came, () => session.wait_for_mail()) { return }
+    if send_mail(session, edit connection, directory) is not none { return }
     connection.flush()
   }
 }
