@@ -6,7 +6,7 @@ import ./delivery
 import ./feed { FeedId }
 import ./outbox { Report }
 import ./refusal { Refusal }
-import ./source { Figures }
+import ./source { EndedWindow }
 
 // This keeps a second's work well under a second. A client that's
 // exempt may go past it, though its feeds count when any other asks.
@@ -187,7 +187,7 @@ pub fn Audience.take_mail(edit self, client_id: Int) -> Mail {
   @clients.at_to_edit(client_id).take_mail()
 }
 
-pub spec fn Audience.has_shared(self, before: Audience, ended: [Figures]) -> Bool {
+pub spec fn Audience.has_shared(self, before: Audience, ended: [EndedWindow]) -> Bool {
   every client_id: Int {
     if before.clients.get(client_id) is some(was) {
       @clients.get(client_id) is some(each) and delivery.has_share(each, was, ended)
@@ -197,8 +197,8 @@ pub spec fn Audience.has_shared(self, before: Audience, ended: [Figures]) -> Boo
   }
 }
 
-pub fn Audience.deliver(edit self, edit tx: Tx, ended: [Figures]) {
-  proved require every figures in ended { @subscriptions.has(figures.feed) }
+pub fn Audience.deliver(edit self, edit tx: Tx, ended: [EndedWindow]) {
+  proved require every window in ended { @subscriptions.has(window.feed) }
   claim @has_shared(old self, ended) and identical(@subscriptions, old @subscriptions)
 
   prove every client_id: Int {
@@ -209,39 +209,39 @@ pub fn Audience.deliver(edit self, edit tx: Tx, ended: [Figures]) {
     delivery.share_of_nothing(@clients.at(client_id))
   }
 
-  for at, figures in ended {
-    // Each client has had its share of the figures so far.
+  for at, window in ended {
+    // Each client has had its share of the windows so far.
     invariant @has_shared(old self, ended[..at]) and identical(@subscriptions, old @subscriptions)
 
-    @deliver_one(edit tx, figures, proof_only(old self), proof_only(ended[..at]))
+    @deliver_one(edit tx, window, proof_only(old self), proof_only(ended[..at]))
   }
 }
 
-// `earlier` has the figures that have been delivered since the audience was `before`.
+// `earlier` has the windows that have been delivered since the audience was `before`.
 fn Audience.deliver_one(
   edit self,
   edit tx: Tx,
-  figures: Figures,
+  window: EndedWindow,
   before: ProofOnly<Audience>,
-  earlier: ProofOnly<List<Figures>>,
+  earlier: ProofOnly<List<EndedWindow>>,
 ) {
   proved require @has_shared(before, earlier)
-  claim @has_shared(before, earlier + [figures]) and identical(@subscriptions, old @subscriptions)
+  claim @has_shared(before, earlier + [window]) and identical(@subscriptions, old @subscriptions)
 
-  Subscription { client_id, name } = @subscriptions.at(figures.feed)
-  @clients.at_to_edit(client_id).deliver(Report { name, figures })
+  Subscription { client_id, name } = @subscriptions.at(window.feed)
+  @clients.at_to_edit(client_id).deliver(Report { name, window })
   tx.wake_all(news.derive(client_id))
 
   prove every id: Int {
     if @clients.has(id) {
-      delivery.has_share(@clients.at(id), before.clients.at(id), earlier + [figures])
+      delivery.has_share(@clients.at(id), before.clients.at(id), earlier + [window])
     }
   } by {
     (after, middle, first) = (@clients.at(id), (old @clients).at(id), before.clients.at(id))
     if id == client_id and after.dismissal is none {
-      delivery.share_with(after, middle, first, earlier, Report { name, figures })
+      delivery.share_with(after, middle, first, earlier, Report { name, window })
     } else {
-      delivery.share_without(after, middle, first, earlier, figures)
+      delivery.share_without(after, middle, first, earlier, window)
     }
   }
 }

@@ -54,7 +54,7 @@ spec fn Broker.has_same_feed(self, before: Broker, client_id: Int, name: Text) -
     and if named is some(id) { @farm.has_same_feed(before.farm, id) }
 }
 
-// Whether a client's feeds, its waiting figures and any dismissal are as they were.
+// Whether a client's feeds, its waiting reports and any dismissal are as they were.
 spec fn Broker.leaves_alone(self, before: Broker, client_id: Int) -> Bool {
   @audience.has_same_client(before.audience, client_id)
     and every name: Text { @has_same_feed(before, client_id, name) }
@@ -105,7 +105,7 @@ pub fn Broker.publish(edit self, name: Str, time: Int, watts: Int, clock: Moment
   @farm.accept(name, time, watts)
 }
 
-// Returns the new client's id. It's dismissed if more than `max_unsent` figures have to wait.
+// Returns the new client's id. It's dismissed if more than `max_unsent` reports have to wait.
 pub fn Broker.connect(edit self, max_unsent: Size) -> Int {
   claim (old self).client(result) is none
   claim @client(result) is some(added)
@@ -213,7 +213,7 @@ pub fn Broker.resize(edit self, client_id: Int, name: Str, schedule: Schedule) -
     @leaves_alone(old self, client_id)
   }
 
-  // The figures that are waiting stay, and nothing else changes, for this client or any other.
+  // The reports that are waiting stay, and nothing else changes, for this client or any other.
   claim identical(@audience, old @audience)
   claim every other: Text { other == name or @has_same_feed(old self, client_id, other) }
   claim every other: Int { other == client_id or @leaves_alone(old self, other) }
@@ -228,7 +228,7 @@ pub fn Broker.unsubscribe(edit self, client_id: Int, name: Str) {
   claim succeeds == ((old @audience).feed_named(client_id, name) is not none)
   claim @audience.feed_named(client_id, name) is none
 
-  // That feed's waiting figures go, and nothing else changes, for this client or any other.
+  // That feed's waiting reports go, and nothing else changes, for this client or any other.
   claim if succeeds and (old self).client(client_id) is some(before) {
     @client(client_id) is some(after)
       and after.unsent() == before.unsent().filter(report => report.name != name)
@@ -338,8 +338,8 @@ fn Broker.settle_second(edit self, edit tx: Tx) {
   ended = @farm.settle_second()
 
   // Each window is of a feed that exists, and so has a client to go to.
-  prove every figures in ended { not series.of_feed(ended, figures.feed).is_empty() }
-  prove every figures in ended { (old @farm).feed(figures.feed) is not none }
+  prove every window in ended { not series.of_feed(ended, window.feed).is_empty() }
+  prove every window in ended { (old @farm).feed(window.feed) is not none }
   @audience.deliver(edit tx, ended)
   prove every client_id: Int {
     is_paid(@client(client_id), (old self).client(client_id), old @farm)

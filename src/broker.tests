@@ -54,7 +54,7 @@ test "windows that are waiting at a resize are still sent, ahead of the new ones
   expect broker.resize(client_id, "x", Schedule { length: 2, step: 2 }) == 6
 
   for _ in 5..8 { broker.step_toward(edit tx, 8) }
-  expect broker.take_mail(client_id).reports.map(each => (each.figures.start, each.figures.end))
+  expect broker.take_mail(client_id).reports.map(each => (each.window.start, each.window.end))
     == [(1, 4), (2, 5), (4, 6), (6, 8)]
 }
 
@@ -334,7 +334,7 @@ fn Trial.read_mail(edit self, member: Member) {
   expect @broker.has_mail(id) == (not owed.is_empty() or dismissal is not none)
   mail = @broker.take_mail(id)
   expect lines_of(mail).sorted() == owed.sorted()
-  expect mail.reports.map(each => each.figures.end).is_sorted()
+  expect mail.reports.map(each => each.window.end).is_sorted()
   expect mail.dismissal == dismissal
 
   @clients[member].owed.clear()

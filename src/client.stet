@@ -1,4 +1,4 @@
-// One connection's feeds, and the figures that it has yet to be sent.
+// One connection's feeds, and the reports that it has yet to be sent.
 import shared_state { Visitor }
 import ./feed { FeedId }
 import ./outbox { Outbox, Report }
@@ -18,8 +18,8 @@ pub type Client {
   outbox: Outbox = Outbox(),
   pub readonly dismissal: Dismissal? = none,
 }
-  // Only figures of its own feeds are waiting, each with the name that it gave that feed.
-  claim every report in @outbox.reports { @feeds.get(report.name) == report.figures.feed }
+  // Only reports of its own feeds are waiting, each with the name that it gave that feed.
+  claim every report in @outbox.reports { @feeds.get(report.name) == report.window.feed }
   claim @outbox.reports.size <= @max_unsent
 
   // A dismissal is for good.
@@ -67,7 +67,7 @@ pub fn Client.add_feed(edit self, name: Str, id: FeedId) {
   @feeds[name] = id
 }
 
-// The feed's unsent figures go too, or they could pass for those of a later feed with its name.
+// The feed's unsent reports go too, or they could pass for those of a later feed with its name.
 pub fn Client.remove_feed(edit self, name: Str) -> FeedId {
   claim succeeds == (old @feeds).has(name)
   claim if succeeds { (old @feeds).get(name) == result } else { identical(self, old self) }
@@ -85,9 +85,9 @@ pub fn Client.remove_feed(edit self, name: Str) -> FeedId {
   id
 }
 
-// Once some figures haven't fit, no later ones are added, so a client never sees a gap.
+// Once some reports haven't fit, no later ones are added, so a client never sees a gap.
 pub fn Client.deliver(edit self, take report: Report) {
-  proved require @feeds.get(report.name) == report.figures.feed
+  proved require @feeds.get(report.name) == report.window.feed
   claim @unsent() == if @dismissal is none { old @unsent() + [report] } else { old @unsent() }
   claim (@dismissal is none) == (old @dismissal is none and old @unsent().size < @max_unsent)
   claim identical(@feeds, old @feeds) and (@dismissal == old @dismissal or @dismissal == :too_slow)

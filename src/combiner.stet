@@ -117,7 +117,7 @@ pub spec fn Combiner.owes(self, id: FeedId, given: [Window<Production>], accepte
       and given[0].start == each.start
       and given[0].end == @now + 1
       and @group_of(id) is some(members)
-      and given[0].summary.is_exact_for(accepted, members, each.start, @now + 1)
+      and given[0].value.is_exact_for(accepted, members, each.start, @now + 1)
   } else {
     given.is_empty()
   }
@@ -327,18 +327,16 @@ fn advance_group(
 
   spec raw = shared.timeline.history
   added = windows.map(window => window.holding(Production {
-    power: window.summary,
+    power: window.value,
     absent: absent_since(window.start, members, last_gaps),
   }))
 
   prove every at, window in added {
-    window.summary.is_exact_for(accepted, members, window.start, window.end)
+    window.value.is_exact_for(accepted, members, window.start, window.end)
   } by {
     prove raw.first <= windows[at].start <= windows[at].end and windows[at].end == raw.end()
-    standing.windows_agree(accepted, members, raw, window.start, window.summary.power)
-    standing.gaps_agree(
-      accepted, members, window.start, window.end, last_gaps, window.summary.absent,
-    )
+    standing.windows_agree(accepted, members, raw, window.start, window.value.power)
+    standing.gaps_agree(accepted, members, window.start, window.end, last_gaps, window.value.absent)
   }
 
   prove every id: FeedId {

@@ -27,8 +27,8 @@ test "a turbine is absent from just the windows that have its gap, in just its o
   expect ended.size == 8
   for window in ended {
     has_gap = window.feed == 1 and window.start is 1 | 2
-    expect window.summary.absent == if has_gap { group_of([1]) } else { group_of([]) }
-    expect window.summary.power.known == if has_gap { 1000 } else { 2000 }
+    expect window.value.absent == if has_gap { group_of([1]) } else { group_of([]) }
+    expect window.value.power.known == if has_gap { 1000 } else { 2000 }
   }
 }
 

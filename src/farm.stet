@@ -9,7 +9,7 @@ import ./ledger { Ledger }
 import ./past { Past }
 import ./roster { Entry, Period, Roster, island }
 import ./series { Series, Window, is_owed, of_feed }
-import ./source { Content, Figures, Source }
+import ./source { Content, EndedWindow, Source }
 import ./standing
 import ./summary { Summary }
 import ./turbine { Sample, Turbine, due_time }
@@ -112,13 +112,13 @@ pub spec fn Farm.has_same_feed(self, other: Farm, id: FeedId) -> Bool {
 
 // Whether `given` is just what a feed is to get when the next second is settled. If its window ends
 // there, that's the figures of the readings that were accepted for its source and that window.
-pub spec fn Farm.owes(self, id: FeedId, given: [Figures]) -> Bool {
+pub spec fn Farm.owes(self, id: FeedId, given: [EndedWindow]) -> Bool {
   if @feed(id) is some(each) and each.start + each.schedule.length == @now + 1 {
     given.size == 1
       and given[0].start == each.start
       and given[0].end == @now + 1
       and @source_of(id) is some(source)
-      and is_exact(given[0].summary, source, @accepted, each.start, @now + 1)
+      and is_exact(given[0].value, source, @accepted, each.start, @now + 1)
   } else {
     given.is_empty()
   }
@@ -297,7 +297,7 @@ pub fn Farm.leave(edit self, id: FeedId) {
 }
 
 // Settles the next second, and returns the figures of the windows that end with it.
-pub fn Farm.settle_second(edit self) -> List<Figures> {
+pub fn Farm.settle_second(edit self) -> List<EndedWindow> {
   claim @now == old @now + 1
   claim every id: FeedId { (old self).owes(id, of_feed(result, id)) }
   claim every id: FeedId {
@@ -309,7 +309,7 @@ pub fn Farm.settle_second(edit self) -> List<Figures> {
   coverages = @coverages()
   figures = advance_sources(edit @turbines, edit @sources, @entries.value, proof_only(old self))
   windows = @combiner.advance(coverages, @accepted)
-  outputs = windows.map(window => window.holding(Content.output(window.summary)))
+  outputs = windows.map(window => window.holding(Content.output(window.value)))
   prove every id: FeedId {
     if @feed_sources.has(id) {
       of_feed(outputs, id).is_empty()
@@ -346,7 +346,7 @@ fn advance_sources(
   edit sources: Table<Text, Series<Summary>>,
   entries: [Entry],
   before: ProofOnly<Farm>,
-) -> List<Figures> {
+) -> List<EndedWindow> {
   proved require identical(turbines, before.turbines) and identical(sources, before.sources)
   proved require entries == before.entries.value
   claim has_roster(turbines, sources, entries)
@@ -368,7 +368,7 @@ fn advance_sources(
     }
   }
 
-  var pooled = List<Sample>(), ended = List<Figures>()
+  var pooled = List<Sample>(), ended = List<EndedWindow>()
   for at, entry in entries {
     spec done = entries[..at]
 
@@ -432,7 +432,7 @@ spec fn Farm.has_advanced(self, after: Table<Text, Series<Summary>>, name: Text)
 // the farm as that second began.
 fn advance(
   edit sources: Table<Text, Series<Summary>>,
-  edit ended: List<Figures>,
+  edit ended: List<EndedWindow>,
   name: Str,
   samples: [Sample],
   before: ProofOnly<Farm>,
@@ -455,7 +455,7 @@ fn advance(
   edit source = sources.at_to_edit(name)
   proof ledger.one_more_is_fed(before.accepted, name, source.timeline.history)
   windows = source.advance(samples)
-  added = windows.map(window => window.holding(Content.readings(window.summary)))
+  added = windows.map(window => window.holding(Content.readings(window.value)))
 
   spec raw = source.timeline.history
   prove every start in raw.first..raw.end() {

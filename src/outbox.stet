@@ -1,9 +1,9 @@
-// The figures that a client has yet to be sent, oldest first.
+// The reports that a client has yet to be sent, oldest first.
 import shared_state { Queue, Visitor }
-import ./source { Figures }
+import ./source { EndedWindow }
 
-// Figures, with the name that their client gave the feed.
-pub data Report { name: Text, figures: Figures }
+// A window, with the name that its client gave the feed.
+pub data Report { name: Text, window: EndedWindow }
 
 pub type Outbox {
   queue: Queue<Report> = Queue(),
@@ -30,10 +30,10 @@ pub fn Outbox.size(self) -> Size {
   @queue.size()
 }
 
-// Counts the newest figures, as far back as their windows end at `end`.
+// Counts the newest reports, as far back as their windows end at `end`.
 pub fn Outbox.count_ending_at(self, end: Int) -> Size {
   var count = 0
-  while @queue.get(@size() - 1 - count)?.figures.end == end { count += 1 }
+  while @queue.get(@size() - 1 - count)?.window.end == end { count += 1 }
   count
 }
 
@@ -53,7 +53,7 @@ pub fn Outbox.take_all(edit self) -> List<Report> {
   taken
 }
 
-// Drops one feed's figures. A proof can't follow `Queue.retain`, which copies every item too.
+// Drops one feed's reports. A proof can't follow `Queue.retain`, which copies every item too.
 pub fn Outbox.drop_feed(edit self, name: Str) {
   claim @reports == (old @reports).filter(report => report.name != name)
 

@@ -46,7 +46,7 @@ pub fn keep_time(grace: Grace) {
   }
 }
 
-// How long a second's figures are given to go out before the next is settled. Catching up could
+// How long a second's lines are given to go out before the next is settled. Catching up could
 // otherwise make lines faster than they're written, and so fill the queues of those who read at
 // once. This is never over a second, so it can't put the broker further behind.
 fn time_to_send() -> Duration {

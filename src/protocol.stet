@@ -90,15 +90,15 @@ fn whole_seconds(duration: Duration) -> Seconds {
 pub fn format_second(second: Int) -> Text { "{second * 1000}" }
 
 pub fn format_report(report: Report, directory: Directory) -> Text {
-  figures = report.figures
-  window = "{report.name} {format_second(figures.start)} {format_second(figures.end)}"
-  match figures.summary {
-    :readings(summary) => "figures {window} {format_summary(summary)}\n"
+  window = report.window
+  heading = "{report.name} {format_second(window.start)} {format_second(window.end)}"
+  match window.value {
+    :readings(summary) => "figures {heading} {format_summary(summary)}\n"
     :output(Production { power, absent }) => {
-      mark = format_mark(power.is_complete(figures.end - figures.start))
+      mark = format_mark(power.is_complete(window.end - window.start))
       names = directory.names_in(absent)
       absentees: Text = if names.is_empty() { roster.nobody } else { names.join("+") }
-      "output {window} {mark} {format_power(power)} absent={absentees}\n"
+      "output {heading} {mark} {format_power(power)} absent={absentees}\n"
     }
   }
 }

@@ -1,12 +1,12 @@
 import ./plain
-import ./source { Figures }
+import ./source { EndedWindow }
 import ./summary { Summary }
 import ./turbine { Sample }
 
 fn check_line(samples: [Sample]) {
-  figures = Figures { feed: 1, start: 7, end: 9, summary: :readings(Summary.of(samples)) }
+  window = EndedWindow { feed: 1, start: 7, end: 9, value: :readings(Summary.of(samples)) }
   watts = samples.filter_map(sample => sample)
-  expect format_report(Report { name: "x", figures }, Directory([
+  expect format_report(Report { name: "x", window }, Directory([
     roster.Entry { name: "north", period: 1 },
   ])) == "figures x 7000 9000 {plain.figures_of(watts, samples.size - watts.size)}\n"
 }

@@ -16,15 +16,15 @@ import ./timeline { Timeline }
 const max_dropped = 150
 
 // One window of one feed. It includes the second `start`, and not the second `end`.
-pub data Window<D> { feed: FeedId, start: Int, end: Int, summary: D }
+pub data Window<V> { feed: FeedId, start: Int, end: Int, value: V }
 
-// Returns the same window of the same feed, with other figures.
-pub fn Window.holding<D, E>(self, take summary: E) -> Window<E> {
-  Window { feed: @feed, start: @start, end: @end, summary }
+// Returns the same window of the same feed, with another value.
+pub fn Window.holding<D, E>(self, take value: E) -> Window<E> {
+  Window { feed: @feed, start: @start, end: @end, value }
 }
 
 pub spec fn of_feed<D: Copy>(all: [Window<D>], id: FeedId) -> [Window<D>] {
-  all.filter(figures => figures.feed == id)
+  all.filter(window => window.feed == id)
 }
 
 // Whether `given` is just what a feed is owed as `raw` ends: one window's exact figures if its next
@@ -34,7 +34,7 @@ pub spec fn is_owed<D: Digest>(given: [Window<D>], owner: Feed?, raw: History<D.
     given.size == 1
       and given[0].start == each.start
       and given[0].end == raw.end()
-      and given[0].summary.is_exact_for(raw.between(each.start, raw.end()))
+      and given[0].value.is_exact_for(raw.between(each.start, raw.end()))
   } else {
     given.is_empty()
   }
@@ -206,23 +206,23 @@ pub fn Series.leave(edit self, id: FeedId) {
   @pasts.remove(id)
 }
 
-// Adds the next second's samples, and returns the figures of the windows that end with it.
+// Adds the next second's samples, and returns the windows that end with it.
 pub fn Series.advance(edit self, samples: [D.Sample]) -> List<Window<D>> {
   claim @timeline.history == (old @timeline.history).with_second(samples)
   claim @timeline.now == old @timeline.now + 1
 
   // Figures depend on nothing but the raw samples in their window.
-  claim every figures in result {
-    figures.summary.is_exact_for(@timeline.history.between(figures.start, figures.end))
+  claim every window in result {
+    window.value.is_exact_for(@timeline.history.between(window.start, window.end))
   }
 
-  claim every figures in result { @timeline.history.first <= figures.start < figures.end }
+  claim every window in result { @timeline.history.first <= window.start < window.end }
 
   // A feed is sent its window when that ends, and then moves on by a step, whoever else is there.
   spec due = (old @feeds).filter(each => each.start + each.schedule.length == old @timeline.now + 1)
   claim result.size == due.size
-  claim every i, figures in result {
-    figures.feed == due[i].id and figures.start == due[i].start and figures.end == @timeline.now
+  claim every i, window in result {
+    window.feed == due[i].id and window.start == due[i].start and window.end == @timeline.now
   }
 
   claim @feeds == (old @feeds).map(each => each.moved_on(@timeline.now))
@@ -255,7 +255,7 @@ pub fn Series.advance(edit self, samples: [D.Sample]) -> List<Window<D>> {
 
   now = @timeline.now + 1
   @timeline.add_second(samples, is_cut: @feeds.any(each => each.needs_cut_at(now)))
-  reports = @feeds.filter(each => each.end() == now).map(each => figures_of(each, @timeline))
+  reports = @feeds.filter(each => each.end() == now).map(each => window_of(each, @timeline))
   prove every id: FeedId {
     is_owed(of_feed(reports, id), with_id(@feeds, id).first(), @timeline.history)
   } by {
@@ -279,11 +279,11 @@ pub fn Series.advance(edit self, samples: [D.Sample]) -> List<Window<D>> {
   reports
 }
 
-fn figures_of<D: Digest>(ended: Feed, timeline: Timeline<D>) -> Window<D> {
+fn window_of<D: Digest>(ended: Feed, timeline: Timeline<D>) -> Window<D> {
   proved require timeline.has_cut(ended.start) and timeline.has_cut(ended.end())
 
-  summary = timeline.combine(ended.start, ended.end())
-  Window { feed: ended.id, start: ended.start, end: ended.end(), summary }
+  value = timeline.combine(ended.start, ended.end())
+  Window { feed: ended.id, start: ended.start, end: ended.end(), value }
 }
 
 proof fn leaving_keeps_others(feeds: [Feed], id: FeedId, other: FeedId) {
@@ -323,9 +323,7 @@ proof fn due_feeds_are_paid<D: Digest>(
   spec due = feeds.filter(each => each.start + each.schedule.length == raw.end())
 
   require with_id(feeds, id).size <= 1 and reports.size == due.size
-  require every i, figures in reports {
-    figures.feed == due[i].id and is_owed([figures], due[i], raw)
-  }
+  require every i, window in reports { window.feed == due[i].id and is_owed([window], due[i], raw) }
 
   claim is_owed(of_feed(reports, id), with_id(feeds, id).first(), raw)
 
@@ -336,7 +334,7 @@ proof fn due_feeds_are_paid<D: Digest>(
   }
 }
 
-// Windows that are given other figures still go to the same feeds.
+// Windows that are given other values still go to the same feeds.
 pub proof fn same_windows_reach_feed<D: Copy + Equal, E: Copy + Equal>(
   before: [Window<D>],
   after: [Window<E>],

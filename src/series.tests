@@ -16,8 +16,8 @@ test "a feed gets each window as it ends" {
   var series = Series<Summary>(0)
   expect series.join(grid, Schedule { length: 3, step: 2 }) == 4
   expect run_until(edit series, 7) == [
-    Window { feed: grid, start: 1, end: 4, summary: Summary { count: 3, total: 6, peak: 3 } },
-    Window { feed: grid, start: 3, end: 6, summary: Summary { count: 3, total: 12, peak: 5 } },
+    Window { feed: grid, start: 1, end: 4, value: Summary { count: 3, total: 6, peak: 3 } },
+    Window { feed: grid, start: 3, end: 6, value: Summary { count: 3, total: 12, peak: 5 } },
   ]
 }
 
@@ -64,7 +64,8 @@ test "a resized feed cuts time only for its new windows, and keeps no more than 
   // This one begins just where time is settled, in the middle of a slice.
   expect series.resize(mechanic, Schedule { length: 5, step: 50 }) == 150
   summary = Summary { count: 5, total: 735, peak: 149 }
-  expect run_until(edit series, 150) == [Window { feed: mechanic, start: 145, end: 150, summary }]
+  expect run_until(edit series, 150)
+    == [Window { feed: mechanic, start: 145, end: 150, value: summary }]
   expect series.cuts() == [150]
 
   series.leave(mechanic)
@@ -87,9 +88,9 @@ test "the longest window works with the shortest step" {
   _ = series.join(grid, Schedule { length: day, step: 1 })
   reports = run_until(edit series, day + 1000)
   expect reports.size == 1001 and series.cuts().size == day
-  for start, figures in reports {
+  for start, window in reports {
     total = day * (2 * start + day - 1) / 2
-    expect figures.summary == Summary { count: day, total, peak: start + day - 1 }
+    expect window.value == Summary { count: day, total, peak: start + day - 1 }
   }
 }
 
@@ -118,7 +119,7 @@ test "a day's slices go a few at a time, and all within ten minutes, however the
     for window in windows {
       (start, count) = (window.start, second - window.start)
       total = count * (start + second - 1) / 2
-      expect window.summary == Summary { count, total, peak: second - 1 }
+      expect window.value == Summary { count, total, peak: second - 1 }
     }
   }
 

@@ -9,4 +9,5 @@ pub type Source = readings(Text) | output(Group)
 
 pub type Content = readings(Summary) | output(Production)
 
-pub type Figures = Window<Content>
+// A window of either kind of feed, as it goes to its client.
+pub type EndedWindow = Window<Content>

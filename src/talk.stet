@@ -1,4 +1,4 @@
-// Handles one connection: it answers each line, and sends figures as they become ready.
+// Handles one connection: it answers each line, and sends its feeds' lines as they become ready.
 import net
 import tasks
 import server/listener
@@ -33,7 +33,7 @@ pub fn options_for(directory: Directory) -> listener.Options {
   listener.Options { ..options, memory_per_connection: queues + lines }
 }
 
-// A client that has more figures than this waiting is dismissed, so that it can't fill the memory.
+// A client that has more lines than this waiting is dismissed, so that it can't fill the memory.
 const max_unsent = 2000
 
 // In bytes, with the longest name, and apart from its absent turbines.

@@ -5,9 +5,9 @@ import ./history { History, past_is_unchanged, stretches_join }
 import ./paged { Paged }
 
 // The time from `start` up to an end that its owner knows.
-data Span<D> { start: Int, summary: D }
+data Span<D> { start: Int, digest: D }
 
-// A slice also keeps the summary of a run of slices that ends with itself. Runs have 1, 3, 7, 15…
+// A slice also keeps the digest of a run of slices that ends with itself. Runs have 1, 3, 7, 15…
 // slices, as in a skew binary number. So a window of n slices is combined in about 2 log n steps,
 // and one subscriber's fine cuts don't make another's long windows slow.
 data Slice<D> { own: Span<D>, run: Span<D>, run_size: Int }
@@ -46,7 +46,7 @@ pub type Timeline<D: Digest> {
   }
 
 spec fn is_exact<D: Digest>(span: Span<D>, end: Int, raw: History<D.Sample>) -> Bool {
-  span.summary.is_exact_for(raw.between(span.start, end))
+  span.digest.is_exact_for(raw.between(span.start, end))
 }
 
 pub spec fn Timeline.has_cut(self, second: Int) -> Bool { @slices.has(second) }
@@ -54,7 +54,7 @@ pub spec fn Timeline.has_cut(self, second: Int) -> Bool { @slices.has(second) }
 pub fn Timeline.new<D: Digest>(now: Int) -> Timeline<D> {
   claim result.now == now and result.kept_from == now and result.history.first == now
 
-  open = Span { start: now, summary: D.of([]) }
+  open = Span { start: now, digest: D.of([]) }
   Timeline { now, kept_from: now, open, history: proof_only(History { first: now, seconds: [] }) }
 }
 
@@ -100,10 +100,10 @@ fn Timeline.extend(edit self, samples: [D.Sample]) {
   proof past_is_unchanged(@history, samples)
 
   added = D.of(samples)
-  @open.summary = @open.summary.plus(added)
+  @open.digest = @open.digest.plus(added)
 
   // The open slice stays exact, since both of its parts are.
-  prove @open.summary.is_exact_for(@history.between(@open.start, @now) + samples)
+  prove @open.digest.is_exact_for(@history.between(@open.start, @now) + samples)
   @now += 1
   @history = proof_only(longer)
 }
@@ -116,7 +116,7 @@ fn Timeline.cut(edit self) {
   }
 
   @slices.put(@now, @closed_slice())
-  @open = Span { start: @now, summary: D.of([]) }
+  @open = Span { start: @now, digest: D.of([]) }
 }
 
 // If the two runs before the open slice are the same size, its own run takes in both.
@@ -148,7 +148,7 @@ fn joined<D: Digest>(
   claim result.start == first.start and is_exact(result, end, raw)
 
   proof stretches_join(raw, first.start, second.start, end)
-  Span { start: first.start, summary: first.summary.plus(second.summary) }
+  Span { start: first.start, digest: first.digest.plus(second.digest) }
 }
 
 // Combines the slices between two cuts.
@@ -156,7 +156,7 @@ pub fn Timeline.combine(self, start: Int, end: Int) -> D {
   proved require @has_cut(start) and @has_cut(end) and start <= end
   claim result.is_exact_for(@history.between(start, end))
 
-  var covered = Span { start: end, summary: D.of([]) }
+  var covered = Span { start: end, digest: D.of([]) }
   while covered.start > start {
     // It walks back from cut to cut, and so lands exactly on `start`.
     invariant start <= covered.start <= end and @has_cut(covered.start)
@@ -167,7 +167,7 @@ pub fn Timeline.combine(self, start: Int, end: Int) -> D {
     covered = joined(@longest_span(start, covered.start), covered, proof_only(end), @history)
   }
 
-  covered.summary
+  covered.digest
 }
 
 // Returns the longest span that ends at the cut `end`, and doesn't begin before the cut `start`.
