@@ -9,7 +9,7 @@ import ../src/directory { Directory }
 import ../src/feed { Schedule }
 import ../src/protocol
 import ../src/roster { Entry }
-import ../src/source { Source }
+import ../src/subject { Subject }
 
 // A change of over a second can cost readings, so this leaves room for four times the turbines.
 const longest_change = 250ms
@@ -38,16 +38,16 @@ fn connect() -> Int {
   shared_state.change(Shared, (state, _) => state.connect(2000))
 }
 
-fn subscribe(feed: FeedName, source: Source, schedule: Schedule) {
+fn subscribe(feed: FeedName, subject: Subject, schedule: Schedule) {
   _ = shared_state.change(
     Shared,
-    (state, _) => state.subscribe(feed.client_id, feed.name, source, schedule),
+    (state, _) => state.subscribe(feed.client_id, feed.name, subject, schedule),
   )
 }
 
-fn Trial.hold(edit self, name: Str, source: Source, schedule: Schedule) {
+fn Trial.hold(edit self, name: Str, subject: Subject, schedule: Schedule) {
   client_id = if @feeds.size % 100 == 0 { connect() } else { @feeds[@feeds.size - 1].client_id }
-  subscribe(FeedName { client_id, name }, source, schedule)
+  subscribe(FeedName { client_id, name }, subject, schedule)
   @feeds.push(FeedName { client_id, name })
 }
 

@@ -6,7 +6,7 @@ import ./delivery
 import ./feed { FeedId }
 import ./outbox { Report }
 import ./refusal { Refusal }
-import ./source { EndedWindow }
+import ./subject { EndedWindow }
 
 // This keeps a second's work well under a second. A client that's
 // exempt may go past it, though its feeds count when any other asks.

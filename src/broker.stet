@@ -10,7 +10,7 @@ import ./past { Past }
 import ./refusal { Refusal }
 import ./roster { Period, Roster }
 import ./series
-import ./source { Source }
+import ./subject { Subject }
 
 // How far ahead of the clock a reading may be stamped. This bounds the readings that are waiting.
 const max_lead = 1m
@@ -47,7 +47,7 @@ pub type Broker { farm: Farm, audience: Audience }
 
 spec fn Broker.client(self, client_id: Int) -> Client? { @audience.clients.get(client_id) }
 
-// Whether a client's name for a feed stands for the same source, next window and past.
+// Whether a client's name for a feed stands for the same subject, next window and past.
 spec fn Broker.has_same_feed(self, before: Broker, client_id: Int, name: Text) -> Bool {
   named = before.audience.feed_named(client_id, name)
   @audience.feed_named(client_id, name) == named
@@ -143,26 +143,26 @@ pub fn Broker.subscribe(
   edit self,
   client_id: Int,
   name: Str,
-  source: Source,
+  subject: Subject,
   schedule: Schedule,
   is_exempt: Bool = false,
 ) -> Int {
   claim succeeds
-    == ((old @farm).has_source(source)
+    == ((old @farm).has_subject(subject)
       and (old @audience).has_room(client_id, name, is_exempt)
-      and (is_exempt or (old @farm).has_room_for(source)))
+      and (is_exempt or (old @farm).has_room_for(subject)))
 
   // Nothing that other clients hold can cost an exempt one any of its hundred feeds.
   claim if is_exempt
-      and (old @farm).has_source(source)
+      and (old @farm).has_subject(subject)
       and (old self).client(client_id) is some(asker) {
     succeeds == (asker.feeds.size < 100 and not asker.feeds.has(name))
   }
 
-  // The new feed has the source and the windows that were asked for.
+  // The new feed has the subject and the windows that were asked for.
   claim if succeeds {
     @audience.feed_named(client_id, name) is some(id)
-      and @farm.source_of(id) == source
+      and @farm.subject_of(id) == subject
       and @farm.feed(id) == Feed(id, schedule, @farm.now)
       and @farm.past(id) == Past(Feed(id, schedule, @farm.now), @farm.now)
       and result == Feed(id, schedule, @farm.now).end()
@@ -180,14 +180,14 @@ pub fn Broker.subscribe(
   claim every other: Text { other == name or @has_same_feed(old self, client_id, other) }
   claim every other: Int { other == client_id or @leaves_alone(old self, other) }
 
-  if not @farm.has_source(source) { fail Refusal.unknown_source }
-  if not is_exempt and not @farm.has_room_for(source) {
+  if not @farm.has_subject(subject) { fail Refusal.unknown_source }
+  if not is_exempt and not @farm.has_room_for(subject) {
     @audience.check_room(client_id, name, is_exempt)  // Its refusals come first.
     fail Refusal.too_many_groups
   }
 
   id = @audience.add_feed(client_id, name, is_exempt)
-  @farm.join(id, source, schedule)
+  @farm.join(id, subject, schedule)
 }
 
 // Returns the end of the feed's next window.
@@ -198,9 +198,9 @@ pub fn Broker.resize(edit self, client_id: Int, name: Str, schedule: Schedule) -
   // Only a feed that isn't there is refused, so no quota stands in the way.
   claim succeeds == (named is some(id) and before.feed(id) is not none)
 
-  // The feed keeps its source, and its new windows depend on nothing but its own past.
+  // The feed keeps its subject, and its new windows depend on nothing but its own past.
   claim if succeeds and named is some(id) {
-    @farm.source_of(id) == before.source_of(id)
+    @farm.subject_of(id) == before.subject_of(id)
       and past.is_resized(
         before.past(id),
         before.feed(id),
@@ -277,7 +277,7 @@ spec fn Broker.has_settled(self, before: Broker) -> Bool {
     and identical(@farm.accepted, before.farm.accepted)
     and (every id: FeedId {
       has_moved_on(before.farm.feed(id), @farm.feed(id), @farm.now)
-        and @farm.source_of(id) == before.farm.source_of(id)
+        and @farm.subject_of(id) == before.farm.subject_of(id)
         and @farm.past(id) == before.farm.past(id)
     })
     and every client_id: Int {

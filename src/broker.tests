@@ -231,14 +231,14 @@ fn Trial.start_feed(
   is_combined: Bool,
 ) {
   id = FeedName { client: @clients[member].id, name: "{slot}" }
-  source: Source = if is_combined {
+  subject: Subject = if is_combined {
     :output(Directory(entries()).group_named(place.source))
   } else {
     :readings(place.source)
   }
 
   is_new = not @feeds.any(each => each.id == id)
-  expect is_new == was_done(() => { _ = @broker.subscribe(id.client, id.name, source, schedule) })
+  expect is_new == was_done(() => { _ = @broker.subscribe(id.client, id.name, subject, schedule) })
 
   Schedule { length, step } = schedule
   if is_new {

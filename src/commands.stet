@@ -9,7 +9,7 @@ import ./places { Places }
 import ./protocol { Command }
 import ./refusal { Offense, Refusal }
 import ./session { Session }
-import ./source { Source }
+import ./subject { Subject }
 
 // Returns the reply, or fails with a Refusal or an Offense.
 pub fn answer(
@@ -25,9 +25,9 @@ pub fn answer(
     parsed == Command.reading(time, watts) and Clock.now returned clock
   }
 
-  claim before Broker.subscribe(name: name, source: source, schedule: schedule) {
+  claim before Broker.subscribe(name: name, subject: subject, schedule: schedule) {
     (length, step) = (1s * schedule.length, 1s * schedule.step)
-    match source {
+    match subject {
       :readings(named) => parsed == Command.subscribe(name, named, length, step)
       :output(members) => parsed is some(:combine(_, group, _, _))
         and parsed == Command.combine(name, group, length, step)
@@ -89,11 +89,11 @@ pub fn answer(
   }
 }
 
-fn start_feed(session: Session, name: Str, source: Source, schedule: Schedule) -> Text {
+fn start_feed(session: Session, name: Str, subject: Subject, schedule: Schedule) -> Text {
   is_exempt = session.role() == :subscriber
   end = shared_state.change(
     Shared,
-    (state, _) => state.subscribe(session.client_id, name, source, schedule, is_exempt),
+    (state, _) => state.subscribe(session.client_id, name, subject, schedule, is_exempt),
   )
   "ok {protocol.format_second(end)}"
 }

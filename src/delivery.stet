@@ -3,7 +3,7 @@ import ./client { Client }
 import ./feed { FeedId }
 import ./outbox { Report }
 import ./series { of_feed }
-import ./source { EndedWindow }
+import ./subject { EndedWindow }
 
 // Whether all that has happened is that windows were added, until there was no room for more.
 pub spec fn has_only_received(after: Client, before: Client) -> Bool {

@@ -9,7 +9,7 @@ import ./ledger { Ledger }
 import ./past { Past }
 import ./roster { Entry, Period, Roster, island }
 import ./series { Series, Window, is_owed, of_feed }
-import ./source { Content, EndedWindow, Source }
+import ./subject { Content, EndedWindow, Subject }
 import ./standing
 import ./summary { Summary }
 import ./turbine { Sample, Turbine, due_time }
@@ -87,7 +87,7 @@ spec fn feed_in(sources: Table<Text, Series<Summary>>, name: Text, id: FeedId) -
   if sources.get(name) is some(source) { source.feed(id) } else { none }
 }
 
-pub spec fn Farm.source_of(self, id: FeedId) -> Source? {
+pub spec fn Farm.subject_of(self, id: FeedId) -> Subject? {
   if @feed_sources.get(id) is some(name) { return :readings(name) }
   if @combiner.group_of(id) is some(members) { :output(members) } else { none }
 }
@@ -106,26 +106,32 @@ pub spec fn Farm.past(self, id: FeedId) -> Past? {
 
 pub spec fn Farm.has_same_feed(self, other: Farm, id: FeedId) -> Bool {
   @feed(id) == other.feed(id)
-    and @source_of(id) == other.source_of(id)
+    and @subject_of(id) == other.subject_of(id)
     and @past(id) == other.past(id)
 }
 
 // Whether `given` is just what a feed is to get when the next second is settled. If its window ends
-// there, that's the figures of the readings that were accepted for its source and that window.
+// there, that's the figures of the readings that were accepted for its subject and that window.
 pub spec fn Farm.owes(self, id: FeedId, given: [EndedWindow]) -> Bool {
   if @feed(id) is some(each) and each.start + each.schedule.length == @now + 1 {
     given.size == 1
       and given[0].start == each.start
       and given[0].end == @now + 1
-      and @source_of(id) is some(source)
-      and is_exact(given[0].value, source, @accepted, each.start, @now + 1)
+      and @subject_of(id) is some(subject)
+      and is_exact(given[0].value, subject, @accepted, each.start, @now + 1)
   } else {
     given.is_empty()
   }
 }
 
-spec fn is_exact(content: Content, source: Source, accepted: Ledger, start: Int, end: Int) -> Bool {
-  match source {
+spec fn is_exact(
+  content: Content,
+  subject: Subject,
+  accepted: Ledger,
+  start: Int,
+  end: Int,
+) -> Bool {
+  match subject {
     :readings(name) =>
       content is :readings(summary) and summary.is_exact_for(accepted.between(name, start, end))
     :output(members) =>
@@ -213,18 +219,18 @@ pub fn Farm.period_of(self, name: Str) -> Period? {
   @turbines.get(name)?.period
 }
 
-pub fn Farm.has_source(self, source: Source) -> Bool {
-  claim result == if source is :readings(name) { name == island or lists(@entries.value, name) }
+pub fn Farm.has_subject(self, subject: Subject) -> Bool {
+  claim result == if subject is :readings(name) { name == island or lists(@entries.value, name) }
 
-  match source {
+  match subject {
     :readings(name) => @sources.has(name)
     :output(_) => true
   }
 }
 
-// Whether a feed of this source would be within the limit on groups.
-pub fn Farm.has_room_for(self, source: Source) -> Bool {
-  match source {
+// Whether a feed of this subject would be within the limit on groups.
+pub fn Farm.has_room_for(self, subject: Subject) -> Bool {
+  match subject {
     :readings(_) => true
     :output(members) => @combiner.has_room_for(members)
   }
@@ -255,14 +261,14 @@ pub fn Farm.accept(edit self, name: Str, time: Int, watts: Int) {
 }
 
 // Adds a feed, and returns the end of its first window.
-pub fn Farm.join(edit self, id: FeedId, source: Source, schedule: Schedule) -> Int {
+pub fn Farm.join(edit self, id: FeedId, subject: Subject, schedule: Schedule) -> Int {
   proved require @feed(id) is none
-  claim @feed(id) == Feed(id, schedule, @now) and @source_of(id) == source
+  claim @feed(id) == Feed(id, schedule, @now) and @subject_of(id) == subject
   claim result == Feed(id, schedule, @now).end()
     and @past(id) == Past(Feed(id, schedule, @now), @now)
   claim every other: FeedId { other == id or @has_same_feed(old self, other) }
 
-  match source {
+  match subject {
     :readings(name) => {
       @feed_sources.put(id, name)
       @sources.at_to_edit(name).join(id, schedule)
@@ -273,7 +279,7 @@ pub fn Farm.join(edit self, id: FeedId, source: Source, schedule: Schedule) -> I
 
 // Returns the end of the feed's next window, or none if there's no such feed.
 pub fn Farm.resize(edit self, id: FeedId, schedule: Schedule) -> Int? {
-  claim @source_of(id) == (old self).source_of(id)
+  claim @subject_of(id) == (old self).subject_of(id)
   claim if result is some(end) {
     past.is_resized((old self).past(id), (old self).feed(id), schedule, @now, @feed(id), end)
   } else {
@@ -302,7 +308,7 @@ pub fn Farm.settle_second(edit self) -> List<EndedWindow> {
   claim every id: FeedId { (old self).owes(id, of_feed(result, id)) }
   claim every id: FeedId {
     has_moved_on((old self).feed(id), @feed(id), @now)
-      and @source_of(id) == (old self).source_of(id)
+      and @subject_of(id) == (old self).subject_of(id)
       and @past(id) == (old self).past(id)
   }
 

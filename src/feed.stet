@@ -1,6 +1,6 @@
 // One subscription's windows: where they begin and end, and which is next.
 
-// A source has at most one slice a second, so this limit bounds its memory whoever subscribes.
+// A series has at most one slice a second, so this limit bounds its memory whoever subscribes.
 pub const max_seconds = 24 * 60 * 60
 
 pub type Seconds = Int where 1 <= it <= max_seconds
@@ -10,7 +10,7 @@ pub data Schedule { length: Seconds, step: Seconds }
 
 pub type FeedId = Int
 
-// Each change to a source copies its list of feeds, so a Feed holds nothing that owns memory.
+// Each change to a series copies its list of feeds, so a Feed holds nothing that owns memory.
 pub data Feed {
   id: FeedId,
   schedule: Schedule,

@@ -1,4 +1,4 @@
-// Every sample that a source has had. Only proofs use this, and the broker never stores it.
+// Every sample that a series has had. Only proofs use this, and the broker never stores it.
 
 // The samples of each second, from the second `first` on.
 pub spec data History<Sample> { first: Int, seconds: List<List<Sample>> }

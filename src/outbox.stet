@@ -1,6 +1,6 @@
 // The reports that a client has yet to be sent, oldest first.
 import shared_state { Queue, Visitor }
-import ./source { EndedWindow }
+import ./subject { EndedWindow }
 
 // A window, with the name that its client gave the feed.
 pub data Report { name: Text, window: EndedWindow }

@@ -1,5 +1,5 @@
 // A table whose keys are seconds, kept in pages. A plain Table moves all of its rows whenever it
-// doubles. Sources with a day of slices would all do that in the same second, and so keep the
+// doubles. Series with a day of slices would all do that in the same second, and so keep the
 // broker from its readings.
 import shared_state { Table, Visitor }
 

@@ -1,5 +1,5 @@
 // What a resize has to know of a feed's past. It's kept apart from the Feed, since each change to a
-// source copies all of those, and a larger Feed would slow every subscription down.
+// series copies all of those, and a larger Feed would slow every subscription down.
 import ./cuts { Cuts }
 import ./digest { Digest }
 import ./feed { Feed, Schedule, Seconds }

@@ -1,5 +1,5 @@
 import ./plain
-import ./source { EndedWindow }
+import ./subject { EndedWindow }
 import ./summary { Summary }
 import ./turbine { Sample }
 

@@ -1,4 +1,4 @@
-// The feeds of one source, and the slices that they share.
+// The feeds of one source or group, and the slices that they share.
 //
 // No cut is planned ahead. As each second ends, it's cut there if one of the present feeds needs
 // that. So the future is recut whenever a feed comes, goes or is resized, and the past is left
@@ -11,7 +11,7 @@ import ./past { Past }
 import ./timeline { Timeline }
 
 // Slices that no feed needs are dropped this many seconds' worth at a time, which gets through a
-// day's in under ten minutes. No reading is read meanwhile, and every source may have a day's to
+// day's in under ten minutes. No reading is read meanwhile, and every series may have a day's to
 // drop in the same second.
 const max_dropped = 150
 
@@ -158,7 +158,7 @@ pub fn Series.resize(edit self, id: FeedId, schedule: Schedule) -> Int {
     }
   }
 
-  at = @feeds.find_where(each => each.id == id) else panic("only a source's own feed is resized")
+  at = @feeds.find_where(each => each.id == id) else panic("only a series' own feed is resized")
   spec (owner, was) = (@feeds[at], @pasts.at(id))
   resized = @pasts.at_to_edit(id).resize(@feeds[at], schedule, @timeline.now)
   proof past.resize_is_timely(was, owner, schedule, resized, @timeline)

@@ -1,4 +1,4 @@
-// One source's past, cut into slices. Each slice is summarized once, and its readings aren't kept.
+// One series' time, cut into slices. Each slice is summarized once, and its readings aren't kept.
 import shared_state { Visitor }
 import ./digest { Digest }
 import ./history { History, past_is_unchanged, stretches_join }

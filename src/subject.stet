@@ -4,8 +4,9 @@ import ./group { Group }
 import ./series { Window }
 import ./summary { Summary }
 
-// `subscribe` asks for the readings of a turbine or the island, and `combine` for a group's output.
-pub type Source = readings(Text) | output(Group)
+// `subscribe` asks for the readings of a source, which is a turbine or the island. `combine` asks
+// for a group's output.
+pub type Subject = readings(source: Text) | output(Group)
 
 pub type Content = readings(Summary) | output(Production)
 
