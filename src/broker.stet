@@ -6,7 +6,7 @@ import ./client { Client, Mail }
 import ./delivery { has_only_received, received }
 import ./farm { Farm }
 import ./feed { Feed, FeedId, Schedule, has_moved_on }
-import ./past { Past }
+import ./cut_record { CutRecord }
 import ./refusal { Refusal }
 import ./roster { Period, Roster }
 import ./series
@@ -47,7 +47,7 @@ pub type Broker { farm: Farm, audience: Audience }
 
 spec fn Broker.client(self, client_id: Int) -> Client? { @audience.clients.get(client_id) }
 
-// Whether a client's name for a feed stands for the same subject, next window and past.
+// Whether a client's name for a feed stands for the same subject, next window and cuts.
 spec fn Broker.has_same_feed(self, before: Broker, client_id: Int, name: Text) -> Bool {
   named = before.audience.feed_named(client_id, name)
   @audience.feed_named(client_id, name) == named
@@ -164,7 +164,7 @@ pub fn Broker.subscribe(
     @audience.feed_named(client_id, name) is some(id)
       and @farm.subject_of(id) == subject
       and @farm.feed(id) == Feed(id, schedule, @farm.now)
-      and @farm.past(id) == Past(Feed(id, schedule, @farm.now), @farm.now)
+      and @farm.cut_record_of(id) == CutRecord(Feed(id, schedule, @farm.now), @farm.now)
       and result == Feed(id, schedule, @farm.now).end()
   } else {
     @leaves_alone(old self, client_id)
@@ -198,11 +198,11 @@ pub fn Broker.resize(edit self, client_id: Int, name: Str, schedule: Schedule) -
   // Only a feed that isn't there is refused, so no quota stands in the way.
   claim succeeds == (named is some(id) and before.feed(id) is not none)
 
-  // The feed keeps its subject, and its new windows depend on nothing but its own past.
+  // The feed keeps its subject, and its new windows depend on nothing but its own cuts.
   claim if succeeds and named is some(id) {
     @farm.subject_of(id) == before.subject_of(id)
-      and past.is_resized(
-        before.past(id),
+      and cut_record.is_resized(
+        before.cut_record_of(id),
         before.feed(id),
         schedule,
         @farm.now,
@@ -278,7 +278,7 @@ spec fn Broker.has_settled(self, before: Broker) -> Bool {
     and (every id: FeedId {
       has_moved_on(before.farm.feed(id), @farm.feed(id), @farm.now)
         and @farm.subject_of(id) == before.farm.subject_of(id)
-        and @farm.past(id) == before.farm.past(id)
+        and @farm.cut_record_of(id) == before.farm.cut_record_of(id)
     })
     and every client_id: Int {
       is_paid(@client(client_id), before.client(client_id), before.farm)

@@ -4,7 +4,7 @@ import ./coverage { Coverage }
 import ./feed { Feed, FeedId, Schedule, has_moved_on }
 import ./group { Group }
 import ./ledger { Ledger }
-import ./past { Past }
+import ./cut_record { CutRecord }
 import ./power { Power }
 import ./series { Series, Window, of_feed }
 import ./standing
@@ -69,11 +69,11 @@ spec fn feed_in(groups: Table<Group, Series<Power>>, members: Group, id: FeedId)
   if groups.get(members) is some(shared) { shared.feed(id) } else { none }
 }
 
-pub spec fn Combiner.past(self, id: FeedId) -> Past? {
+pub spec fn Combiner.cut_record_of(self, id: FeedId) -> CutRecord? {
   opaque
 
   if @feed_groups.get(id) is some(members) and @groups.get(members) is some(shared) {
-    shared.past(id)
+    shared.cut_record_of(id)
   } else {
     none
   }
@@ -82,11 +82,11 @@ pub spec fn Combiner.past(self, id: FeedId) -> Past? {
 pub spec fn Combiner.has_same_feed(self, other: Combiner, id: FeedId) -> Bool {
   @feed(id) == other.feed(id)
     and @group_of(id) == other.group_of(id)
-    and @past(id) == other.past(id)
+    and @cut_record_of(id) == other.cut_record_of(id)
 }
 
 // Whether it has been given just what the accepted readings say, up to now.
-pub spec fn Combiner.holds_past(self, accepted: Ledger) -> Bool {
+pub spec fn Combiner.holds_settled(self, accepted: Ledger) -> Bool {
   opaque
 
   standing.gives_gaps(accepted, @now, @last_gaps.value) and every members: Group {
@@ -96,17 +96,17 @@ pub spec fn Combiner.holds_past(self, accepted: Ledger) -> Bool {
   }
 }
 
-pub proof fn past_stays_held(holder: Combiner, before: Ledger, after: Ledger) {
-  require holder.holds_past(before) and after.has_same_past(before, holder.now)
-  claim holder.holds_past(after)
+pub proof fn settled_stays_held(holder: Combiner, before: Ledger, after: Ledger) {
+  require holder.holds_settled(before) and after.has_same_readings_before(before, holder.now)
+  claim holder.holds_settled(after)
 
-  standing.past_keeps_its_gaps(before, after, holder.now, holder.last_gaps.value)
+  standing.settled_keeps_its_gaps(before, after, holder.now, holder.last_gaps.value)
   prove every members: Group {
     if holder.groups.get(members) is some(shared) {
       standing.has_fed(after, members, shared.timeline.history)
     }
   } by {
-    standing.past_stays_fed(before, after, members, holder.groups.at(members).timeline.history)
+    standing.settled_stays_fed(before, after, members, holder.groups.at(members).timeline.history)
   }
 }
 
@@ -127,7 +127,7 @@ pub fn Combiner.new(turbine_count: Size, now: Int) -> Combiner {
   claim result.now == now and every id: FeedId { result.feed(id) is none }
   claim every accepted: Ledger {
     if accepted.watts.is_empty() and accepted.entries.size == turbine_count {
-      result.holds_past(accepted)
+      result.holds_settled(accepted)
     }
   }
 
@@ -137,7 +137,7 @@ pub fn Combiner.new(turbine_count: Size, now: Int) -> Combiner {
 pub fn Combiner.visit_tables(edit self, edit visitor: Visitor) {
   claim @now == old @now and every id: FeedId { @has_same_feed(old self, id) }
   claim every accepted: Ledger {
-    if (old self).holds_past(accepted) { @holds_past(accepted) }
+    if (old self).holds_settled(accepted) { @holds_settled(accepted) }
   }
 
   visit_groups(edit @groups, edit visitor)
@@ -166,10 +166,10 @@ pub fn Combiner.join(edit self, id: FeedId, members: Group, schedule: Schedule) 
   proved require @feed(id) is none
   claim @now == old @now and @feed(id) == Feed(id, schedule, @now) and @group_of(id) == members
   claim result == Feed(id, schedule, @now).end()
-    and @past(id) == Past(Feed(id, schedule, @now), @now)
+    and @cut_record_of(id) == CutRecord(Feed(id, schedule, @now), @now)
   claim every other: FeedId { other == id or @has_same_feed(old self, other) }
   claim every accepted: Ledger {
-    if (old self).holds_past(accepted) { @holds_past(accepted) }
+    if (old self).holds_settled(accepted) { @holds_settled(accepted) }
   }
 
   @feed_groups.put(id, members)
@@ -180,14 +180,21 @@ pub fn Combiner.join(edit self, id: FeedId, members: Group, schedule: Schedule) 
 pub fn Combiner.resize(edit self, id: FeedId, schedule: Schedule) -> Int? {
   claim @now == old @now and @group_of(id) == (old self).group_of(id)
   claim if result is some(end) {
-    past.is_resized((old self).past(id), (old self).feed(id), schedule, @now, @feed(id), end)
+    cut_record.is_resized(
+      (old self).cut_record_of(id),
+      (old self).feed(id),
+      schedule,
+      @now,
+      @feed(id),
+      end,
+    )
   } else {
     @feed(id) is none and identical(self, old self)
   }
 
   claim every other: FeedId { other == id or @has_same_feed(old self, other) }
   claim every accepted: Ledger {
-    if (old self).holds_past(accepted) { @holds_past(accepted) }
+    if (old self).holds_settled(accepted) { @holds_settled(accepted) }
   }
 
   members = try @feed_groups.get(id)
@@ -199,7 +206,7 @@ pub fn Combiner.leave(edit self, id: FeedId) {
   claim @now == old @now and @feed(id) is none
   claim every other: FeedId { other == id or @has_same_feed(old self, other) }
   claim every accepted: Ledger {
-    if (old self).holds_past(accepted) { @holds_past(accepted) }
+    if (old self).holds_settled(accepted) { @holds_settled(accepted) }
   }
 
   members = @feed_groups.get(id) else return
@@ -216,15 +223,15 @@ pub fn Combiner.advance(
   coverages: [Coverage],
   accepted: ProofOnly<Ledger>,
 ) -> List<Window<Production>> {
-  proved require @holds_past(accepted)
+  proved require @holds_settled(accepted)
   proved require standing.gives_coverages(accepted, accepted.entries, @now, coverages)
-  claim @now == old @now + 1 and @holds_past(accepted)
+  claim @now == old @now + 1 and @holds_settled(accepted)
   claim every id: FeedId { (old self).owes(id, of_feed(result, id), accepted) }
   claim every id: FeedId {
     has_moved_on((old self).feed(id), @feed(id), @now) and @group_of(id) == (old self).group_of(id)
   }
 
-  claim every id: FeedId { @past(id) == (old self).past(id) }
+  claim every id: FeedId { @cut_record_of(id) == (old self).cut_record_of(id) }
 
   last_gaps = List.filled_by(coverages.size, at => {
     earlier = @last_gaps.value[at]
@@ -289,7 +296,7 @@ spec fn Combiner.has_advanced(
     and every id: FeedId {
       has_moved_on(feed_in(@groups, members, id), shared.feed(id), @now + 1)
         and @groups.get(members) is some(was)
-        and shared.past(id) == was.past(id)
+        and shared.cut_record_of(id) == was.cut_record_of(id)
     }
 }
 
@@ -303,7 +310,7 @@ fn advance_group(
   before: ProofOnly<Combiner>,
   accepted: ProofOnly<Ledger>,
 ) -> List<Window<Production>> {
-  proved require before.holds_past(accepted)
+  proved require before.holds_settled(accepted)
     and identical(groups.get(members), before.groups.get(members))
   proved require standing.gives_coverages(accepted, accepted.entries, before.now, coverages)
   proved require standing.gives_gaps(accepted, before.now + 1, last_gaps)

@@ -6,7 +6,7 @@ import ./coverage { Coverage }
 import ./feed { Feed, FeedId, Schedule, has_moved_on }
 import ./history
 import ./ledger { Ledger }
-import ./past { Past }
+import ./cut_record { CutRecord }
 import ./roster { Entry, Period, Roster, island }
 import ./series { Series, Window, is_owed, of_feed }
 import ./subject { Content, EndedWindow, Subject }
@@ -29,12 +29,12 @@ pub type Farm {
 
   // Each turbine is at the same second, and holds the accepted readings from there on.
   claim every name: Text {
-    if @turbines.get(name) is some(each) { holds_future(each, name, @accepted, @now) }
+    if @turbines.get(name) is some(each) { holds_unsettled(each, name, @accepted, @now) }
   }
 
   // So is each source, which has been given the accepted readings up to there.
   claim every name: Text {
-    if @sources.get(name) is some(each) { holds_past(each, name, @accepted, @now) }
+    if @sources.get(name) is some(each) { holds_settled(each, name, @accepted, @now) }
   }
 
   // A feed is in the source that it asked for, and no other.
@@ -45,7 +45,7 @@ pub type Farm {
   }
 
   // The groups have been given the same readings, and their feeds are no source's.
-  claim @combiner.now == @now and @combiner.holds_past(@accepted)
+  claim @combiner.now == @now and @combiner.holds_settled(@accepted)
   claim every id: FeedId {
     if @feed_sources.has(id) { @combiner.feed(id) is none }
   }
@@ -70,7 +70,7 @@ spec fn has_roster(
     }
 }
 
-spec fn holds_future(holder: Turbine, name: Text, accepted: Ledger, now: Int) -> Bool {
+spec fn holds_unsettled(holder: Turbine, name: Text, accepted: Ledger, now: Int) -> Bool {
   holder.now == now and every time: Int {
     if time >= now * 1000 {
       holder.waiting(time) == accepted.reading(name, time)
@@ -79,7 +79,7 @@ spec fn holds_future(holder: Turbine, name: Text, accepted: Ledger, now: Int) ->
   }
 }
 
-spec fn holds_past(holder: Series<Summary>, name: Text, accepted: Ledger, now: Int) -> Bool {
+spec fn holds_settled(holder: Series<Summary>, name: Text, accepted: Ledger, now: Int) -> Bool {
   holder.timeline.now == now and accepted.has_fed(name, holder.timeline.history)
 }
 
@@ -96,18 +96,22 @@ pub spec fn Farm.feed(self, id: FeedId) -> Feed? {
   if @feed_sources.get(id) is some(name) { feed_in(@sources, name, id) } else { @combiner.feed(id) }
 }
 
-spec fn past_in(sources: Table<Text, Series<Summary>>, name: Text, id: FeedId) -> Past? {
-  if sources.get(name) is some(source) { source.past(id) } else { none }
+spec fn cut_record_in(sources: Table<Text, Series<Summary>>, name: Text, id: FeedId) -> CutRecord? {
+  if sources.get(name) is some(source) { source.cut_record_of(id) } else { none }
 }
 
-pub spec fn Farm.past(self, id: FeedId) -> Past? {
-  if @feed_sources.get(id) is some(name) { past_in(@sources, name, id) } else { @combiner.past(id) }
+pub spec fn Farm.cut_record_of(self, id: FeedId) -> CutRecord? {
+  if @feed_sources.get(id) is some(name) {
+    cut_record_in(@sources, name, id)
+  } else {
+    @combiner.cut_record_of(id)
+  }
 }
 
 pub spec fn Farm.has_same_feed(self, other: Farm, id: FeedId) -> Bool {
   @feed(id) == other.feed(id)
     and @subject_of(id) == other.subject_of(id)
-    and @past(id) == other.past(id)
+    and @cut_record_of(id) == other.cut_record_of(id)
 }
 
 // Whether `given` is just what a feed is to get when the next second is settled. If its window ends
@@ -157,12 +161,12 @@ pub fn Farm.new(take entries: Frozen<Roster>, now: Int) -> Farm {
   for at, entry in entries.value {
     invariant has_roster(turbines, sources, entries.value[..at])
     invariant every name: Text {
-      if turbines.get(name) is some(each) { holds_future(each, name, empty, now) }
+      if turbines.get(name) is some(each) { holds_unsettled(each, name, empty, now) }
     }
 
     invariant every name: Text {
       if sources.get(name) is some(each) {
-        holds_past(each, name, empty, now) and every id: FeedId { each.feed(id) is none }
+        holds_settled(each, name, empty, now) and every id: FeedId { each.feed(id) is none }
       }
     }
 
@@ -252,12 +256,12 @@ pub fn Farm.accept(edit self, name: Str, time: Int, watts: Int) {
   @turbines.at_to_edit(name).accept(time, watts)
   @accepted = proof_only(@accepted.with_reading(name, time, watts))
   prove every source: Text {
-    if @sources.get(source) is some(each) { holds_past(each, source, @accepted, @now) }
+    if @sources.get(source) is some(each) { holds_settled(each, source, @accepted, @now) }
   } by {
-    ledger.past_stays_fed(old @accepted, @accepted, source, @sources.at(source).timeline.history)
+    ledger.settled_stays_fed(old @accepted, @accepted, source, @sources.at(source).timeline.history)
   }
 
-  proof combiner.past_stays_held(@combiner, old @accepted, @accepted)
+  proof combiner.settled_stays_held(@combiner, old @accepted, @accepted)
 }
 
 // Adds a feed, and returns the end of its first window.
@@ -265,7 +269,7 @@ pub fn Farm.join(edit self, id: FeedId, subject: Subject, schedule: Schedule) ->
   proved require @feed(id) is none
   claim @feed(id) == Feed(id, schedule, @now) and @subject_of(id) == subject
   claim result == Feed(id, schedule, @now).end()
-    and @past(id) == Past(Feed(id, schedule, @now), @now)
+    and @cut_record_of(id) == CutRecord(Feed(id, schedule, @now), @now)
   claim every other: FeedId { other == id or @has_same_feed(old self, other) }
 
   match subject {
@@ -281,7 +285,14 @@ pub fn Farm.join(edit self, id: FeedId, subject: Subject, schedule: Schedule) ->
 pub fn Farm.resize(edit self, id: FeedId, schedule: Schedule) -> Int? {
   claim @subject_of(id) == (old self).subject_of(id)
   claim if result is some(end) {
-    past.is_resized((old self).past(id), (old self).feed(id), schedule, @now, @feed(id), end)
+    cut_record.is_resized(
+      (old self).cut_record_of(id),
+      (old self).feed(id),
+      schedule,
+      @now,
+      @feed(id),
+      end,
+    )
   } else {
     @feed(id) is none and @has_same_feed(old self, id)
   }
@@ -309,7 +320,7 @@ pub fn Farm.settle_second(edit self) -> List<EndedWindow> {
   claim every id: FeedId {
     has_moved_on((old self).feed(id), @feed(id), @now)
       and @subject_of(id) == (old self).subject_of(id)
-      and @past(id) == (old self).past(id)
+      and @cut_record_of(id) == (old self).cut_record_of(id)
   }
 
   coverages = @coverages()
@@ -358,7 +369,7 @@ fn advance_sources(
   claim has_roster(turbines, sources, entries)
   claim every name: Text {
     if turbines.get(name) is some(each) {
-      holds_future(each, name, before.accepted, before.now + 1)
+      holds_unsettled(each, name, before.accepted, before.now + 1)
     }
   }
 
@@ -386,7 +397,7 @@ fn advance_sources(
     invariant has_roster(turbines, sources, entries)
     invariant every name: Text {
       if turbines.get(name) is some(each) {
-        holds_future(
+        holds_unsettled(
           each,
           name,
           before.accepted,
@@ -427,10 +438,10 @@ fn advance_sources(
 // Whether a source in `after` is this farm's, a second later.
 spec fn Farm.has_advanced(self, after: Table<Text, Series<Summary>>, name: Text) -> Bool {
   after.get(name) is some(each)
-    and holds_past(each, name, @accepted, @now + 1)
+    and holds_settled(each, name, @accepted, @now + 1)
     and every id: FeedId {
       has_moved_on(feed_in(@sources, name, id), each.feed(id), @now + 1)
-        and each.past(id) == past_in(@sources, name, id)
+        and each.cut_record_of(id) == cut_record_in(@sources, name, id)
     }
 }
 

@@ -99,7 +99,7 @@ pub proof fn own_source(ledger: Ledger, count: Int, at: Int, second: Int) {
 }
 
 // Whether two ledgers have the same readings before the second `now`.
-pub spec fn Ledger.has_same_past(self, other: Ledger, now: Int) -> Bool {
+pub spec fn Ledger.has_same_readings_before(self, other: Ledger, now: Int) -> Bool {
   @entries == other.entries and every name: Text {
     every time: Int {
       time >= now * 1000 or @reading(name, time) == other.reading(name, time)
@@ -107,7 +107,7 @@ pub spec fn Ledger.has_same_past(self, other: Ledger, now: Int) -> Bool {
   }
 }
 
-pub proof fn past_stays_fed(before: Ledger, after: Ledger, source: Text, raw: History<Sample>) {
-  require before.has_fed(source, raw) and after.has_same_past(before, raw.end())
+pub proof fn settled_stays_fed(before: Ledger, after: Ledger, source: Text, raw: History<Sample>) {
+  require before.has_fed(source, raw) and after.has_same_readings_before(before, raw.end())
   claim after.has_fed(source, raw)
 }

@@ -7,7 +7,7 @@ import shared_state { Table, Visitor }
 import ./digest { Digest }
 import ./feed { Feed, FeedId, Schedule }
 import ./history { History }
-import ./past { Past }
+import ./cut_record { CutRecord }
 import ./timeline { Timeline }
 
 // Slices that no feed needs are dropped this many seconds' worth at a time, which gets through a
@@ -43,11 +43,11 @@ pub spec fn is_owed<D: Digest>(given: [Window<D>], owner: Feed?, raw: History<D.
 pub type Series<D: Digest> {
   pub readonly timeline: Timeline<D>,
   feeds: List<Feed> = [],
-  pasts: Table<FeedId, Past> = Table(),
+  cut_records: Table<FeedId, CutRecord> = Table(),
 }
   claim every each in @feeds { is_served(each, @timeline) }
   claim has_distinct_ids(@feeds)
-  claim every each in @feeds { is_remembered(each, @pasts, @timeline) }
+  claim every each in @feeds { is_remembered(each, @cut_records, @timeline) }
 
   // Whatever becomes of the feeds, no step drops much of the past, and at most a day of it is kept.
   claim every method { has_dropped_little(old @timeline, @timeline) }
@@ -63,13 +63,13 @@ spec fn has_dropped_little<D: Digest>(before: Timeline<D>, after: Timeline<D>) -
 
 spec fn is_remembered<D: Digest>(
   owner: Feed,
-  pasts: Table<FeedId, Past>,
+  cut_records: Table<FeedId, CutRecord>,
   timeline: Timeline<D>,
 ) -> Bool {
-  pasts.get(owner.id) is some(known) and known.is_true(owner, timeline)
+  cut_records.get(owner.id) is some(known) and known.is_true(owner, timeline)
 }
 
-pub spec fn Series.past(self, id: FeedId) -> Past? { @pasts.get(id) }
+pub spec fn Series.cut_record_of(self, id: FeedId) -> CutRecord? { @cut_records.get(id) }
 
 spec fn has_distinct_ids(feeds: [Feed]) -> Bool {
   every id: FeedId { with_id(feeds, id).size <= 1 }
@@ -90,13 +90,13 @@ pub spec fn Series.feed(self, id: FeedId) -> Feed? {
 }
 
 pub spec fn Series.has_same_feed(self, other: Series<D>, id: FeedId) -> Bool {
-  @feed(id) == other.feed(id) and @past(id) == other.past(id)
+  @feed(id) == other.feed(id) and @cut_record_of(id) == other.cut_record_of(id)
 }
 
 // The feed has missed no window, and each window of its that has begun did so at a cut that's kept.
 spec fn is_served<D: Digest>(served: Feed, timeline: Timeline<D>) -> Bool {
   timeline.now < served.start + served.schedule.length
-    and past.has_beginnings(timeline, served.start, served.schedule.step)
+    and cut_record.has_beginnings(timeline, served.start, served.schedule.step)
 }
 
 spec fn is_boundary(served: Feed, second: Int) -> Bool {
@@ -116,9 +116,9 @@ pub fn Series.visit_tables(edit self, edit visitor: Visitor) {
   claim every id: FeedId { @has_same_feed(old self, id) }
 
   @timeline.visit_tables(edit visitor)
-  @pasts.visit(edit visitor)
-  prove every each in @feeds { is_remembered(each, @pasts, @timeline) } by {
-    past.stays_true(@pasts.at(each.id), each, old @timeline, @timeline)
+  @cut_records.visit(edit visitor)
+  prove every each in @feeds { is_remembered(each, @cut_records, @timeline) } by {
+    cut_record.stays_true(@cut_records.at(each.id), each, old @timeline, @timeline)
   }
 }
 
@@ -132,7 +132,7 @@ pub fn Series.has_feeds(self) -> Bool {
 pub fn Series.join(edit self, id: FeedId, schedule: Schedule) -> Int {
   proved require @feed(id) is none
   claim @feed(id) == Feed(id, schedule, @timeline.now)
-  claim @past(id) == Past(Feed(id, schedule, @timeline.now), @timeline.now)
+  claim @cut_record_of(id) == CutRecord(Feed(id, schedule, @timeline.now), @timeline.now)
   claim every other: FeedId { other == id or @has_same_feed(old self, other) }
   claim @feeds == old @feeds + [Feed(id, schedule, @timeline.now)]
   claim result == Feed(id, schedule, @timeline.now).end()
@@ -140,14 +140,21 @@ pub fn Series.join(edit self, id: FeedId, schedule: Schedule) -> Int {
 
   joined = Feed(id, schedule, @timeline.now)
   @feeds.push(joined)
-  @pasts.put(id, Past(joined, @timeline.now))
+  @cut_records.put(id, CutRecord(joined, @timeline.now))
   joined.end()
 }
 
 // Gives a feed a new length and step, and returns the end of its next window.
 pub fn Series.resize(edit self, id: FeedId, schedule: Schedule) -> Int {
   spec now = old @timeline.now
-  claim past.is_resized((old self).past(id), (old self).feed(id), schedule, now, @feed(id), result)
+  claim cut_record.is_resized(
+    (old self).cut_record_of(id),
+    (old self).feed(id),
+    schedule,
+    now,
+    @feed(id),
+    result,
+  )
   claim every other: FeedId { other == id or @has_same_feed(old self, other) }
   claim @timeline.now == now and @timeline.history == old @timeline.history and @has_feeds()
 
@@ -159,9 +166,9 @@ pub fn Series.resize(edit self, id: FeedId, schedule: Schedule) -> Int {
   }
 
   at = @feeds.find_where(each => each.id == id) else panic("only a series' own feed is resized")
-  spec (owner, was) = (@feeds[at], @pasts.at(id))
-  resized = @pasts.at_to_edit(id).resize(@feeds[at], schedule, @timeline.now)
-  proof past.resize_is_timely(was, owner, schedule, resized, @timeline)
+  spec (owner, was) = (@feeds[at], @cut_records.at(id))
+  resized = @cut_records.at_to_edit(id).resize(@feeds[at], schedule, @timeline.now)
+  proof cut_record.resize_is_timely(was, owner, schedule, resized, @timeline)
   if resized.begins_window_at(@timeline.now) { @timeline.cut_now() }
   @feeds[at] = resized
 
@@ -174,14 +181,14 @@ pub fn Series.resize(edit self, id: FeedId, schedule: Schedule) -> Int {
   prove with_id(old @feeds, id) == [owner]
 
   prove every i, each in @feeds {
-    is_served(each, @timeline) and is_remembered(each, @pasts, @timeline)
+    is_served(each, @timeline) and is_remembered(each, @cut_records, @timeline)
   } by {
     if i == at and schedule != owner.schedule {
-      past.resize_is_true(was, @pasts.at(id), owner, resized, old @timeline, @timeline)
+      cut_record.resize_is_true(was, @cut_records.at(id), owner, resized, old @timeline, @timeline)
     } else {
       prove each == (old @feeds)[i]
       ids_differ(old @feeds, at, i)
-      past.stays_true((old @pasts).at(each.id), each, old @timeline, @timeline)
+      cut_record.stays_true((old @cut_records).at(each.id), each, old @timeline, @timeline)
     }
   }
 
@@ -196,14 +203,14 @@ pub fn Series.leave(edit self, id: FeedId) {
   }
 
   claim every other: FeedId {
-    @past(other) == if other == id { none } else { (old self).past(other) }
+    @cut_record_of(other) == if other == id { none } else { (old self).cut_record_of(other) }
   }
 
   claim @feeds == (old @feeds).filter(each => each.id != id)
   claim identical(@timeline, old @timeline)
 
   @feeds.retain(each => each.id != id)
-  @pasts.remove(id)
+  @cut_records.remove(id)
 }
 
 // Adds the next second's samples, and returns the windows that end with it.
@@ -236,7 +243,7 @@ pub fn Series.advance(edit self, samples: [D.Sample]) -> List<Window<D>> {
     feed.has_moved_on((old self).feed(id), @feed(id), @timeline.now)
   }
 
-  claim every id: FeedId { @past(id) == (old self).past(id) }
+  claim every id: FeedId { @cut_record_of(id) == (old self).cut_record_of(id) }
 
   // The only new cut is where a feed's window begins or ends.
   claim every second: Int {
@@ -272,8 +279,14 @@ pub fn Series.advance(edit self, samples: [D.Sample]) -> List<Window<D>> {
 
   needed_from = min(@feeds.map(each => each.start).min() else now, now)
   @timeline.forget_before(min(needed_from, @timeline.kept_from + max_dropped))
-  prove every i, each in @feeds { is_remembered(each, @pasts, @timeline) } by {
-    past.stays_true_in_time(@pasts.at(each.id), (old @feeds)[i], each, old @timeline, @timeline)
+  prove every i, each in @feeds { is_remembered(each, @cut_records, @timeline) } by {
+    cut_record.stays_true_in_time(
+      @cut_records.at(each.id),
+      (old @feeds)[i],
+      each,
+      old @timeline,
+      @timeline,
+    )
   }
 
   reports

@@ -69,7 +69,7 @@ test "a resized feed cuts time only for its new windows, and keeps no more than 
   expect series.cuts() == [150]
 
   series.leave(mechanic)
-  expect series.pasts.is_empty()
+  expect series.cut_records.is_empty()
 }
 
 test "a resize doesn't borrow the cuts that another feed happens to have" {

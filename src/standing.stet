@@ -180,8 +180,8 @@ pub spec fn gives_gaps(accepted: Ledger, now: Int, last_gaps: [Int]) -> Bool {
     and every at, entry in accepted.entries { is_last_gap(accepted, entry, now, last_gaps[at]) }
 }
 
-pub proof fn past_keeps_its_gaps(before: Ledger, after: Ledger, now: Int, last_gaps: [Int]) {
-  require gives_gaps(before, now, last_gaps) and after.has_same_past(before, now)
+pub proof fn settled_keeps_its_gaps(before: Ledger, after: Ledger, now: Int, last_gaps: [Int]) {
+  require gives_gaps(before, now, last_gaps) and after.has_same_readings_before(before, now)
   claim gives_gaps(after, now, last_gaps)
 }
 
@@ -273,14 +273,25 @@ pub proof fn one_more_is_fed(
   }
 }
 
-proof fn past_is_the_same(before: Ledger, after: Ledger, turbines: [Entry], now: Int, time: Int) {
-  require after.has_same_past(before, now) and time < now * 1000
+proof fn settled_is_the_same(
+  before: Ledger,
+  after: Ledger,
+  turbines: [Entry],
+  now: Int,
+  time: Int,
+) {
+  require after.has_same_readings_before(before, now) and time < now * 1000
   claim watts_at(after, turbines, time) == watts_at(before, turbines, time)
   claim is_known_at(after, turbines, time) == is_known_at(before, turbines, time)
 }
 
-pub proof fn past_stays_fed(before: Ledger, after: Ledger, members: Group, raw: History<Instant>) {
-  require has_fed(before, members, raw) and after.has_same_past(before, raw.end())
+pub proof fn settled_stays_fed(
+  before: Ledger,
+  after: Ledger,
+  members: Group,
+  raw: History<Instant>,
+) {
+  require has_fed(before, members, raw) and after.has_same_readings_before(before, raw.end())
   claim has_fed(after, members, raw)
 
   turbines = turbines_in(members, after.entries)
@@ -290,7 +301,7 @@ pub proof fn past_stays_fed(before: Ledger, after: Ledger, members: Group, raw: 
         and is_known_at(after, turbines, time) == is_known_at(before, turbines, time)
     }
   } by {
-    past_is_the_same(before, after, turbines, raw.end(), time)
+    settled_is_the_same(before, after, turbines, raw.end(), time)
   }
 }
 

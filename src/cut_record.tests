@@ -1,8 +1,8 @@
-type Watched { owner: Feed, past: Past, now: Int = 0 }
+type Watched { owner: Feed, record: CutRecord, now: Int = 0 }
 
 fn started(length: feed.Seconds, step: feed.Seconds) -> Watched {
   owner = Feed(1, Schedule { length, step }, 0)
-  Watched { owner, past: Past(owner, 0) }
+  Watched { owner, record: CutRecord(owner, 0) }
 }
 
 fn Watched.at(take self, second: Int) -> Watched {
@@ -15,7 +15,7 @@ fn Watched.at(take self, second: Int) -> Watched {
 }
 
 fn Watched.resized(take self, length: feed.Seconds, step: feed.Seconds) -> Watched {
-  @owner = @past.resize(@owner, Schedule { length, step }, @now)
+  @owner = @record.resize(@owner, Schedule { length, step }, @now)
   self
 }
 

@@ -1,26 +1,27 @@
-// What a resize has to know of a feed's past. It's kept apart from the Feed, since each change to a
-// series copies all of those, and a larger Feed would slow every subscription down.
+// What a resize has to know to work out a feed's own cuts. It's kept apart from the Feed, since
+// each change to a series copies all of those, and a larger Feed would slow every subscription
+// down.
 import ./cuts { Cuts }
 import ./digest { Digest }
 import ./feed { Feed, Schedule, Seconds }
 import ./timeline { Timeline }
 
-pub data Past {
+pub data CutRecord {
   joined: Int,     // The time that was settled when the feed was started.
   sized_at: Int,   // The same, for when it got its present size.
   earlier: Cuts,   // What it could count on then. No slice is dropped until a second is settled.
   ends_from: Int,  // From here on, a window ends at each multiple of its step.
 }
 
-pub fn Past.new(started: Feed, now: Int) -> Past {
+pub fn CutRecord.new(started: Feed, now: Int) -> CutRecord {
   claim result.joined == now
 
   earlier = Cuts { step: started.schedule.step, first: started.start, ends_from: started.end() }
-  Past { joined: now, sized_at: now, earlier, ends_from: started.end() }
+  CutRecord { joined: now, sized_at: now, earlier, ends_from: started.end() }
 }
 
 // Returns the cuts that `owner` had when the last second was settled.
-pub fn Past.cuts(self, owner: Feed, now: Int) -> Cuts {
+pub fn CutRecord.cuts(self, owner: Feed, now: Int) -> Cuts {
   if now == @sized_at { return @earlier }
   Cuts { step: owner.schedule.step, first: owner.start, ends_from: @ends_from }
 }
@@ -28,7 +29,7 @@ pub fn Past.cuts(self, owner: Feed, now: Int) -> Cuts {
 // Whether `after` is `before` with that size. Its next window is the first that ends after `now`
 // and begins after it was started, and from which none begins in the past but at one of its own
 // cuts.
-pub spec fn Past.gives(self, before: Feed, schedule: Schedule, now: Int, after: Feed) -> Bool {
+pub spec fn CutRecord.gives(self, before: Feed, schedule: Schedule, now: Int, after: Feed) -> Bool {
   opaque
 
   if schedule == before.schedule { return after == before }
@@ -42,23 +43,23 @@ pub spec fn Past.gives(self, before: Feed, schedule: Schedule, now: Int, after: 
 
 // The same for a feed that may not exist. `end` is what its client is told.
 pub spec fn is_resized(
-  known: Past?,
+  known: CutRecord?,
   before: Feed?,
   schedule: Schedule,
   now: Int,
   after: Feed?,
   end: Int,
 ) -> Bool {
-  known is some(past)
+  known is some(record)
     and before is some(was)
     and after is some(resized)
-    and past.gives(was, schedule, now, resized)
+    and record.gives(was, schedule, now, resized)
     and resized.schedule == schedule
     and end == resized.start + schedule.length
 }
 
 // Returns `owner` with its new size.
-pub fn Past.resize(edit self, owner: Feed, schedule: Schedule, now: Int) -> Feed {
+pub fn CutRecord.resize(edit self, owner: Feed, schedule: Schedule, now: Int) -> Feed {
   claim (old self).gives(owner, schedule, now, result) and @joined == old @joined
   claim if schedule == owner.schedule {
     self == old self
@@ -75,27 +76,27 @@ pub fn Past.resize(edit self, owner: Feed, schedule: Schedule, now: Int) -> Feed
   // The earlier ends still count if the new ones follow them without a break.
   is_unbroken = schedule.step == earlier.step and resized.end() - schedule.step <= now
   ends_from = if is_unbroken { min(earlier.ends_from, resized.end()) } else { resized.end() }
-  self = Past { joined: @joined, sized_at: now, earlier, ends_from }
+  self = CutRecord { joined: @joined, sized_at: now, earlier, ends_from }
   resized
 }
 
 // Resizing never costs more of a wait than unsubscribing and asking again would.
 pub proof fn beats_starting_over(
-  past: Past,
+  record: CutRecord,
   before: Feed,
   schedule: Schedule,
   now: Int,
   after: Feed,
 ) {
-  require past.gives(before, schedule, now, after)
-    and past.joined <= now
+  require record.gives(before, schedule, now, after)
+    and record.joined <= now
     and before.schedule != schedule
   claim now < after.start + schedule.length and after.start <= now + schedule.step
 }
 
 // The mechanic's case: a running feed that's made shorter by whole steps doesn't wait at all.
 pub proof fn shortening_carries_on(
-  past: Past,
+  record: CutRecord,
   before: Feed,
   schedule: Schedule,
   now: Int,
@@ -104,14 +105,20 @@ pub proof fn shortening_carries_on(
   spec (end, step) = (before.start + before.schedule.length, before.schedule.step)
   spec less = before.schedule.length - schedule.length
 
-  require past.gives(before, schedule, now, after) and past.sized_at < now
-  require past.joined < before.start and end % step == 0 and end - step <= now < end
+  require record.gives(before, schedule, now, after) and record.sized_at < now
+  require record.joined < before.start and end % step == 0 and end - step <= now < end
   require schedule.step == step and less >= 0 and less % step == 0
 
   claim after.start + schedule.length == end
 }
 
-pub spec fn Past.has_resumed(self, was: Past, before: Feed, after: Feed, now: Int) -> Bool {
+pub spec fn CutRecord.has_resumed(
+  self,
+  was: CutRecord,
+  before: Feed,
+  after: Feed,
+  now: Int,
+) -> Bool {
   (end, step) = (after.start + after.schedule.length, after.schedule.step)
   follows_on = step == @earlier.step and end - step <= now and @ends_from == @earlier.ends_from
   @joined == was.joined
@@ -121,7 +128,7 @@ pub spec fn Past.has_resumed(self, was: Past, before: Feed, after: Feed, now: In
 }
 
 // Whether the timeline has each cut that this says `owner` can count on, now and later.
-pub spec fn Past.is_true<D: Digest>(self, owner: Feed, timeline: Timeline<D>) -> Bool {
+pub spec fn CutRecord.is_true<D: Digest>(self, owner: Feed, timeline: Timeline<D>) -> Bool {
   opaque
 
   (end, step) = (owner.start + owner.schedule.length, owner.schedule.step)
@@ -159,17 +166,17 @@ pub spec fn keeps_cuts<D: Digest>(before: Timeline<D>, after: Timeline<D>) -> Bo
 }
 
 pub proof fn stays_true<D: Digest>(
-  past: Past,
+  record: CutRecord,
   owner: Feed,
   before: Timeline<D>,
   after: Timeline<D>,
 ) {
-  require past.is_true(owner, before) and keeps_cuts(before, after)
-  claim past.is_true(owner, after)
+  require record.is_true(owner, before) and keeps_cuts(before, after)
+  claim record.is_true(owner, after)
 }
 
 pub proof fn stays_true_in_time<D: Digest>(
-  past: Past,
+  record: CutRecord,
   owner: Feed,
   moved: Feed,
   before: Timeline<D>,
@@ -177,7 +184,7 @@ pub proof fn stays_true_in_time<D: Digest>(
 ) {
   spec end = owner.start + owner.schedule.length
 
-  require past.is_true(owner, before) and feed.has_moved_on(owner, moved, after.now)
+  require record.is_true(owner, before) and feed.has_moved_on(owner, moved, after.now)
   require after.now == before.now + 1 and after.history.first == before.history.first
   require after.kept_from >= before.kept_from and end >= after.now
   require every second: Int {
@@ -186,13 +193,13 @@ pub proof fn stays_true_in_time<D: Digest>(
 
   require end != after.now or after.has_cut(end)
 
-  claim past.is_true(moved, after)
+  claim record.is_true(moved, after)
 }
 
 // A resized feed has the cuts that it needs, once time has been cut where it's settled.
 pub proof fn resize_is_true<D: Digest>(
-  was: Past,
-  past: Past,
+  was: CutRecord,
+  record: CutRecord,
   owner: Feed,
   resized: Feed,
   before: Timeline<D>,
@@ -203,17 +210,17 @@ pub proof fn resize_is_true<D: Digest>(
 
   require was.is_true(owner, before) and has_beginnings(before, owner.start, owner.schedule.step)
   require was.gives(owner, resized.schedule, now, resized) and resized.schedule != owner.schedule
-  require past.has_resumed(was, owner, resized, now) and keeps_cuts(before, after)
+  require record.has_resumed(was, owner, resized, now) and keeps_cuts(before, after)
   require if resized.start <= now and (now - resized.start) % step == 0 { after.has_cut(now) }
 
-  claim past.is_true(resized, after) and has_beginnings(after, resized.start, step)
+  claim record.is_true(resized, after) and has_beginnings(after, resized.start, step)
 
-  own = past.earlier
+  own = record.earlier
   prove resized.start >= now or own.includes(resized.start)
 }
 
 pub proof fn resize_is_timely<D: Digest>(
-  was: Past,
+  was: CutRecord,
   owner: Feed,
   schedule: Schedule,
   resized: Feed,
