@@ -1,4 +1,5 @@
 import ./coverage { Stand }
+import ./series_table
 
 fn group_of(positions: [Size]) -> Group {
   var members = Group.empty(2)
@@ -39,7 +40,7 @@ test "a group's feeds share its slices, which go with the last of them" {
   for _ in -1..30 { _ = combiner.add_second([steady(3), steady(4)]) }
 
   combiner.leave(1)
-  expect combiner.groups.at(group_of([0, 1])).timeline.cuts() == [0, 10, 20, 25, 30]
+  expect series_table.cuts_of(combiner.groups, group_of([0, 1])) == [0, 10, 20, 25, 30]
   combiner.leave(2)
-  expect combiner.groups.is_empty()
+  expect combiner.groups.size() == 0
 }

@@ -45,9 +45,9 @@ pub type Farm {
   }
 
   // The groups have been given the same readings, and their feeds are no source's.
-  claim @combiner.now == @now and @combiner.holds_settled(@accepted)
+  claim @combiner.groups.now == @now and @combiner.holds_settled(@accepted)
   claim every id: FeedId {
-    if @feed_sources.has(id) { @combiner.feed(id) is none }
+    if @feed_sources.has(id) { @combiner.groups.feed(id) is none }
   }
 
   // Nothing else adds a reading, changes one or settles a second.
@@ -89,11 +89,15 @@ spec fn feed_in(sources: Table<Text, Series<Summary>>, name: Text, id: FeedId) -
 
 pub spec fn Farm.subject_of(self, id: FeedId) -> Subject? {
   if @feed_sources.get(id) is some(name) { return :readings(name) }
-  if @combiner.group_of(id) is some(members) { :output(members) } else { none }
+  if @combiner.groups.key_of(id) is some(members) { :output(members) } else { none }
 }
 
 pub spec fn Farm.feed(self, id: FeedId) -> Feed? {
-  if @feed_sources.get(id) is some(name) { feed_in(@sources, name, id) } else { @combiner.feed(id) }
+  if @feed_sources.get(id) is some(name) {
+    feed_in(@sources, name, id)
+  } else {
+    @combiner.groups.feed(id)
+  }
 }
 
 spec fn cut_record_in(sources: Table<Text, Series<Summary>>, name: Text, id: FeedId) -> CutRecord? {
@@ -104,7 +108,7 @@ pub spec fn Farm.cut_record_of(self, id: FeedId) -> CutRecord? {
   if @feed_sources.get(id) is some(name) {
     cut_record_in(@sources, name, id)
   } else {
-    @combiner.cut_record_of(id)
+    @combiner.groups.cut_record_of(id)
   }
 }
 
@@ -299,7 +303,8 @@ pub fn Farm.resize(edit self, id: FeedId, schedule: Schedule) -> Int? {
 
   claim every other: FeedId { other == id or @has_same_feed(old self, other) }
 
-  source = @feed_sources.get(id) else return @combiner.resize(id, schedule)
+  if @combiner.groups.has_feed(id) { return @combiner.resize(id, schedule) }
+  source = try @feed_sources.get(id)
   @sources.at_to_edit(source).resize(id, schedule)
 }
 
@@ -308,7 +313,8 @@ pub fn Farm.leave(edit self, id: FeedId) {
   claim @feed(id) is none
   claim every other: FeedId { other == id or @has_same_feed(old self, other) }
 
-  source = @feed_sources.get(id) else return @combiner.leave(id)
+  if @combiner.groups.has_feed(id) { return @combiner.leave(id) }
+  source = @feed_sources.get(id) else return
   @sources.at_to_edit(source).leave(id)
   @feed_sources.remove(id)
 }

@@ -40,6 +40,15 @@ pub spec fn is_owed<D: Digest>(given: [Window<D>], owner: Feed?, raw: History<D.
   }
 }
 
+// The same, whatever the window holds.
+pub spec fn is_on_time<V>(given: [Window<V>], owner: Feed?, now: Int) -> Bool {
+  if owner is some(each) and each.start + each.schedule.length == now {
+    given.size == 1 and given[0].start == each.start and given[0].end == now
+  } else {
+    given.is_empty()
+  }
+}
+
 pub type Series<D: Digest> {
   pub readonly timeline: Timeline<D>,
   feeds: List<Feed> = [],
