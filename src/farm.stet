@@ -1,73 +1,52 @@
-// The turbines, their sources and their groups, which move on together a second at a time. Readings
-// go in, and feeds' figures come out. It doesn't know whose the feeds are.
+// The turbines and the feeds, which move on together a second at a time. Readings go in, and
+// windows come out. The summarizer has the sources' feeds, and the combiner the groups'. None of
+// them knows whose the feeds are.
 import shared_state { Table, Visitor }
 import ./combiner { Combiner }
 import ./coverage { Coverage }
-import ./feed { Feed, FeedId, Schedule, has_moved_on }
-import ./history
-import ./ledger { Ledger }
 import ./cut_record { CutRecord }
-import ./roster { Entry, Period, Roster, island }
-import ./series { Series, Window, is_owed, of_feed }
-import ./subject { Content, EndedWindow, Subject }
+import ./feed { Feed, FeedId, Schedule, has_moved_on }
+import ./ledger { Ledger }
+import ./roster { Entry, Period, Roster, island, lists }
+import ./series { is_on_time, of_feed }
 import ./standing
-import ./summary { Summary }
+import ./subject { Content, EndedWindow, Subject }
+import ./summarizer { Summarizer }
 import ./turbine { Sample, Turbine, due_time }
 
 pub type Farm {
   pub readonly entries: Frozen<Roster>,
   pub readonly now: Int,  // The first second that isn't settled.
   turbines: Table<Text, Turbine>,
-  sources: Table<Text, Series<Summary>>,  // Each turbine, and the island.
-  feed_sources: Table<FeedId, Text> = Table(),
+  summarizer: Summarizer,
   combiner: Combiner,
   pub readonly accepted: ProofOnly<Ledger>,
 }
-  // It has the roster's turbines, and a source for each of them and for the island.
+  // It has the roster's turbines.
   claim @accepted.entries == @entries.value and roster.has_own_names(@entries.value)
-  claim has_roster(@turbines, @sources, @entries.value)
+  claim has_roster(@turbines, @entries.value)
 
   // Each turbine is at the same second, and holds the accepted readings from there on.
   claim every name: Text {
     if @turbines.get(name) is some(each) { holds_unsettled(each, name, @accepted, @now) }
   }
 
-  // So is each source, which has been given the accepted readings up to there.
-  claim every name: Text {
-    if @sources.get(name) is some(each) { holds_settled(each, name, @accepted, @now) }
-  }
-
-  // A feed is in the source that it asked for, and no other.
-  claim every id: FeedId {
-    every name: Text {
-      (@feed_sources.get(id) == name) == (feed_in(@sources, name, id) is not none)
-    }
-  }
-
-  // The groups have been given the same readings, and their feeds are no source's.
+  // So is each source and group, which has been given the accepted readings up to there.
+  claim @summarizer.sources.now == @now and @summarizer.holds_settled(@accepted)
   claim @combiner.groups.now == @now and @combiner.holds_settled(@accepted)
+
+  // No feed is of both kinds.
   claim every id: FeedId {
-    if @feed_sources.has(id) { @combiner.groups.feed(id) is none }
+    not (@summarizer.sources.has_feed(id) and @combiner.groups.has_feed(id))
   }
 
   // Nothing else adds a reading, changes one or settles a second.
   claim every method except [accept] { identical(@accepted, old @accepted) }
   claim every method except [settle_second] { @now == old @now }
 
-spec fn lists(entries: [Entry], name: Text) -> Bool {
-  any entry in entries { entry.name == name }
-}
-
-spec fn has_roster(
-  turbines: Table<Text, Turbine>,
-  sources: Table<Text, Series<Summary>>,
-  entries: [Entry],
-) -> Bool {
+spec fn has_roster(turbines: Table<Text, Turbine>, entries: [Entry]) -> Bool {
   (every entry in entries { turbines.get(entry.name)?.period == entry.period })
-    and every name: Text {
-      turbines.has(name) == lists(entries, name)
-        and sources.has(name) == (name == island or turbines.has(name))
-    }
+    and every name: Text { turbines.has(name) == lists(entries, name) }
 }
 
 spec fn holds_unsettled(holder: Turbine, name: Text, accepted: Ledger, now: Int) -> Bool {
@@ -79,37 +58,18 @@ spec fn holds_unsettled(holder: Turbine, name: Text, accepted: Ledger, now: Int)
   }
 }
 
-spec fn holds_settled(holder: Series<Summary>, name: Text, accepted: Ledger, now: Int) -> Bool {
-  holder.timeline.now == now and accepted.has_fed(name, holder.timeline.history)
-}
-
-spec fn feed_in(sources: Table<Text, Series<Summary>>, name: Text, id: FeedId) -> Feed? {
-  if sources.get(name) is some(source) { source.feed(id) } else { none }
-}
-
 pub spec fn Farm.subject_of(self, id: FeedId) -> Subject? {
-  if @feed_sources.get(id) is some(name) { return :readings(name) }
+  if @summarizer.sources.key_of(id) is some(name) { return :readings(name) }
   if @combiner.groups.key_of(id) is some(members) { :output(members) } else { none }
 }
 
 pub spec fn Farm.feed(self, id: FeedId) -> Feed? {
-  if @feed_sources.get(id) is some(name) {
-    feed_in(@sources, name, id)
-  } else {
-    @combiner.groups.feed(id)
-  }
-}
-
-spec fn cut_record_in(sources: Table<Text, Series<Summary>>, name: Text, id: FeedId) -> CutRecord? {
-  if sources.get(name) is some(source) { source.cut_record_of(id) } else { none }
+  @summarizer.sources.feed(id) else @combiner.groups.feed(id)
 }
 
 pub spec fn Farm.cut_record_of(self, id: FeedId) -> CutRecord? {
-  if @feed_sources.get(id) is some(name) {
-    cut_record_in(@sources, name, id)
-  } else {
-    @combiner.groups.cut_record_of(id)
-  }
+  (sources, groups) = (@summarizer.sources, @combiner.groups)
+  if sources.has_feed(id) { sources.cut_record_of(id) } else { groups.cut_record_of(id) }
 }
 
 pub spec fn Farm.has_same_feed(self, other: Farm, id: FeedId) -> Bool {
@@ -154,40 +114,26 @@ pub fn Farm.new(take entries: Frozen<Roster>, now: Int) -> Farm {
   claim every id: FeedId { result.feed(id) is none }
 
   spec empty = Ledger { entries: entries.value, watts: SpecMap() }
-  prove every name: Text {
-    empty.has_fed(name, history.History { first: now, seconds: [] })
-  } by {
-    ledger.nothing_is_fed(empty, name, history.History { first: now, seconds: [] })
-  }
-
-  var turbines = Table<Text, Turbine>(), sources = Table<Text, Series<Summary>>()
-  sources.put(island, Series(now))
+  var turbines = Table<Text, Turbine>()
   for at, entry in entries.value {
-    invariant has_roster(turbines, sources, entries.value[..at])
+    invariant has_roster(turbines, entries.value[..at])
     invariant every name: Text {
       if turbines.get(name) is some(each) { holds_unsettled(each, name, empty, now) }
     }
 
-    invariant every name: Text {
-      if sources.get(name) is some(each) {
-        holds_settled(each, name, empty, now) and every id: FeedId { each.feed(id) is none }
-      }
-    }
-
     turbines.put(entry.name, Turbine(entry.period, now))
-    sources.put(entry.name, Series(now))
   }
 
+  summarizer = Summarizer(entries.value, now)
   combiner = Combiner(entries.value.size, now)
-  Farm { entries, now, turbines, sources, combiner, accepted: proof_only(empty) }
+  Farm { entries, now, turbines, summarizer, combiner, accepted: proof_only(empty) }
 }
 
 pub fn Farm.visit_tables(edit self, edit visitor: Visitor) {
   claim every id: FeedId { @has_same_feed(old self, id) }
 
   visit_turbines(edit @turbines, edit visitor)
-  visit_sources(edit @sources, edit visitor)
-  @feed_sources.visit(edit visitor)
+  @summarizer.visit_tables(edit visitor)
   @combiner.visit_tables(edit visitor)
 }
 
@@ -202,18 +148,6 @@ fn visit_turbines(edit turbines: Table<Text, Turbine>, edit visitor: Visitor) {
   }
 
   turbines.visit_with_rows(edit visitor, Turbine.visit_tables)
-}
-
-fn visit_sources(edit sources: Table<Text, Series<Summary>>, edit visitor: Visitor) {
-  claim every name: Text { sources.has(name) == (old sources).has(name) }
-  claim every name: Text {
-    if sources.get(name) is some(each) and (old sources).get(name) is some(was) {
-      each.timeline.history == was.timeline.history
-        and every id: FeedId { each.has_same_feed(was, id) }
-    }
-  }
-
-  sources.visit_with_rows(edit visitor, Series.visit_tables)
 }
 
 // Returns none if the roster has no such turbine.
@@ -231,7 +165,7 @@ pub fn Farm.has_subject(self, subject: Subject) -> Bool {
   claim result == if subject is :readings(name) { name == island or lists(@entries.value, name) }
 
   match subject {
-    :readings(name) => @sources.has(name)
+    :readings(name) => @summarizer.sources.has(name)
     :output(_) => true
   }
 }
@@ -259,12 +193,7 @@ pub fn Farm.accept(edit self, name: Str, time: Int, watts: Int) {
 
   @turbines.at_to_edit(name).accept(time, watts)
   @accepted = proof_only(@accepted.with_reading(name, time, watts))
-  prove every source: Text {
-    if @sources.get(source) is some(each) { holds_settled(each, source, @accepted, @now) }
-  } by {
-    ledger.settled_stays_fed(old @accepted, @accepted, source, @sources.at(source).timeline.history)
-  }
-
+  proof summarizer.settled_stays_held(@summarizer, old @accepted, @accepted)
   proof combiner.settled_stays_held(@combiner, old @accepted, @accepted)
 }
 
@@ -277,10 +206,7 @@ pub fn Farm.join(edit self, id: FeedId, subject: Subject, schedule: Schedule) ->
   claim every other: FeedId { other == id or @has_same_feed(old self, other) }
 
   match subject {
-    :readings(name) => {
-      @feed_sources.put(id, name)
-      @sources.at_to_edit(name).join(id, schedule)
-    }
+    :readings(name) => @summarizer.join(id, name, schedule)
     :output(members) => @combiner.join(id, members, schedule)
   }
 }
@@ -303,9 +229,10 @@ pub fn Farm.resize(edit self, id: FeedId, schedule: Schedule) -> Int? {
 
   claim every other: FeedId { other == id or @has_same_feed(old self, other) }
 
-  if @combiner.groups.has_feed(id) { return @combiner.resize(id, schedule) }
-  source = try @feed_sources.get(id)
-  @sources.at_to_edit(source).resize(id, schedule)
+  match try @kind_of(id) {
+    :readings => @summarizer.resize(id, schedule)
+    :output => @combiner.resize(id, schedule)
+  }
 }
 
 // There's no such feed if the broker has started afresh since it joined.
@@ -313,13 +240,22 @@ pub fn Farm.leave(edit self, id: FeedId) {
   claim @feed(id) is none
   claim every other: FeedId { other == id or @has_same_feed(old self, other) }
 
-  if @combiner.groups.has_feed(id) { return @combiner.leave(id) }
-  source = @feed_sources.get(id) else return
-  @sources.at_to_edit(source).leave(id)
-  @feed_sources.remove(id)
+  match @kind_of(id) {
+    some(:readings) => @summarizer.leave(id)
+    some(:output) => @combiner.leave(id)
+    none => {}
+  }
 }
 
-// Settles the next second, and returns the figures of the windows that end with it.
+type Kind = readings | output
+
+// Returns none if there's no such feed.
+fn Farm.kind_of(self, id: FeedId) -> Kind? {
+  if @summarizer.sources.has_feed(id) { return :readings }
+  if @combiner.groups.has_feed(id) { :output } else { none }
+}
+
+// Settles the next second, and returns the windows that end with it.
 pub fn Farm.settle_second(edit self) -> List<EndedWindow> {
   claim @now == old @now + 1
   claim every id: FeedId { (old self).owes(id, of_feed(result, id)) }
@@ -330,20 +266,19 @@ pub fn Farm.settle_second(edit self) -> List<EndedWindow> {
   }
 
   coverages = @coverages()
-  figures = advance_sources(edit @turbines, edit @sources, @entries.value, proof_only(old self))
-  windows = @combiner.advance(coverages, @accepted)
-  outputs = windows.map(window => window.holding(Content.output(window.value)))
-  prove every id: FeedId {
-    if @feed_sources.has(id) {
-      of_feed(outputs, id).is_empty()
-    } else {
-      (old self).owes(id, of_feed(outputs, id))
-    }
-  } by {
-    series.same_windows_reach_feed(windows, outputs, id)
+  samples = settle_turbines(edit @turbines, @entries.value, @accepted, proof_only(@now))
+  summaries = @summarizer.advance(@entries.value, samples, @accepted)
+  productions = @combiner.advance(coverages, @accepted)
+  @now += 1
+
+  figures = summaries.map(window => window.holding(Content.readings(window.value)))
+  outputs = productions.map(window => window.holding(Content.output(window.value)))
+  prove every id: FeedId { (old self).owes(id, of_feed(figures + outputs, id)) } by {
+    series.same_windows_reach_feed(summaries, figures, id)
+    series.same_windows_reach_feed(productions, outputs, id)
+    prove of_feed(figures + outputs, id) == of_feed(figures, id) + of_feed(outputs, id)
   }
 
-  @now += 1
   figures + outputs
 }
 
@@ -362,140 +297,41 @@ fn Farm.coverage_of(self, entry: Entry) -> Coverage {
   @turbines.at(entry.name).coverage()
 }
 
-// Settles each turbine's second, gives the sources their samples, and returns their feeds' figures.
-// `before` is the farm as that second began.
-fn advance_sources(
+// Settles the second `now` for each turbine, and returns their samples in the roster's order.
+fn settle_turbines(
   edit turbines: Table<Text, Turbine>,
-  edit sources: Table<Text, Series<Summary>>,
   entries: [Entry],
-  before: ProofOnly<Farm>,
-) -> List<EndedWindow> {
-  proved require identical(turbines, before.turbines) and identical(sources, before.sources)
-  proved require entries == before.entries.value
-  claim has_roster(turbines, sources, entries)
+  accepted: ProofOnly<Ledger>,
+  now: ProofOnly<Int>,
+) -> List<List<Sample>> {
+  proved require entries == accepted.entries and roster.has_own_names(entries)
+  proved require has_roster(turbines, entries) and every name: Text {
+    if turbines.get(name) is some(each) { holds_unsettled(each, name, accepted, now) }
+  }
+
+  claim has_roster(turbines, entries) and accepted.gives_samples(now, result)
   claim every name: Text {
-    if turbines.get(name) is some(each) {
-      holds_unsettled(each, name, before.accepted, before.now + 1)
-    }
+    if turbines.get(name) is some(each) { holds_unsettled(each, name, accepted, now + 1) }
   }
 
-  claim every name: Text {
-    if sources.has(name) { before.has_advanced(sources, name) }
-  }
-
-  claim every id: FeedId {
-    if before.feed_sources.has(id) {
-      before.owes(id, of_feed(result, id))
-    } else {
-      of_feed(result, id).is_empty()
-    }
-  }
-
-  var pooled = List<Sample>(), ended = List<EndedWindow>()
+  var samples = List<List<Sample>>()
   for at, entry in entries {
     spec done = entries[..at]
 
-    // The island gets the samples of each turbine that's done, once.
-    invariant pooled == before.accepted.of_first(at, island, before.now)
-
-    // Those turbines and their sources are a second on, and their feeds have their figures. The
-    // rest haven't been touched.
-    invariant has_roster(turbines, sources, entries)
+    // The turbines that are done are a second on, and have given their samples.
+    invariant has_roster(turbines, entries) and samples.size == at
+    invariant every i, each in done { samples[i] == accepted.of_turbine(each, now) }
     invariant every name: Text {
       if turbines.get(name) is some(each) {
-        holds_unsettled(
-          each,
-          name,
-          before.accepted,
-          if lists(done, name) { before.now + 1 } else { before.now },
-        )
-      }
-    }
-
-    invariant every name: Text {
-      if lists(done, name) {
-        before.has_advanced(sources, name)
-      } else {
-        identical(sources.get(name), before.sources.get(name))
-      }
-    }
-
-    invariant every id: FeedId {
-      if before.feed_sources.get(id) is some(name) and lists(done, name) {
-        before.owes(id, of_feed(ended, id))
-      } else {
-        of_feed(ended, id).is_empty()
+        holds_unsettled(each, name, accepted, if lists(done, name) { now + 1 } else { now })
       }
     }
 
     prove not lists(done, entry.name)
-    samples = turbines.at_to_edit(entry.name).settle_second()
-    prove samples == before.accepted.of_turbine(entry, before.now)
-    proof ledger.own_source(before.accepted, entries.size, at, before.now)
-    advance(edit sources, edit ended, entry.name, samples, before)
-    pooled.append(samples)
+    own = turbines.at_to_edit(entry.name).settle_second()
+    prove own == accepted.of_turbine(entry, now)
+    samples.push(own)
   }
 
-  prove not lists(entries, island)
-  advance(edit sources, edit ended, island, pooled, before)
-  ended
-}
-
-// Whether a source in `after` is this farm's, a second later.
-spec fn Farm.has_advanced(self, after: Table<Text, Series<Summary>>, name: Text) -> Bool {
-  after.get(name) is some(each)
-    and holds_settled(each, name, @accepted, @now + 1)
-    and every id: FeedId {
-      has_moved_on(feed_in(@sources, name, id), each.feed(id), @now + 1)
-        and each.cut_record_of(id) == cut_record_in(@sources, name, id)
-    }
-}
-
-// Gives one source its samples for the second, and adds its feeds' figures to `ended`. `before` is
-// the farm as that second began.
-fn advance(
-  edit sources: Table<Text, Series<Summary>>,
-  edit ended: List<EndedWindow>,
-  name: Str,
-  samples: [Sample],
-  before: ProofOnly<Farm>,
-) {
-  proved require identical(sources.get(name), before.sources.get(name))
-  proved require samples == before.accepted.of_source(name, before.now)
-  claim before.has_advanced(sources, name) and (old sources).has(name)
-  claim every other: Text {
-    other == name or identical(sources.get(other), (old sources).get(other))
-  }
-
-  claim every id: FeedId {
-    if before.feed_sources.get(id) != name {
-      of_feed(ended, id) == of_feed(old ended, id)
-    } else if of_feed(old ended, id).is_empty() {
-      before.owes(id, of_feed(ended, id))
-    }
-  }
-
-  edit source = sources.at_to_edit(name)
-  proof ledger.one_more_is_fed(before.accepted, name, source.timeline.history)
-  windows = source.advance(samples)
-  added = windows.map(window => window.holding(Content.readings(window.value)))
-
-  spec raw = source.timeline.history
-  prove every start in raw.first..raw.end() {
-    raw.between(start, raw.end()) == before.accepted.between(name, start, raw.end())
-  } by {
-    ledger.windows_agree(before.accepted, name, raw, start, raw.end())
-  }
-
-  prove every id: FeedId {
-    if before.feed_sources.get(id) == name {
-      before.owes(id, of_feed(added, id))
-    } else {
-      of_feed(added, id).is_empty()
-    }
-  } by {
-    series.same_windows_reach_feed(windows, added, id)
-  }
-
-  ended.append(added)
+  samples
 }

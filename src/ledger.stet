@@ -22,7 +22,13 @@ pub spec fn Ledger.of_turbine(self, entry: Entry, second: Int) -> [Sample] {
   times_due(entry.period, second).map(time => @reading(entry.name, time))
 }
 
-// The same for a source, from those of the first `count` turbines that belong to it.
+// Whether these are the samples of one second, for each turbine in the roster's order.
+pub spec fn Ledger.gives_samples(self, second: Int, samples: [List<Sample>]) -> Bool {
+  samples.size == @entries.size
+    and every at, entry in @entries { samples[at] == @of_turbine(entry, second) }
+}
+
+// A source's samples in one second, from those of the first `count` turbines that belong to it.
 pub spec fn Ledger.of_first(self, count: Int, source: Text, second: Int) -> [Sample] {
   decreases count
 

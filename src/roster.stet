@@ -44,6 +44,10 @@ pub Entry is FromText {
 pub type Roster = List<Entry>
   where is_roster(it), "needs at least one turbine, each with its own name that isn't all or none"
 
+pub spec fn lists(entries: [Entry], name: Text) -> Bool {
+  any entry in entries { entry.name == name }
+}
+
 pub spec fn has_own_names(entries: [Entry]) -> Bool {
   every i, entry in entries {
     entry.name != island and every j in 0..i { entries[j].name != entry.name }
