@@ -108,7 +108,8 @@ pub fn SeriesTable.size(self) -> Size { @rows.size() }
 pub fn SeriesTable.has(self, key: read K) -> Bool { @rows.has(key) }
 
 pub fn SeriesTable.keys(self) -> List<K> {
-  claim @has_just(result)
+  claim every key: K { result.has(key) == @rows.has(key) }
+  claim every at, key in result { not result[..at].has(key) }
 
   @rows.keys()
 }
