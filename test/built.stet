@@ -64,6 +64,8 @@ pub fn pause(broker: exec.Child, time: Duration) {
   if Exec.signal(broker, :cont, false) is not :done { panic("the broker wasn't continued") }
 }
 
+pub fn sleep_until(second: Int) { _ = tasks.sleep(Moment.from_seconds(second) - Clock.now()) }
+
 pub type Peer { socket: net.Conn, unread: Text = "" }
 
 pub fn Peer.new() -> Peer { Peer { socket: net.connect("127.0.0.1", free_port()) } }
@@ -112,6 +114,29 @@ pub fn Peer.next_line(edit self) -> Text {
     bytes = @socket.next() else panic("the broker closed a connection")
     @unread.add(bytes.utf8_lossy())
   }
+}
+
+// Sends a turbine's readings for one second, leaving out those that `watts_at` gives none for. Each
+// has to be accepted.
+pub fn Peer.publish_second(edit self, second: Int, watts_at: fn(Int) -> Int?) {
+  times = List.filled_by(1000, ms => second * 1000 + ms)
+  lines = times.filter_map(time => watts_at(time).map(watts => "reading {time} {watts}\n"))
+  @send(lines.join(""))
+  for _ in lines {
+    reply = @next_line()
+    if reply != "ok" { panic("a reading got {reply}") }
+  }
+}
+
+// Returns a stranger that holds so many feeds of `all`, which have no line for a day.
+pub fn Peer.holding_feeds(count: Size) -> Peer {
+  var holder = Peer()
+  holder.send(List.filled_by(count, feed => "subscribe {feed} all 24h 24h\n").join(""))
+  for _ in 0..count {
+    if not holder.next_line().starts_with("ok ") { panic("a subscription was refused") }
+  }
+
+  holder
 }
 
 // Asks for a hundred feeds with a line every second, and doesn't wait for the replies.

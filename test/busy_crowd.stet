@@ -37,12 +37,8 @@ fn publish_for(seconds: Int) {
   var turbine = Peer.logged_in(0)
   first_second = Clock.now().seconds()
   for second in first_second..first_second + seconds {
-    _ = tasks.sleep(Moment.from_seconds(second) - Clock.now())
-    turbine.send(List.filled_by(1000, ms => "reading {second * 1000 + ms} 5\n").join(""))
-    for _ in 0..1000 {
-      reply = turbine.next_line()
-      if reply != "ok" { panic("a reading got {reply}") }
-    }
+    built.sleep_until(second)
+    turbine.publish_second(second, _ => 5)
   }
 }
 

@@ -1,6 +1,5 @@
 // Runs the built broker with twenty turbines at their fastest, while strangers hold 32 groups and
 // the whole quota of feeds. No reading may be late, and each line has to be what the readings give.
-import tasks
 import ./built { Peer }
 
 const turbine_count = 20
@@ -68,17 +67,9 @@ fn combine() -> Peer {
 fn publish(first_second: Int) {
   var peers = List.filled_by(turbine_count, turbine => Peer.logged_in(turbine))
   for second in first_second..first_second + published_seconds {
-    _ = tasks.sleep(Moment.from_seconds(second) - Clock.now())
+    built.sleep_until(second)
     for turbine in 0..turbine_count {
-      lines = List.filled_by(1000, ms => second * 1000 + ms).filter_map(time => {
-        reading_of(turbine, time, first_second).map(watts => "reading {time} {watts}\n")
-      })
-
-      peers[turbine].send(lines.join(""))
-      for _ in lines {
-        reply = peers[turbine].next_line()
-        if reply != "ok" { panic("a reading got {reply}") }
-      }
+      peers[turbine].publish_second(second, time => reading_of(turbine, time, first_second))
     }
   }
 }

@@ -6,27 +6,13 @@ import ./built { Peer }
 
 const published_seconds = 10
 
-fn hold_feeds(count: Size) -> Peer {
-  var holder = Peer()
-  holder.send(List.filled_by(count, feed => "subscribe {feed} all 24h 24h\n").join(""))
-  for _ in 0..count {
-    if not holder.next_line().starts_with("ok ") { panic("a subscription was refused") }
-  }
-
-  holder
-}
-
 // Each reading has as many watts as there are whole seconds since `first_second`.
 fn publish(first_second: Int) {
   var turbine = Peer.logged_in(0)
   for watts in 0..published_seconds {
     second = first_second + watts
-    _ = tasks.sleep(Moment.from_seconds(second) - Clock.now())
-    turbine.send(List.filled_by(1000, ms => "reading {second * 1000 + ms} {watts}\n").join(""))
-    for _ in 0..1000 {
-      reply = turbine.next_line()
-      if reply != "ok" { panic("a reading got {reply}") }
-    }
+    built.sleep_until(second)
+    turbine.publish_second(second, _ => watts)
   }
 }
 
@@ -71,7 +57,7 @@ fn watch(edit mechanic: Peer, first_end: Int, first_second: Int) -> Int {
 fn main() {
   built.with_broker(built.Setup {}, () => {
     var mechanic = Peer()
-    var holders = List.filled_by(100, i => hold_feeds(if i == 0 { 99 } else { 100 }))
+    var holders = List.filled_by(100, i => Peer.holding_feeds(if i == 0 { 99 } else { 100 }))
     first_end = end_in(mechanic.ask("subscribe x all 5s 1s"))
     for edit holder in holders {
       holder.send("resize 98 24h 1s\nresize 98 23h 1s\n".repeat(350))

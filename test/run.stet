@@ -63,14 +63,9 @@ fn subscribe() -> Peer {
 fn publish(turbine: Int, first_second: Int) {
   var peer = Peer.logged_in(turbine)
   for second in first_second..first_second + published_seconds {
-    times = List
-      .filled_by(1000, i => second * 1000 + i)
-      .filter(time => is_sent(turbine, time, first_second))
-    peer.send(times.map(time => "reading {time} {watts_of(turbine, time)}\n").join(""))
-    for _ in times {
-      reply = peer.next_line()
-      if reply != "ok" { panic("a reading got {reply}") }
-    }
+    peer.publish_second(second, time => {
+      if is_sent(turbine, time, first_second) { watts_of(turbine, time) } else { none }
+    })
   }
 }
 
