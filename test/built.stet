@@ -144,22 +144,3 @@ pub fn Peer.with_busy_feeds(take self) -> Peer {
   @send(List.filled_by(100, feed => "combine {feed} all 1s 1s\n").join(""))
   self
 }
-
-// Reads those feeds' lines as they come. Each window up to `end` has to arrive once, and in order.
-pub fn Peer.watch_busy_feeds(edit self, end: Moment) {
-  var next_ends = List<Int>()
-  while next_ends.size < 100 or next_ends.any(next => next < end.ms()) {
-    line = @next_line()
-    match line.words().list() {
-      ["ok", first] => next_ends.push(first.to_int() else panic("no time in {line}"))
-      ["output", name, ..] => {
-        edit next = next_ends[name.to_int() else panic("no feed in {line}")]
-        if not line.starts_with("output {name} {next - 1000} {next} ") { panic("{next} was due") }
-        next += 1000
-      }
-      ["error", "unknown_feed"] => {}
-      ["bye", "too_slow"] => panic("a subscriber who reads at once was dismissed as too slow")
-      else => panic("a subscriber who reads at once got {line}")
-    }
-  }
-}

@@ -4,6 +4,7 @@
 import exec
 import tasks
 import ./built { Peer }
+import ./follower { watch_busy_feeds }
 
 const crowd_size = 8000
 
@@ -51,7 +52,7 @@ fn main() {
     var operator = bring_operator()
     operator.send("unsubscribe 0\nsubscribe 0 all 1h 1h\n".repeat(3000))
     _ = tasks.all(
-      () => guest.watch_busy_feeds(Clock.now() + 29s),
+      () => watch_busy_feeds(edit guest, Clock.now() + 29s),
       () => {
         publish_for(seconds: 4)
         built.pause(broker, 25s)

@@ -3,6 +3,7 @@
 // has to get every window of every feed, once and in order.
 import tasks
 import ./built { Peer }
+import ./follower { watch_busy_feeds }
 
 fn main() {
   setup = built.Setup { silent_turbines: built.longest_names(40), subscriber_count: 1 }
@@ -11,7 +12,7 @@ fn main() {
     _stalled = List.filled_by(10, _ => Peer.with_small_buffers().with_busy_feeds())
     var operator = Peer.known_subscriber(0).with_busy_feeds()
     tasks.cancel_when(
-      () => operator.watch_busy_feeds(Clock.now() + 36s),
+      () => watch_busy_feeds(edit operator, Clock.now() + 36s),
       () => {
         _ = tasks.all(
           () => tasks.each_index(readers.size, i => readers[i].discard_all()),

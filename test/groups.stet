@@ -1,6 +1,7 @@
 // Runs the built broker with twenty turbines at their fastest, while strangers hold 32 groups and
 // the whole quota of feeds. No reading may be late, and each line has to be what the readings give.
 import ./built { Peer }
+import ./follower { Follower, check_lines }
 
 const turbine_count = 20
 const group_count = 32
@@ -74,41 +75,19 @@ fn publish(first_second: Int) {
   }
 }
 
-// Reads until each feed has had a window that ends after the last reading. `expected` holds the
-// lines that have been worked out, since all subscribers have the same feeds.
-fn check_output(edit subscriber: Peer, first_second: Int, edit expected: Map<(Int, Int), Text>) {
-  var next_ends = List<Int>()
-  last_end = (first_second + published_seconds) * 1000
-  while next_ends.size < feeds_each or next_ends.any(end => end <= last_end) {
-    line = subscriber.next_line()
-    match line.words().list() {
-      ["ok", end] => next_ends.push(end.to_int() else panic("no time in {line}"))
-      ["output", name, ..] => {
-        feed = name.to_int() else panic("no feed in {line}")
-        end = next_ends[feed]
-        wanted =
-          expected.get_or_insert_by((feed, end), () => expected_line(feed, end, first_second))
-        if line != wanted { panic("got {line} in place of {wanted}") }
-        next_ends[feed] += 1000
-      }
-      else => panic("a subscriber got {line}")
-    }
-  }
-}
-
 fn main() {
   built.with_broker(built.Setup { turbine_count }, () => {
     var subscribers = List.filled_by(subscriber_count, _ => combine())
     first_second = Clock.now().seconds() + 3
     publish(first_second)
 
-    var expected = Map<(Int, Int), Text>()
-    for edit subscriber in subscribers {
-      check_output(edit subscriber, first_second, edit expected)
-    }
+    last_end = (first_second + published_seconds) * 1000
+    lines = check_lines(edit subscribers, Follower("output", _ => 1), last_end, (feed, end) => {
+      expected_line(feed, end, first_second)
+    })
 
     for ending in ["absent=none", "absent=t3"] {
-      if not expected.any((_, line) => line.ends_with(ending)) { panic("no line had {ending}") }
+      if not lines.any(line => line.ends_with(ending)) { panic("no line had {ending}") }
     }
   })
 }

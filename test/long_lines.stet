@@ -3,6 +3,7 @@
 // to get all that was waiting, without a gap.
 import exec
 import ./built { Peer }
+import ./follower { Follower, end_in, watch_one_feed }
 
 const silent_turbines = built.longest_names(300)
 const stalled_count = 95
@@ -18,20 +19,17 @@ fn ask_for_feeds(edit subscriber: Peer) -> Bool {
 fn catch_up(edit subscriber: Peer) {
   rest = "incomplete known=0 energy=0.000 average=none peak=none peak_at=none low=none low_at=none"
     + " absent=t0+{silent_turbines.join("+")}"
-  var next_ends = List<Int>(), count = 0
+  var follower = Follower("output", _ => 1), count = 0
   loop {
-    line = subscriber.next_line()
-    match line.words().list() {
-      ["ok", end] => next_ends.push(end.to_int() else panic("no time in {line}"))
-      ["output", name, ..] => {
-        edit end = next_ends[name.to_int() else panic("no feed in {line}")]
-        if line != "output {name} {end - 1000} {end} {rest}" { panic("{end} was due, not {line}") }
-        end += 1000
+    match follower.next(edit subscriber) {
+      :window(line, feed, end) => {
+        wanted = "output {feed.zero_pad(64)} {end - 1000} {end} {rest}"
+        if line != wanted { panic("{end} was due, not {line}") }
         count += 1
         if count > 100 * (watched_seconds + 10) { panic("the latecomer wasn't dismissed") }
       }
-      ["bye", "too_slow"] if count > 2000 => return
-      else => panic("after {count} lines, the latecomer got {line}")
+      :other("bye too_slow") if count > 2000 => return
+      :other(line) => panic("after {count} lines, the latecomer got {line}")
     }
   }
 }
@@ -48,13 +46,8 @@ fn main() {
     }
 
     if stalled.size < 65 { panic("only {stalled.size} subscribers got in") }
-    first_end = grid.ask("combine x t0 1s 1s").trim_prefix("ok ").to_int()
-      else panic("the reader was refused")
-    for second in 0..watched_seconds {
-      end = first_end + second * 1000
-      line = grid.next_line()
-      if not line.starts_with("output x {end - 1000} {end} ") { panic("the reader got {line}") }
-    }
+    first_end = end_in(grid.ask("combine x t0 1s 1s"))
+    watch_one_feed(edit grid, "output", first_end, watched_seconds)
 
     catch_up(edit latecomer)
     _ = Peer.logged_in(0)

@@ -3,6 +3,7 @@
 // resizing has to get each window once, with the figures of its readings.
 import tasks
 import ./built { Peer }
+import ./follower { end_in }
 
 const published_seconds = 10
 
@@ -27,10 +28,6 @@ fn is_right(line: Str, length: Int, end: Int, first_second: Int) -> Bool {
   )
 }
 
-fn end_in(reply: Str) -> Int {
-  (reply.trim_prefix("ok ").to_int() else panic("the mechanic got {reply}")) / 1000
-}
-
 // Shortens the feed by a second after every other window. Returns its last length.
 fn watch(edit mechanic: Peer, first_end: Int, first_second: Int) -> Int {
   var length = 5, asked = length, end = first_end
@@ -38,7 +35,7 @@ fn watch(edit mechanic: Peer, first_end: Int, first_second: Int) -> Int {
   while end <= first_second + published_seconds {
     line = mechanic.next_line()
     if line.starts_with("ok ") {
-      change_at = end_in(line)
+      change_at = end_in(line) / 1000
       continue
     }
 
@@ -58,7 +55,7 @@ fn main() {
   built.with_broker(built.Setup {}, () => {
     var mechanic = Peer()
     var holders = List.filled_by(100, i => Peer.holding_feeds(if i == 0 { 99 } else { 100 }))
-    first_end = end_in(mechanic.ask("subscribe x all 5s 1s"))
+    first_end = end_in(mechanic.ask("subscribe x all 5s 1s")) / 1000
     for edit holder in holders {
       holder.send("resize 98 24h 1s\nresize 98 23h 1s\n".repeat(350))
     }

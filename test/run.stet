@@ -1,6 +1,7 @@
 // Runs the built broker on real sockets and the real clock, with its whole quota of feeds and ten
 // turbines at their fastest. Each line of figures is compared with the readings that were sent.
 import ./built { Peer }
+import ./follower { Follower, check_lines }
 
 const turbine_count = 10
 const subscriber_count = 100
@@ -69,28 +70,6 @@ fn publish(turbine: Int, first_second: Int) {
   }
 }
 
-// Reads until each feed has had a window that ends after the last reading. `expected` holds the
-// lines that have been worked out, since all subscribers have the same feeds.
-fn check_figures(edit subscriber: Peer, first_second: Int, edit expected: Map<(Int, Int), Text>) {
-  var next_ends = List<Int>()
-  last_end = (first_second + published_seconds) * 1000
-  while next_ends.size < feeds_each or next_ends.any(end => end <= last_end) {
-    line = subscriber.next_line()
-    match line.words().list() {
-      ["ok", end] => next_ends.push(end.to_int() else panic("no time in {line}"))
-      ["figures", name, ..] => {
-        feed = name.to_int() else panic("no feed in {line}")
-        end = next_ends[feed]
-        wanted =
-          expected.get_or_insert_by((feed, end), () => expected_line(feed, end, first_second))
-        if line != wanted { panic("got {line} in place of {wanted}") }
-        next_ends[feed] += step_of(feed) * 1000
-      }
-      else => panic("a subscriber got {line}")
-    }
-  }
-}
-
 fn run_farm() {
   var subscribers = List.filled_by(subscriber_count, _ => subscribe())
 
@@ -98,9 +77,12 @@ fn run_farm() {
   first_second = Clock.now().seconds() + 10
   for turbine in 0..turbine_count { publish(turbine, first_second) }
 
-  var expected = Map<(Int, Int), Text>()
-  for edit subscriber in subscribers { check_figures(edit subscriber, first_second, edit expected) }
-  if not expected.any((_, line) => line.contains(" complete ")) { panic("no window was complete") }
+  last_end = (first_second + published_seconds) * 1000
+  lines = check_lines(edit subscribers, Follower("figures", step_of), last_end, (feed, end) => {
+    expected_line(feed, end, first_second)
+  })
+
+  if not lines.any(line => line.contains(" complete ")) { panic("no window was complete") }
 }
 
 fn main() {

@@ -2,6 +2,7 @@
 // in. One that does read has to keep getting its figures while their queues fill.
 import exec
 import ./built { Peer }
+import ./follower { end_in, watch_one_feed }
 
 const stalled_count = 95
 const watched_seconds = 30
@@ -23,17 +24,11 @@ fn main() {
   setup = built.Setup { env: [exec.Variable { name: "STET_MEMORY", value: "32M" }] }
   built.with_broker(setup, () => {
     var grid = Peer()
-    first_end = grid.ask("subscribe x t0 1s 1s").trim_prefix("ok ").to_int()
-      else panic("the first subscriber was refused")
+    first_end = end_in(grid.ask("subscribe x t0 1s 1s"))
     stalled = List.filled_by(stalled_count, _ => stall())
     if stalled.count(each => each is not none) < 8 { panic("too few subscribers got in") }
 
-    for second in 0..watched_seconds {
-      end = first_end + second * 1000
-      line = grid.next_line()
-      if not line.starts_with("figures x {end - 1000} {end} ") { panic("the reader got {line}") }
-    }
-
+    watch_one_feed(edit grid, "figures", first_end, watched_seconds)
     _ = Peer.logged_in(0)
   })
 }
