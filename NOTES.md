@@ -1,7 +1,7 @@
 # Notes
 
 ## Rules that must always hold
-README.md explains the terms, and its section "Limits" has the only exceptions.
+README.md explains the terms, and its section "Limits" has the exceptions.
 
 1. Every figure that I'm sent is what the accepted readings give for its window, for every signed 64-bit reading. So a group's energy is the sum of its turbines' own.
 2. A reading that was answered `ok` counts once in `figures`, in the second that it's stamped with, and in `output` wherever it stands. One that was refused counts nowhere.
@@ -12,7 +12,7 @@ README.md explains the terms, and its section "Limits" has the only exceptions.
 7. Nobody's feeds or groups make a punctual reading late, whether they run, end or are resized.
 8. If I read my lines as they come, other people's feeds never get me dismissed, even after a pause or a clock set forward by up to an hour.
 9. A subscriber who stops reading is dismissed. It doesn't hold up anyone's figures, or use up the memory, however long its lines.
-10. With a subscriber's token I can log in and get my feeds promptly, whatever strangers keep or send, and whatever became of my earlier connections.
+10. With a subscriber's token I can log in and get my feeds promptly, whatever guests keep or send, and whatever became of my earlier connections.
 11. Nobody publishes for a turbine without that turbine's token, so a subscriber's token never publishes. No message or log gives a token away.
 12. Time is cut only where a subscriber needs it, and a slice is dropped within ten minutes once no feed needs it.
 
@@ -33,6 +33,7 @@ README.md explains the terms, and its section "Limits" has the only exceptions.
 
 ### Logins and tokens
 - A connection whose login is refused needs a guest's place. If there's none, it gets `bye full` in place of `error unknown_turbine`.
+- A connection keeps its feeds when its login as a subscriber ends, even those past the broker's quotas.
 - A connection that loses its login may take the guest's place that the winner has just left. If it has no place, it gets `bye full` without the lines that were still queued for it. If it's being written to and hasn't read that within a second, it's reset with no `bye`.
 - A `login` that isn't a connection's first line waits for a turn like any other command, so among the guests' if it isn't logged in.
 - An empty `SUBSCRIBER_TOKENS` is the same as none. A name may have several tokens, which share its two places.
