@@ -276,7 +276,6 @@ pub fn Farm.settle_second(edit self) -> List<EndedWindow> {
   prove every id: FeedId { (old self).owes(id, of_feed(figures + outputs, id)) } by {
     series.same_windows_reach_feed(summaries, figures, id)
     series.same_windows_reach_feed(productions, outputs, id)
-    prove of_feed(figures + outputs, id) == of_feed(figures, id) + of_feed(outputs, id)
   }
 
   figures + outputs
@@ -318,9 +317,12 @@ fn settle_turbines(
   for at, entry in entries {
     spec done = entries[..at]
 
-    // The turbines that are done are a second on, and have given their samples.
-    invariant has_roster(turbines, entries) and samples.size == at
-    invariant every i, each in done { samples[i] == accepted.of_turbine(each, now) }
+    // The turbines that are done have given their samples.
+    invariant samples.size == at
+      and every i, each in done { samples[i] == accepted.of_turbine(each, now) }
+
+    // They're a second on, and the rest aren't.
+    invariant has_roster(turbines, entries)
     invariant every name: Text {
       if turbines.get(name) is some(each) {
         holds_unsettled(each, name, accepted, if lists(done, name) { now + 1 } else { now })

@@ -43,7 +43,6 @@ pub fn Summarizer.new(entries: [Entry], now: Int) -> Summarizer {
   var sources = SeriesTable<Text, Summary>(now)
   sources.add(island)
   for at, entry in entries {
-    invariant sources.now == now and every id: FeedId { not sources.has_feed(id) }
     invariant every name: Text {
       sources.has(name) == (name == island or lists(entries[..at], name))
         and if sources.history_of(name) is some(raw) { raw.seconds.is_empty() }
@@ -139,11 +138,7 @@ fn pooled(
   claim result == accepted.of_source(island, second)
 
   var all = List<Sample>()
-  for at, own in samples {
-    invariant all == accepted.of_first(at, island, second)
-
-    all.extend(own)
-  }
+  for own in samples { all.extend(own) }
 
   all
 }
